@@ -1,0 +1,74 @@
+// The things that a ladder can rest on.
+import ./space { Point, Spot, point }
+
+// `grip` is how much sideways force a surface takes for each unit of force that presses on it.
+// The painter won't touch a surface that `is_ground`.
+pub table Surface | label: Str    | grip: F64 | is_ground: Bool {
+  cobbles         | "Cobbles"     | 0.9       | true
+  wet_stone       | "Wet stone"   | 0.3       | true
+  ice             | "Ice"         | 0.08      | true
+  wood            | "Wood"        | 1.0       | false
+  brick           | "Brick"       | 1.1       | false
+  railing         | "Railing"     | 2.0       | false
+  tiles           | "Tiles"       | 1.2       | false
+  slate           | "Slate"       | 0.25      | false
+  wall            | "Smooth wall" | 0.0       | false
+}
+
+// A convex shape, with its corners in counterclockwise order.
+pub data Solid { corners: List<Spot>, surface: Surface }
+
+pub fn Solid.new(outline: [Point], surface: Surface) -> Solid {
+  Solid { corners: outline.map(corner => Spot.nearest(corner)), surface }
+}
+
+pub fn block(left: F64, right: F64, bottom: F64, top: F64, surface: Surface) -> Solid {
+  Solid([point(left, bottom), point(right, bottom), point(right, top), point(left, top)], surface)
+}
+
+// The side that begins at one of the corners.
+pub fn Solid.side(self, index: Size) -> (Spot, Spot) {
+  (@corners[index], @corners[(index + 1) % @corners.size])
+}
+
+// Whether any of the solid may lie between two places along the street.
+pub fn Solid.overlaps(self, left: Int, right: Int) -> Bool {
+  @corners.any(corner => corner.x >= left) and @corners.any(corner => corner.x <= right)
+}
+
+// `outward` is a unit vector that points away from the solid, and `distance` is negative inside it.
+pub data Approach { distance: F64, outward: Point }
+
+// How far a place is from the solid's outline, and which way.
+pub fn Solid.approach(self, place: Point) -> Approach {
+  var nearest = Approach { distance: F64.infinity(), outward: point(0.0, 1.0) }
+  var is_inside = true
+  for index in 0..@corners.size {
+    (from, to) = @side(index)
+    side = to.point() - from.point()
+    offset = place - from.point()
+    if side.cross(offset) < 0.0 { is_inside = false }
+
+    away = offset - side * (offset.dot(side) / side.length_squared()).clamp(0.0, 1.0)
+    if away.length() < nearest.distance {
+      outward = away.normalize() else -side.perpendicular().normalize_or_zero()
+      nearest = Approach { distance: away.length(), outward }
+    }
+  }
+
+  if is_inside and nearest.distance > 0.0 {
+    return Approach { distance: -nearest.distance, outward: -nearest.outward }
+  }
+
+  nearest
+}
+
+test "a place is measured from the nearest side or corner" {
+  crate = block(0.0, 2.0, 0.0, 1.0, :wood)
+  expect crate.approach(point(1.0, 1.5)) == Approach { distance: 0.5, outward: point(0.0, 1.0) }
+  expect crate.approach(point(1.0, 1.0)) == Approach { distance: 0.0, outward: point(0.0, 1.0) }
+  expect crate.approach(point(0.25, 0.5)) == Approach { distance: -0.25, outward: point(-1.0, 0.0) }
+
+  past_corner = crate.approach(point(5.0, 5.0))
+  expect past_corner.distance == 5.0 and (past_corner.outward - point(0.6, 0.8)).length() < 1e-12
+}
