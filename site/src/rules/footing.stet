@@ -1,0 +1,46 @@
+// What one end of the ladder is standing on, and how close it is to slipping. The same Footing
+// decides whether the end may move, and sets the gauge.
+import ./forces { Support }
+import ./ladder { End }
+import ./solid { Surface }
+
+// Both forces are in newtons. `pressure` is straight into the surface, and `sideways` is along it.
+pub data Footing { surface: Surface, pressure: F64, sideways: F64 }
+
+// The most sideways force that the surface can take.
+pub fn Footing.grip(self) -> F64 { @surface.grip * @pressure }
+
+pub fn Footing.holds(self) -> Bool { not (@sideways > @grip()) }
+
+// How much of the grip is in use, as a percentage. It's rounded down, so it's 100 only when the
+// end is free to slip.
+pub fn Footing.percent(self) -> Int {
+  claim 0 <= result <= 100
+  claim (result == 100) == (@sideways > @surface.grip * @pressure)
+
+  if not @holds() { return 100 }
+  if @sideways == 0.0 { return 0 }
+  (100.0 * @sideways / @grip()).to_int_clamped(0, 99)
+}
+
+// It's none if nothing presses on the end. An end that's wedged between two surfaces goes by the
+// one that holds it better.
+pub fn footing_of(end: End, supports: [Support], seconds: F64) -> Footing? {
+  supports
+    .filter(each => each.contact.end == end and each.contact.is_touching())
+    .map(each => Footing {
+      surface: each.contact.surface,
+      pressure: each.pressure / seconds,
+      sideways: each.needed.abs() / seconds,
+    })
+    .min_by(footing => (footing.percent(), footing.surface == :wall))
+}
+
+test "the percentage is the share of the grip that's in use" {
+  on_wood = Footing { surface: :wood, pressure: 400.0, sideways: 0.0 }
+  expect on_wood.percent() == 0
+  expect Footing { ..on_wood, sideways: 100.0 }.percent() == 25
+  expect Footing { ..on_wood, sideways: 400.0 }.percent() == 99
+  expect Footing { ..on_wood, sideways: 400.1 }.percent() == 100
+  expect Footing { ..on_wood, surface: :slate, sideways: 50.0 }.percent() == 50
+}

@@ -1,0 +1,83 @@
+// Works out how hard each contact pushes on the ladder during one tick.
+//
+// The amounts here are impulses: a force, times the length of a tick.
+import ./contact { Contact }
+import ./space { Point }
+
+// The ladder and its load as one rigid body. `center` is their center of mass, in meters from the
+// foot. `velocity` is that point's, and `spin` is in radians a second, counterclockwise.
+pub data Body { mass: F64, inertia: F64, center: F64, direction: Point, velocity: Point, spin: F64 }
+
+pub fn Body.velocity_at(self, along: F64) -> Point {
+  @velocity + @direction.perpendicular() * (@spin * (along - @center))
+}
+
+fn Body.leverage(self, along: F64, way: Point) -> F64 { @direction.cross(way) * (along - @center) }
+
+// The impulse that would add `speed` to one point of the body, in the direction `way`.
+fn Body.impulse_for(self, speed: F64, along: F64, way: Point) -> F64 {
+  leverage = @leverage(along, way)
+  speed / (1.0 / @mass + leverage * leverage / @inertia)
+}
+
+fn Body.push(edit self, impulse: F64, along: F64, way: Point) {
+  @velocity += way * (impulse / @mass)
+  @spin += impulse * @leverage(along, way) / @inertia
+}
+
+// `pressure` acts straight out of the surface, and `friction` along it. `needed` is the friction
+// that it would take to stop the contact from sliding.
+pub data Support { contact: Contact, pressure: F64 = 0.0, friction: F64 = 0.0, needed: F64 = 0.0 }
+
+// The most friction that the surface can give.
+pub fn Support.grip(self) -> F64 { @contact.surface.grip * @pressure }
+
+const most_rounds = 120
+const close_enough = 1e-6
+
+// Changes the body's velocity so that it doesn't move into any contact during a tick of `seconds`.
+// It returns the contacts that had to push.
+pub fn support(edit body: Body, contacts: [Contact], seconds: F64) -> List<Support> {
+  var supports = contacts.map(contact => Support { contact })
+
+  // Several contacts can often share the load in more than one way. Trying without friction first
+  // finds a way that uses little of it, so that the gauge doesn't cry wolf.
+  for has_friction in [false, true] {
+    for _ in 0..most_rounds {
+      var change = 0.0
+      for edit each in supports {
+        change += each.press(edit body, seconds)
+        if has_friction { change += each.rub(edit body) }
+      }
+
+      if change < close_enough { break }
+    }
+  }
+
+  supports.filter(each => each.pressure > 0.0)
+}
+
+// This and `rub` correct one contact's impulse, given the others, and return how much it changed.
+fn Support.press(edit self, edit body: Body, seconds: F64) -> F64 {
+  (along, outward) = (@contact.along, @contact.outward)
+
+  // Where there's still a gap, the ladder may come just fast enough to close it.
+  allowed = if @contact.is_touching() { 0.0 } else { @contact.gap / seconds }
+  excess = -body.velocity_at(along).dot(outward) - allowed
+
+  // A surface can push, but it can't pull.
+  change = max(body.impulse_for(excess, along, outward), -@pressure)
+  body.push(change, along, outward)
+  @pressure += change
+  change.abs()
+}
+
+fn Support.rub(edit self, edit body: Body) -> F64 {
+  (along, sideways) = (@contact.along, @contact.outward.perpendicular())
+  @needed = @friction + body.impulse_for(-body.velocity_at(along).dot(sideways), along, sideways)
+
+  change = @needed.clamp(-@grip(), @grip()) - @friction
+  body.push(change, along, sideways)
+  @friction += change
+  change.abs()
+}

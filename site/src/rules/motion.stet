@@ -1,0 +1,140 @@
+// Moves the ladder on by one tick, under its own weight and its load.
+import ./contact
+import ./footing { Footing, footing_of }
+import ./forces { Body, Support }
+import ./ladder { End, Ladder }
+import ./solid { Solid }
+import ./space { Point, point }
+import ./sweep
+
+pub const ticks_a_second = 240
+pub const tick_seconds = 1.0 / F64(ticks_a_second)
+
+// Gravity is gentler than the Earth's, and the air is thicker, which gives a player time to react.
+pub const gravity = 7.0
+const steady_drag = 30.0
+const swinging_drag = 130.0
+
+// In kilograms.
+const ladder_mass = 8.0
+const load_mass = 72.0
+
+// How the load resists being turned, in kilograms times meters squared.
+const load_inertia = 12.0
+
+// In meters a second. Anything slower is only the solver's rounding.
+const least_speed = 0.00002
+
+// The painter's weight. It rides `along` meters from the foot, and hangs `lean` meters to the right
+// of that rung.
+pub data Load { along: F64, lean: F64 }
+
+// `velocity` is that of the ladder's foot. The footings are those of the latest tick.
+pub data Motion {
+  ladder: Ladder,
+  velocity: Point = point(0.0, 0.0),
+  spin: F64 = 0.0,
+  foot: Footing? = none,
+  head: Footing? = none,
+}
+
+pub fn Motion.footing(self, end: End) -> Footing? {
+  match end {
+    :foot => @foot
+    :head => @head
+  }
+}
+
+pub fn Motion.is_still(self) -> Bool { @spin == 0.0 and @velocity == point(0.0, 0.0) }
+
+// An end that's on a surface has only moved if the sideways force was more than its grip.
+pub spec fn slips_fairly(before: Ladder, after: Motion) -> Bool {
+  every end: End {
+    if after.footing(end) is some(footing) and after.ladder.end(end) != before.end(end) {
+      footing.sideways > footing.surface.grip * footing.pressure
+    }
+  }
+}
+
+// The ladder is where it was, or else it has missed every solid on its way.
+pub spec fn moves_cleanly(before: Ladder, after: Ladder, solids: [Solid]) -> Bool {
+  after == before or every solid in solids { sweep.misses(before, after, solid) }
+}
+
+pub fn Motion.next(self, load: Load, solids: [Solid]) -> Motion {
+  claim slips_fairly(@ladder, result)
+  claim moves_cleanly(@ladder, result.ladder, solids)
+
+  contacts = contact.contacts(@ladder, solids)
+  var body = @body(load, is_supported: contacts.any(each => each.is_touching()))
+  supports = forces.support(edit body, contacts, tick_seconds)
+
+  stopped = Motion {
+    ladder: @ladder,
+    foot: footing_of(:foot, supports, tick_seconds),
+    head: footing_of(:head, supports, tick_seconds),
+  }
+
+  moved = stopped.destination(body, supports) else return stopped
+  if not sweep.is_clear(@ladder, moved, solids) { return stopped }
+
+  velocity = Body { ..body, direction: moved.direction() }.velocity_at(0.0)
+  Motion { ..stopped, ladder: moved, velocity, spin: body.spin }
+}
+
+// The ladder and its load, after a tick of gravity and drag.
+fn Motion.body(self, load: Load, is_supported: Bool) -> Body {
+  mass = ladder_mass + load_mass
+  off_middle = load.along - ladder.length / 2.0
+  center = ladder.length / 2.0 + off_middle * load_mass / mass
+  inertia = ladder_mass * ladder.length * ladder.length / 12.0
+    + load_inertia
+    + off_middle * off_middle * ladder_mass * load_mass / mass
+
+  // Someone who's falling has no weight to lean with.
+  leaning = if is_supported { load_mass * gravity * load.lean } else { 0.0 }
+  drag = (steady_drag + swinging_drag * @spin.abs()) * @spin
+  direction = @ladder.direction()
+  velocity = @velocity + direction.perpendicular() * (@spin * center)
+
+  Body {
+    mass,
+    inertia,
+    center,
+    direction,
+    velocity: velocity - point(0.0, gravity * tick_seconds),
+    spin: @spin - (leaning + drag) / inertia * tick_seconds,
+  }
+}
+
+// Where the body's velocity takes the ladder, or none if it stays put. An end that holds is pinned
+// to its spot, so that it can't creep.
+fn Motion.destination(self, body: Body, supports: [Support]) -> Ladder? {
+  claim if result is some(moved) { slips_fairly(@ladder, Motion { ..self, ladder: moved }) }
+
+  if body.velocity.length() + body.spin.abs() * ladder.length < least_speed { return none }
+
+  direction = body.direction + body.direction.perpendicular() * (body.spin * tick_seconds)
+  match (holds(@foot), holds(@head)) {
+    (true, true) => none
+    (true, false) => @ladder.swung(:foot, direction)
+    (false, true) => @ladder.swung(:head, direction)
+    (false, false) => @slid(body, supports, direction)
+  }
+}
+
+fn holds(footing: Footing?) -> Bool { footing is some(it) and it.holds() }
+
+// How far a sliding ladder may sink into a surface before it's eased back out.
+const deepest = 0.004
+
+// Turning about the contact that bears the most keeps the ladder from drifting off it.
+fn Motion.slid(self, body: Body, supports: [Support], direction: Point) -> Ladder? {
+  pivot = supports.max_by(each => each.pressure)?.contact.along else body.center
+  var place = @ladder.at(pivot) + body.velocity_at(pivot) * tick_seconds
+  for each in supports {
+    place += each.contact.outward * max(-each.contact.gap - deepest, 0.0)
+  }
+
+  Ladder.through(place, pivot, direction)
+}

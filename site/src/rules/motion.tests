@@ -1,0 +1,89 @@
+import ./solid { Surface, block }
+
+fn floor(surface: Surface) -> Solid { block(-50.0, 50.0, -5.0, 0.0, surface) }
+
+// A ladder at rest, with its foot on a floor at the origin.
+fn standing(direction: Point) -> Motion {
+  Motion { ladder: Ladder.through(point(0.0, 0.07), 0.0, direction) else panic("no direction") }
+}
+
+fn after(seconds: F64, start: Motion, load: Load, solids: [Solid]) -> Motion {
+  var motion = start
+  for _ in 0..(seconds * 240.0).to_int_clamped() { motion = motion.next(load, solids) }
+  motion
+}
+
+// The ladder's foot is 3 m from this wall, and its head is 4 m up it.
+fn leaning() -> Motion { standing(point(3.0, 4.0)) }
+fn wall() -> Solid { block(3.07, 6.0, 0.0, 9.0, :brick) }
+
+// The textbook's answer for that ladder, from the turning forces about its foot.
+fn sideways_force(load: Load) -> F64 {
+  (8.0 * 1.5 + 72.0 * (load.along * 0.6 + load.lean)) * 7.0 / 4.0
+}
+
+test "the forces on a leaning ladder are the textbook's" {
+  load = Load { along: each(1.0, 2.5, 4.0), lean: each(-0.5, 0.0, 0.5) }
+  motion = after(0.5, leaning(), load, [floor(:cobbles), wall()])
+  foot = motion.foot else panic("the foot is in the air")
+  expect foot.surface == :cobbles and motion.head?.surface == Surface.wall
+  expect foot.pressure.is_near(80.0 * 7.0, 0.5)
+  expect foot.sideways.is_near(sideways_force(load), 0.5)
+  expect motion.ladder == leaning().ladder and motion.is_still()
+}
+
+// Wet stone takes 0.3 of 560 N, or 168 N, which the formula reaches 1.944 m up the ladder.
+test "the foot holds just below the height where its grip runs out, and skids just above it" {
+  yard = [floor(:wet_stone), wall()]
+  below = after(3.0, leaning(), Load { along: 1.93, lean: 0.0 }, yard)
+  expect below.ladder == leaning().ladder and below.foot?.percent() == 99
+
+  above = after(3.0, leaning(), Load { along: 1.96, lean: 0.0 }, yard)
+  expect above.ladder.foot.point().x < -0.5
+}
+
+test "leaning away from the wall lets him climb higher" {
+  yard = [floor(:wet_stone), wall()]
+  expect after(1.0, leaning(), Load { along: 3.3, lean: -0.9 }, yard).ladder == leaning().ladder
+}
+
+test "hanging off the end swings the ladder right over, round a foot that doesn't creep" {
+  flat = standing(point(-1.0, 0.0))
+  swung = after(4.0, flat, Load { along: 0.25, lean: 0.9 }, [floor(:wood)])
+  expect swung.ladder.foot == flat.ladder.foot
+  expect swung.ladder.head.point().x.is_near(5.0, 0.001)
+
+  // From the second rung he hasn't the leverage.
+  expect after(1.0, flat, Load { along: 0.7, lean: 0.9 }, [floor(:wood)]).ladder == flat.ladder
+}
+
+test "a bridge shares the weight between its ends, and needs no grip" {
+  banks = [block(-2.0, 0.1, -5.0, 0.0, :ice), block(4.9, 7.0, -5.0, 0.0, :ice)]
+  flat = standing(point(1.0, 0.0))
+  expect after(1.0, flat, Load { along: 1.0, lean: 0.0 }, banks).ladder == flat.ladder
+}
+
+// The ladder's 8 kg are 0.5 m short of the rail, so 72 kg balance them 0.056 m past it.
+test "the ladder tips over a rail once the weight has passed it" {
+  rail = Solid([point(2.9, -1.0), point(3.1, -1.0), point(3.0, 0.0)], :railing)
+  yard = [block(-2.0, 0.5, -5.0, 0.0, :wood), rail]
+  flat = standing(point(1.0, 0.0))
+  expect after(1.0, flat, Load { along: 3.04, lean: 0.0 }, yard).ladder == flat.ladder
+  expect after(1.0, flat, Load { along: 3.08, lean: 0.0 }, yard).ladder.foot.point().y > 0.1
+}
+
+// Slate's grip is 0.25.
+test "a ladder slides down a roof only if the slope is more than its grip" {
+  slope = each(0.24, 0.26)
+  roof = Solid([point(-20.0, 20.0 * slope), point(-20.0, -9.0), point(20.0, -20.0 * slope)], :slate)
+  load = Load { along: 2.5, lean: 0.0 }
+  settled = after(0.5, standing(point(1.0, -slope)), load, [roof])
+  travel = after(2.0, settled, load, [roof]).ladder.foot.point().x - settled.ladder.foot.point().x
+  expect if slope < 0.25 { travel == 0.0 } else { travel > 0.1 }
+}
+
+test "a ladder that's dropped from a height lands on a thin rail, and not through it" {
+  rail = Solid([point(2.49, -40.0), point(2.51, -40.0), point(2.5, -30.0)], :railing)
+  landed = after(3.5, standing(point(1.0, 0.0)), Load { along: 2.5, lean: 0.0 }, [rail])
+  expect landed.ladder.at(2.5).y.is_near(-30.0 + 0.07, 0.005)
+}
