@@ -8,6 +8,10 @@ pub const length = 5.0
 // names when the ladder turns over.
 pub type End = foot | head
 
+pub fn End.other(self) -> End {
+  if self == :foot { :head } else { :foot }
+}
+
 // The two ends of the ladder's center line.
 pub type Ladder { pub readonly foot: Spot, pub readonly head: Spot }
   // It's five meters long, give or take the two microns that rounding its ends can cost.

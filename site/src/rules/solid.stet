@@ -63,6 +63,20 @@ pub fn Solid.approach(self, place: Point) -> Approach {
   nearest
 }
 
+// How far a place is from the nearest solid whose surface `counts`, or `within` if none is nearer.
+pub fn clearance(place: Point, solids: [Solid], within: F64, counts: fn(Surface) -> Bool) -> F64 {
+  (left, right) = (Spot.nearest(place - within).x, Spot.nearest(place + within).x)
+
+  var least = within
+  for solid in solids {
+    if counts(solid.surface) and solid.overlaps(left, right) {
+      least = min(least, solid.approach(place).distance)
+    }
+  }
+
+  least
+}
+
 test "a place is measured from the nearest side or corner" {
   crate = block(0.0, 2.0, 0.0, 1.0, :wood)
   expect crate.approach(point(1.0, 1.5)) == Approach { distance: 0.5, outward: point(0.0, 1.0) }

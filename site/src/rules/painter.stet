@@ -1,0 +1,103 @@
+// The painter, whose weight is the only control.
+import ./ladder { End, Ladder }
+import ./motion { Load, tick_seconds }
+import ./solid { Solid }
+import ./space { Point, point }
+
+pub type Control = up | down | left | right
+
+// The controls that the player is holding.
+pub data Held { up: Bool = false, down: Bool = false, left: Bool = false, right: Bool = false }
+
+pub fn Held.of(controls: [Control]) -> Held {
+  Held {
+    up: controls.has(:up),
+    down: controls.has(:down),
+    left: controls.has(:left),
+    right: controls.has(:right),
+  }
+}
+
+// In meters, and meters a second.
+pub const first_rung = 0.25
+pub const last_rung = ladder.length - first_rung
+pub const longest_lean = 0.9
+const climbing_speed = 2.4
+const leaning_speed = 2.7
+const shoulder_height = 1.0
+const elbow_room = 0.2
+
+// He has touched the ground if his boots are nearer to it than the first of these, and he won't
+// climb down nearer than the second.
+const touching_height = 0.11
+const daring_height = 0.18
+
+// A ladder that rises less than this for each meter of its length counts as level.
+const level_rise = 0.2
+
+// A climb keeps going toward the same end for as long as its key is held, even if the ladder tips.
+pub data Climb { is_up: Bool, toward: End }
+
+// `along` is in meters from the foot, and `lean` in meters to the right of his boots.
+pub data Painter { along: F64, lean: F64 = 0.0, climb: Climb? = none }
+
+pub fn Painter.load(self) -> Load { Load { along: @along, lean: @lean } }
+
+pub fn Painter.boots(self, on: Ladder) -> Point { on.at(@along) }
+
+pub fn Painter.shoulders(self, on: Ladder) -> Point { @boots(on) + point(@lean, shoulder_height) }
+
+pub fn Painter.touches_ground(self, on: Ladder, solids: [Solid]) -> Bool {
+  height_above_ground(@boots(on), solids) < touching_height
+}
+
+// The end that "up" leads to. On a level ladder that's the right-hand one, which is the way on.
+pub fn upper_end(of: Ladder) -> End {
+  direction = of.direction()
+  rise = if direction.y.abs() < level_rise { direction.x } else { direction.y }
+  if rise > 0.0 { :head } else { :foot }
+}
+
+// The painter one tick later.
+pub fn Painter.next(self, held: Held, on: Ladder, solids: [Solid]) -> Painter {
+  climb = @climb_for(held, on)
+  along = if climb is some(it) { @step_toward(it.toward, on, solids) } else { @along }
+  Painter { along, lean: @lean_for(held, on, solids), climb }
+}
+
+fn Painter.climb_for(self, held: Held, on: Ladder) -> Climb? {
+  if held.up == held.down { return none }
+  if @climb is some(climb) and climb.is_up == held.up { return climb }
+
+  Climb { is_up: held.up, toward: if held.up { upper_end(on) } else { upper_end(on).other() } }
+}
+
+fn Painter.step_toward(self, end: End, on: Ladder, solids: [Solid]) -> F64 {
+  along = toward(@along, if end == :head { last_rung } else { first_rung }, climbing_speed)
+  height = height_above_ground(on.at(along), solids)
+  refuses = height < daring_height and height < height_above_ground(@boots(on), solids)
+  if refuses { @along } else { along }
+}
+
+fn Painter.lean_for(self, held: Held, on: Ladder, solids: [Solid]) -> F64 {
+  wanted =
+    (if held.right { longest_lean } else { 0.0 }) - (if held.left { longest_lean } else { 0.0 })
+  lean = toward(@lean, wanted, leaning_speed)
+  if lean.abs() < @lean.abs() or Painter { ..self, lean }.has_room(on, solids) { return lean }
+
+  // He can't lean into a wall, and one that the ladder carries him into straightens him up.
+  if @has_room(on, solids) { @lean } else { toward(@lean, 0.0, leaning_speed) }
+}
+
+fn Painter.has_room(self, on: Ladder, solids: [Solid]) -> Bool {
+  @lean == 0.0 or solid.clearance(@shoulders(on), solids, elbow_room, _ => true) >= elbow_room
+}
+
+fn height_above_ground(place: Point, solids: [Solid]) -> F64 {
+  solid.clearance(place, solids, daring_height, surface => surface.is_ground)
+}
+
+// Where something gets to in a tick, on its way to a goal.
+fn toward(from: F64, goal: F64, speed: F64) -> F64 {
+  goal.clamp(from - speed * tick_seconds, from + speed * tick_seconds)
+}
