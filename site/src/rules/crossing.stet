@@ -1,0 +1,110 @@
+// One attempt at a street, with its checkpoints and retries.
+import ./motion { Motion }
+import ./painter { Held, Painter }
+import ./street { Street, water_level }
+
+// Everything that decides what happens next.
+pub data Pose { motion: Motion, painter: Painter }
+
+// Nothing moves while he's `ready`, which lasts until a control is held.
+pub type Stage = ready | moving | grounded | soaked | finished
+
+// `painted` has the index of each sign that he has painted. The latest one set the checkpoint.
+pub type Crossing {
+  pub readonly pose: Pose,
+  pub readonly checkpoint: Pose,
+  pub readonly stage: Stage = :ready,
+  pub readonly painted: List<Size> = [],
+  pub readonly ticks: Int = 0,
+  pub readonly retries: Int = 0,
+}
+  // Until the player acts, he's in just the pose that was saved.
+  claim if @stage == :ready { identical(@pose, @checkpoint) }
+
+pub fn Crossing.new(street: Street) -> Crossing {
+  painter = Painter { along: street.start_along }
+
+  // One tick finds the forces on the ladder, for the gauge to show.
+  pose = Pose {
+    painter,
+    motion: Motion { ladder: street.start }.next(painter.load(), street.solids),
+  }
+
+  Crossing { pose, checkpoint: pose }
+}
+
+pub fn Crossing.has_fallen(self) -> Bool { @stage is :grounded | :soaked }
+
+pub fn Crossing.can_retry(self) -> Bool { @stage is not :ready | :finished }
+
+pub fn Crossing.tick(edit self, street: Street, held: Held) {
+  spec before = old @pose.motion.ladder
+  claim motion.slips_fairly(before, @pose.motion)
+  claim motion.moves_cleanly(before, @pose.motion.ladder, street.solids)
+
+  // The checkpoint changes just when a sign is painted, to the pose that he painted it from.
+  claim if @painted.size > old @painted.size {
+    identical(@checkpoint, @pose)
+  } else {
+    identical(@checkpoint, old @checkpoint)
+  }
+
+  // So that a retry never drops him straight back into a fall.
+  claim if @painted.size > old @painted.size { @checkpoint.motion.is_still() and not @has_fallen() }
+
+  if @stage == :ready and held != Held {} {
+    @stage = :moving
+
+    // A climb that was under way at the checkpoint doesn't steer the new press.
+    @pose.painter.climb = none
+  }
+
+  if @stage != :moving { return }
+
+  painter = @pose.painter.next(held, @pose.motion.ladder, street.solids)
+  @pose = Pose { painter, motion: @pose.motion.next(painter.load(), street.solids) }
+  @ticks += 1
+
+  if painter.touches_ground(@pose.motion.ladder, street.solids) {
+    @stage = :grounded
+  } else if painter.boots(@pose.motion.ladder).y < water_level {
+    @stage = :soaked
+  } else if @sign_to_paint(street) is some(index) {
+    @painted.push(index)
+    @checkpoint = @pose
+    if index == street.signs.size - 1 { @stage = :finished }
+  }
+}
+
+// He needs a steady ladder to letter a sign.
+fn Crossing.sign_to_paint(self, street: Street) -> Size? {
+  if not @pose.motion.is_still() { return none }
+
+  shoulders = @pose.painter.shoulders(@pose.motion.ladder)
+  for index, sign in street.signs {
+    if sign.is_in_reach(shoulders) and not @painted.has(index) { return index }
+  }
+
+  none
+}
+
+// Goes back to the checkpoint. The clock keeps the time that was lost.
+pub fn Crossing.retry(edit self) {
+  claim if old @stage != :finished { identical(@pose, old @checkpoint) and @stage == :ready }
+  claim identical(@checkpoint, old @checkpoint) and @painted == old @painted
+
+  if not @can_retry() { return }
+  @pose = @checkpoint
+  @stage = :ready
+  @retries += 1
+}
+
+// The sign that he's making for: the first blank one that he hasn't left behind.
+pub fn Crossing.next_sign(self, street: Street) -> Size {
+  x = @pose.painter.boots(@pose.motion.ladder).x
+  for index, sign in street.signs {
+    if not @painted.has(index) and x < sign.place.x + 3.0 { return index }
+  }
+
+  street.signs.size - 1
+}
