@@ -37,10 +37,10 @@ pub fn footing_of(end: End, supports: [Support], seconds: F64) -> Footing? {
 }
 
 test "the percentage is the share of the grip that's in use" {
-  on_wood = Footing { surface: :wood, pressure: 400.0, sideways: 0.0 }
-  expect on_wood.percent() == 0
-  expect Footing { ..on_wood, sideways: 100.0 }.percent() == 25
-  expect Footing { ..on_wood, sideways: 400.0 }.percent() == 99
-  expect Footing { ..on_wood, sideways: 400.1 }.percent() == 100
-  expect Footing { ..on_wood, surface: :slate, sideways: 50.0 }.percent() == 50
+  on_slate = Footing { surface: :slate, pressure: 400.0, sideways: 0.0 }
+  expect on_slate.percent() == 0
+  expect Footing { ..on_slate, sideways: 25.0 }.percent() == 25
+  expect Footing { ..on_slate, sideways: 100.0 }.percent() == 99
+  expect Footing { ..on_slate, sideways: 100.1 }.percent() == 100
+  expect Footing { ..on_slate, surface: :railing, sideways: 400.0 }.percent() == 50
 }

@@ -2,6 +2,7 @@
 //
 // The amounts here are impulses: a force, times the length of a tick.
 import ./contact { Contact }
+import ./ladder
 import ./space { Point }
 
 // The ladder and its load as one rigid body. `center` is their center of mass, in meters from the
@@ -10,6 +11,13 @@ pub data Body { mass: F64, inertia: F64, center: F64, direction: Point, velocity
 
 pub fn Body.velocity_at(self, along: F64) -> Point {
   @velocity + @direction.perpendicular() * (@spin * (along - @center))
+}
+
+// In meters a second. Anything slower is only the solver's rounding.
+const least_speed = 0.00002
+
+pub fn Body.is_at_rest(self) -> Bool {
+  @velocity.length() + @spin.abs() * ladder.length < least_speed
 }
 
 fn Body.leverage(self, along: F64, way: Point) -> F64 { @direction.cross(way) * (along - @center) }
@@ -54,7 +62,51 @@ pub fn support(edit body: Body, contacts: [Contact], seconds: F64) -> List<Suppo
     }
   }
 
-  supports.filter(each => each.pressure > 0.0)
+  supports.retain(each => each.pressure > 0.0)
+  if body.is_at_rest() { share_friction(edit supports, body.direction) }
+  supports
+}
+
+// Two contacts can squeeze or stretch the ladder between them without moving it. This does so until
+// they're equally close to slipping, since a ladder at rest goes only when both of them give.
+fn share_friction(edit supports: List<Support>, direction: Point) {
+  for second in 0..supports.size {
+    for first in 0..second {
+      var a = supports[first], b = supports[second]
+      if a.grip() == 0.0 or b.grip() == 0.0 { continue }
+
+      var squeeze = direction * (a.pressure + b.pressure)
+      for _ in 0..20 {
+        for way in [squeeze, -squeeze] {
+          (new_a, new_b) = (a.plus(way), b.plus(-way))
+          if max(new_a.strain(), new_b.strain()) < max(a.strain(), b.strain()) {
+            a = new_a
+            b = new_b
+          }
+        }
+
+        squeeze = squeeze / 2.0
+      }
+
+      supports[first] = a
+      supports[second] = b
+    }
+  }
+}
+
+fn Support.plus(self, impulse: Point) -> Support {
+  friction = @friction + impulse.dot(@contact.outward.perpendicular())
+  Support {
+    ..self,
+    pressure: @pressure + impulse.dot(@contact.outward),
+    friction,
+    needed: friction,
+  }
+}
+
+// The share of its grip that a contact is using.
+fn Support.strain(self) -> F64 {
+  if @pressure > 0.0 { @friction.abs() / @grip() } else { F64.infinity() }
 }
 
 // This and `rub` correct one contact's impulse, given the others, and return how much it changed.

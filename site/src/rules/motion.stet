@@ -22,9 +22,6 @@ const load_mass = 72.0
 // How the load resists being turned, in kilograms times meters squared.
 const load_inertia = 12.0
 
-// In meters a second. Anything slower is only the solver's rounding.
-const least_speed = 0.00002
-
 // The painter's weight. It rides `along` meters from the foot, and hangs `lean` meters to the right
 // of that rung.
 pub data Load { along: F64, lean: F64 }
@@ -112,7 +109,7 @@ fn Motion.body(self, load: Load, is_supported: Bool) -> Body {
 fn Motion.destination(self, body: Body, supports: [Support]) -> Ladder? {
   claim if result is some(moved) { slips_fairly(@ladder, Motion { ..self, ladder: moved }) }
 
-  if body.velocity.length() + body.spin.abs() * ladder.length < least_speed { return none }
+  if body.is_at_rest() { return none }
 
   direction = body.direction + body.direction.perpendicular() * (body.spin * tick_seconds)
   match (holds(@foot), holds(@head)) {

@@ -82,6 +82,13 @@ test "a ladder slides down a roof only if the slope is more than its grip" {
   expect if slope < 0.25 { travel == 0.0 } else { travel > 0.1 }
 }
 
+test "ends that share a slope are equally close to slipping, wherever he sits" {
+  roof = Solid([point(-20.0, 4.1), point(-20.0, -9.0), point(20.0, -4.1)], :slate)
+  settled =
+    after(1.0, standing(point(1.0, -0.205)), Load { along: each(0.5, 4.0), lean: 0.0 }, [roof])
+  expect settled.foot?.percent() is some(81..=82) and settled.head?.percent() is some(81..=82)
+}
+
 test "a ladder that's dropped from a height lands on a thin rail, and not through it" {
   rail = Solid([point(2.49, -40.0), point(2.51, -40.0), point(2.5, -30.0)], :railing)
   landed = after(3.5, standing(point(1.0, 0.0)), Load { along: 2.5, lean: 0.0 }, [rail])

@@ -7,8 +7,8 @@ pub table Surface | label: Str    | grip: F64 | is_ground: Bool {
   cobbles         | "Cobbles"     | 0.9       | true
   wet_stone       | "Wet stone"   | 0.3       | true
   ice             | "Ice"         | 0.08      | true
-  wood            | "Wood"        | 1.0       | false
-  brick           | "Brick"       | 1.1       | false
+  wood            | "Wood"        | 1.3       | false
+  brick           | "Brick"       | 1.4       | false
   railing         | "Railing"     | 2.0       | false
   tiles           | "Tiles"       | 1.2       | false
   slate           | "Slate"       | 0.25      | false
