@@ -4,14 +4,14 @@ import ./solid { Solid, Surface }
 import ./space { Point }
 
 // How far the ladder's rails and shoes stand off from its center line, in meters.
-pub const radius = 0.07
+pub const radius = 0.14
 
 // A gap that's narrower than this counts as touching.
 const touching_gap = 0.002
 
 // This is further than any part of the ladder moves in a tick.
 const lookahead = 0.15
-const lookahead_microns = 250_000
+const lookahead_microns = 300_000
 
 // An end finds no grip on a side whose outward direction has less than this much up in it.
 const least_footing = 0.2

@@ -9,11 +9,11 @@ fn yard() -> Street {
   Street {
     solids: [block(-30.0, 11.0, -3.0, 0.0, :cobbles), block(-0.5, 11.0, 0.0, 0.5, :wood)],
     signs: [
-      Sign { place: point(4.0, 3.0), words: "Near", hint: "" },
+      Sign { place: point(4.0, 3.07), words: "Near", hint: "" },
       Sign { place: point(-3.0, 9.0), words: "Too high", hint: "" },
       Sign { place: point(9.0, 3.0), words: "Last", hint: "" },
     ],
-    start: Ladder.through(point(0.0, 0.57), 0.0, point(1.0, 0.0)) else panic("no direction"),
+    start: Ladder.through(point(0.0, 0.64), 0.0, point(1.0, 0.0)) else panic("no direction"),
     start_along: 1.0,
   }
 }
@@ -75,7 +75,7 @@ test "the last sign finishes the street, even if another was missed, and then no
 }
 
 test "falling flat on the cobbles grounds him" {
-  start = Ladder.through(point(-10.0, 0.07), 0.0, point(0.0, 1.0)) else panic("no direction")
+  start = Ladder.through(point(-10.0, 0.14), 0.0, point(0.0, 1.0)) else panic("no direction")
   street = Street { ..yard(), start }
   var crossing = Crossing(street)
   play(edit crossing, street, "left 3")

@@ -13,7 +13,7 @@ pub const tick_seconds = 1.0 / F64(ticks_a_second)
 // Gravity is gentler than the Earth's, and the air is thicker, which gives a player time to react.
 pub const gravity = 7.0
 const steady_drag = 30.0
-const swinging_drag = 130.0
+const swinging_drag = 90.0
 
 // In kilograms.
 const ladder_mass = 8.0

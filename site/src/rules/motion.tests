@@ -4,7 +4,7 @@ fn floor(surface: Surface) -> Solid { block(-50.0, 50.0, -5.0, 0.0, surface) }
 
 // A ladder at rest, with its foot on a floor at the origin.
 fn standing(direction: Point) -> Motion {
-  Motion { ladder: Ladder.through(point(0.0, 0.07), 0.0, direction) else panic("no direction") }
+  Motion { ladder: Ladder.through(point(0.0, 0.14), 0.0, direction) else panic("no direction") }
 }
 
 fn after(seconds: F64, start: Motion, load: Load, solids: [Solid]) -> Motion {
@@ -15,7 +15,7 @@ fn after(seconds: F64, start: Motion, load: Load, solids: [Solid]) -> Motion {
 
 // The ladder's foot is 3 m from this wall, and its head is 4 m up it.
 fn leaning() -> Motion { standing(point(3.0, 4.0)) }
-fn wall() -> Solid { block(3.07, 6.0, 0.0, 9.0, :brick) }
+fn wall() -> Solid { block(3.14, 6.0, 0.0, 9.0, :brick) }
 
 // The textbook's answer for that ladder, from the turning forces about its foot.
 fn sideways_force(load: Load) -> F64 {
@@ -92,5 +92,5 @@ test "ends that share a slope are equally close to slipping, wherever he sits" {
 test "a ladder that's dropped from a height lands on a thin rail, and not through it" {
   rail = Solid([point(2.49, -40.0), point(2.51, -40.0), point(2.5, -30.0)], :railing)
   landed = after(3.5, standing(point(1.0, 0.0)), Load { along: 2.5, lean: 0.0 }, [rail])
-  expect landed.ladder.at(2.5).y.is_near(-30.0 + 0.07, 0.005)
+  expect landed.ladder.at(2.5).y.is_near(-30.0 + 0.14, 0.005)
 }

@@ -1,4 +1,5 @@
 // The painter, whose weight is the only control.
+import ./contact
 import ./ladder { End, Ladder }
 import ./motion { Load, tick_seconds }
 import ./solid { Solid }
@@ -29,8 +30,8 @@ const elbow_room = 0.2
 
 // He has touched the ground if his boots are nearer to it than the first of these, and he won't
 // climb down nearer than the second.
-const touching_height = 0.11
-const daring_height = 0.18
+const touching_height = contact.radius + 0.04
+const daring_height = contact.radius + 0.11
 
 // A ladder that rises less than this for each meter of its length counts as level.
 const level_rise = 0.2

@@ -1,7 +1,7 @@
 import ./solid { block }
 
 fn ladder_along(direction: Point) -> Ladder {
-  Ladder.through(point(0.0, 0.07), 0.0, direction) else panic("it has a direction")
+  Ladder.through(point(0.0, 0.14), 0.0, direction) else panic("it has a direction")
 }
 
 fn after(ticks: Int, start: Painter, held: Held, on: Ladder, solids: [Solid]) -> Painter {
@@ -44,7 +44,7 @@ test "opposite controls cancel, and he straightens up when they're let go" {
     == Painter { along: 2.0 }
 }
 
-// This ladder rises 0.28 for each meter, so his boots are 0.18 m up when he's 0.39 m along it.
+// This ladder rises 0.28 for each meter, so his boots are 0.25 m up when he's 0.39 m along it.
 test "he refuses to climb down to the ground, but not to a crate" {
   on = ladder_along(point(24.0, 7.0))
   street = [block(-9.0, 9.0, -1.0, 0.0, :cobbles)]
