@@ -1,0 +1,46 @@
+// A street as it's designed and drawn. The rules see only its solids and signs.
+import ../rules/contact
+import ../rules/ladder { Ladder }
+import ../rules/solid { Solid, Surface }
+import ../rules/space { point }
+import ../rules/street { Sign, Street }
+
+pub table Kind | surface: Surface {
+  cobbles      | :cobbles
+  house        | :brick
+  crates       | :wood
+  stall        | :wood
+  railing      | :railing
+}
+
+// A prop is drawn from its solid's own corners, so what you see is what the ladder meets.
+pub data Prop { kind: Kind, solid: Solid }
+
+pub fn box(kind: Kind, left: F64, right: F64, bottom: F64, top: F64) -> Prop {
+  Prop { kind, solid: solid.block(left, right, bottom, top, kind.surface) }
+}
+
+// The ground goes down further than the camera ever looks.
+pub fn ground(kind: Kind, left: F64, right: F64) -> Prop { box(kind, left, right, -30.0, 0.0) }
+
+// A sign, and a `route` that gets there from the one before.
+pub data Job { x: F64, y: F64, words: Text, hint: Text, route: Text }
+
+pub data Place { name: Text, props: List<Prop>, jobs: List<Job>, start: Ladder, start_along: F64 }
+
+pub fn Place.street(self) -> Street {
+  Street {
+    solids: @props.map(prop => prop.solid),
+    signs: @jobs.map(job => Sign { place: point(job.x, job.y), words: job.words, hint: job.hint }),
+    start: @start,
+    start_along: @start_along,
+  }
+}
+
+// A ladder with its foot on a floor at (x, y), and its head against a wall that's to the left.
+pub fn leaning_back(x: F64, y: F64, wall: F64) -> Ladder {
+  run = wall + contact.radius - x
+  rise = (ladder.length * ladder.length - run * run).sqrt()
+  Ladder.through(point(x, y + contact.radius), 0.0, point(run, rise))
+    else panic("the wall is too far")
+}
