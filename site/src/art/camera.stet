@@ -1,0 +1,28 @@
+// The part of the street that's sure to be in view. A window of another shape shows more round it.
+import ../rules/crossing { Pose }
+import ../rules/space { Point, point }
+import ./plot
+
+// In meters.
+pub data Camera { center: Point, size: Point }
+
+// It keeps the whole of a swing in view, and looks a little way up the street.
+pub fn Camera.following(pose: Pose) -> Camera {
+  (boots, middle) = (pose.painter.boots(pose.motion.ladder), pose.motion.ladder.at(2.5))
+  Camera { center: boots.mix(middle, 0.3) + point(1.0, 1.2), size: point(12.0, 12.0) }
+}
+
+// It closes most of the distance in a second, and lands exactly, so that the page can go idle.
+pub fn Camera.eased_toward(self, goal: Camera, seconds: F64) -> Camera {
+  if (goal.center - @center).length() + (goal.size - @size).length() < 0.01 { return goal }
+
+  share = 1.0 - (-3.0 * seconds).exp()
+  Camera { center: @center.mix(goal.center, share), size: @size.mix(goal.size, share) }
+}
+
+pub fn Camera.view_box(self) -> Text {
+  corner = @center + point(-@size.x, @size.y) / 2.0
+  "{plot.pair(corner)} {plot.cm(@size.x)} {plot.cm(@size.y)}"
+}
+
+expect Camera { center: point(1.0, 2.0), size: point(8.0, 6.0) }.view_box() == "-300 -500 800 600"

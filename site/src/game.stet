@@ -1,0 +1,43 @@
+// The state of play, and the loop that moves it on.
+import ./art/camera { Camera }
+import ./controls
+import ./rules/crossing { Crossing }
+import ./rules/motion
+import ./rules/painter { Held }
+import ./town/town
+
+pub live place = town.places[0]
+pub live street = @place.street()
+
+pub var crossing = Crossing(town.places[0].street())
+pub var camera = Camera.following(@crossing.pose)
+
+live wanted_camera = Camera.following(@crossing.pose)
+
+live is_moving =
+  @crossing.stage == :moving or (@crossing.stage == :ready and controls.held != Held {})
+
+// A hidden tab gets no frames, so a long gap counts as a short one.
+const longest_frame_seconds = 0.1
+
+// The rules go in ticks of one length, whatever the screen's rate, so the same moves always give
+// the same result.
+task play {
+  run while @is_moving or @camera != @wanted_camera
+
+  var last_frame = await Window.next_frame()
+  var unspent = 0.0
+  loop {
+    now = await Window.next_frame()
+    seconds = min((now - last_frame) / 1000.0, longest_frame_seconds)
+    last_frame = now
+
+    unspent += seconds
+    while unspent >= motion.tick_seconds {
+      @crossing.tick(@street, controls.held)
+      unspent -= motion.tick_seconds
+    }
+
+    @camera = @camera.eased_toward(@wanted_camera, seconds)
+  }
+}
