@@ -5,12 +5,25 @@
 :root {
   --ink: #2b2433;
   --paper: #fff7e6;
-  --paint: #e2452c;
   --foot: #2f7de1;
   --head: #e2452c;
   --font-heading: "Rockwell", "Bookman Old Style", Georgia, "DejaVu Serif", serif;
 }
 
-.game { position: fixed; inset: 0; overflow: hidden; color: var(--ink); background: #fbe9c8; }
+.game { position: fixed; inset: 0; overflow: hidden; color: var(--ink); background: var(--sky); }
 .scene { position: absolute; inset: 0; width: 100%; height: 100%; max-width: none; }
-.prop { fill: #b98a62; stroke: var(--ink); stroke-width: 4; }
+
+/* Each street has its own weather, and its own paint. */
+.morning {
+  --sky: linear-gradient(#a9dbe0, #fdf0cf 62%);
+  --sun: #fff6c9;
+  --cloud: #ffffffb0;
+  --skyline: #d9dcd0;
+  --haze: #fdf0d8;
+  --haze-share: 48%;
+  --far-pane: #46506e;
+  --brick: #bf5f48;
+  --pane: #3e566e;
+  --board: #8f2b25;
+  --paint: #e2452c;
+}

@@ -3,7 +3,11 @@ import ./art/scene { Scene }
 import ./controls
 
 view Page() {
-  <main class="game" on.keydown={controls.press_key(event)} on.keyup={controls.release_key(event)}>
+  <main
+    class="game morning"
+    on.keydown={controls.press_key(event)}
+    on.keyup={controls.release_key(event)}
+  >
     <Scene/>
   </main>
 }

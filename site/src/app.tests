@@ -37,3 +37,18 @@ test "leaving the tab lets go of the keys" {
   wait(3s)
   expect drawn_ends(tab).1.x < 0.0 and tab.count(css(".strap")) == 0
 }
+
+test "a sign is lettered when he climbs to it, and the next one is pointed out" {
+  tab = open_tab("/")
+  expect tab.texts(css(".sign.next")) == ["Apples"] and tab.count(css(".sign.painted")) == 0
+  hold(tab, "right", 2s)
+  hold(tab, "up", 1.4s)
+  wait(1s)
+  expect tab.texts(css(".sign.painted")) == ["Apples"]
+  expect tab.texts(css(".sign.next")) == ["Bakery"]
+}
+
+test "a prop's outline is that of its solid" {
+  tab = open_tab("/")
+  expect tab.attribute(css(".railing .edge"), "d") == "M1250 0L1270 0L1270 -155L1250 -155Z"
+}

@@ -12,6 +12,9 @@ pub live street = @place.street()
 pub var crossing = Crossing(town.places[0].street())
 pub var camera = Camera.following(@crossing.pose)
 
+pub live painted = @crossing.painted
+pub live next_sign = @crossing.next_sign(@street)
+
 live wanted_camera = Camera.following(@crossing.pose)
 
 live is_moving =

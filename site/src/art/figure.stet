@@ -24,7 +24,7 @@ pub data Figure {
 pub fn Figure.new(man: Painter, on: Ladder) -> Figure {
   // He hangs with his hips out, as a sailor does.
   sway = man.lean / painter.longest_lean
-  hips = man.boots(on) + point(0.56 * sway, 0.7 - 0.34 * sway * sway)
+  hips = man.boots(on) + point(0.6 * sway, 0.73 - 0.25 * sway * sway)
   spine = point(0.95 * sway, 1.0).normalize_or_zero()
   shoulders = hips + spine * back_length
 

@@ -1,16 +1,22 @@
 // The picture of the street, from back to front.
 import ../game
+import ./backdrop { Distance, Fronts }
+import ./fronts
 import ./ladder_art { LadderArt }
 import ./painter_art { PainterArt }
-import ./plot
+import ./prop_art { PropArt, Textures }
+import ./sign_art { SignArt }
 
 pub view Scene() {
   live pose = game.crossing.pose
+  live row = fronts.fronts(game.street.signs, u64(game.place.name.size))
 
   <svg class="scene" viewBox={game.camera.view_box()} role="img" aria-label={game.place.name}>
-    for i, prop in game.place.props key i {
-      <path class="prop" d="{plot.line(prop.solid.corners.map(corner => corner.point()))}Z"/>
-    }
+    <Textures/>
+    <Distance camera_x={game.camera.center.x}/>
+    <Fronts row={@row} signs={game.street.signs}/>
+    <Signs/>
+    for i, prop in game.place.props key i { <PropArt prop={prop}/> }
     <g class="player">
       <LadderArt pose={@pose.motion.ladder}/>
       <PainterArt
@@ -20,4 +26,11 @@ pub view Scene() {
       />
     </g>
   </svg>
+}
+
+view Signs() {
+  for i, sign in game.street.signs key i {
+    is_painted = game.painted.has(i)
+    <SignArt sign={sign} is_painted={is_painted} is_next={i == game.next_sign and not is_painted}/>
+  }
 }

@@ -1,0 +1,32 @@
+.prop { stroke-linejoin: round; }
+.texture { fill: none; }
+.edge { fill: none; stroke: var(--ink); stroke-width: 5; }
+.coping, .curb, .pane, .counter, .awning, .fruit, .crate, .brass { stroke: var(--ink); stroke-width: 3; }
+
+.joint { fill: none; stroke: #2b243324; stroke-width: 2.5; }
+.stone { stroke: #ffffff12; stroke-width: 22; stroke-linecap: round; }
+
+.cobbles .body { fill: #574a55; }
+.cobbles .texture { fill: url(#cobbles); }
+.curb { fill: #a39390; }
+
+.house .body { fill: var(--brick); }
+.house .texture { fill: url(#bricks); }
+.coping { fill: #f1dfc0; }
+.pane { fill: var(--pane); }
+.glazing { fill: none; stroke: #f1dfc0; stroke-width: 5; }
+
+.stall .body { fill: #4a3238; }
+.counter { fill: #b9783f; }
+.awning { fill: #2e8b6f; }
+.awning.other { fill: var(--paper); }
+.fruit { fill: #e8603a; }
+.fruit.other { fill: #b5c94a; }
+
+.crate { fill: #d39a55; }
+.panel { fill: #b0763c; stroke-width: 2; }
+.brace { stroke: #d39a55; stroke-width: 13; }
+
+.railing .body { fill: #24584c; }
+.brass { fill: #f0bd4a; }
+.receding { fill: none; stroke: #24584c66; stroke-width: 6; }

@@ -1,0 +1,116 @@
+// The solid things. They have dark outlines and strong colors, which the backdrop never has.
+import ../town/place { Prop }
+import ./plot
+
+// A prop's bounding box, in centimeters.
+pub data Bounds { left: F64, top: F64, width: F64, height: F64 }
+
+fn bounds_of(prop: Prop) -> Bounds {
+  xs = prop.solid.corners.map(corner => plot.x(corner.point()))
+  ys = prop.solid.corners.map(corner => plot.y(corner.point()))
+  (left, top) = (xs.min() else 0.0, ys.min() else 0.0)
+  Bounds { left, top, width: (xs.max() else 0.0) - left, height: (ys.max() else 0.0) - top }
+}
+
+pub view PropArt(prop: Prop) {
+  live outline = plot.line(prop.solid.corners.map(corner => corner.point())) + "Z"
+  live bounds = bounds_of(prop)
+
+  <g class="prop {prop.kind.name}">
+    <path class="body" d={@outline}/>
+    <path class="texture" d={@outline}/>
+    <g transform="translate({@bounds.left} {@bounds.top})">
+      match prop.kind {
+        :house => <House width={@bounds.width} height={@bounds.height}/>
+        :stall => <Stall width={@bounds.width} height={@bounds.height}/>
+        :crates => <Crates width={@bounds.width} height={@bounds.height}/>
+        :railing => <Railing width={@bounds.width} height={@bounds.height}/>
+        :cobbles => <rect class="curb" width={@bounds.width} height="22"/>
+      }
+    </g>
+    <path class="edge" d={@outline}/>
+  </g>
+}
+
+// The middles of as many equal parts of a length as come nearest to `size`.
+pub fn middles(length: F64, size: F64) -> List<F64> {
+  count = (length / size).round().to_int_clamped(1, 200)
+  List.filled_by(count, i => ((F64(i) + 0.5) * length / F64(count)).round())
+}
+
+expect middles(310.0, 100.0) == [52.0, 155.0, 258.0]
+
+view House(width: F64, height: F64) {
+  <rect class="coping" width={width} height="26"/>
+  for row, y in middles(height - 20.0, 290.0) key row {
+    for column, x in middles(width, 230.0) key column {
+      <g transform="translate({x} {y + 10.0})">
+        <path class="pane" d="M-42 62v-92a42 34 0 0 1 84 0v92z"/>
+        <path class="glazing" d="M0 -64v126M-42 -18h84"/>
+        <rect class="coping" x="-54" y="62" width="108" height="13"/>
+      </g>
+    }
+  }
+}
+
+view Stall(width: F64, height: F64) {
+  live stripes = middles(width, 40.0)
+  live stripe = width / F64(@stripes.size)
+
+  for i, x in middles(width - 30.0, 24.0) key i {
+    <circle class="fruit" class.other={i / 4 % 2 == 1} cx={x + 15.0} cy={height - 42.0} r="13"/>
+  }
+  <rect class="counter" y={height - 40.0} width={width} height="40"/>
+  for i, x in @stripes key i {
+    <path
+      class="awning"
+      class.other={i % 2 == 1}
+      d="M{x - @stripe / 2.0} 0v30a{@stripe / 2.0} 17 0 0 0 {@stripe} 0v-30z"
+    />
+  }
+}
+
+view Crates(width: F64, height: F64) {
+  live columns = middles(width, 110.0)
+  live rows = middles(height, 110.0)
+  live w = width / F64(@columns.size) / 2.0
+  live h = height / F64(@rows.size) / 2.0
+
+  for row, y in @rows key row {
+    for column, x in @columns key column {
+      <g class="crate" transform="translate({x} {y})">
+        <rect x={-@w} y={-@h} width={@w * 2.0} height={@h * 2.0}/>
+        <rect
+          class="panel"
+          x={13.0 - @w}
+          y={13.0 - @h}
+          width={@w * 2.0 - 26.0}
+          height={@h * 2.0 - 26.0}
+        />
+        <path class="brace" d="M{19.0 - @w} {@h - 19.0}L{@w - 19.0} {19.0 - @h}"/>
+      </g>
+    }
+  }
+}
+
+// The railing runs across the street, so its nearest post is solid and the rest recedes behind it.
+view Railing(width: F64, height: F64) {
+  <path
+    class="receding"
+    d="M{width} 14l96 {height * 0.3}V{height}M{width} {height - 26.0}l96 8m-72 20V22m24 {height * 0.075}V{height}m24 0V{14.0 + height * 0.225}"
+  />
+  <rect class="brass" width={width} height="18"/>
+  <rect class="brass" y={height - 34.0} width={width} height="8"/>
+}
+
+// The patterns that prop_art.css lays over the props.
+pub view Textures() {
+  <defs>
+    <pattern id="bricks" width="60" height="44" patternUnits="userSpaceOnUse">
+      <path class="joint" d="M0 1h60M0 23h60M15 1v22M45 23v22"/>
+    </pattern>
+    <pattern id="cobbles" width="64" height="60" patternUnits="userSpaceOnUse">
+      <path class="stone" d="M12 30h40M-20 60h40m24 0h40M-20 0h40m24 0h40"/>
+    </pattern>
+  </defs>
+}
