@@ -84,14 +84,17 @@ fn Painter.lean_for(self, held: Held, on: Ladder, solids: [Solid]) -> F64 {
   wanted =
     (if held.right { longest_lean } else { 0.0 }) - (if held.left { longest_lean } else { 0.0 })
   lean = toward(@lean, wanted, leaning_speed)
-  if lean.abs() < @lean.abs() or Painter { ..self, lean }.has_room(on, solids) { return lean }
+  if lean == 0.0 or lean.abs() < @lean.abs() { return lean }
+
+  (room, room_before) = (Painter { ..self, lean }.room(on, solids), @room(on, solids))
+  if room == elbow_room or room > room_before { return lean }
 
   // He can't lean into a wall, and one that the ladder carries him into straightens him up.
-  if @has_room(on, solids) { @lean } else { toward(@lean, 0.0, leaning_speed) }
+  if room_before == elbow_room { @lean } else { toward(@lean, 0.0, leaning_speed) }
 }
 
-fn Painter.has_room(self, on: Ladder, solids: [Solid]) -> Bool {
-  @lean == 0.0 or solid.clearance(@shoulders(on), solids, elbow_room, _ => true) >= elbow_room
+fn Painter.room(self, on: Ladder, solids: [Solid]) -> F64 {
+  solid.clearance(@shoulders(on), solids, elbow_room, _ => true)
 }
 
 fn height_above_ground(place: Point, solids: [Solid]) -> F64 {

@@ -67,3 +67,9 @@ test "he can't lean into a wall" {
   expect after(200, Painter { along: 2.0 }, Held { right: true }, on, wall).lean.is_near(0.5, 0.012)
   expect after(200, Painter { along: 2.0 }, Held { left: true }, on, wall).lean == -0.9
 }
+
+test "he can lean away from a wall that he's pressed against" {
+  on = ladder_along(point(0.0, 1.0))
+  wall = [block(0.15, 3.0, 0.0, 9.0, :brick)]
+  expect after(200, Painter { along: 2.0 }, Held { left: true }, on, wall).lean == -0.9
+}
