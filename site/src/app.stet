@@ -1,6 +1,8 @@
 // Travel by Ladder: the page, and its keys.
 import ./art/scene { Scene }
 import ./controls
+import ./game
+import ./panels/gauges { Gauges }
 
 view Page() {
   <main
@@ -9,5 +11,6 @@ view Page() {
     on.keyup={controls.release_key(event)}
   >
     <Scene/>
+    <footer class="dashboard"><Gauges motion={game.crossing.pose.motion}/></footer>
   </main>
 }

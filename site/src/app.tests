@@ -1,5 +1,5 @@
 import test_tabs { css, open_tab, wait }
-import ./helpers { drawn_ends, hold, is_near }
+import ./helpers { drawn_ends, hold, is_near, numbers }
 import ./rules/space { point }
 
 with test_tabs
@@ -51,4 +51,33 @@ test "a sign is lettered when he climbs to it, and the next one is pointed out" 
 test "a prop's outline is that of its solid" {
   tab = open_tab("/")
   expect tab.attribute(css(".railing .edge"), "d") == "M1250 0L1270 0L1270 -155L1250 -155Z"
+}
+
+// He's 0.4 of the way up a ladder whose head is 0.56 m to the left and 4.969 m up. So the wall
+// pushes with 7 * (8 * 0.28 + 72 * 0.224) / 4.969 = 25.9 N, and cobbles take 0.9 * 560 = 504 N.
+test "the gauge starts at the share of the grip that's worked out by hand" {
+  tab = open_tab("/")
+  expect tab.texts(css(".gauge strong")) == ["5%", "No grip"]
+  expect tab.texts(css(".gauge .surface")) == ["Cobbles", "Smooth wall"]
+  expect tab.attribute(css(".gauge.foot .needle"), "transform") == "rotate(9)"
+  expect tab.attribute(css(".ring.foot .used"), "stroke-dasharray") == "5 100"
+  expect tab.count(css(".ring.head")) == 0
+}
+
+// At the top rung it's 7 * (8 * 0.28 + 72 * 0.532) / 4.969 = 57.1 N.
+test "the gauge rises as he climbs, and an end in the air has no reading" {
+  tab = open_tab("/")
+  hold(tab, "up", 2s)
+  expect tab.texts(css(".gauge.foot strong")) == ["11%"]
+  expect tab.attribute(css(".gauge.foot svg"), "aria-valuenow") == "11"
+
+  hold(tab, "right", 1s)
+  expect tab.texts(css(".gauge.head strong, .gauge.head .surface")) == ["Free", "In the air"]
+}
+
+test "the up key is drawn on the side that it leads to" {
+  tab = open_tab("/")
+  hold(tab, "right", 2s)
+  wait(1s)
+  expect numbers(tab, ".key.up", "transform")[0] > numbers(tab, ".key:not(.up)", "transform")[0]
 }

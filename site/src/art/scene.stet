@@ -3,6 +3,7 @@ import ../game
 import ./backdrop { Distance, Fronts }
 import ./fronts
 import ./ladder_art { LadderArt }
+import ./marks { ClimbKeys, GripRings }
 import ./painter_art { PainterArt }
 import ./prop_art { PropArt, Textures }
 import ./sign_art { SignArt }
@@ -19,11 +20,13 @@ pub view Scene() {
     for i, prop in game.place.props key i { <PropArt prop={prop}/> }
     <g class="player">
       <LadderArt pose={@pose.motion.ladder}/>
+      <ClimbKeys pose={@pose}/>
       <PainterArt
         man={@pose.painter}
         on={@pose.motion.ladder}
         is_alarmed={game.crossing.has_fallen()}
       />
+      <GripRings motion={@pose.motion}/>
     </g>
   </svg>
 }

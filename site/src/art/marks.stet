@@ -1,0 +1,49 @@
+// Guides that are drawn on the ladder itself, where the player is already looking.
+import ../panels/gauges
+import ../rules/crossing { Pose }
+import ../rules/ladder { End }
+import ../rules/motion { Motion }
+import ../rules/painter
+import ./plot
+
+// A ring round each end that's on a surface, which closes as its grip is used up.
+pub view GripRings(motion: Motion) {
+  for end in End.all {
+    footing = gauges.gauged(motion.footing(end)) else continue
+    <g
+      class="ring {end.name} {gauges.strain(footing).name}"
+      transform="{plot.move_to(motion.ladder.end(end).point())} rotate(-90)"
+    >
+      <circle class="track" r="29"/>
+      <circle class="used" r="29" pathLength="100" stroke-dasharray="{footing.percent()} 100"/>
+    </g>
+  }
+}
+
+// Up and down are ambiguous on a level ladder, so these show where each would take him.
+pub view ClimbKeys(pose: Pose) {
+  live upper = painter.upper_end(pose.motion.ladder)
+
+  <g class="climb-keys" class.busy={pose.painter.climb is not none or pose.painter.lean != 0.0}>
+    for end in End.all {
+      along = key_position(pose, end) else continue
+      <g
+        class="key"
+        class.up={end == @upper}
+        transform={plot.move_to(pose.motion.ladder.at(along))}
+      >
+        <rect x="-17" y="-17" width="34" height="34" rx="8"/>
+        <path d={if end == @upper { "M0 9V-9m-7 7l7 -7l7 7" } else { "M0 -9V9m-7 -7l7 7l7 -7" }}/>
+      </g>
+    }
+  </g>
+}
+
+// How far along the ladder to draw the key for one end, so that it's clear of his body. It's none
+// if he's too near that end.
+fn key_position(pose: Pose, end: End) -> F64? {
+  way = if end == :head { 1.0 } else { -1.0 }
+  rise = max(pose.motion.ladder.direction().y * way, 0.0)
+  along = pose.painter.along + way * (0.7 + 1.4 * rise * rise * rise)
+  if 0.3 < along < ladder.length - 0.3 { along } else { none }
+}
