@@ -13,6 +13,10 @@
 .game { position: fixed; inset: 0; overflow: hidden; color: var(--ink); background: var(--sky); }
 .scene { position: absolute; inset: 0; width: 100%; height: 100%; max-width: none; }
 
+.game button { border: 2px solid var(--ink); border-radius: 0.6rem; font-weight: 600; min-height: 2.6rem; }
+.game button:not(.primary) { background: var(--paper); color: var(--ink); }
+.game button:not(.primary):enabled:hover { background: #ffe6ae; }
+
 /* Each street has its own weather, and its own paint. */
 .morning {
   --sky: linear-gradient(#a9dbe0, #fdf0cf 62%);

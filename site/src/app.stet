@@ -1,16 +1,34 @@
 // Travel by Ladder: the page, and its keys.
+import widgets/shortcuts { Command }
 import ./art/scene { Scene }
 import ./controls
 import ./game
+import ./panels/advice { Advice }
 import ./panels/gauges { Gauges }
+import ./panels/header { Header }
+
+type Shortcut = retry
+
+const commands: List<Command<Shortcut>> = [
+  Command { id: Shortcut.retry, label: "Retry", keys: "r" },
+]
 
 view Page() {
-  <main
-    class="game morning"
-    on.keydown={controls.press_key(event)}
-    on.keyup={controls.release_key(event)}
-  >
+  var listener = shortcuts.Listener()
+
+  fn press(event: KeyEvent) {
+    match @listener.press(event, commands) {
+      some(:retry) => game.retry()
+      none => controls.press_key(event)
+    }
+  }
+
+  <main class="game light morning" on.keydown={press(event)} on.keyup={controls.release_key(event)}>
     <Scene/>
-    <footer class="dashboard"><Gauges motion={game.crossing.pose.motion}/></footer>
+    <Header/>
+    <footer class="dashboard">
+      <Gauges motion={game.crossing.pose.motion}/>
+      <Advice/>
+    </footer>
   </main>
 }

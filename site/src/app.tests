@@ -1,4 +1,4 @@
-import test_tabs { css, open_tab, wait }
+import test_tabs { BrowserTab, css, open_tab, role, wait }
 import ./helpers { drawn_ends, hold, is_near, numbers }
 import ./rules/space { point }
 
@@ -80,4 +80,66 @@ test "the up key is drawn on the side that it leads to" {
   hold(tab, "right", 2s)
   wait(1s)
   expect numbers(tab, ".key.up", "transform")[0] > numbers(tab, ".key:not(.up)", "transform")[0]
+}
+
+test "the nameplate counts signs and seconds, and the hint moves on" {
+  tab = open_tab("/")
+  wait(5s)
+  expect tab.texts(css(".plate span")) == ["0 of 4 signs", "0:00"]
+  expect tab.has_text(role(:status), "until the ladder tips")
+  reach_first_sign(tab)
+  expect tab.texts(css(".plate span")) == ["1 of 4 signs", "0:04"]
+  expect tab.has_text(role(:status), "very last rung")
+}
+
+// He stops climbing before the ladder settles, so this ends in the pose that he paints from.
+fn reach_first_sign(tab: BrowserTab) {
+  hold(tab, "right", 2s)
+  hold(tab, "up", 1s)
+  wait(1.4s)
+}
+
+fn drawn_pose(tab: BrowserTab) -> List<Text?> {
+  [
+    tab.attribute(css(".player .ladder"), "transform"),
+    tab.attribute(css(".player .face"), "transform"),
+  ]
+}
+
+test "a retry, by its key or its button, draws just the pose in which he painted the last sign" {
+  tab = open_tab("/")
+  expect tab.is_disabled("Retry")
+  reach_first_sign(tab)
+  at_sign = drawn_pose(tab)
+  hold(tab, "right", 1.5s)
+  expect drawn_pose(tab) != at_sign
+  expect tab.attribute(css(".chalk"), "transform") == at_sign[0]
+
+  if each(true, false) { tab.press("r") } else { tab.click("Retry") }
+  expect drawn_pose(tab) == at_sign
+  wait(2s)
+  expect drawn_pose(tab) == at_sign and tab.texts(css(".sign.painted")) == ["Apples"]
+}
+
+test "a key that's still down at a retry doesn't set him off until it's pressed again" {
+  tab = open_tab("/")
+  start = drawn_pose(tab)
+  tab.key_down("right")
+  wait(1s)
+  tab.press("r")
+  tab.key_repeat("right")
+  wait(1s)
+  expect drawn_pose(tab) == start
+
+  tab.key_up("right")
+  hold(tab, "right", 1s)
+  expect drawn_pose(tab) != start
+}
+
+test "starting over wipes the signs and the clock" {
+  tab = open_tab("/")
+  start = drawn_pose(tab)
+  reach_first_sign(tab)
+  tab.click("Start over")
+  expect drawn_pose(tab) == start and tab.texts(css(".plate span")) == ["0 of 4 signs", "0:00"]
 }

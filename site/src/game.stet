@@ -20,6 +20,18 @@ live wanted_camera = Camera.following(@crossing.pose)
 live is_moving =
   @crossing.stage == :moving or (@crossing.stage == :ready and controls.held != Held {})
 
+// Whatever is still held from before would set him off again at once.
+pub fn retry() {
+  if not @crossing.can_retry() { return }
+  controls.let_go()
+  @crossing.retry()
+}
+
+pub fn start_over() {
+  controls.let_go()
+  @crossing = Crossing(@street)
+}
+
 // A hidden tab gets no frames, so a long gap counts as a short one.
 const longest_frame_seconds = 0.1
 

@@ -1,5 +1,6 @@
 // The part of the street that's sure to be in view. A window of another shape shows more round it.
 import ../rules/crossing { Pose }
+import ../rules/ladder
 import ../rules/space { Point, point }
 import ./plot
 
@@ -8,8 +9,10 @@ pub data Camera { center: Point, size: Point }
 
 // It keeps the whole of a swing in view, and looks a little way up the street.
 pub fn Camera.following(pose: Pose) -> Camera {
-  (boots, middle) = (pose.painter.boots(pose.motion.ladder), pose.motion.ladder.at(2.5))
-  Camera { center: boots.mix(middle, 0.3) + point(1.0, 1.2), size: point(12.0, 12.0) }
+  on = pose.motion.ladder
+  x = pose.painter.boots(on).mix(on.at(ladder.length / 2.0), 0.3).x
+  lowest = min(on.foot.point().y, on.head.point().y)
+  Camera { center: point(x + 1.5, lowest + 2.6), size: point(12.0, 12.0) }
 }
 
 // It closes most of the distance in a second, and lands exactly, so that the page can go idle.

@@ -8,3 +8,6 @@
 .busy { opacity: 0; transition-duration: 0.1s; }
 .key { fill: var(--paper); stroke: var(--ink); stroke-width: 3; }
 .key path { fill: none; stroke-linecap: round; stroke-linejoin: round; }
+
+.chalk { fill: none; stroke: #ffffffd0; stroke-width: 3; stroke-linecap: round; }
+.chalk rect { stroke-dasharray: 10 10; }

@@ -47,3 +47,13 @@ fn key_position(pose: Pose, end: End) -> F64? {
   along = pose.painter.along + way * (0.7 + 1.4 * rise * rise * rise)
   if 0.3 < along < ladder.length - 0.3 { along } else { none }
 }
+
+// A chalk line where the ladder lay at the checkpoint, with a cross where he stood.
+pub view Chalk(pose: Pose) {
+  live on = pose.motion.ladder
+
+  <g class="chalk" transform={plot.aim(@on.foot.point(), @on.direction())}>
+    <rect x="-14" y="-14" width={plot.cm(ladder.length) + 28.0} height="28" rx="14"/>
+    <path d="M{plot.cm(pose.painter.along) - 8.0} -8l16 16m0 -16l-16 16"/>
+  </g>
+}

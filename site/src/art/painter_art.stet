@@ -41,7 +41,7 @@ view Leg(joints: [Point]) {
 }
 
 view Head(at: Point, tilt: F64, is_alarmed: Bool) {
-  <g transform="{plot.move_to(at)} rotate({tilt.to_fixed(1)})">
+  <g class="face" transform="{plot.move_to(at)} rotate({tilt.to_fixed(1)})">
     <circle class="skin" r="18"/>
     <circle class="skin" cx="19" cy="1" r="5.5"/>
     if is_alarmed {

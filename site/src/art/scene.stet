@@ -3,7 +3,7 @@ import ../game
 import ./backdrop { Distance, Fronts }
 import ./fronts
 import ./ladder_art { LadderArt }
-import ./marks { ClimbKeys, GripRings }
+import ./marks { Chalk, ClimbKeys, GripRings }
 import ./painter_art { PainterArt }
 import ./prop_art { PropArt, Textures }
 import ./sign_art { SignArt }
@@ -18,6 +18,7 @@ pub view Scene() {
     <Fronts row={@row} signs={game.street.signs}/>
     <Signs/>
     for i, prop in game.place.props key i { <PropArt prop={prop}/> }
+    <Chalk pose={game.crossing.checkpoint}/>
     <g class="player">
       <LadderArt pose={@pose.motion.ladder}/>
       <ClimbKeys pose={@pose}/>

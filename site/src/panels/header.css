@@ -1,0 +1,35 @@
+.top {
+  position: absolute;
+  inset: 0 0 auto;
+  display: flex;
+  justify-content: space-between;
+  align-items: start;
+  gap: 0.5rem;
+  padding: 1rem;
+}
+
+/* An enamel street sign. */
+.plate {
+  padding: 0.6rem 1.2rem 0.7rem;
+  border-radius: 0.6rem;
+  background: #1f3f77;
+  color: white;
+  outline: 2px solid white;
+  outline-offset: -6px;
+  box-shadow: 0 3px 0 #0004;
+  white-space: nowrap;
+}
+
+h1 { margin: 0; font-size: clamp(1rem, 3.6vw, 1.5rem); line-height: 1.25; color: inherit; }
+p { display: flex; justify-content: space-between; gap: 1rem; margin: 0; font-size: 0.85rem; }
+[role="timer"] { font-variant-numeric: tabular-nums; }
+
+.tools { display: flex; flex-wrap: wrap; justify-content: end; gap: 0.4rem; }
+
+@media (width < 52rem) {
+  .top { padding: 0.5rem; }
+  .plate { padding-inline: 0.9rem; }
+  .tools { gap: 0.25rem; }
+  .tools button { padding-inline: 0.55rem; }
+  .tools span { position: absolute; clip-path: inset(50%); width: 1px; overflow: hidden; white-space: nowrap; }
+}

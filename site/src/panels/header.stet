@@ -1,0 +1,35 @@
+// The street's nameplate, with how it's going, and the buttons beside it.
+import icons { Icon }
+import ../game
+import ../rules/motion
+
+pub fn clock(ticks: Int) -> Text {
+  seconds = ticks / motion.ticks_a_second
+  "{seconds / 60}:{(seconds % 60).zero_pad(2)}"
+}
+
+expect clock(239) == "0:00" and clock(240 * 65) == "1:05"
+
+pub view Header() {
+  <header class="top">
+    <div class="plate">
+      <h1>{game.place.name}</h1>
+      <p>
+        <span class="progress">"{game.painted.size} of {game.street.signs.size} signs"</span>
+        <span role="timer">{clock(game.crossing.ticks)}</span>
+      </p>
+    </div>
+    <div class="tools">
+      <button
+        title="Go back to the last sign (R)"
+        disabled={not game.crossing.can_retry()}
+        on.click={game.retry()}
+      >
+        <Icon name={icons.undo_2}/><span>"Retry"</span>
+      </button>
+      <button title="Start this street again" on.click={game.start_over()}>
+        <Icon name={icons.skip_back}/><span>"Start over"</span>
+      </button>
+    </div>
+  </header>
+}
