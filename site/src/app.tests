@@ -143,3 +143,15 @@ test "starting over wipes the signs and the clock" {
   tab.click("Start over")
   expect drawn_pose(tab) == start and tab.texts(css(".plate span")) == ["0 of 4 signs", "0:00"]
 }
+
+// The can hangs 0.55 m from a hook that's 4.75 m from the foot, which barely moves as it tips.
+test "the drawn curve follows the can round the foot, and a retry wipes it off" {
+  tab = open_tab("/")
+  hold(tab, "right", 2s)
+  curve = numbers(tab, ".curve:first-child", "d").chunks(2).map(xy => point(xy[0], -xy[1]) / 100.0)
+  expect is_near(curve[0], point(-0.53, 4.31), 0.02) and curve.any(drop => drop.x > 4.0)
+  expect curve.all(drop => 4.15 < (drop - point(0.0, 0.14)).length() < 5.35)
+
+  tab.press("r")
+  expect tab.count(css(".curve")) == 0
+}

@@ -4,6 +4,7 @@ import ./backdrop { Distance, Fronts }
 import ./fronts
 import ./ladder_art { LadderArt }
 import ./marks { Chalk, ClimbKeys, GripRings }
+import ./paint { CanArt, TrailArt }
 import ./painter_art { PainterArt }
 import ./prop_art { PropArt, Textures }
 import ./sign_art { SignArt }
@@ -18,9 +19,11 @@ pub view Scene() {
     <Fronts row={@row} signs={game.street.signs}/>
     <Signs/>
     for i, prop in game.place.props key i { <PropArt prop={prop}/> }
+    <TrailArt paint={game.crossing.trail}/>
     <Chalk pose={game.crossing.checkpoint}/>
     <g class="player">
       <LadderArt pose={@pose.motion.ladder}/>
+      <CanArt tin={@pose.can} on={@pose.motion.ladder}/>
       <ClimbKeys pose={@pose}/>
       <PainterArt
         man={@pose.painter}
@@ -34,7 +37,7 @@ pub view Scene() {
 
 view Signs() {
   for i, sign in game.street.signs key i {
-    is_painted = game.painted.has(i)
+    is_painted = game.painted.has(Size(i))
     <SignArt sign={sign} is_painted={is_painted} is_next={i == game.next_sign and not is_painted}/>
   }
 }

@@ -1,10 +1,12 @@
 // One attempt at a street, with its checkpoints and retries.
+import ./can { Can }
 import ./motion { Motion }
 import ./painter { Held, Painter }
 import ./street { Street, water_level }
+import ./trail { Trail }
 
 // Everything that decides what happens next.
-pub data Pose { motion: Motion, painter: Painter }
+pub data Pose { motion: Motion, painter: Painter, can: Can }
 
 // Nothing moves while he's `ready`, which lasts until a control is held.
 pub type Stage = ready | moving | grounded | soaked | finished
@@ -13,6 +15,8 @@ pub type Stage = ready | moving | grounded | soaked | finished
 pub type Crossing {
   pub readonly pose: Pose,
   pub readonly checkpoint: Pose,
+  pub readonly trail: Trail = Trail {},
+  trail_at_checkpoint: Trail = Trail {},
   pub readonly stage: Stage = :ready,
   pub readonly painted: List<Size> = [],
   pub readonly ticks: Int = 0,
@@ -28,6 +32,7 @@ pub fn Crossing.new(street: Street) -> Crossing {
   pose = Pose {
     painter,
     motion: Motion { ladder: street.start }.next(painter.load(), street.solids),
+    can: Can.hanging_from(street.start),
   }
 
   Crossing { pose, checkpoint: pose }
@@ -62,7 +67,9 @@ pub fn Crossing.tick(edit self, street: Street, held: Held) {
   if @stage != :moving { return }
 
   painter = @pose.painter.next(held, @pose.motion.ladder, street.solids)
-  @pose = Pose { painter, motion: @pose.motion.next(painter.load(), street.solids) }
+  moved = @pose.motion.next(painter.load(), street.solids)
+  @pose = Pose { painter, motion: moved, can: @pose.can.next(moved.ladder, street.solids) }
+  @trail.drip(@pose.can.place)
   @ticks += 1
 
   if painter.touches_ground(@pose.motion.ladder, street.solids) {
@@ -72,6 +79,7 @@ pub fn Crossing.tick(edit self, street: Street, held: Held) {
   } else if @sign_to_paint(street) is some(index) {
     @painted.push(index)
     @checkpoint = @pose
+    @trail_at_checkpoint = @trail
     if index == street.signs.size - 1 { @stage = :finished }
   }
 }
@@ -88,13 +96,15 @@ fn Crossing.sign_to_paint(self, street: Street) -> Size? {
   none
 }
 
-// Goes back to the checkpoint. The clock keeps the time that was lost.
+// Goes back to the checkpoint, and wipes off the paint that has dripped since. The clock keeps the
+// time that was lost.
 pub fn Crossing.retry(edit self) {
   claim if old @stage != :finished { identical(@pose, old @checkpoint) and @stage == :ready }
   claim identical(@checkpoint, old @checkpoint) and @painted == old @painted
 
   if not @can_retry() { return }
   @pose = @checkpoint
+  @trail = @trail_at_checkpoint
   @stage = :ready
   @retries += 1
 }

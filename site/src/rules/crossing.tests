@@ -88,3 +88,14 @@ test "going off the quay soaks him" {
   play(edit crossing, street, "up 1.6, right 3, up 2, right 4, rest 3")
   expect crossing.stage == :soaked
 }
+
+test "a retry keeps the paint from before the checkpoint, and no more" {
+  var crossing = played("up 0.5, right 0.5, up 0.6")
+  before = copy crossing.trail_at_checkpoint
+  expect crossing.painted == [0] and not before.strokes.is_empty()
+
+  play(edit crossing, yard(), "down 2, left 2")
+  expect crossing.trail.length() > before.length() + 5.0
+  crossing.retry()
+  expect crossing.trail == before
+}
