@@ -29,5 +29,5 @@
   --brick: #bf5f48;
   --pane: #3e566e;
   --board: #8f2b25;
-  --paint: #e2452c;
+  --paint: #2b5fd9;
 }

@@ -4,6 +4,7 @@ import ./art/scene { Scene }
 import ./controls
 import ./game
 import ./panels/advice { Advice }
+import ./panels/finish { Finish }
 import ./panels/gauges { Gauges }
 import ./panels/header { Header }
 
@@ -26,9 +27,13 @@ view Page() {
   <main class="game light morning" on.keydown={press(event)} on.keyup={controls.release_key(event)}>
     <Scene/>
     <Header/>
-    <footer class="dashboard">
-      <Gauges motion={game.crossing.pose.motion}/>
-      <Advice/>
-    </footer>
+    if game.is_finished {
+      <Finish/>
+    } else {
+      <footer class="dashboard">
+        <Gauges motion={game.crossing.pose.motion}/>
+        <Advice/>
+      </footer>
+    }
   </main>
 }

@@ -1,5 +1,6 @@
 import test_tabs { BrowserTab, css, open_tab, role, wait }
-import ./helpers { drawn_ends, hold, is_near, numbers }
+import ./town/town
+import ./helpers { cross, drawn_curve, drawn_ends, hold, is_near, numbers }
 import ./rules/space { point }
 
 with test_tabs
@@ -148,10 +149,35 @@ test "starting over wipes the signs and the clock" {
 test "the drawn curve follows the can round the foot, and a retry wipes it off" {
   tab = open_tab("/")
   hold(tab, "right", 2s)
-  curve = numbers(tab, ".curve:first-child", "d").chunks(2).map(xy => point(xy[0], -xy[1]) / 100.0)
+  curve = drawn_curve(tab)
   expect is_near(curve[0], point(-0.53, 4.31), 0.02) and curve.any(drop => drop.x > 4.0)
   expect curve.all(drop => 4.15 < (drop - point(0.0, 0.14)).length() < 5.35)
 
   tab.press("r")
   expect tab.count(css(".curve")) == 0
+}
+
+test "a finished street is shown whole, with all of its paint and how it went" {
+  tab = open_tab("/")
+  tab.set_frame_rate(20)
+  hold(tab, "right", 2s)
+  tab.press("r")
+  cross(tab, town.places[0])
+  wait(4s)
+  expect tab.is_visible("Market Row, without touching the ground")
+
+  curve = drawn_curve(tab)
+  [left, top, width, height] = numbers(tab, ".scene", "viewBox") else panic("an odd view box")
+  expect curve[0].x < 0.0 and curve[curve.size - 1].x > 27.0
+  expect curve.all(it => left < it.x * 100.0 < left + width and top < -it.y * 100.0 < top + height)
+
+  // The route takes 33.7 s, less the last 0.4 s of its climb, and the false start took 2 s.
+  var meters = 0.0
+  for i in 1..curve.size { meters += (curve[i] - curve[i - 1]).length() }
+  expect tab.texts(css(".finish dd")) == ["0:35", "4 of 4", "1", "{meters.to_fixed(0)} m"]
+
+  tab.press("r")
+  expect tab.is_visible("Cross it again")
+  tab.click("Cross it again")
+  expect tab.count(css(".curve")) == 0 and not tab.is_visible("Cross it again")
 }

@@ -14,8 +14,13 @@ pub var camera = Camera.following(@crossing.pose)
 
 pub live painted = @crossing.painted
 pub live next_sign = @crossing.next_sign(@street)
+pub live is_finished = @crossing.stage == :finished
 
-live wanted_camera = Camera.following(@crossing.pose)
+live wanted_camera = if @is_finished {
+  Camera.surveying(@street, @crossing.trail)
+} else {
+  Camera.following(@crossing.pose)
+}
 
 live is_moving =
   @crossing.stage == :moving or (@crossing.stage == :ready and controls.held != Held {})

@@ -1,11 +1,34 @@
 // Ways for page tests to play, and to read the picture back.
 import test_tabs { BrowserTab, css, wait }
+import ./rules/motion
+import ./rules/route
 import ./rules/space { Point, point }
+import ./town/place { Place }
 
 pub fn hold(tab: BrowserTab, key: Str, time: Duration) {
   tab.key_down(key)
   wait(time)
   tab.key_up(key)
+}
+
+// Holds the keys that a route names, for as long as it says.
+pub fn follow(tab: BrowserTab, moves: Str) {
+  for press in route.presses(moves) {
+    held = press.held
+    keys = [
+      ("up", held.up),
+      ("down", held.down),
+      ("left", held.left),
+      ("right", held.right),
+    ].filter(((_, is_held)) => is_held)
+    for (key, _) in keys { tab.key_down(key) }
+    wait(1s * press.ticks / motion.ticks_a_second)
+    for (key, _) in keys { tab.key_up(key) }
+  }
+}
+
+pub fn cross(tab: BrowserTab, place: Place) {
+  for job in place.jobs { follow(tab, job.route) }
 }
 
 // All the numbers in an attribute, such as a transform or a path.
@@ -21,6 +44,17 @@ pub fn drawn_ends(tab: BrowserTab) -> (Point, Point) {
   length = numbers(tab, ".player .shoe.head", "cx")[0] / 100.0
   foot = point(x, -y) / 100.0
   (foot, foot + point(degrees.to_radians().cos(), -degrees.to_radians().sin()) * length)
+}
+
+// Every point of the paint trail in the street, in meters with y up.
+pub fn drawn_curve(tab: BrowserTab) -> List<Point> {
+  var curve = List<Point>()
+  for stroke in 1..=tab.count(css(".scene .curve")) {
+    path = numbers(tab, ".scene .trail g:nth-child({stroke}) .curve", "d")
+    curve.append(path.chunks(2).map(xy => point(xy[0], -xy[1]) / 100.0))
+  }
+
+  curve
 }
 
 pub fn is_near(a: Point, b: Point, meters: F64) -> Bool { (a - b).length() <= meters }

@@ -2,6 +2,8 @@
 import ../rules/crossing { Pose }
 import ../rules/ladder
 import ../rules/space { Point, point }
+import ../rules/street { Street }
+import ../rules/trail { Trail }
 import ./plot
 
 // In meters.
@@ -13,6 +15,23 @@ pub fn Camera.following(pose: Pose) -> Camera {
   x = pose.painter.boots(on).mix(on.at(ladder.length / 2.0), 0.3).x
   lowest = min(on.foot.point().y, on.head.point().y)
   Camera { center: point(x + 1.5, lowest + 2.6), size: point(12.0, 12.0) }
+}
+
+// It steps back to take in the whole street and all of its paint, with room below for a card.
+pub fn Camera.surveying(street: Street, paint: Trail) -> Camera {
+  var low = street.start.foot.point(), high = street.start.foot.point()
+  drops = paint.strokes.flat_map(stroke => stroke.map(drop => drop.point()))
+  for place in drops + street.signs.map(sign => sign.place) {
+    low = low.min(place)
+    high = high.max(place)
+  }
+
+  low = point(low.x - 3.0, min(low.y, 0.0) - 5.0)
+  high += point(3.0, 3.0)
+
+  // A long, low street is given more sky, since there's nothing to see underground.
+  high.y = max(high.y, low.y + (high.x - low.x) * 0.5)
+  Camera { center: low.mix(high, 0.5), size: high - low }
 }
 
 // It closes most of the distance in a second, and lands exactly, so that the page can go idle.

@@ -18,9 +18,12 @@ pub view CanArt(tin: Can, on: Ladder) {
   </g>
 }
 
-pub view TrailArt(paint: Trail) {
-  <g class="trail">
-    for i, drops in paint.strokes key i { <Stroke drops={drops}/> }
+// When it `is_on_show`, the line is drawn bolder, and painted over again from start to end.
+pub view TrailArt(paint: Trail, is_on_show: Bool) {
+  <g class="trail" class.on-show={is_on_show} style.--strokes={paint.strokes.size}>
+    for i, drops in paint.strokes key i {
+      <g style.--order={i}><Stroke drops={drops}/></g>
+    }
   </g>
 }
 
@@ -29,9 +32,9 @@ pub view TrailArt(paint: Trail) {
 view Stroke(drops: [Drop]) {
   live line = plot.line(drops.map(drop => drop.point()))
 
-  <path class="curve" d={@line}/>
-  <path d={@line} transform="translate(3 -3)"/>
-  <path d={@line} transform="translate(-3 3)"/>
+  <path class="curve" d={@line} pathLength="1"/>
+  <path class="nib left" d={@line} pathLength="1"/>
+  <path class="nib right" d={@line} pathLength="1"/>
   <path class="runs" d={runs(drops)}/>
 }
 

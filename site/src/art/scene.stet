@@ -17,10 +17,10 @@ pub view Scene() {
     <Textures/>
     <Distance camera_x={game.camera.center.x}/>
     <Fronts row={@row} signs={game.street.signs}/>
-    <Signs/>
     for i, prop in game.place.props key i { <PropArt prop={prop}/> }
-    <TrailArt paint={game.crossing.trail}/>
-    <Chalk pose={game.crossing.checkpoint}/>
+    <TrailArt paint={game.crossing.trail} is_on_show={game.is_finished}/>
+    <Signs/>
+    if not game.is_finished { <Chalk pose={game.crossing.checkpoint}/> }
     <g class="player">
       <LadderArt pose={@pose.motion.ladder}/>
       <CanArt tin={@pose.can} on={@pose.motion.ladder}/>

@@ -11,7 +11,7 @@ const cord_length = 0.55
 const radius = 0.17
 
 // The share of its speed that it loses in a second, in the air and while it's being dragged.
-const air_drag = 0.9
+const air_drag = 2.4
 const scraping_drag = 12.0
 
 pub data Can { place: Point, velocity: Point = point(0.0, 0.0) }

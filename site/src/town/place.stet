@@ -21,7 +21,7 @@ pub fn box(kind: Kind, left: F64, right: F64, bottom: F64, top: F64) -> Prop {
 }
 
 // The ground goes down further than the camera ever looks.
-pub fn ground(kind: Kind, left: F64, right: F64) -> Prop { box(kind, left, right, -30.0, 0.0) }
+pub fn ground(kind: Kind, left: F64, right: F64) -> Prop { box(kind, left, right, -99.0, 0.0) }
 
 // A sign, and a `route` that gets there from the one before.
 pub data Job { x: F64, y: F64, words: Text, hint: Text, route: Text }

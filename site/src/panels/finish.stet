@@ -1,0 +1,20 @@
+// The card that's shown under a finished street.
+import ../game
+import ./header { clock }
+
+pub view Finish() {
+  live done = game.crossing
+
+  <section class="finish" aria-labelledby="finish-title">
+    <h2 id="finish-title" role="status">"{game.place.name}, without touching the ground"</h2>
+    <dl>
+      <div><dt>"Time"</dt><dd>{clock(@done.ticks)}</dd></div>
+      <div><dt>"Signs"</dt><dd>"{@done.painted.size} of {game.street.signs.size}"</dd></div>
+      <div><dt>"Retries"</dt><dd>"{@done.retries}"</dd></div>
+      <div><dt>"Paint trail"</dt><dd>"{@done.trail.length().to_fixed(0)} m"</dd></div>
+    </dl>
+    <div class="choices">
+      <button on.click={game.start_over()}>"Cross it again"</button>
+    </div>
+  </section>
+}
