@@ -31,3 +31,29 @@
   --board: #8f2b25;
   --paint: #2b5fd9;
 }
+
+.rain {
+  --sky: linear-gradient(#73899f, #c9d5d8 62%);
+  --sun: transparent;
+  --cloud: #5f748bb0;
+  --skyline: #a3b3bf;
+  --haze: #a9bac6;
+  --haze-share: 62%;
+  --far-pane: #2d3b55;
+  --brick: #8e5653;
+  --pane: #f3cf7a;
+  --board: #17485c;
+  --paint: #ffd23f;
+}
+
+/* Rain and snow are a tile that slides down over the picture. */
+.sky-fall { position: absolute; inset: -320px 0 0; pointer-events: none; }
+.rain .sky-fall { --fall-time: 0.55s; background: url(./weather/rain.svg); }
+
+@media (prefers-reduced-motion: no-preference) {
+  .sky-fall { animation: fall var(--fall-time, 0s) linear infinite; }
+}
+
+@keyframes fall {
+  to { translate: 0 320px; }
+}

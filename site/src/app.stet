@@ -24,8 +24,13 @@ view Page() {
     }
   }
 
-  <main class="game light morning" on.keydown={press(event)} on.keyup={controls.release_key(event)}>
-    <Scene/>
+  <main
+    class="game light {game.place.weather.name}"
+    on.keydown={press(event)}
+    on.keyup={controls.release_key(event)}
+  >
+    <Scene key={game.place_index}/>
+    <div class="sky-fall"></div>
     <Header/>
     if game.is_finished {
       <Finish/>

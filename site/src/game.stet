@@ -6,7 +6,8 @@ import ./rules/motion
 import ./rules/painter { Held }
 import ./town/town
 
-pub live place = town.places[0]
+pub var place_index: Size = 0
+pub live place = town.places[@place_index]
 pub live street = @place.street()
 
 pub var crossing = Crossing(town.places[0].street())
@@ -35,6 +36,12 @@ pub fn retry() {
 pub fn start_over() {
   controls.let_go()
   @crossing = Crossing(@street)
+}
+
+pub fn go_to(index: Size) {
+  @place_index = index
+  start_over()
+  @camera = Camera.following(@crossing.pose)
 }
 
 // A hidden tab gets no frames, so a long gap counts as a short one.

@@ -7,11 +7,14 @@
 .stone { stroke: #ffffff12; stroke-width: 22; stroke-linecap: round; }
 
 .cobbles .body { fill: #574a55; }
-.cobbles .texture { fill: url(#cobbles); }
+.wet_stone .body { fill: #37465a; }
+.cobbles .texture, .wet_stone .texture { fill: url(#cobbles); }
 .curb { fill: #a39390; }
+.wet_stone .curb { fill: #7fa9c4; }
+.glint { stroke: #d9f1ff70; stroke-width: 5; stroke-linecap: round; stroke-dasharray: 130 40 25 380 70 260; }
 
-.house .body { fill: var(--brick); }
-.house .texture { fill: url(#bricks); }
+.house .body, .wall .body { fill: var(--brick); }
+.house .texture, .wall .texture { fill: url(#bricks); }
 .coping { fill: #f1dfc0; }
 .pane { fill: var(--pane); }
 .glazing { fill: none; stroke: #f1dfc0; stroke-width: 5; }
@@ -26,6 +29,11 @@
 .crate { fill: #d39a55; }
 .panel { fill: #b0763c; stroke-width: 2; }
 .brace { stroke: #d39a55; stroke-width: 13; }
+
+.barrels .body { fill: #4a3238; }
+.barrel { fill: #8894a0; stroke: var(--ink); stroke-width: 3; }
+.lid { fill: #c48a4e; stroke-width: 2; }
+.rack { fill: none; stroke: #b9783f; stroke-width: 10; }
 
 .railing .body { fill: #24584c; }
 .brass { fill: #f0bd4a; }

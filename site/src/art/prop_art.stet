@@ -25,7 +25,10 @@ pub view PropArt(prop: Prop) {
         :stall => <Stall width={@bounds.width} height={@bounds.height}/>
         :crates => <Crates width={@bounds.width} height={@bounds.height}/>
         :railing => <Railing width={@bounds.width} height={@bounds.height}/>
+        :barrels => <Barrels width={@bounds.width} height={@bounds.height}/>
+        :wall => <rect class="coping" width={@bounds.width} height="26"/>
         :cobbles => <rect class="curb" width={@bounds.width} height="22"/>
+        :wet_stone => <Sheen width={@bounds.width}/>
       }
     </g>
     <path class="edge" d={@outline}/>
@@ -91,6 +94,29 @@ view Crates(width: F64, height: F64) {
       </g>
     }
   }
+}
+
+// They lie on their sides in a rack.
+view Barrels(width: F64, height: F64) {
+  live columns = middles(width, 92.0)
+  live rows = middles(height, 92.0)
+  live radius = min(width / F64(@columns.size), height / F64(@rows.size)) / 2.0 - 5.0
+
+  for row, y in @rows key row {
+    for column, x in @columns key column {
+      <g class="barrel" transform="translate({x} {y}) scale({(@radius / 40.0).to_fixed(2)})">
+        <circle r="40"/>
+        <circle class="lid" r="30"/>
+        <path class="lid" d="M-11 -28v56M11 -28v56"/>
+      </g>
+    }
+  }
+  <path class="rack" d="M5 {height}V5H{width - 5.0}V{height}"/>
+}
+
+view Sheen(width: F64) {
+  <rect class="curb" width={width} height="22"/>
+  <path class="glint" d="M0 11h{width}M-140 62h{width}M-370 122h{width}"/>
 }
 
 // The railing runs across the street, so its nearest post is solid and the rest recedes behind it.

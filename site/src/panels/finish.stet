@@ -1,5 +1,6 @@
 // The card that's shown under a finished street.
 import ../game
+import ../town/town
 import ./header { clock }
 
 pub view Finish() {
@@ -15,6 +16,11 @@ pub view Finish() {
     </dl>
     <div class="choices">
       <button on.click={game.start_over()}>"Cross it again"</button>
+      if town.places.get(game.place_index + 1) is some(next) {
+        <button class="primary" autofocus on.click={game.go_to(game.place_index + 1)}>
+          "On to {next.name}"
+        </button>
+      }
     </div>
   </section>
 }

@@ -4,6 +4,7 @@ import ./place { Job, Place, box, ground, leaning_back }
 pub fn market_row() -> Place {
   Place {
     name: "Market Row",
+    weather: :morning,
     start: leaning_back(0.0, 0.0, wall: -0.7),
     start_along: 2.0,
     props: [

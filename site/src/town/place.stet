@@ -7,6 +7,9 @@ import ../rules/street { Sign, Street }
 
 pub table Kind | surface: Surface {
   cobbles      | :cobbles
+  wet_stone    | :wet_stone
+  wall         | :brick
+  barrels      | :wood
   house        | :brick
   crates       | :wood
   stall        | :wood
@@ -26,7 +29,17 @@ pub fn ground(kind: Kind, left: F64, right: F64) -> Prop { box(kind, left, right
 // A sign, and a `route` that gets there from the one before.
 pub data Job { x: F64, y: F64, words: Text, hint: Text, route: Text }
 
-pub data Place { name: Text, props: List<Prop>, jobs: List<Job>, start: Ladder, start_along: F64 }
+// style.css has the colors for each.
+pub type Weather = morning | rain
+
+pub data Place {
+  name: Text,
+  weather: Weather,
+  props: List<Prop>,
+  jobs: List<Job>,
+  start: Ladder,
+  start_along: F64,
+}
 
 pub fn Place.street(self) -> Street {
   Street {
