@@ -46,6 +46,20 @@
   --paint: #ffd23f;
 }
 
+.afternoon {
+  --sky: linear-gradient(#5fb3e4, #e4f4ef 62%);
+  --sun: #fffbe0;
+  --cloud: #ffffffe0;
+  --skyline: #b7d6df;
+  --haze: #f4f6ea;
+  --haze-share: 36%;
+  --far-pane: #2d4a6e;
+  --brick: #a9523f;
+  --pane: #3e566e;
+  --board: #1f5a46;
+  --paint: #e0308a;
+}
+
 /* Rain and snow are a tile that slides down over the picture. */
 .sky-fall { position: absolute; inset: -320px 0 0; pointer-events: none; }
 .rain .sky-fall { --fall-time: 0.55s; background: url(./weather/rain.svg); }

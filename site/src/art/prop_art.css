@@ -35,6 +35,18 @@
 .lid { fill: #c48a4e; stroke-width: 2; }
 .rack { fill: none; stroke: #b9783f; stroke-width: 10; }
 
+.barge .body { fill: #2d3b55; }
+.gunwale { fill: #d6503a; stroke: var(--ink); stroke-width: 3; }
+.porthole { fill: #bfe6ea; stroke: #f0bd4a; stroke-width: 5; }
+
+.jetty .body, .post .body { fill: #8a5c3a; }
+.jetty .texture { fill: url(#piles); }
+.cap { fill: #d39a55; stroke: var(--ink); stroke-width: 3; }
+
+.bridge .body { fill: #b9a58c; }
+.bridge .texture { fill: url(#bricks); }
+.arch { fill: #4a4350; stroke: #f1dfc0; stroke-width: 22; }
+
 .railing .body { fill: #24584c; }
 .brass { fill: #f0bd4a; }
 .receding { fill: none; stroke: #24584c66; stroke-width: 6; }

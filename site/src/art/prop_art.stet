@@ -26,6 +26,9 @@ pub view PropArt(prop: Prop) {
         :crates => <Crates width={@bounds.width} height={@bounds.height}/>
         :railing => <Railing width={@bounds.width} height={@bounds.height}/>
         :barrels => <Barrels width={@bounds.width} height={@bounds.height}/>
+        :barge => <Barge width={@bounds.width}/>
+        :jetty | :post => <rect class="cap" width={@bounds.width} height="24"/>
+        :bridge => <Bridge width={@bounds.width} height={@bounds.height}/>
         :wall => <rect class="coping" width={@bounds.width} height="26"/>
         :cobbles => <rect class="curb" width={@bounds.width} height="22"/>
         :wet_stone => <Sheen width={@bounds.width}/>
@@ -114,6 +117,20 @@ view Barrels(width: F64, height: F64) {
   <path class="rack" d="M5 {height}V5H{width - 5.0}V{height}"/>
 }
 
+view Barge(width: F64) {
+  <path class="gunwale" d="M0 0H{width}l-8 16H8z"/>
+  for i, x in middles(width - 80.0, 95.0) key i {
+    <circle class="porthole" cx={x + 40.0} cy="38" r="11"/>
+  }
+}
+
+view Bridge(width: F64, height: F64) {
+  <rect class="coping" width={width} height="26"/>
+  for i, x in middles(width, 370.0) key i {
+    <path class="arch" d="M{x - 135.0} {height}V230a135 140 0 0 1 270 0V{height}"/>
+  }
+}
+
 view Sheen(width: F64) {
   <rect class="curb" width={width} height="22"/>
   <path class="glint" d="M0 11h{width}M-140 62h{width}M-370 122h{width}"/>
@@ -137,6 +154,9 @@ pub view Textures() {
     </pattern>
     <pattern id="cobbles" width="64" height="60" patternUnits="userSpaceOnUse">
       <path class="stone" d="M12 30h40M-20 60h40m24 0h40M-20 0h40m24 0h40"/>
+    </pattern>
+    <pattern id="piles" width="30" height="100" patternUnits="userSpaceOnUse">
+      <path class="joint" d="M15 0v100M17 0v100"/>
     </pattern>
   </defs>
 }

@@ -8,6 +8,7 @@ import ./paint { CanArt, TrailArt }
 import ./painter_art { PainterArt }
 import ./prop_art { PropArt, Textures }
 import ./sign_art { SignArt }
+import ./water { Splash, Water }
 
 pub view Scene() {
   live pose = game.crossing.pose
@@ -32,6 +33,10 @@ pub view Scene() {
       />
       <GripRings motion={@pose.motion}/>
     </g>
+    if game.place.hazard is :canal(left, right) {
+      <Water left={left} right={right}/>
+      if game.crossing.stage == :soaked { <Splash at={@pose.painter.boots(@pose.motion.ladder)}/> }
+    }
   </svg>
 }
 

@@ -10,6 +10,10 @@ pub table Kind | surface: Surface {
   wet_stone    | :wet_stone
   wall         | :brick
   barrels      | :wood
+  barge        | :wood
+  jetty        | :wood
+  post         | :wood
+  bridge       | :brick
   house        | :brick
   crates       | :wood
   stall        | :wood
@@ -23,6 +27,11 @@ pub fn box(kind: Kind, left: F64, right: F64, bottom: F64, top: F64) -> Prop {
   Prop { kind, solid: solid.block(left, right, bottom, top, kind.surface) }
 }
 
+// The corners go counterclockwise.
+pub fn shape(kind: Kind, corners: [(F64, F64)]) -> Prop {
+  Prop { kind, solid: Solid(corners.map(((x, y)) => point(x, y)), kind.surface) }
+}
+
 // The ground goes down further than the camera ever looks.
 pub fn ground(kind: Kind, left: F64, right: F64) -> Prop { box(kind, left, right, -99.0, 0.0) }
 
@@ -30,11 +39,15 @@ pub fn ground(kind: Kind, left: F64, right: F64) -> Prop { box(kind, left, right
 pub data Job { x: F64, y: F64, words: Text, hint: Text, route: Text }
 
 // style.css has the colors for each.
-pub type Weather = morning | rain
+pub type Weather = morning | rain | afternoon
+
+// What there is to drop into, between the props.
+pub type Hazard = nothing | canal(left: F64, right: F64)
 
 pub data Place {
   name: Text,
   weather: Weather,
+  hazard: Hazard = :nothing,
   props: List<Prop>,
   jobs: List<Job>,
   start: Ladder,

@@ -29,3 +29,27 @@ test "every prop is convex, with its corners counterclockwise" {
     }
   }
 }
+
+// Plays the routes of a street's first `jobs`, and then some other moves.
+fn after(place: Place, jobs: Size, moves: Str) -> Crossing {
+  street = place.street()
+  var crossing = Crossing(street)
+  for text in place.jobs[..jobs].map(job => job.route) + [moves] {
+    for press in route.presses(text) {
+      for _ in 0..press.ticks { crossing.tick(street, press.held) }
+    }
+  }
+
+  crossing
+}
+
+test "on Fish Street, the high signs can't be reached without leaning" {
+  expect after(fish_street(), 0, "up 2, rest 2").painted.is_empty()
+  expect after(fish_street(), 3, "right 2.5, up 2, rest 0.5, right 1.8, up 2, rest 3").painted.size
+    == 3
+}
+
+test "on the canal, a fall from low down and a plain swing both end in the water" {
+  expect after(canal(), 0, "up 0.6, right 4").stage == :soaked
+  expect after(canal(), 3, "right 3, up 2, rest 3").stage == :soaked
+}
