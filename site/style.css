@@ -60,9 +60,38 @@
   --paint: #e0308a;
 }
 
+.dusk {
+  --sky: linear-gradient(#4b3f84, #d9718a 42%, #ffc07a 72%);
+  --sun: #ffe3a1;
+  --cloud: #ffc9b880;
+  --skyline: #b9708f;
+  --haze: #9a648f;
+  --haze-share: 68%;
+  --far-pane: #ffe08a;
+  --brick: #6e3a48;
+  --pane: #ffd473;
+  --board: #2c2656;
+  --paint: #4df0c8;
+}
+
+.snow {
+  --sky: linear-gradient(#0f1638, #34477f 65%);
+  --sun: #f1f3ff;
+  --cloud: #ffffff14;
+  --skyline: #283868;
+  --haze: #303f73;
+  --haze-share: 78%;
+  --far-pane: #ffe9a0;
+  --brick: #8a4a52;
+  --pane: #ffd473;
+  --board: #7c1f3a;
+  --paint: #ffb627;
+}
+
 /* Rain and snow are a tile that slides down over the picture. */
 .sky-fall { position: absolute; inset: -320px 0 0; pointer-events: none; }
 .rain .sky-fall { --fall-time: 0.55s; background: url(./weather/rain.svg); }
+.snow .sky-fall { --fall-time: 7s; background: url(./weather/snow.svg); }
 
 @media (prefers-reduced-motion: no-preference) {
   .sky-fall { animation: fall var(--fall-time, 0s) linear infinite; }

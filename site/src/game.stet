@@ -11,7 +11,7 @@ pub live place = town.places[@place_index]
 pub live street = @place.street()
 
 pub var crossing = Crossing(town.places[0].street())
-pub var camera = Camera.following(@crossing.pose)
+pub var camera = Camera.following(@crossing.pose, @street)
 
 pub live painted = @crossing.painted
 pub live next_sign = @crossing.next_sign(@street)
@@ -20,7 +20,7 @@ pub live is_finished = @crossing.stage == :finished
 live wanted_camera = if @is_finished {
   Camera.surveying(@street, @crossing.trail)
 } else {
-  Camera.following(@crossing.pose)
+  Camera.following(@crossing.pose, @street)
 }
 
 live is_moving =
@@ -41,7 +41,7 @@ pub fn start_over() {
 pub fn go_to(index: Size) {
   @place_index = index
   start_over()
-  @camera = Camera.following(@crossing.pose)
+  @camera = Camera.following(@crossing.pose, @street)
 }
 
 // A hidden tab gets no frames, so a long gap counts as a short one.

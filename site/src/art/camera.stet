@@ -10,10 +10,10 @@ import ./plot
 pub data Camera { center: Point, size: Point }
 
 // It keeps the whole of a swing in view, and looks a little way up the street.
-pub fn Camera.following(pose: Pose) -> Camera {
+pub fn Camera.following(pose: Pose, street: Street) -> Camera {
   on = pose.motion.ladder
   x = pose.painter.boots(on).mix(on.at(ladder.length / 2.0), 0.3).x
-  lowest = min(on.foot.point().y, on.head.point().y)
+  lowest = max(min(on.foot.point().y, on.head.point().y), street.lowest)
   Camera { center: point(x + 1.5, lowest + 2.6), size: point(12.0, 12.0) }
 }
 

@@ -47,6 +47,14 @@
 .bridge .texture { fill: url(#bricks); }
 .arch { fill: #4a4350; stroke: #f1dfc0; stroke-width: 22; }
 
+.tiles .body { fill: #d9713c; }
+.slate .body { fill: #5a7096; }
+.tiles .texture, .slate .texture { fill: url(#shingles); }
+.attic { fill: var(--pane); stroke: #f1dfc0; stroke-width: 10; }
+
+.ice .body { fill: #6fb3d9; }
+.rime { stroke: #e9fbff; stroke-width: 22; }
+
 .railing .body { fill: #24584c; }
 .brass { fill: #f0bd4a; }
 .receding { fill: none; stroke: #24584c66; stroke-width: 6; }

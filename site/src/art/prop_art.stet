@@ -29,6 +29,9 @@ pub view PropArt(prop: Prop) {
         :barge => <Barge width={@bounds.width}/>
         :jetty | :post => <rect class="cap" width={@bounds.width} height="24"/>
         :bridge => <Bridge width={@bounds.width} height={@bounds.height}/>
+        :tiles => <circle class="attic" cx={@bounds.width / 2.0} cy={@bounds.height * 0.6} r="36"/>
+        :slate => <path class="glint" d="M40 34L{@bounds.width - 90.0} {@bounds.height - 22.0}"/>
+        :ice => <Frost prop={prop} bounds={@bounds}/>
         :wall => <rect class="coping" width={@bounds.width} height="26"/>
         :cobbles => <rect class="curb" width={@bounds.width} height="22"/>
         :wet_stone => <Sheen width={@bounds.width}/>
@@ -131,6 +134,18 @@ view Bridge(width: F64, height: F64) {
   }
 }
 
+// Ice may slope, so its shine follows the top side, which is the third.
+view Frost(prop: Prop, bounds: Bounds) {
+  live top = prop.solid.side(2)
+  live line = plot.line([@top.0.point(), @top.1.point()])
+
+  <g transform="translate({-bounds.left} {-bounds.top})">
+    <path class="rime" d={@line} transform="translate(0 12)"/>
+    <path class="glint" d={@line} transform="translate(0 55)"/>
+    <path class="glint" d={@line} transform="translate(0 120)" stroke-dashoffset="400"/>
+  </g>
+}
+
 view Sheen(width: F64) {
   <rect class="curb" width={width} height="22"/>
   <path class="glint" d="M0 11h{width}M-140 62h{width}M-370 122h{width}"/>
@@ -157,6 +172,9 @@ pub view Textures() {
     </pattern>
     <pattern id="piles" width="30" height="100" patternUnits="userSpaceOnUse">
       <path class="joint" d="M15 0v100M17 0v100"/>
+    </pattern>
+    <pattern id="shingles" width="40" height="48" patternUnits="userSpaceOnUse">
+      <path class="joint" d="M0 0a20 22 0 0 0 40 0M-20 24a20 22 0 0 0 40 0a20 22 0 0 0 40 0"/>
     </pattern>
   </defs>
 }

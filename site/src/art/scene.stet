@@ -25,17 +25,17 @@ pub view Scene() {
     <g class="player">
       <LadderArt pose={@pose.motion.ladder}/>
       <CanArt tin={@pose.can} on={@pose.motion.ladder}/>
-      <ClimbKeys pose={@pose}/>
+      if game.crossing.is_in_play() { <ClimbKeys pose={@pose}/> }
       <PainterArt
         man={@pose.painter}
         on={@pose.motion.ladder}
         is_alarmed={game.crossing.has_fallen()}
       />
-      <GripRings motion={@pose.motion}/>
+      if game.crossing.is_in_play() { <GripRings motion={@pose.motion}/> }
     </g>
     if game.place.hazard is :canal(left, right) {
       <Water left={left} right={right}/>
-      if game.crossing.stage == :soaked { <Splash at={@pose.painter.boots(@pose.motion.ladder)}/> }
+      if game.crossing.stage == :dropped { <Splash at={@pose.painter.boots(@pose.motion.ladder)}/> }
     }
   </svg>
 }

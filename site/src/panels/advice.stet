@@ -9,7 +9,8 @@ pub view Advice() {
     <p role="status">
       match game.crossing.stage {
         :grounded => <strong>"He touched the ground!"</strong>
-        :soaked => <strong>"Into the canal!"</strong>
+        :dropped if game.place.hazard is :alleys(_) => <strong>"Down into the alley!"</strong>
+        :dropped => <strong>"Into the canal!"</strong>
         else => "{@sign.hint}"
       }
     </p>

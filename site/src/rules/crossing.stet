@@ -2,14 +2,14 @@
 import ./can { Can }
 import ./motion { Motion }
 import ./painter { Held, Painter }
-import ./street { Street, water_level }
+import ./street { Street }
 import ./trail { Trail }
 
 // Everything that decides what happens next.
 pub data Pose { motion: Motion, painter: Painter, can: Can }
 
 // Nothing moves while he's `ready`, which lasts until a control is held.
-pub type Stage = ready | moving | grounded | soaked | finished
+pub type Stage = ready | moving | grounded | dropped | finished
 
 // `painted` has the index of each sign that he has painted. The latest one set the checkpoint.
 pub type Crossing {
@@ -38,7 +38,9 @@ pub fn Crossing.new(street: Street) -> Crossing {
   Crossing { pose, checkpoint: pose }
 }
 
-pub fn Crossing.has_fallen(self) -> Bool { @stage is :grounded | :soaked }
+pub fn Crossing.is_in_play(self) -> Bool { @stage is :ready | :moving }
+
+pub fn Crossing.has_fallen(self) -> Bool { @stage is :grounded | :dropped }
 
 pub fn Crossing.can_retry(self) -> Bool { @stage is not :ready | :finished }
 
@@ -74,8 +76,8 @@ pub fn Crossing.tick(edit self, street: Street, held: Held) {
 
   if painter.touches_ground(@pose.motion.ladder, street.solids) {
     @stage = :grounded
-  } else if painter.boots(@pose.motion.ladder).y < water_level {
-    @stage = :soaked
+  } else if painter.boots(@pose.motion.ladder).y < street.lowest {
+    @stage = :dropped
   } else if @sign_to_paint(street) is some(index) {
     @painted.push(index)
     @checkpoint = @pose

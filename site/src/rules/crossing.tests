@@ -15,6 +15,7 @@ fn yard() -> Street {
     ],
     start: Ladder.through(point(0.0, 0.64), 0.0, point(1.0, 0.0)) else panic("no direction"),
     start_along: 1.0,
+    lowest: -0.9,
   }
 }
 
@@ -82,11 +83,11 @@ test "falling flat on the cobbles grounds him" {
   expect crossing.stage == :grounded
 }
 
-test "going off the quay soaks him" {
+test "going off the quay drops him" {
   street = Street { ..yard(), signs: [Sign { place: point(50.0, 0.0), words: "Far", hint: "" }] }
   var crossing = Crossing(street)
   play(edit crossing, street, "up 1.6, right 3, up 2, right 4, rest 3")
-  expect crossing.stage == :soaked
+  expect crossing.stage == :dropped
 }
 
 test "a retry keeps the paint from before the checkpoint, and no more" {

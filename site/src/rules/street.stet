@@ -3,9 +3,6 @@ import ./ladder { Ladder }
 import ./solid { Solid }
 import ./space { Point }
 
-// Whoever sinks below this height is in the canal.
-pub const water_level = -0.9
-
 // How far his brush reaches from his shoulders to the middle of a sign, in meters.
 const brush_reach = 1.75
 
@@ -16,5 +13,12 @@ pub fn Sign.is_in_reach(self, shoulders: Point) -> Bool {
   (@place - shoulders).length() <= brush_reach
 }
 
-// He starts `start_along` meters up the `start` ladder, and the last sign ends the street.
-pub data Street { solids: List<Solid>, signs: List<Sign>, start: Ladder, start_along: F64 }
+// He starts `start_along` meters up the `start` ladder, and the last sign ends the street. If his
+// boots sink below `lowest`, he has dropped where there's no way back.
+pub data Street {
+  solids: List<Solid>,
+  signs: List<Sign>,
+  start: Ladder,
+  start_along: F64,
+  lowest: F64,
+}

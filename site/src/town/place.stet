@@ -8,12 +8,15 @@ import ../rules/street { Sign, Street }
 pub table Kind | surface: Surface {
   cobbles      | :cobbles
   wet_stone    | :wet_stone
+  ice          | :ice
   wall         | :brick
   barrels      | :wood
   barge        | :wood
   jetty        | :wood
   post         | :wood
   bridge       | :brick
+  tiles        | :tiles
+  slate        | :slate
   house        | :brick
   crates       | :wood
   stall        | :wood
@@ -39,10 +42,10 @@ pub fn ground(kind: Kind, left: F64, right: F64) -> Prop { box(kind, left, right
 pub data Job { x: F64, y: F64, words: Text, hint: Text, route: Text }
 
 // style.css has the colors for each.
-pub type Weather = morning | rain | afternoon
+pub type Weather = morning | rain | afternoon | dusk | snow
 
-// What there is to drop into, between the props.
-pub type Hazard = nothing | canal(left: F64, right: F64)
+// What there is to drop into. He can't climb out of the alleys once he's below `lowest`.
+pub type Hazard = nothing | canal(left: F64, right: F64) | alleys(lowest: F64)
 
 pub data Place {
   name: Text,
@@ -54,10 +57,14 @@ pub data Place {
   start_along: F64,
 }
 
+// The height at which his boots are under the canal's water.
+const wet_feet = -0.9
+
 pub fn Place.street(self) -> Street {
   Street {
     solids: @props.map(prop => prop.solid),
     signs: @jobs.map(job => Sign { place: point(job.x, job.y), words: job.words, hint: job.hint }),
+    lowest: if @hazard is :alleys(lowest) { lowest } else { wet_feet },
     start: @start,
     start_along: @start_along,
   }

@@ -50,6 +50,18 @@ test "on Fish Street, the high signs can't be reached without leaning" {
 }
 
 test "on the canal, a fall from low down and a plain swing both end in the water" {
-  expect after(canal(), 0, "up 0.6, right 4").stage == :soaked
-  expect after(canal(), 3, "right 3, up 2, rest 3").stage == :soaked
+  expect after(canal(), 0, "up 0.6, right 4").stage == :dropped
+  expect after(canal(), 3, "right 3, up 2, rest 3").stage == :dropped
+}
+
+test "on the rooftops, riding the slate at either end of the ladder ends in the alley" {
+  expect after(
+    rooftops(),
+    2,
+    each("right 2.4, up 2, rest 6", "right 2.4, up 2, rest 1, up 2, rest 6"),
+  ).stage == :dropped
+}
+
+test "at the fair, a plain swing down the icy hill ends on the ground" {
+  expect after(frost_fair(), 3, "right 2.9, down 2, right 5").stage == :grounded
 }
