@@ -1,5 +1,6 @@
 // Travel by Ladder: the page, and its keys.
 import widgets/shortcuts { Command }
+import ./panels/town_map { TownMap }
 import ./art/scene { Scene }
 import ./controls
 import ./game
@@ -8,10 +9,11 @@ import ./panels/finish { Finish }
 import ./panels/gauges { Gauges }
 import ./panels/header { Header }
 
-type Shortcut = retry
+type Shortcut = retry | map
 
 const commands: List<Command<Shortcut>> = [
   Command { id: Shortcut.retry, label: "Retry", keys: "r" },
+  Command { id: Shortcut.map, label: "Town", keys: "m" },
 ]
 
 view Page() {
@@ -20,6 +22,7 @@ view Page() {
   fn press(event: KeyEvent) {
     match @listener.press(event, commands) {
       some(:retry) => game.retry()
+      some(:map) => game.show_map(true)
       none => controls.press_key(event)
     }
   }
@@ -40,5 +43,6 @@ view Page() {
         <Advice/>
       </footer>
     }
+    if game.is_map_open { <TownMap on.close={game.show_map(false)}/> }
   </main>
 }

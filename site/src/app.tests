@@ -1,6 +1,6 @@
 import test_tabs { BrowserTab, css, open_tab, role, wait }
 import ./town/town
-import ./helpers { cross, follow, drawn_curve, drawn_ends, hold, is_near, numbers }
+import ./helpers { cross, follow, drawn_curve, drawn_ends, hold, is_near, numbers, open_street }
 import ./rules/space { point }
 
 with test_tabs
@@ -182,19 +182,10 @@ test "a finished street is shown whole, with all of its paint and how it went" {
   expect tab.count(css(".curve")) == 0 and not tab.is_visible("Cross it again")
 }
 
-fn open_fish_street() -> BrowserTab {
-  tab = open_tab("/")
-  tab.set_frame_rate(20)
-  cross(tab, town.places[0])
-  tab.press("enter")
-  expect tab.texts(css(".plate h1, .plate span")) == ["Fish Street", "0 of 4 signs", "0:00"]
-  tab
-}
-
 // The head is 2.06 m out and 4.556 m up, and wet stone takes 0.3 * 560 = 168 N. The wall's push is
 // 7 * (8 * 1.03 + 72 * 0.412 * along) / 4.556, which is 122 N at the start, and 168 N at 3.41 m.
 test "on wet stone the foot stays put until the gauge is full, and then it skids" {
-  tab = open_fish_street()
+  tab = open_street("Fish Street")
   expect tab.texts(css(".gauge.foot strong, .gauge.foot .surface")) == ["72%", "Wet stone"]
 
   hold(tab, "up", 400ms)
@@ -207,7 +198,7 @@ test "on wet stone the foot stays put until the gauge is full, and then it skids
 }
 
 test "a fall stops the clock and the controls, and Enter tries again" {
-  tab = open_fish_street()
+  tab = open_street("Fish Street")
   start = drawn_pose(tab)
   follow(tab, "down 1, right 4")
   expect tab.is_visible("He touched the ground!") and tab.is_focused(css(".advice button"))

@@ -1,9 +1,17 @@
 // Ways for page tests to play, and to read the picture back.
-import test_tabs { BrowserTab, css, wait }
+import test_tabs { BrowserTab, css, open_tab, wait }
 import ./rules/motion
 import ./rules/route
 import ./rules/space { Point, point }
 import ./town/place { Place }
+
+pub fn open_street(name: Str) -> BrowserTab {
+  tab = open_tab("/")
+  tab.set_frame_rate(20)
+  tab.click("Town")
+  tab.click(name)
+  tab
+}
 
 pub fn hold(tab: BrowserTab, key: Str, time: Duration) {
   tab.key_down(key)

@@ -1,4 +1,5 @@
 // The picture is in centimeters with y pointing down, where the rules use meters with y up.
+import ../rules/solid { Solid }
 import ../rules/space { Point }
 
 pub fn cm(meters: F64) -> F64 { (meters * 1000.0).round() / 10.0 + 0.0 }
@@ -17,3 +18,5 @@ pub fn aim(place: Point, direction: Point) -> Text {
 
 // A path through some places.
 pub fn line(places: [Point]) -> Text { "M" + places.map(pair).join("L") }
+
+pub fn outline(solid: Solid) -> Text { line(solid.corners.map(corner => corner.point())) + "Z" }

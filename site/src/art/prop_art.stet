@@ -13,7 +13,7 @@ fn bounds_of(prop: Prop) -> Bounds {
 }
 
 pub view PropArt(prop: Prop) {
-  live outline = plot.line(prop.solid.corners.map(corner => corner.point())) + "Z"
+  live outline = plot.outline(prop.solid)
   live bounds = bounds_of(prop)
 
   <g class="prop {prop.kind.name}">

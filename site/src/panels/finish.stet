@@ -20,6 +20,10 @@ pub view Finish() {
         <button class="primary" autofocus on.click={game.go_to(game.place_index + 1)}>
           "On to {next.name}"
         </button>
+      } else {
+        <button class="primary" autofocus on.click={game.show_map(true)}>
+          "See the whole town"
+        </button>
       }
     </div>
   </section>

@@ -30,6 +30,9 @@ pub view Header() {
       <button title="Start this street again" on.click={game.start_over()}>
         <Icon name={icons.skip_back}/><span>"Start over"</span>
       </button>
+      <button title="Choose a street (M)" on.click={game.show_map(true)}>
+        <Icon name={icons.map}/><span>"Town"</span>
+      </button>
     </div>
   </header>
 }

@@ -19,7 +19,7 @@ pub type Crossing {
   trail_at_checkpoint: Trail = Trail {},
   pub readonly stage: Stage = :ready,
   pub readonly painted: List<Size> = [],
-  pub readonly ticks: Int = 0,
+  pub readonly ticks: Size = 0,
   pub readonly retries: Int = 0,
 }
   // Until the player acts, he's in just the pose that was saved.

@@ -1,4 +1,5 @@
 // The curves that the paint can leaves behind it.
+import json { Json }
 import ./space { Point, point }
 
 // In meters.
@@ -8,6 +9,7 @@ const longest_stroke = 60
 
 // A place in whole centimeters, which keeps a saved trail small.
 pub data Drop { x: i16, y: i16 }
+Drop is Json
 
 pub fn Drop.point(self) -> Point { point(F64(@x), F64(@y)) / 100.0 }
 
@@ -20,6 +22,7 @@ fn centimeters(meters: F64) -> i16 {
 // One unbroken line. It's kept in strokes, each of which begins where the one before ends, so that
 // only the newest has to be drawn again as the line grows.
 pub data Trail { strokes: List<List<Drop>> = [] }
+pub Trail is Json
 
 pub fn Trail.drip(edit self, place: Point) {
   drop = Drop.nearest(place)

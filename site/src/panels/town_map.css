@@ -1,0 +1,35 @@
+.town-map { width: min(60rem, 100vw - 1.5rem); max-width: none; background: var(--paper); }
+
+header { display: flex; justify-content: space-between; align-items: start; }
+h2 { margin: 0; font: 700 1.6rem var(--font-heading); }
+p { margin: 0; }
+
+ol {
+  display: grid;
+  grid-template-columns: repeat(auto-fill, minmax(15rem, 1fr));
+  gap: 0.9rem;
+  margin: 0;
+  padding: 0;
+  list-style: none;
+}
+
+li { margin: 0; }
+
+.street {
+  display: grid;
+  grid-template-columns: 100%;
+  justify-items: start;
+  gap: 0;
+  width: 100%;
+  height: auto;
+  padding: 0 0 0.6rem;
+  overflow: hidden;
+}
+
+.street[aria-current="true"] { box-shadow: 0 0 0 3px #f0bd4a; }
+strong { padding: 0.5rem 0.8rem 0; font: 700 1.1rem var(--font-heading); }
+small { padding-inline: 0.8rem; font-weight: 400; }
+
+svg { width: 100%; height: auto; aspect-ratio: 2; background: var(--sky); }
+svg :global(.trail) { --brush: 24px; }
+.silhouette { fill: var(--ink); }

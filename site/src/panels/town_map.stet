@@ -1,0 +1,60 @@
+// The list of streets, each with the curves of its best crossing.
+import widgets/dialog
+import ../art/camera { Camera }
+import ../art/paint { TrailArt }
+import ../art/plot
+import ../game
+import ../rules/album { Keepsake }
+import ../rules/trail { Trail }
+import ../town/place { Place }
+import ../town/town
+import ./header { clock }
+
+pub view TownMap(on.close) {
+  live finished = town.places.count(place => game.best(place) is not none)
+
+  <dialog.Dialog class="town-map" aria-label="The town" on.close={on.close()}>
+    <header>
+      <hgroup>
+        <h2>"The town"</h2>
+        <p>"{@finished} of {town.places.size} streets crossed"</p>
+      </hgroup>
+      <button on.click={on.close()}>"Close"</button>
+    </header>
+    <ol>
+      for i, place in town.places key i {
+        <li>
+          <button
+            class="street {place.weather.name}"
+            aria-label={place.name}
+            aria-describedby="record-{i}"
+            aria-current={i == game.place_index}
+            autofocus={i == game.place_index}
+            on.click={
+              game.go_to(Size(i))
+              on.close()
+            }
+          >
+            <Thumbnail place={place} paint={game.best(place)?.trail else Trail {}}/>
+            <strong>{place.name}</strong>
+            <small id="record-{i}">{record(place, game.best(place))}</small>
+          </button>
+        </li>
+      }
+    </ol>
+  </dialog.Dialog>
+}
+
+fn record(place: Place, best: Keepsake?) -> Text {
+  kept = best else return "Not crossed yet"
+  "{kept.signs} of {place.jobs.size} signs in {clock(kept.ticks)}"
+}
+
+view Thumbnail(place: Place, paint: Trail) {
+  live frame = Camera.surveying(place.street(), paint)
+
+  <svg viewBox={@frame.view_box()} preserveAspectRatio="xMidYMid slice" aria-hidden="true">
+    for i, prop in place.props key i { <path class="silhouette" d={plot.outline(prop.solid)}/> }
+    <TrailArt paint={paint} is_on_show={true}/>
+  </svg>
+}

@@ -1,0 +1,62 @@
+import test_tabs { css, open_tab, wait }
+import ../helpers { cross, drawn_ends, follow, hold, open_street }
+
+with test_tabs
+
+test "a crossing is remembered, with its curves, and the next visit starts at the next street" {
+  tab = open_street("Market Row")
+  cross(tab, town.places[0])
+  first_stroke = tab.attribute(css(".scene .trail g:first-child .curve"), "d")
+  strokes = tab.count(css(".curve"))
+
+  if each(true, false) { tab.reload() } else { tab.press("enter") }
+  expect tab.texts(css(".plate h1, .plate span")) == ["Fish Street", "0 of 4 signs", "0:00"]
+
+  tab.press("m")
+  expect tab.is_visible("1 of 5 streets crossed")
+  expect tab.texts(css(".street small"))[..2] == ["4 of 4 signs in 0:33", "Not crossed yet"]
+  expect tab.attribute(css(".street.morning .trail g:first-child .curve"), "d") == first_stroke
+  expect tab.count(css(".street .curve")) == strokes
+}
+
+test "the map stops the ladder and the clock, and lets go of the keys" {
+  tab = open_tab("/")
+  tab.key_down("right")
+  wait(1.2s)
+  tab.press("m")
+  falling = drawn_ends(tab)
+  tab.key_up("right")
+  wait(5s)
+  expect drawn_ends(tab) == falling and tab.texts(css("[role=timer]")) == ["0:01"]
+
+  tab.press("escape")
+  wait(2s)
+  expect drawn_ends(tab).1.x > 4.0 and tab.count(css(".strap")) == 0
+}
+
+test "the last street leads to the map" {
+  tab = open_street("Frost Fair")
+  tab.set_frame_rate(60)
+  cross(tab, town.places[4])
+  tab.click("See the whole town")
+  expect tab.is_visible("1 of 5 streets crossed")
+}
+
+test "a damaged album doesn't stop the game" {
+  tab = open_tab("/")
+  tab.store(:local, "album", `{"best": 7}`)
+  tab.reload()
+  tab.click("Town")
+  expect tab.is_visible("0 of 5 streets crossed")
+}
+
+test "each way of dropping says where he went" {
+  canal = open_street("Tanners' Canal")
+  follow(canal, "up 0.6, right 4")
+  expect canal.is_visible("Into the canal!") and canal.count(css(".water + g .splash")) == 1
+
+  roofs = open_street("The Rooftops")
+  for job in town.places[3].jobs[..2] { follow(roofs, job.route) }
+  follow(roofs, "right 2.4, up 2, rest 6")
+  expect roofs.is_visible("Down into the alley!")
+}
