@@ -2,9 +2,38 @@
   position: absolute;
   inset: auto 0 0;
   display: grid;
-  grid-template-columns: 25rem minmax(0, 42rem) auto;
+  grid-template: "gauges advice pad" / 24rem minmax(0, 44rem) auto;
   justify-content: space-between;
   align-items: end;
-  gap: 1rem;
+  gap: 0.5rem 1rem;
   padding: 1rem;
+}
+
+.dashboard :global(.gauges) { grid-area: gauges; }
+.dashboard :global(.advice) { grid-area: advice; }
+.dashboard :global(.pad) { grid-area: pad; }
+
+@media (width < 72rem) {
+  .dashboard { grid-template: "advice advice" "gauges pad" / minmax(0, 24rem) auto; padding: 0.5rem; }
+}
+
+/* A phone that's upright has room under the picture. */
+@media (width < 44rem) {
+  .dashboard { grid-template: "advice" "gauges" "pad" / minmax(0, 1fr); gap: 0.4rem; }
+}
+
+/* The picture centers itself above a taller dashboard, and spills over behind it. */
+@media (width < 72rem) and (height >= 32rem) {
+  .game :global(.scene) { height: calc(100% - 5rem); overflow: visible; }
+}
+
+@media (width < 44rem) and (height >= 32rem) {
+  .game :global(.scene) { height: calc(100% - 13rem); }
+}
+
+/* A phone that's on its side has a thumb at each edge, and the rest goes between them. */
+@media (height < 32rem) {
+  .dashboard { grid-template: "advice" "pad" / minmax(0, 1fr); padding: 0.4rem; }
+  .dashboard :global(.gauges) { position: absolute; inset: auto 11rem 0.4rem; grid-area: auto; max-width: 21rem; margin-inline: auto; }
+  .dashboard :global(.advice) { position: fixed; inset: 0.5rem 11.5rem auto 12rem; min-height: 0; padding: 0.25rem 0.6rem; }
 }

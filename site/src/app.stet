@@ -1,5 +1,6 @@
 // Travel by Ladder: the page, and its keys.
 import widgets/shortcuts { Command }
+import ./panels/pad { Pad }
 import ./panels/town_map { TownMap }
 import ./art/scene { Scene }
 import ./controls
@@ -41,6 +42,7 @@ view Page() {
       <footer class="dashboard">
         <Gauges motion={game.crossing.pose.motion}/>
         <Advice/>
+        <Pad held={controls.held}/>
       </footer>
     }
     if game.is_map_open { <TownMap on.close={game.show_map(false)}/> }

@@ -12,7 +12,10 @@ table control_of(code: Str) -> Control? {
 
 var keys = Map<Text, Control>()
 
-pub live held = Held.of(@keys.values())
+// The buttons on the screen, by the id of the finger or the mouse that's holding each.
+var buttons = Map<Int, Control>()
+
+pub live held = Held.of(@keys.values() + @buttons.values())
 
 // A key that's only repeating doesn't count, so that after `let_go` it has to be pressed afresh.
 pub fn press_key(event: KeyEvent) {
@@ -24,7 +27,14 @@ pub fn press_key(event: KeyEvent) {
 
 pub fn release_key(event: KeyEvent) { _ = @keys.swap_remove(event.code) }
 
-pub fn let_go() { @keys = Map() }
+pub fn press_button(pointer: Int, control: Control) { @buttons[pointer] = control }
+
+pub fn release_button(pointer: Int) { _ = @buttons.swap_remove(pointer) }
+
+pub fn let_go() {
+  @keys = Map()
+  @buttons = Map()
+}
 
 // A key that's let go in another window is never reported.
 task let_go_on_leaving {

@@ -20,15 +20,16 @@
   white-space: nowrap;
 }
 
-h1 { margin: 0; font-size: clamp(1rem, 3.6vw, 1.5rem); line-height: 1.25; color: inherit; }
+h1 { margin: 0; font-size: 1.5rem; line-height: 1.25; color: inherit; }
 p { display: flex; justify-content: space-between; gap: 1rem; margin: 0; font-size: 0.85rem; }
 [role="timer"] { font-variant-numeric: tabular-nums; }
 
 .tools { display: flex; flex-wrap: wrap; justify-content: end; gap: 0.4rem; }
 
-@media (width < 52rem) {
+@media (width < 52rem), (height < 32rem) {
   .top { padding: 0.5rem; }
   .plate { padding-inline: 0.9rem; }
+  h1 { font-size: 1.05rem; }
   .tools { gap: 0.25rem; }
   .tools button { padding-inline: 0.55rem; }
   .tools span { position: absolute; clip-path: inset(50%); width: 1px; overflow: hidden; white-space: nowrap; }

@@ -1,0 +1,64 @@
+import test_tabs { BrowserTab, css, open_blank_tab, open_tab, wait }
+import ../helpers { drawn_ends, is_near }
+import ../rules/space { point }
+
+with test_tabs
+
+fn open_on_phone(width: Int, height: Int) -> BrowserTab {
+  tab = open_blank_tab()
+  tab.add_touch_screen()
+  tab.resize(width, height)
+  tab.visit("/")
+  tab
+}
+
+fn lit(tab: BrowserTab) -> List<Str> {
+  ["Lean left", "Lean right", "Climb down", "Climb up"].filter(
+    label => tab.attribute(label, "aria-pressed") == "true"
+  )
+}
+
+test "holding a button tips the ladder, and letting go anywhere releases it" {
+  tab = open_tab("/")
+  tab.point_at("Lean right", 10.0, 10.0)
+  tab.pointer_down()
+  wait(2s)
+  expect lit(tab) == ["Lean right"] and is_near(drawn_ends(tab).1, point(4.64, 2.01), 0.03)
+
+  tab.point_at(css(".plate"), 5.0, 5.0)
+  tab.pointer_up()
+  expect lit(tab).is_empty()
+}
+
+test "two thumbs hold two buttons, and a canceled touch holds none" {
+  tab = open_on_phone(390, 800)
+  tab.finger_down("Lean right", 10.0, 10.0, finger: 1)
+  tab.finger_down("Climb up", 10.0, 10.0, finger: 2)
+  expect lit(tab) == ["Lean right", "Climb up"]
+  tab.finger_up(finger: 1)
+  expect lit(tab) == ["Climb up"]
+  tab.cancel_touch()
+  expect lit(tab).is_empty()
+}
+
+test "a control stays held until both of its keys are up" {
+  tab = open_tab("/")
+  tab.key_down("left")
+  tab.key_down("a")
+  tab.key_up("left")
+  expect lit(tab) == ["Lean left"]
+  tab.key_up("a")
+  expect lit(tab).is_empty()
+}
+
+test "on a phone, either way up, the panels fit and don't cover each other" {
+  (width, height) = each((360, 700), (844, 390))
+  tab = open_on_phone(width, height)
+  tab.click("Town")
+  tab.click("Tanners' Canal")
+  boxes = tab.bounding_boxes(css(".plate, .tools, .gauges, .advice, .pair"))
+  for i, box in boxes {
+    expect box.x >= 0.0 and box.x + box.width <= F64(width) and box.y + box.height <= F64(height)
+    expect boxes[..i].all(other => not other.overlaps(box))
+  }
+}
