@@ -10,8 +10,11 @@
   --font-heading: "Rockwell", "Bookman Old Style", Georgia, "DejaVu Serif", serif;
 }
 
-.game { position: fixed; inset: 0; overflow: hidden; color: var(--ink); background: var(--sky); }
+.game { position: fixed; inset: 0; overflow: hidden; outline: none; color: var(--ink); background: var(--sky); }
 .scene { position: absolute; inset: 0; width: 100%; height: 100%; max-width: none; }
+
+/* A lesson looks like an old film, so that it isn't taken for the player's own go. */
+.scene.lesson { filter: sepia(0.65); }
 
 .game button { border: 2px solid var(--ink); border-radius: 0.6rem; font-weight: 600; min-height: 2.6rem; }
 .game button:not(.primary) { background: var(--paper); color: var(--ink); }

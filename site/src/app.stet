@@ -29,6 +29,8 @@ view Page() {
   }
 
   <main
+    id="game"
+    tabindex="-1"
     class="game light {game.place.weather.name}"
     on.keydown={press(event)}
     on.keyup={controls.release_key(event)}
@@ -40,9 +42,9 @@ view Page() {
       <Finish/>
     } else {
       <footer class="dashboard">
-        <Gauges motion={game.crossing.pose.motion}/>
+        <Gauges motion={game.shown.pose.motion}/>
         <Advice/>
-        <Pad held={controls.held}/>
+        <Pad held={game.shown_held}/>
       </footer>
     }
     if game.is_map_open { <TownMap on.close={game.show_map(false)}/> }

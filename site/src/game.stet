@@ -4,6 +4,7 @@ import ./art/camera { Camera }
 import ./controls
 import ./rules/album { Album, Keepsake }
 import ./rules/crossing { Crossing }
+import ./rules/lesson { Lesson }
 import ./rules/motion
 import ./rules/painter { Held }
 import ./town/place { Place }
@@ -19,33 +20,34 @@ pub live place = town.places[@place_index]
 pub live street = @place.street()
 
 pub var crossing = Crossing(@street)
-pub var camera = Camera.following(@crossing.pose, @street)
-
-// The clock stops while the map is open.
-pub var is_map_open = false
-
-pub live painted = @crossing.painted
-pub live next_sign = @crossing.next_sign(@street)
 pub live is_finished = @crossing.stage == :finished
+
+// The player's own crossing stands still during a lesson, and while the map is open.
+var lesson: Lesson? = none
+pub var is_map_open = false
+pub live is_watching = @lesson is not none
+
+// What's on the screen: the lesson if there is one, and otherwise the player's crossing.
+pub live shown = @lesson?.crossing else @crossing
+pub live shown_held = @lesson?.held() else controls.held
+pub live next_sign = @lesson?.sign else @crossing.next_sign(@street)
+
+pub var camera = Camera.following(@crossing.pose, @street)
 
 live wanted_camera = if @is_finished {
   Camera.surveying(@street, @crossing.trail)
 } else {
-  Camera.following(@crossing.pose, @street)
+  Camera.following(@shown.pose, @street)
 }
 
-live is_moving =
-  @crossing.stage == :moving or (@crossing.stage == :ready and controls.held != Held {})
-
-// Whatever is still held from before would set him off again at once.
 pub fn retry() {
-  if not @crossing.can_retry() { return }
-  controls.let_go()
+  if @is_finished { return }
+  hand_over()
   @crossing.retry()
 }
 
 pub fn start_over() {
-  controls.let_go()
+  hand_over()
   @crossing = Crossing(@street)
 }
 
@@ -60,15 +62,36 @@ pub fn show_map(is_open: Bool) {
   @is_map_open = is_open
 }
 
-fn tick() {
-  if not @crossing.is_in_play() { return }
-  @crossing.tick(@street, controls.held)
+pub fn start_lesson() {
+  hand_over()
+  @lesson = Lesson(@street, @place.jobs.map(job => job.route), @crossing.next_sign(@street))
+}
 
-  if @crossing.stage == :finished {
-    (name, keepsake) = (copy @place.name, Keepsake.of(@crossing))
-    @album.change(it => it.offer(name, copy keepsake))
+pub fn end_lesson() { hand_over() }
+
+// Gives the player a clean start. A key that's still down from before would set him off at once,
+// and a button that kept the focus would be pressed again by Enter.
+fn hand_over() {
+  @lesson = none
+  controls.let_go()
+  Window.focus("game")
+}
+
+fn tick() {
+  if edit @lesson is some(lesson) {
+    lesson.tick(@street)
+    if lesson.is_over() or controls.held != Held {} { @lesson = none }
+  } else if @crossing.is_in_play() {
+    @crossing.tick(@street, controls.held)
+    if @crossing.stage == :finished { keep(@place.name, Keepsake.of(@crossing)) }
   }
 }
+
+fn keep(name: Str, keepsake: Keepsake) { @album.change(it => it.offer(name, copy keepsake)) }
+
+live is_moving = @is_watching
+  or @crossing.stage == :moving
+  or (@crossing.stage == :ready and controls.held != Held {})
 
 // A hidden tab gets no frames, so a long gap counts as a short one.
 const longest_frame_seconds = 0.1

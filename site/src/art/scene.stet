@@ -11,38 +11,44 @@ import ./sign_art { SignArt }
 import ./water { Splash, Water }
 
 pub view Scene() {
-  live pose = game.crossing.pose
+  live pose = game.shown.pose
   live row = fronts.fronts(game.street.signs, u64(game.place.name.size))
 
-  <svg class="scene" viewBox={game.camera.view_box()} role="img" aria-label={game.place.name}>
+  <svg
+    class="scene"
+    class.lesson={game.is_watching}
+    viewBox={game.camera.view_box()}
+    role="img"
+    aria-label={game.place.name}
+  >
     <Textures/>
     <Distance camera_x={game.camera.center.x}/>
     <Fronts row={@row} signs={game.street.signs}/>
     for i, prop in game.place.props key i { <PropArt prop={prop}/> }
-    <TrailArt paint={game.crossing.trail} is_on_show={game.is_finished}/>
+    <TrailArt paint={game.shown.trail} is_on_show={game.is_finished}/>
     <Signs/>
-    if not game.is_finished { <Chalk pose={game.crossing.checkpoint}/> }
+    if not game.is_finished { <Chalk pose={game.shown.checkpoint}/> }
     <g class="player">
       <LadderArt pose={@pose.motion.ladder}/>
       <CanArt tin={@pose.can} on={@pose.motion.ladder}/>
-      if game.crossing.is_in_play() { <ClimbKeys pose={@pose}/> }
+      if game.shown.is_in_play() { <ClimbKeys pose={@pose}/> }
       <PainterArt
         man={@pose.painter}
         on={@pose.motion.ladder}
-        is_alarmed={game.crossing.has_fallen()}
+        is_alarmed={game.shown.has_fallen()}
       />
-      if game.crossing.is_in_play() { <GripRings motion={@pose.motion}/> }
+      if game.shown.is_in_play() { <GripRings motion={@pose.motion}/> }
     </g>
     if game.place.hazard is :canal(left, right) {
       <Water left={left} right={right}/>
-      if game.crossing.stage == :dropped { <Splash at={@pose.painter.boots(@pose.motion.ladder)}/> }
+      if game.shown.stage == :dropped { <Splash at={@pose.painter.boots(@pose.motion.ladder)}/> }
     }
   </svg>
 }
 
 view Signs() {
   for i, sign in game.street.signs key i {
-    is_painted = game.painted.has(Size(i))
+    is_painted = game.shown.painted.has(Size(i))
     <SignArt sign={sign} is_painted={is_painted} is_next={i == game.next_sign and not is_painted}/>
   }
 }

@@ -13,6 +13,7 @@
 p { margin: 0; font-size: clamp(0.9rem, 1.3vw, 1.1rem); line-height: 1.35; text-wrap: pretty; }
 strong { font: 700 clamp(1.05rem, 2vw, 1.5rem) var(--font-heading); color: #a62c19; }
 button { flex: none; }
+.lesson { background: #ffe6ae; }
 
 @media (prefers-reduced-motion: no-preference) {
   .fallen { animation: bump 0.35s; }

@@ -1,24 +1,48 @@
 // What to do next: a hint while he's on his way, and a retry when he has fallen.
+import icons { Icon }
 import widgets/shortcuts { KeyCaps }
 import ../game
 
 pub view Advice() {
-  live sign = game.street.signs[game.next_sign]
+  live is_fall = game.shown.has_fallen()
 
-  <div class="advice" class.fallen={game.crossing.has_fallen()}>
+  <div class="advice" class.fallen={@is_fall} class.lesson={game.is_watching}>
     <p role="status">
-      match game.crossing.stage {
-        :grounded => <strong>"He touched the ground!"</strong>
-        :dropped if game.place.hazard is :alleys(_) => <strong>"Down into the alley!"</strong>
-        :dropped => <strong>"Into the canal!"</strong>
-        else => "{@sign.hint}"
-      }
+      if @is_fall { <strong>{mishap()}</strong> } else { <Hint/> }
     </p>
-    if game.crossing.has_fallen() {
+    if @is_fall {
       <button class="primary" autofocus on.click={game.retry()}>
-        if game.painted.is_empty() { "Try again" } else { "Back to the last sign" }
+        "Try again"
         <span class="wide-only" aria-hidden="true"><KeyCaps keys="r"/></span>
       </button>
+    } else if game.is_watching {
+      <button on.click={game.end_lesson()}><Icon name={icons.hand}/>"My turn"</button>
+    } else {
+      <button on.click={game.start_lesson()}><Icon name={icons.eye}/>"Show me"</button>
     }
   </div>
+}
+
+fn mishap() -> Str {
+  if game.shown.stage == :grounded { return "He touched the ground!" }
+  if game.place.hazard is :alleys(_) { "Down into the alley!" } else { "Into the canal!" }
+}
+
+view Hint() {
+  var seems_stuck = false
+  live is_at_rest = game.shown.stage == :moving and game.shown.pose.motion.is_still()
+
+  task notice_a_long_rest {
+    restart on @is_at_rest
+
+    @seems_stuck = false
+    if @is_at_rest {
+      await sleep(10s)
+      @seems_stuck = true
+    }
+  }
+
+  if game.is_watching { <b>"Watch the arrows. "</b> }
+  "{game.street.signs[game.next_sign].hint}"
+  if @seems_stuck { <b>" Stuck? Retry goes back to the chalk line."</b> }
 }

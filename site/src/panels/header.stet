@@ -15,7 +15,9 @@ pub view Header() {
     <div class="plate">
       <h1>{game.place.name}</h1>
       <p>
-        <span class="progress">"{game.painted.size} of {game.street.signs.size} signs"</span>
+        <span class="progress">
+          "{game.crossing.painted.size} of {game.street.signs.size} signs"
+        </span>
         <span role="timer">{clock(game.crossing.ticks)}</span>
       </p>
     </div>

@@ -20,9 +20,7 @@ fn yard() -> Street {
 }
 
 fn play(edit crossing: Crossing, street: Street, moves: Str) {
-  for press in route.presses(moves) {
-    for _ in 0..press.ticks { crossing.tick(street, press.held) }
-  }
+  for held in route.tick_by_tick(moves) { crossing.tick(street, held) }
 }
 
 fn played(moves: Str) -> Crossing {

@@ -10,6 +10,11 @@ pub fn presses(route: Str) -> List<Press> {
   route.split(',').list().map(text => parse(text.trim()) else panic("not a press: {text}"))
 }
 
+// What's held on each tick of a route.
+pub fn tick_by_tick(route: Str) -> List<Held> {
+  presses(route).flat_map(press => List.filled(press.ticks, press.held))
+}
+
 fn parse(text: Str) -> Press? {
   (names, some(number)) = text.cut(' ') else return none
   ticks = try ((try number.to_float()) * F64(motion.ticks_a_second)).round().to_int()

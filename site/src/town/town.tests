@@ -8,10 +8,7 @@ test "each job's route paints its sign, and the last finishes the street" {
   expect crossing.pose.motion.is_still() and crossing.pose.motion.ladder == street.start
 
   for index, job in place.jobs {
-    for press in route.presses(job.route) {
-      for _ in 0..press.ticks { crossing.tick(street, press.held) }
-    }
-
+    for held in route.tick_by_tick(job.route) { crossing.tick(street, held) }
     expect crossing.painted.size == index + 1 and crossing.painted[index] == index
   }
 
@@ -35,9 +32,7 @@ fn after(place: Place, jobs: Size, moves: Str) -> Crossing {
   street = place.street()
   var crossing = Crossing(street)
   for text in place.jobs[..jobs].map(job => job.route) + [moves] {
-    for press in route.presses(text) {
-      for _ in 0..press.ticks { crossing.tick(street, press.held) }
-    }
+    for held in route.tick_by_tick(text) { crossing.tick(street, held) }
   }
 
   crossing
