@@ -68,9 +68,10 @@
   --sun: #ffe3a1;
   --cloud: #ffc9b880;
   --skyline: #b9708f;
-  --haze: #9a648f;
-  --haze-share: 68%;
-  --far-pane: #ffe08a;
+  --haze: #6f4a82;
+  --haze-share: 74%;
+  --far-pane: #ffcf70;
+  --pane-share: 38%;
   --brick: #6e3a48;
   --pane: #ffd473;
   --board: #2c2656;
@@ -84,7 +85,8 @@
   --skyline: #283868;
   --haze: #303f73;
   --haze-share: 78%;
-  --far-pane: #ffe9a0;
+  --far-pane: #ffc85c;
+  --pane-share: 42%;
   --brick: #8a4a52;
   --pane: #ffd473;
   --board: #7c1f3a;

@@ -28,7 +28,7 @@
 }
 
 @media (width < 44rem) and (height >= 32rem) {
-  .game :global(.scene) { height: calc(100% - 13rem); }
+  .game :global(.scene) { height: calc(100% - 7rem); }
 }
 
 /* A phone that's on its side has a thumb at each edge, and the rest goes between them. */

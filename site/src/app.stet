@@ -1,6 +1,7 @@
 // Travel by Ladder: the page, and its keys.
 import widgets/shortcuts { Command }
 import ./panels/pad { Pad }
+import ./panels/title { Title }
 import ./panels/town_map { TownMap }
 import ./art/scene { Scene }
 import ./controls
@@ -37,6 +38,9 @@ view Page() {
   >
     <Scene key={game.place_index}/>
     <div class="sky-fall"></div>
+    if game.place_index == 0 {
+      <Title is_raised={game.crossing.ticks > 0 or game.is_watching}/>
+    }
     <Header/>
     if game.is_finished {
       <Finish/>

@@ -210,3 +210,10 @@ test "a fall stops the clock and the controls, and Enter tries again" {
   tab.press("enter")
   expect drawn_pose(tab) == start and not tab.is_visible("He touched the ground!")
 }
+
+test "the title hangs over the first street until he sets off" {
+  tab = open_tab("/")
+  expect tab.has_text(css(".title:not(.raised)"), "Travel by Ladder")
+  hold(tab, "up", 200ms)
+  expect tab.count(css(".title.raised")) == 1
+}

@@ -13,7 +13,7 @@
 .wall { fill: var(--wall); }
 .trim { stroke: color-mix(in srgb, white 25%, var(--wall)); stroke-width: 14; }
 .windows, .shopfront {
-  fill: color-mix(in srgb, var(--far-pane) 22%, var(--wall));
+  fill: color-mix(in srgb, var(--far-pane) var(--pane-share, 22%), var(--wall));
   stroke: color-mix(in srgb, white 25%, var(--wall));
   stroke-width: 8;
 }

@@ -1,15 +1,19 @@
 // Everything behind the street, which the ladder can't touch.
+import ../rules/space { Point, point }
 import ../rules/street { Sign }
 import ./fronts { Front, Gable }
 import ./plot
 import ./prop_art { middles }
 
 // The far layer slides along with the camera, so that it seems to pass more slowly.
-pub view Distance(camera_x: F64) {
-  <g transform="translate({plot.cm(camera_x * 0.9)} 0)">
-    <circle class="sun" cx="640" cy="-820" r="120"/>
+pub view Distance(camera: Point) {
+  // This is where the camera is when he's at street level.
+  live shift = camera - point(0.0, 2.7)
+
+  <g transform={plot.move_to(@shift * 0.9)}>
+    <circle class="sun" cx="700" cy="-760" r="100"/>
   </g>
-  <g transform="translate({plot.cm(camera_x * 0.6)} 0)">
+  <g transform={plot.move_to(@shift * 0.6)}>
     for i in -4..6 {
       <path
         class="cloud"
@@ -24,8 +28,8 @@ pub view Distance(camera_x: F64) {
 }
 
 const skyline =
-  "M0 200V-640h140l70 -90l70 90h90v-110h50l35 -260l35 260h50v170h160v-70l110 -80l110 80"
-    + "v40h60v-130a95 110 0 0 1 85 -118l10 -70l10 70a95 110 0 0 1 85 118v180h90v-120h30v60h212V200z"
+  "M0 2000V-640h140l70 -90l70 90h90v-110h50l35 -260l35 260h50v170h160v-70l110 -80l110 80"
+    + "v40h60v-130a95 110 0 0 1 85 -118l10 -70l10 70a95 110 0 0 1 85 118v180h90v-120h30v60h213V2000z"
 
 pub view Fronts(row: [Front], signs: [Sign]) {
   for i, front in row key i {

@@ -39,7 +39,7 @@ fn fill(edit row: List<Front>, left: F64, right: F64, lowest: F64, edit rng: ran
       left: left + F64(i) * width,
       width,
       eaves: max(lowest, 4.4) + rng.float() * 1.8,
-      gable: Gable.all[(row.size + rng.below(2)) % Gable.all.size],
+      gable: Gable.all[row.size % Gable.all.size],
       shade: row.size * 2 % shade_count,
     })
   }

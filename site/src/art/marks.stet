@@ -39,13 +39,12 @@ pub view ClimbKeys(pose: Pose) {
   </g>
 }
 
-// How far along the ladder to draw the key for one end, so that it's clear of his body. It's none
-// if he's too near that end.
+// How far along the ladder to draw the key for one end. It's none if he's too near that end, or if
+// the ladder is steep enough to leave no doubt.
 fn key_position(pose: Pose, end: End) -> F64? {
-  way = if end == :head { 1.0 } else { -1.0 }
-  rise = max(pose.motion.ladder.direction().y * way, 0.0)
-  along = pose.painter.along + way * (0.7 + 1.4 * rise * rise * rise)
-  if 0.3 < along < ladder.length - 0.3 { along } else { none }
+  along = pose.painter.along + if end == :head { 0.8 } else { -0.8 }
+  is_steep = pose.motion.ladder.direction().y.abs() > 0.7
+  if is_steep or not (0.3 < along < ladder.length - 0.3) { none } else { along }
 }
 
 // A chalk line where the ladder lay at the checkpoint, with a cross where he stood.

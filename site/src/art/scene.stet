@@ -22,7 +22,7 @@ pub view Scene() {
     aria-label={game.place.name}
   >
     <Textures/>
-    <Distance camera_x={game.camera.center.x}/>
+    <Distance camera={game.camera.center}/>
     <Fronts row={@row} signs={game.street.signs}/>
     for i, prop in game.place.props key i { <PropArt prop={prop}/> }
     <TrailArt paint={game.shown.trail} is_on_show={game.is_finished}/>

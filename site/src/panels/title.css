@@ -1,0 +1,52 @@
+.title {
+  position: absolute;
+  inset: 2.2rem 0.8rem auto;
+  width: fit-content;
+  max-width: 33rem;
+  margin-inline: auto;
+  padding: 1.1rem 1.8rem 1.3rem;
+  border-radius: 0.9rem;
+  background: var(--board);
+  color: #fff3d0;
+  outline: 2px solid #f6cf6a;
+  outline-offset: -9px;
+  box-shadow: 0 5px 0 #0003;
+  text-align: center;
+  pointer-events: none;
+}
+
+/* The two ropes that it hangs by. */
+.title::before {
+  content: "";
+  position: absolute;
+  inset: -7rem 18% 100%;
+  border-inline: 3px solid var(--ink);
+}
+
+.raised { translate: 0 -22rem; }
+
+p { margin: 0; font-size: 1rem; line-height: 1.35; text-wrap: balance; }
+
+.name {
+  margin-bottom: 0.3rem;
+  font: 700 clamp(1.6rem, 4.4vw, 2.9rem) / 1.15 var(--font-heading);
+  color: #ffdf87;
+  text-shadow: 3px 3px 0 #40100d;
+}
+
+i { font-weight: 400; }
+
+@media (width < 76rem) {
+  .title { top: 6rem; }
+}
+
+@media (height < 32rem) {
+  .title { inset: 5.5rem auto auto 0.8rem; max-width: 19rem; padding: 0.7rem 1rem; }
+  .title::before { display: none; }
+  p { font-size: 0.8rem; }
+  .name { font-size: 1.4rem; }
+}
+
+@media (prefers-reduced-motion: no-preference) {
+  .title { transition: translate 0.7s ease-in; }
+}
