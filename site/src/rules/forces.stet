@@ -22,15 +22,15 @@ pub fn Body.is_at_rest(self) -> Bool {
 
 fn Body.leverage(self, along: F64, way: Point) -> F64 { @direction.cross(way) * (along - @center) }
 
-// The impulse that would add `speed` to one point of the body, in the direction `way`.
-fn Body.impulse_for(self, speed: F64, along: F64, way: Point) -> F64 {
-  leverage = @leverage(along, way)
-  speed / (1.0 / @mass + leverage * leverage / @inertia)
+// How much speed one point of the body gains in the direction `way`, for each unit of impulse there
+// in the direction `push`.
+fn Body.response(self, along: F64, way: Point, push: Point) -> F64 {
+  way.dot(push) / @mass + @leverage(along, way) * @leverage(along, push) / @inertia
 }
 
-fn Body.push(edit self, impulse: F64, along: F64, way: Point) {
-  @velocity += way * (impulse / @mass)
-  @spin += impulse * @leverage(along, way) / @inertia
+fn Body.push(edit self, impulse: Point, along: F64) {
+  @velocity += impulse / @mass
+  @spin += @leverage(along, impulse) / @inertia
 }
 
 // `pressure` acts straight out of the surface, and `friction` along it. `needed` is the friction
@@ -39,6 +39,10 @@ pub data Support { contact: Contact, pressure: F64 = 0.0, friction: F64 = 0.0, n
 
 // The most friction that the surface can give.
 pub fn Support.grip(self) -> F64 { @contact.surface.grip * @pressure }
+
+fn Support.impulse(self) -> Point {
+  @contact.outward * @pressure + @contact.outward.perpendicular() * @friction
+}
 
 const most_rounds = 120
 const close_enough = 1e-6
@@ -54,8 +58,12 @@ pub fn support(edit body: Body, contacts: [Contact], seconds: F64) -> List<Suppo
     for _ in 0..most_rounds {
       var change = 0.0
       for edit each in supports {
-        change += each.press(edit body, seconds)
-        if has_friction { change += each.rub(edit body) }
+        // Each contact in turn takes back its push, and gives the one that suits the others'.
+        before = each.impulse()
+        body.push(-before, each.contact.along)
+        each = answer(body, each.contact, has_friction, seconds)
+        body.push(each.impulse(), each.contact.along)
+        change += (each.impulse() - before).length()
       }
 
       if change < close_enough { break }
@@ -65,6 +73,35 @@ pub fn support(edit body: Body, contacts: [Contact], seconds: F64) -> List<Suppo
   supports.retain(each => each.pressure > 0.0)
   if body.is_at_rest() { share_friction(edit supports, body.direction) }
   supports
+}
+
+// What one contact has to do to the body. Pressure and friction are found together, since on a
+// surface that grips well, finding them in turn can go round in circles.
+fn answer(body: Body, contact: Contact, has_friction: Bool, seconds: F64) -> Support {
+  (along, out, side) = (contact.along, contact.outward, contact.outward.perpendicular())
+
+  // Where there's still a gap, the ladder may come just fast enough to close it.
+  allowed = if contact.is_touching() { 0.0 } else { contact.gap / seconds }
+  sinking = -body.velocity_at(along).dot(out) - allowed
+  sliding = body.velocity_at(along).dot(side)
+  if sinking <= 0.0 { return Support { contact } }
+
+  // This is the pair of impulses that would stop it both sinking and sliding.
+  straight = body.response(along, out, out)
+  across = body.response(along, out, side)
+  sideways = body.response(along, side, side)
+  determinant = straight * sideways - across * across
+  holding = (sinking * sideways + sliding * across) / determinant
+  needed = -(sliding * straight + sinking * across) / determinant
+
+  grip = if has_friction { contact.surface.grip } else { 0.0 }
+  if needed.abs() <= grip * holding {
+    return Support { contact, pressure: holding, friction: needed, needed }
+  }
+
+  // That's more friction than the surface has, so it gives what it can, and the contact slides.
+  pressure = sinking / (straight + grip.copysign(needed) * across)
+  Support { contact, pressure, friction: grip.copysign(needed) * pressure, needed }
 }
 
 // Two contacts can squeeze or stretch the ladder between them without moving it. This does so until
@@ -107,29 +144,4 @@ fn Support.plus(self, impulse: Point) -> Support {
 // The share of its grip that a contact is using.
 fn Support.strain(self) -> F64 {
   if @pressure > 0.0 { @friction.abs() / @grip() } else { F64.infinity() }
-}
-
-// This and `rub` correct one contact's impulse, given the others, and return how much it changed.
-fn Support.press(edit self, edit body: Body, seconds: F64) -> F64 {
-  (along, outward) = (@contact.along, @contact.outward)
-
-  // Where there's still a gap, the ladder may come just fast enough to close it.
-  allowed = if @contact.is_touching() { 0.0 } else { @contact.gap / seconds }
-  excess = -body.velocity_at(along).dot(outward) - allowed
-
-  // A surface can push, but it can't pull.
-  change = max(body.impulse_for(excess, along, outward), -@pressure)
-  body.push(change, along, outward)
-  @pressure += change
-  change.abs()
-}
-
-fn Support.rub(edit self, edit body: Body) -> F64 {
-  (along, sideways) = (@contact.along, @contact.outward.perpendicular())
-  @needed = @friction + body.impulse_for(-body.velocity_at(along).dot(sideways), along, sideways)
-
-  change = @needed.clamp(-@grip(), @grip()) - @friction
-  body.push(change, along, sideways)
-  @friction += change
-  change.abs()
 }

@@ -1,5 +1,10 @@
 import ../rules/crossing { Crossing }
+import ../rules/ladder { End, Ladder }
+import ../rules/motion { Motion }
+import ../rules/painter { Held }
 import ../rules/route
+import ../rules/solid { Solid }
+import ../rules/space { Point }
 
 test "each job's route paints its sign, and the last finishes the street" {
   place = places[each(0..places.size)]
@@ -59,4 +64,64 @@ test "on the rooftops, riding the slate at either end of the ladder ends in the 
 
 test "at the fair, a plain swing down the icy hill ends on the ground" {
   expect after(frost_fair(), 3, "right 2.9, down 2, right 5").stage == :grounded
+}
+
+// The rest of this file plays at random from each checkpoint, and checks the rules on every tick by
+// plain arithmetic that shares nothing with the code that keeps them.
+
+type Tenths = Int where 1 <= it <= 25
+
+test "random play keeps the rules" (street_number: u8, jobs: u8, moves: [(Held, Tenths); 6]) {
+  place = places[Int(street_number) % places.size]
+  street = place.street()
+  var crossing = after(place, Int(jobs) % place.jobs.size, "rest 0")
+  for (held, tenths) in moves {
+    for _ in 0..tenths * 24 {
+      before = copy crossing.pose.motion.ladder
+      crossing.tick(street, held)
+      check_tick(before, crossing.pose.motion, street.solids)
+    }
+  }
+}
+
+fn check_tick(before: Ladder, now: Motion, solids: [Solid]) {
+  (foot, head) = (now.ladder.foot.point(), now.ladder.head.point())
+  expect (head - foot).length().is_near(5.0, 3e-6)
+
+  // The ladder is drawn 0.14 m thick on each side, and nothing may be seen to sink into it.
+  for solid in solids {
+    for index in 0..solid.corners.size {
+      (from, to) = solid.side(index)
+      expect distance(from.point(), foot, head) > 0.13
+      expect min(distance(foot, from.point(), to.point()), distance(head, from.point(), to.point()))
+        > 0.13
+    }
+  }
+
+  for end in End.all {
+    if now.footing(end) is some(footing) and footing.percent() < 100 {
+      expect now.ladder.end(end) == before.end(end)
+    }
+  }
+}
+
+// How far a place is from the line between two others.
+fn distance(place: Point, from: Point, to: Point) -> F64 {
+  share = ((place - from).dot(to - from) / (to - from).length_squared()).clamp(0.0, 1.0)
+  (place - from.mix(to, share)).length()
+}
+
+// Random play found these. The solver went round in circles, and let an end sink into the roof.
+test "an end that lands at a slant on a good grip doesn't sink" {
+  var crossing = after(rooftops(), 1, "rest 0")
+  street = rooftops().street()
+  moves = each(
+    "left 1.4, up+right 1.1, down+right 2, down+left 1.5, up 0.8, up+right 1.3, rest 2",
+    "down+left 1.1, down 0.9, down+left 1.1, right 1.2, up 1.9, right 1.5, down+left 0.5, rest 2",
+  )
+  for held in route.tick_by_tick(moves) {
+    before = copy crossing.pose.motion.ladder
+    crossing.tick(street, held)
+    check_tick(before, crossing.pose.motion, street.solids)
+  }
 }
