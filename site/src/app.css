@@ -35,5 +35,5 @@
 @media (height < 32rem) {
   .dashboard { grid-template: "advice" "pad" / minmax(0, 1fr); padding: 0.4rem; }
   .dashboard :global(.gauges) { position: absolute; inset: auto 11rem 0.4rem; grid-area: auto; max-width: 21rem; margin-inline: auto; }
-  .dashboard :global(.advice) { position: fixed; inset: 0.5rem 11.5rem auto 12rem; min-height: 0; padding: 0.25rem 0.6rem; }
+  .dashboard :global(.advice) { position: fixed; inset: 0.5rem 11.8rem auto 12rem; min-height: 0; padding: 0.25rem 0.6rem; }
 }

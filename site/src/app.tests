@@ -1,13 +1,15 @@
 import test_tabs { BrowserTab, css, open_tab, role, wait }
 import ./town/town
-import ./helpers { cross, follow, drawn_curve, drawn_ends, hold, is_near, numbers, open_street }
+import ./helpers {
+  cross, follow, drawn_curve, drawn_ends, hold, is_near, numbers, open_quietly, open_street,
+}
 import ./rules/space { point }
 
 with test_tabs
 
 // The wall is 0.7 m to the left of the foot, and each end is 0.14 m round.
 test "the ladder starts against the wall, and stays there while nothing is held" {
-  tab = open_tab("/")
+  tab = open_quietly()
   wait(2s)
   (foot, head) = drawn_ends(tab)
   expect foot == point(0.0, 0.14) and is_near(head, point(-0.56, 5.109), 0.002)
@@ -15,20 +17,20 @@ test "the ladder starts against the wall, and stays there while nothing is held"
 
 // The stall's corner is at (3, 1.2), which a ladder 0.14 m thick clears at 22 degrees.
 test "leaning right tips the ladder onto the stall, by an arrow or a letter" {
-  tab = open_tab("/")
+  tab = open_quietly()
   hold(tab, each("right", "d"), 2s)
   expect is_near(drawn_ends(tab).1, point(4.64, 2.01), 0.03)
 }
 
 test "the ladder goes as far in two seconds on a slow screen as on a fast one" {
-  tab = open_tab("/")
+  tab = open_quietly()
   tab.set_frame_rate(each(15, 144))
   hold(tab, "right", 2s)
   expect is_near(drawn_ends(tab).1, point(4.64, 2.01), 0.03)
 }
 
 test "leaving the tab lets go of the keys" {
-  tab = open_tab("/")
+  tab = open_quietly()
   tab.key_down("left")
   wait(1s)
   tab.key_up("left")
@@ -40,7 +42,7 @@ test "leaving the tab lets go of the keys" {
 }
 
 test "a sign is lettered when he climbs to it, and the next one is pointed out" {
-  tab = open_tab("/")
+  tab = open_quietly()
   expect tab.texts(css(".sign.next")) == ["Apples"] and tab.count(css(".sign.painted")) == 0
   hold(tab, "right", 2s)
   hold(tab, "up", 1.4s)
@@ -50,14 +52,14 @@ test "a sign is lettered when he climbs to it, and the next one is pointed out" 
 }
 
 test "a prop's outline is that of its solid" {
-  tab = open_tab("/")
+  tab = open_quietly()
   expect tab.attribute(css(".railing .edge"), "d") == "M1250 0L1270 0L1270 -155L1250 -155Z"
 }
 
 // He's 0.4 of the way up a ladder whose head is 0.56 m to the left and 4.969 m up. So the wall
 // pushes with 7 * (8 * 0.28 + 72 * 0.224) / 4.969 = 25.9 N, and cobbles take 0.9 * 560 = 504 N.
 test "the gauge starts at the share of the grip that's worked out by hand" {
-  tab = open_tab("/")
+  tab = open_quietly()
   expect tab.texts(css(".gauge strong")) == ["5%", "No grip"]
   expect tab.texts(css(".gauge .surface")) == ["Cobbles", "Smooth wall"]
   expect tab.attribute(css(".gauge.foot .needle"), "transform") == "rotate(9)"
@@ -67,7 +69,7 @@ test "the gauge starts at the share of the grip that's worked out by hand" {
 
 // At the top rung it's 7 * (8 * 0.28 + 72 * 0.532) / 4.969 = 57.1 N.
 test "the gauge rises as he climbs, and an end in the air has no reading" {
-  tab = open_tab("/")
+  tab = open_quietly()
   hold(tab, "up", 2s)
   expect tab.texts(css(".gauge.foot strong")) == ["11%"]
   expect tab.attribute(css(".gauge.foot svg"), "aria-valuenow") == "11"
@@ -77,14 +79,14 @@ test "the gauge rises as he climbs, and an end in the air has no reading" {
 }
 
 test "the up key is drawn on the side that it leads to" {
-  tab = open_tab("/")
+  tab = open_quietly()
   hold(tab, "right", 2s)
   wait(1s)
   expect numbers(tab, ".key.up", "transform")[0] > numbers(tab, ".key:not(.up)", "transform")[0]
 }
 
 test "the nameplate counts signs and seconds, and the hint moves on" {
-  tab = open_tab("/")
+  tab = open_quietly()
   wait(5s)
   expect tab.texts(css(".plate span")) == ["0 of 4 signs", "0:00"]
   expect tab.has_text(role(:status), "until the ladder tips")
@@ -108,7 +110,7 @@ fn drawn_pose(tab: BrowserTab) -> List<Text?> {
 }
 
 test "a retry, by its key or its button, draws just the pose in which he painted the last sign" {
-  tab = open_tab("/")
+  tab = open_quietly()
   expect tab.is_disabled("Retry")
   reach_first_sign(tab)
   at_sign = drawn_pose(tab)
@@ -123,7 +125,7 @@ test "a retry, by its key or its button, draws just the pose in which he painted
 }
 
 test "a key that's still down at a retry doesn't set him off until it's pressed again" {
-  tab = open_tab("/")
+  tab = open_quietly()
   start = drawn_pose(tab)
   tab.key_down("right")
   wait(1s)
@@ -138,7 +140,7 @@ test "a key that's still down at a retry doesn't set him off until it's pressed 
 }
 
 test "starting over wipes the signs and the clock" {
-  tab = open_tab("/")
+  tab = open_quietly()
   start = drawn_pose(tab)
   reach_first_sign(tab)
   tab.click("Start over")
@@ -147,7 +149,7 @@ test "starting over wipes the signs and the clock" {
 
 // The can hangs 0.55 m from a hook that's 4.75 m from the foot, which barely moves as it tips.
 test "the drawn curve follows the can round the foot, and a retry wipes it off" {
-  tab = open_tab("/")
+  tab = open_quietly()
   hold(tab, "right", 2s)
   curve = drawn_curve(tab)
   expect is_near(curve[0], point(-0.53, 4.31), 0.02) and curve.any(drop => drop.x > 4.0)
@@ -158,7 +160,7 @@ test "the drawn curve follows the can round the foot, and a retry wipes it off" 
 }
 
 test "a finished street is shown whole, with all of its paint and how it went" {
-  tab = open_tab("/")
+  tab = open_quietly()
   tab.set_frame_rate(20)
   hold(tab, "right", 2s)
   tab.press("r")
@@ -212,8 +214,29 @@ test "a fall stops the clock and the controls, and Enter tries again" {
 }
 
 test "the title hangs over the first street until he sets off" {
-  tab = open_tab("/")
+  tab = open_quietly()
   expect tab.has_text(css(".title:not(.raised)"), "Travel by Ladder")
   hold(tab, "up", 200ms)
   expect tab.count(css(".title.raised")) == 1
+}
+
+test "the ladder lands just the same with the sound on" {
+  tab = open_tab("/")
+  hold(tab, "right", 2s)
+  expect is_near(drawn_ends(tab).1, point(4.64, 2.01), 0.03) and tab.browser_messages().is_empty()
+}
+
+test "turning the sound off is remembered" {
+  tab = open_tab("/")
+  expect tab.attribute("Sound", "aria-pressed") == "true"
+  tab.click("Sound")
+  tab.reload()
+  expect tab.attribute("Sound", "aria-pressed") == "false"
+}
+
+test "clicking and typing at random never breaks the page" {
+  set_time_limit(120s)
+  tab = open_tab("/")
+  tab.set_frame_rate(10)
+  tab.run_random_steps(60)
 }

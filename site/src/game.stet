@@ -7,6 +7,8 @@ import ./rules/crossing { Crossing }
 import ./rules/lesson { Lesson }
 import ./rules/motion
 import ./rules/painter { Held }
+import ./sound/cues { Instant }
+import ./sound/speaker
 import ./town/place { Place }
 import ./town/town
 
@@ -78,13 +80,17 @@ fn hand_over() {
 }
 
 fn tick() {
+  if @lesson?.is_over() == true or controls.held != Held {} { @lesson = none }
+
+  before = Instant.of(@shown)
   if edit @lesson is some(lesson) {
     lesson.tick(@street)
-    if lesson.is_over() or controls.held != Held {} { @lesson = none }
   } else if @crossing.is_in_play() {
     @crossing.tick(@street, controls.held)
     if @crossing.stage == :finished { keep(@place.name, Keepsake.of(@crossing)) }
   }
+
+  if cues.between(before, Instant.of(@shown)) is some(cue) { speaker.play(cue) }
 }
 
 fn keep(name: Str, keepsake: Keepsake) { @album.change(it => it.offer(name, copy keepsake)) }

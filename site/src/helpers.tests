@@ -5,8 +5,15 @@ import ./rules/route
 import ./rules/space { Point, point }
 import ./town/place { Place }
 
-pub fn open_street(name: Str) -> BrowserTab {
+// Sound needs a real browser, and the simulated one is much quicker.
+pub fn open_quietly() -> BrowserTab {
   tab = open_tab("/")
+  tab.store(:local, "muted", "true")
+  tab
+}
+
+pub fn open_street(name: Str) -> BrowserTab {
+  tab = open_quietly()
   tab.set_frame_rate(20)
   tab.click("Town")
   tab.click(name)

@@ -1,4 +1,4 @@
-import test_tabs { becomes_true, css, wait }
+import test_tabs { css, wait }
 import ../helpers { drawn_ends, follow, hold, is_near, open_street }
 import ../rules/space { point }
 import ../town/town
@@ -43,7 +43,8 @@ test "watching the last lesson doesn't finish the street" {
   tab = open_street("Market Row")
   for job in town.places[0].jobs[..3] { follow(tab, job.route) }
   tab.click("Show me")
-  expect becomes_true(30s, () => tab.count(css(".sign.painted")) == 4)
+  wait(17s)
+  expect tab.count(css(".sign.painted")) == 4
   wait(3s)
   tab.click("Town")
   expect tab.is_visible("0 of 5 streets crossed")

@@ -1,5 +1,6 @@
 // The street's nameplate, with how it's going, and the buttons beside it.
 import icons { Icon }
+import ../sound/speaker
 import ../game
 import ../rules/motion
 
@@ -34,6 +35,14 @@ pub view Header() {
       </button>
       <button title="Choose a street (M)" on.click={game.show_map(true)}>
         <Icon name={icons.map}/><span>"Town"</span>
+      </button>
+      <button
+        aria-label="Sound"
+        title="Sound"
+        aria-pressed={not speaker.is_muted}
+        on.click={speaker.toggle()}
+      >
+        if speaker.is_muted { <Icon name={icons.volume_x}/> } else { <Icon name={icons.volume_2}/> }
       </button>
     </div>
   </header>

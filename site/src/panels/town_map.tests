@@ -1,5 +1,5 @@
-import test_tabs { css, open_tab, wait }
-import ../helpers { cross, drawn_ends, follow, hold, open_street }
+import test_tabs { css, wait }
+import ../helpers { cross, drawn_ends, follow, hold, open_quietly, open_street }
 
 with test_tabs
 
@@ -20,7 +20,7 @@ test "a crossing is remembered, with its curves, and the next visit starts at th
 }
 
 test "the map stops the ladder and the clock, and lets go of the keys" {
-  tab = open_tab("/")
+  tab = open_quietly()
   tab.key_down("right")
   wait(1.2s)
   tab.press("m")
@@ -43,7 +43,7 @@ test "the last street leads to the map" {
 }
 
 test "a damaged album doesn't stop the game" {
-  tab = open_tab("/")
+  tab = open_quietly()
   tab.store(:local, "album", `{"best": 7}`)
   tab.reload()
   tab.click("Town")
