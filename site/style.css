@@ -14,7 +14,7 @@
 .scene { position: absolute; inset: 0; width: 100%; height: 100%; max-width: none; }
 
 /* A lesson looks like an old film, so that it isn't taken for the player's own go. */
-.scene.lesson { filter: sepia(0.65); }
+.scene.lesson { filter: sepia(0.55) brightness(0.86); }
 
 .game button { border: 2px solid var(--ink); border-radius: 0.6rem; font-weight: 600; min-height: 2.6rem; }
 .game button:not(.primary) { background: var(--paper); color: var(--ink); }

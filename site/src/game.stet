@@ -34,13 +34,13 @@ pub live shown = @lesson?.crossing else @crossing
 pub live shown_held = @lesson?.held() else controls.held
 pub live next_sign = @lesson?.sign else @crossing.next_sign(@street)
 
-pub var camera = Camera.following(@crossing.pose, @street)
-
 live wanted_camera = if @is_finished {
   Camera.surveying(@street, @crossing.trail)
 } else {
-  Camera.following(@shown.pose, @street)
+  Camera.following(@shown.pose, @street, @next_sign)
 }
+
+pub var camera = @wanted_camera
 
 pub fn retry() {
   if @is_finished { return }
@@ -56,7 +56,7 @@ pub fn start_over() {
 pub fn go_to(index: Size) {
   @place_index = index
   start_over()
-  @camera = Camera.following(@crossing.pose, @street)
+  @camera = @wanted_camera
 }
 
 pub fn show_map(is_open: Bool) {

@@ -9,12 +9,14 @@ import ./plot
 // In meters.
 pub data Camera { center: Point, size: Point }
 
-// It keeps the whole of a swing in view, and looks a little way up the street.
-pub fn Camera.following(pose: Pose, street: Street) -> Camera {
+// It keeps the whole of a swing in view, and looks a little way up the street. If the next sign is
+// lower down it looks down too, so that the dashboard doesn't hide where he'll land.
+pub fn Camera.following(pose: Pose, street: Street, next_sign: Size) -> Camera {
   on = pose.motion.ladder
   x = pose.painter.boots(on).mix(on.at(ladder.length / 2.0), 0.3).x
   lowest = max(min(on.foot.point().y, on.head.point().y), street.lowest)
-  Camera { center: point(x + 1.5, lowest + 2.6), size: point(12.0, 12.0) }
+  y = (street.signs[next_sign].place.y + 0.2).clamp(lowest + 1.2, lowest + 2.6)
+  Camera { center: point(x + 1.5, y), size: point(12.0, 12.0) }
 }
 
 // It steps back to take in the whole street and all of its paint, with room below for a card.

@@ -32,4 +32,4 @@ small { padding-inline: 0.8rem; font-weight: 400; }
 
 svg { width: 100%; height: auto; aspect-ratio: 2; background: var(--sky); }
 svg :global(.trail) { --brush: 24px; }
-.silhouette { fill: var(--ink); }
+.silhouette { fill: var(--ink); stroke: var(--ink); stroke-width: 12; }

@@ -3,6 +3,7 @@ import widgets/dialog
 import ../art/camera { Camera }
 import ../art/paint { TrailArt }
 import ../art/plot
+import ../art/water { Water }
 import ../game
 import ../rules/album { Keepsake }
 import ../rules/trail { Trail }
@@ -55,6 +56,7 @@ view Thumbnail(place: Place, paint: Trail) {
 
   <svg viewBox={@frame.view_box()} preserveAspectRatio="xMidYMid slice" aria-hidden="true">
     for i, prop in place.props key i { <path class="silhouette" d={plot.outline(prop.solid)}/> }
+    if place.hazard is :canal(left, right) { <Water left={left} right={right}/> }
     <TrailArt paint={paint} is_on_show={true}/>
   </svg>
 }
