@@ -205,6 +205,9 @@ test "a fall stops the clock and the controls, and Enter tries again" {
   follow(tab, "down 1, right 4")
   expect tab.is_visible("He touched the ground!") and tab.is_focused(css(".advice button"))
 
+  // The fall is called only when the ladder is all but flat.
+  expect drawn_ends(tab).1.y < 0.5 and tab.count(css(".scuff")) == 1
+
   (fallen, time) = (drawn_pose(tab), tab.texts(role(:timer)))
   follow(tab, "up+left 2")
   expect drawn_pose(tab) == fallen and tab.texts(role(:timer)) == time

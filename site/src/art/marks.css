@@ -11,3 +11,5 @@
 
 .chalk { fill: none; stroke: #ffffffd0; stroke-width: 3; stroke-linecap: round; }
 .chalk rect { stroke-dasharray: 10 10; }
+
+.scuff { stroke: #ff5a45; stroke-width: 9; stroke-linecap: round; }

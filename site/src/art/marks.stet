@@ -56,3 +56,12 @@ pub view Chalk(pose: Pose) {
     <path d="M{plot.cm(pose.painter.along) - 8.0} -8l16 16m0 -16l-16 16"/>
   </g>
 }
+
+// A burst round the place where his boots met the ground.
+pub view Scuff(pose: Pose) {
+  <path
+    class="scuff"
+    transform={plot.move_to(pose.painter.boots(pose.motion.ladder))}
+    d="M-45 5l-40 -8M-38 -22l-34 -28M45 5l40 -8M38 -22l34 -28M-24 32l-20 30M0 38v36M24 32l20 30"
+  />
+}

@@ -3,7 +3,7 @@ import ../game
 import ./backdrop { Distance, Fronts }
 import ./fronts
 import ./ladder_art { LadderArt }
-import ./marks { Chalk, ClimbKeys, GripRings }
+import ./marks { Chalk, ClimbKeys, GripRings, Scuff }
 import ./paint { CanArt, TrailArt }
 import ./painter_art { PainterArt }
 import ./prop_art { PropArt, Textures }
@@ -39,6 +39,7 @@ pub view Scene() {
       />
       if game.shown.is_in_play() { <GripRings motion={@pose.motion}/> }
     </g>
+    if game.shown.stage == :grounded { <Scuff pose={@pose}/> }
     if game.place.hazard is :canal(left, right) {
       <Water left={left} right={right}/>
       if game.shown.stage == :dropped { <Splash at={@pose.painter.boots(@pose.motion.ladder)}/> }

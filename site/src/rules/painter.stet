@@ -30,7 +30,7 @@ const elbow_room = 0.2
 
 // He has touched the ground if his boots are nearer to it than the first of these, and he won't
 // climb down nearer than the second.
-const touching_height = contact.radius + 0.04
+const touching_height = contact.radius + 0.015
 const daring_height = contact.radius + 0.11
 
 // A ladder that rises less than this for each meter of its length counts as level.
