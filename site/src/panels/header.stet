@@ -1,5 +1,6 @@
 // The street's nameplate, with how it's going, and the buttons beside it.
 import icons { Icon }
+import widgets/tooltips
 import ../sound/speaker
 import ../game
 import ../rules/motion
@@ -24,26 +25,28 @@ pub view Header() {
     </div>
     <div class="tools">
       <button
-        title="Go back to the last sign (R)"
+        data-tip="Back to the last sign"
+        data-tip-keys="R"
         disabled={not game.crossing.can_retry()}
         on.click={game.retry()}
       >
         <Icon name={icons.undo_2}/><span>"Retry"</span>
       </button>
-      <button title="Start this street again" on.click={game.start_over()}>
+      <button data-tip="Start this street again" on.click={game.start_over()}>
         <Icon name={icons.skip_back}/><span>"Start over"</span>
       </button>
-      <button title="Choose a street (M)" on.click={game.show_map(true)}>
+      <button data-tip="Choose a street" data-tip-keys="M" on.click={game.show_map(true)}>
         <Icon name={icons.map}/><span>"Town"</span>
       </button>
       <button
         aria-label="Sound"
-        title="Sound"
+        data-tip="Sound on or off"
         aria-pressed={not speaker.is_muted}
         on.click={speaker.toggle()}
       >
         if speaker.is_muted { <Icon name={icons.volume_x}/> } else { <Icon name={icons.volume_2}/> }
       </button>
     </div>
+    <tooltips.Tooltips/>
   </header>
 }
