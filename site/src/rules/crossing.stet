@@ -56,7 +56,7 @@ pub fn Crossing.tick(edit self, street: Street, held: Held) {
     identical(@checkpoint, old @checkpoint)
   }
 
-  // So that a retry never drops him straight back into a fall.
+  // A retry never puts him back in the middle of a fall.
   claim if @painted.size > old @painted.size { @checkpoint.motion.is_still() and not @has_fallen() }
 
   if @stage == :ready and held != Held {} {

@@ -46,11 +46,12 @@ pub fn Motion.is_still(self) -> Bool { @spin == 0.0 and @velocity == point(0.0, 
 
 // An end that's on a surface has only moved if the sideways force was more than its grip.
 pub spec fn slips_fairly(before: Ladder, after: Motion) -> Bool {
-  every end: End {
-    if after.footing(end) is some(footing) and after.ladder.end(end) != before.end(end) {
-      footing.sideways > footing.surface.grip * footing.pressure
-    }
-  }
+  (after.ladder.foot == before.foot or may_move(after.foot))
+    and (after.ladder.head == before.head or may_move(after.head))
+}
+
+spec fn may_move(footing: Footing?) -> Bool {
+  if footing is some(it) { it.sideways > it.surface.grip * it.pressure }
 }
 
 // The ladder is where it was, or else it has missed every solid on its way.

@@ -5,12 +5,14 @@ import ../rules/painter { Held }
 import ../rules/route
 import ../rules/solid { Solid }
 import ../rules/space { Point }
+import ../rules/sweep
 
 test "each job's route paints its sign, and the last finishes the street" {
   place = places[each(0..places.size)]
   street = place.street()
   var crossing = Crossing(street)
   expect crossing.pose.motion.is_still() and crossing.pose.motion.ladder == street.start
+  expect sweep.is_clear(street.start, street.start, street.solids)
 
   for index, job in place.jobs {
     for held in route.tick_by_tick(job.route) { crossing.tick(street, held) }
