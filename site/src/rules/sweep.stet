@@ -123,7 +123,11 @@ proof fn stays_across(
     + new_foot * axis.reach(to.foot)
     + new_head * axis.reach(to.head)
   fixed = share * axis.reach(a) + (total - share) * axis.reach(b)
+
+  // The ladder's point is on one side of the line, and the solid's is on the other.
   prove swept >= total * line
   prove fixed < total * line
+
+  // Yet they were supposed to be the same point.
   prove swept == fixed
 }
