@@ -1,8 +1,5 @@
 // Travel by Ladder: the page, and its keys.
 import widgets/shortcuts { Command }
-import ./panels/pad { Pad }
-import ./panels/title { Title }
-import ./panels/town_map { TownMap }
 import ./art/scene { Scene }
 import ./controls
 import ./game
@@ -10,6 +7,9 @@ import ./panels/advice { Advice }
 import ./panels/finish { Finish }
 import ./panels/gauges { Gauges }
 import ./panels/header { Header }
+import ./panels/pad { Pad }
+import ./panels/title { Title }
+import ./panels/town_map { TownMap }
 
 type Shortcut = retry | map
 
