@@ -30,7 +30,7 @@ fn mishap() -> Str {
 
 view Hint() {
   var seems_stuck = false
-  live is_at_rest = game.shown.stage == :moving and game.shown.pose.motion.is_still()
+  live is_at_rest = game.shown.stage == :moving and not game.shown.pose.motion.is_moving()
 
   task notice_a_long_rest {
     restart on @is_at_rest

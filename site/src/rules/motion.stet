@@ -26,11 +26,14 @@ const load_inertia = 12.0
 // of that rung.
 pub data Load { along: F64, lean: F64 }
 
-// `velocity` is that of the ladder's foot. The footings are those of the latest tick.
+// How a tick ended. `velocity` is that of the ladder's foot. A move is `refused` if the forces call
+// for it but it would break a rule, which should never happen in the town.
+pub type Progress = moving(velocity: Point, spin: F64) | stopped | refused
+
+// The progress and the footings are those of the latest tick.
 pub data Motion {
   ladder: Ladder,
-  velocity: Point = point(0.0, 0.0),
-  spin: F64 = 0.0,
+  progress: Progress = :stopped,
   foot: Footing? = none,
   head: Footing? = none,
 }
@@ -42,7 +45,17 @@ pub fn Motion.footing(self, end: End) -> Footing? {
   }
 }
 
-pub fn Motion.is_still(self) -> Bool { @spin == 0.0 and @velocity == point(0.0, 0.0) }
+pub fn Motion.velocity(self) -> Point {
+  if @progress is :moving(velocity, _) { velocity } else { point(0.0, 0.0) }
+}
+
+pub fn Motion.spin(self) -> F64 {
+  if @progress is :moving(_, spin) { spin } else { 0.0 }
+}
+
+pub fn Motion.is_moving(self) -> Bool { @progress is :moving(_, _) }
+
+pub fn Motion.is_still(self) -> Bool { @progress is :stopped }
 
 // An end that's on a surface has only moved if the sideways force was more than its grip.
 pub spec fn slips_fairly(before: Ladder, after: Motion) -> Bool {
@@ -63,21 +76,35 @@ pub fn Motion.next(self, load: Load, solids: [Solid]) -> Motion {
   claim slips_fairly(@ladder, result)
   claim moves_cleanly(@ladder, result.ladder, solids)
 
-  contacts = contact.contacts(@ladder, solids)
-  var body = @body(load, is_supported: contacts.any(each => each.is_touching()))
-  supports = forces.support(edit body, contacts, tick_seconds)
+  // It's still just when the forces leave it at rest, so a refused move doesn't count.
+  claim result.is_still() == @reaction(load, solids).body.is_at_rest()
+  claim result.is_moving() or result.ladder == @ladder
 
+  Reaction { body, supports } = @reaction(load, solids)
   stopped = Motion {
     ladder: @ladder,
     foot: footing_of(:foot, supports, tick_seconds),
     head: footing_of(:head, supports, tick_seconds),
   }
 
-  moved = stopped.destination(body, supports) else return stopped
-  if not sweep.is_clear(@ladder, moved, solids) { return stopped }
+  if body.is_at_rest() { return stopped }
+
+  refused = Motion { ..stopped, progress: :refused }
+  moved = stopped.destination(body, supports) else return refused
+  if not sweep.is_clear(@ladder, moved, solids) { return refused }
 
   velocity = Body { ..body, direction: moved.direction() }.velocity_at(0.0)
-  Motion { ..stopped, ladder: moved, velocity, spin: body.spin }
+  Motion { ..stopped, ladder: moved, progress: :moving(velocity, body.spin) }
+}
+
+// How the town pushes on the ladder in one tick, and the body's velocity after those pushes.
+pub data Reaction { body: Body, supports: List<Support> }
+
+pub fn Motion.reaction(self, load: Load, solids: [Solid]) -> Reaction {
+  contacts = contact.contacts(@ladder, solids)
+  var body = @body(load, is_supported: contacts.any(each => each.is_touching()))
+  supports = forces.support(edit body, contacts, tick_seconds)
+  Reaction { body, supports }
 }
 
 // The ladder and its load, after a tick of gravity and drag.
@@ -91,9 +118,10 @@ fn Motion.body(self, load: Load, is_supported: Bool) -> Body {
 
   // Someone who's falling has no weight to lean with.
   leaning = if is_supported { load_mass * gravity * load.lean } else { 0.0 }
-  drag = (steady_drag + swinging_drag * @spin.abs()) * @spin
+  spin = @spin()
+  drag = (steady_drag + swinging_drag * spin.abs()) * spin
   direction = @ladder.direction()
-  velocity = @velocity + direction.perpendicular() * (@spin * center)
+  velocity = @velocity() + direction.perpendicular() * (spin * center)
 
   Body {
     mass,
@@ -101,16 +129,14 @@ fn Motion.body(self, load: Load, is_supported: Bool) -> Body {
     center,
     direction,
     velocity: velocity - point(0.0, gravity * tick_seconds),
-    spin: @spin - (leaning + drag) / inertia * tick_seconds,
+    spin: spin - (leaning + drag) / inertia * tick_seconds,
   }
 }
 
-// Where the body's velocity takes the ladder, or none if it stays put. An end that holds is pinned
+// Where the body's velocity takes the ladder, or none if it can't go. An end that holds is pinned
 // to its spot, so that it can't creep.
 fn Motion.destination(self, body: Body, supports: [Support]) -> Ladder? {
   claim if result is some(moved) { slips_fairly(@ladder, Motion { ..self, ladder: moved }) }
-
-  if body.is_at_rest() { return none }
 
   direction = body.direction + body.direction.perpendicular() * (body.spin * tick_seconds)
   match (holds(@foot), holds(@head)) {

@@ -94,3 +94,11 @@ test "a ladder that's dropped from a height lands on a thin rail, and not throug
   landed = after(3.5, standing(point(1.0, 0.0)), Load { along: 2.5, lean: 0.0 }, [rail])
   expect landed.ladder.at(2.5).y.is_near(-30.0 + 0.14, 0.005)
 }
+
+// At this speed it would cross the rail in one tick, before the forces had seen it coming.
+test "a move that would pass through a rail is refused, and doesn't count as being still" {
+  rail = Solid([point(2.49, -0.3), point(2.51, -0.3), point(2.5, -0.2)], :railing)
+  hurled = Motion { ..standing(point(1.0, 0.0)), progress: :moving(point(0.0, -200.0), 0.0) }
+  next = hurled.next(Load { along: 2.5, lean: 0.0 }, [rail])
+  expect next.ladder == hurled.ladder and next.progress == :refused and not next.is_still()
+}

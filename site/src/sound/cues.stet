@@ -17,7 +17,7 @@ pub fn Instant.of(crossing: Crossing) -> Instant {
     stage: crossing.stage,
     signs: crossing.painted.size,
     rung: (crossing.pose.painter.along / rung_spacing).floor(),
-    spin: motion.spin,
+    spin: motion.spin(),
     is_skidding: End.all.any(
       end => motion.footing(end) is some(it) and it.surface != :wall and not it.holds()
     ),

@@ -87,6 +87,8 @@ test "random play keeps the rules" (street_number: u8, jobs: u8, moves: [(Held, 
 }
 
 fn check_tick(before: Ladder, now: Motion, solids: [Solid]) {
+  expect now.progress != :refused
+
   (foot, head) = (now.ladder.foot.point(), now.ladder.head.point())
   expect (head - foot).length().is_near(5.0, 3e-6)
 
