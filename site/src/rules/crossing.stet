@@ -56,8 +56,13 @@ pub fn Crossing.tick(edit self, street: Street, held: Held) {
     identical(@checkpoint, old @checkpoint)
   }
 
-  // A retry never puts him back in the middle of a fall.
-  claim if @painted.size > old @painted.size { @checkpoint.motion.is_still() and not @has_fallen() }
+  // A retry never puts him back in the middle of a fall. For as long as he keeps the place and the
+  // lean that he had at the checkpoint, the ladder stays just as it was.
+  claim if @painted.size > old @painted.size {
+    motion.stays_put(@checkpoint.motion, @checkpoint.painter.load(), street.solids)
+      and @checkpoint.motion.is_still()
+      and not @has_fallen()
+  }
 
   if @stage == :ready and held != Held {} {
     @stage = :moving

@@ -26,9 +26,12 @@ const load_inertia = 12.0
 // of that rung.
 pub data Load { along: F64, lean: F64 }
 
-// How a tick ended. `velocity` is that of the ladder's foot. A move is `refused` if the forces call
-// for it but it would break a rule, which should never happen in the town.
-pub type Progress = moving(velocity: Point, spin: F64) | stopped | refused
+// How a tick ended. `velocity` is that of the ladder's foot.
+// - A ladder that has just `stopped` may only be at the turn of a swing.
+// - It's `balanced` if it began the tick with no speed, and the forces gave it none.
+// - A move is `refused` if the forces call for it but it would break a rule, which should never
+//   happen in the town.
+pub type Progress = moving(velocity: Point, spin: F64) | stopped | balanced | refused
 
 // The progress and the footings are those of the latest tick.
 pub data Motion {
@@ -55,7 +58,7 @@ pub fn Motion.spin(self) -> F64 {
 
 pub fn Motion.is_moving(self) -> Bool { @progress is :moving(_, _) }
 
-pub fn Motion.is_still(self) -> Bool { @progress is :stopped }
+pub fn Motion.is_still(self) -> Bool { @progress is :balanced }
 
 // An end that's on a surface has only moved if the sideways force was more than its grip.
 pub spec fn slips_fairly(before: Ladder, after: Motion) -> Bool {
@@ -72,12 +75,17 @@ pub spec fn moves_cleanly(before: Ladder, after: Ladder, solids: [Solid]) -> Boo
   after == before or every solid in solids { sweep.misses(before, after, solid) }
 }
 
+// Another tick with the same load changes nothing, not even the gauges. So nor does any number.
+pub spec fn stays_put(motion: Motion, load: Load, solids: [Solid]) -> Bool {
+  identical(motion.next(load, solids), motion)
+}
+
 pub fn Motion.next(self, load: Load, solids: [Solid]) -> Motion {
   claim slips_fairly(@ladder, result)
   claim moves_cleanly(@ladder, result.ladder, solids)
 
-  // It's still just when the forces leave it at rest, so a refused move doesn't count.
-  claim result.is_still() == @reaction(load, solids).body.is_at_rest()
+  // It's still just when it had no speed and the forces leave it so. A refused move doesn't count.
+  claim result.is_still() == (not @is_moving() and @reaction(load, solids).body.is_at_rest())
   claim result.is_moving() or result.ladder == @ladder
 
   Reaction { body, supports } = @reaction(load, solids)
@@ -87,7 +95,9 @@ pub fn Motion.next(self, load: Load, solids: [Solid]) -> Motion {
     head: footing_of(:head, supports, tick_seconds),
   }
 
-  if body.is_at_rest() { return stopped }
+  if body.is_at_rest() {
+    return Motion { ..stopped, progress: if @is_moving() { :stopped } else { :balanced } }
+  }
 
   refused = Motion { ..stopped, progress: :refused }
   moved = stopped.destination(body, supports) else return refused

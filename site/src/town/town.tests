@@ -68,6 +68,20 @@ test "at the fair, a plain swing down the icy hill ends on the ground" {
   expect after(frost_fair(), 3, "right 2.9, down 2, right 5").stage == :grounded
 }
 
+// The ladder once counted as still on tick 1384, where it has no speed only because it's turning.
+test "a sign isn't painted at the turn of a swing" {
+  expect after(canal(), 0, "up 1.45, right 1.27, rest 3.05").painted.is_empty()
+
+  var crossing = after(canal(), 0, "up 1.45, right 1.27, rest 4.52")
+  expect crossing.painted == [0]
+  crossing.retry()
+  at_sign = copy crossing.pose.motion.ladder
+
+  // Opposite controls cancel, so these start the clock and do nothing else.
+  for held in route.tick_by_tick("up+down 3") { crossing.tick(canal().street(), held) }
+  expect crossing.pose.motion.ladder == at_sign
+}
+
 // The rest of this file plays at random from each checkpoint, and checks the rules on every tick by
 // plain arithmetic that shares nothing with the code that keeps them.
 
