@@ -22,26 +22,90 @@ pub data Contact { along: F64, outward: Point, gap: F64, surface: Surface, end: 
 
 pub fn Contact.is_touching(self) -> Bool { @gap <= touching_gap }
 
+// The end's shoe is within 2 mm of the solid.
+pub spec fn touches(of: Ladder, end: End, solid: Solid) -> Bool {
+  solid.approach(of.end(end).point()).distance - radius <= 0.002
+}
+
+// Some of the solid is within a shoe's reach along the street, as it must be if they touch.
+pub spec fn is_beside(of: Ladder, end: End, solid: Solid) -> Bool {
+  (any corner in solid.corners { corner.x >= of.end(end).x - 142_000 })
+    and (any corner in solid.corners { corner.x <= of.end(end).x + 142_000 })
+}
+
+// What the end finds there: the solid's own surface, unless that side is as steep as a wall.
+pub spec fn surface_under(of: Ladder, end: End, solid: Solid) -> Surface {
+  if solid.approach(of.end(end).point()).outward.y < 0.2 { :wall } else { solid.surface }
+}
+
+// This is where that end touches that solid.
+pub spec fn Contact.joins(self, of: Ladder, end: End, solid: Solid) -> Bool {
+  touches(of, end, solid)
+    and @is_touching()
+    and @end == end
+    and @along == (if end == :foot { 0.0 } else { 5.0 })
+    and @surface == surface_under(of, end, solid)
+    and identical(@outward, solid.approach(of.end(end).point()).outward)
+}
+
+// If the end touches the solid, one of the contacts says so.
+spec fn is_listed(found: [Contact], of: Ladder, end: End, solid: Solid) -> Bool {
+  if is_beside(of, end, solid) and touches(of, end, solid) {
+    any contact in found { contact.joins(of, end, solid) }
+  }
+}
+
+// If the contact says that an end is touching, it's with one of the solids.
+spec fn Contact.is_real(self, of: Ladder, solids: [Solid]) -> Bool {
+  if @end is some(end) and @is_touching() {
+    any solid in solids { @joins(of, end, solid) }
+  }
+}
+
 pub fn contacts(of: Ladder, solids: [Solid]) -> List<Contact> {
+  claim every solid in solids {
+    is_listed(result, of, :foot, solid) and is_listed(result, of, :head, solid)
+  }
+
+  claim every contact in result { contact.is_real(of, solids) }
+
   left = min(of.foot.x, of.head.x) - lookahead_microns
   right = max(of.foot.x, of.head.x) + lookahead_microns
 
   var found = List<Contact>()
-  for solid in solids {
-    if not solid.overlaps(left, right) { continue }
-    for end in End.all {
-      if at_end(of, end, solid) is some(contact) { found.push(contact) }
+  for at, solid in solids {
+    invariant every done in solids[..at] {
+      is_listed(found, of, :foot, done) and is_listed(found, of, :head, done)
     }
 
-    for corner in solid.corners {
-      if at_corner(of, corner.point(), solid.surface) is some(contact) { found.push(contact) }
-    }
+    invariant every contact in found { contact.is_real(of, solids) }
+
+    if solid.overlaps(left, right) { add_contacts(edit found, of, solid) }
   }
 
   found
 }
 
+fn add_contacts(edit found: List<Contact>, of: Ladder, solid: Solid) {
+  claim found.size >= old found.size and identical(found[..old found.size], (old found)[..])
+  claim is_listed(found, of, :foot, solid) and is_listed(found, of, :head, solid)
+  claim every contact in found[old found.size..] {
+    if contact.end is some(end) and contact.is_touching() { contact.joins(of, end, solid) }
+  }
+
+  if at_end(of, :foot, solid) is some(contact) { found.push(contact) }
+  if at_end(of, :head, solid) is some(contact) { found.push(contact) }
+  for corner in solid.corners {
+    if at_corner(of, corner.point(), solid.surface) is some(contact) { found.push(contact) }
+  }
+}
+
 fn at_end(of: Ladder, end: End, solid: Solid) -> Contact? {
+  claim if touches(of, end, solid) { result is some(contact) and contact.joins(of, end, solid) }
+  claim if result is some(contact) {
+    contact.end == end and contact.is_touching() == touches(of, end, solid)
+  }
+
   approach = solid.approach(of.end(end).point())
   gap = approach.distance - radius
   if gap > lookahead { return none }
@@ -56,6 +120,8 @@ fn at_end(of: Ladder, end: End, solid: Solid) -> Contact? {
 }
 
 fn at_corner(of: Ladder, corner: Point, surface: Surface) -> Contact? {
+  claim if result is some(contact) { contact.end is none }
+
   along = of.closest_to(corner)
   away = of.at(along) - corner
   gap = away.length() - radius

@@ -49,6 +49,14 @@ pub fn Crossing.tick(edit self, street: Street, held: Held) {
   claim motion.slips_fairly(before, @pose.motion)
   claim motion.moves_cleanly(before, @pose.motion.ladder, street.solids)
 
+  // In play, the ladder takes one step under his weight, so all that's claimed of a step holds.
+  spec is_played = old @stage == :moving or (old @stage == :ready and held != Held {})
+  claim if is_played {
+    identical(@pose.motion, (old @pose.motion).next(@pose.painter.load(), street.solids))
+  } else {
+    identical(self, old self)
+  }
+
   // The checkpoint changes just when a sign is painted, to the pose that he painted it from.
   claim if @painted.size > old @painted.size {
     identical(@checkpoint, @pose)

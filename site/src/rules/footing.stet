@@ -23,11 +23,37 @@ pub fn Footing.percent(self) -> Int {
   (100.0 * @sideways / @grip()).to_int_clamped(0, 99)
 }
 
+// The support is pressing on that end.
+pub spec fn bears(support: Support, end: End) -> Bool {
+  support.contact.end == end and support.contact.is_touching() and support.pressure > 0.0
+}
+
+// The support's surface and forces, in a tick of `seconds`.
+pub spec fn reading(support: Support, seconds: F64) -> Footing {
+  Footing {
+    surface: support.contact.surface,
+    pressure: support.pressure / seconds,
+    sideways: support.needed.abs() / seconds,
+  }
+}
+
 // It's none if nothing presses on the end. An end that's wedged between two surfaces goes by the
 // one that holds it better.
 pub fn footing_of(end: End, supports: [Support], seconds: F64) -> Footing? {
+  claim if result is some(footing) {
+    any each in supports {
+      bears(each, end) and identical(footing, reading(each, seconds))
+    }
+  }
+
+  claim every each in supports {
+    if bears(each, end) {
+      result is some(footing) and footing.percent() <= reading(each, seconds).percent()
+    }
+  }
+
   supports
-    .filter(each => each.contact.end == end and each.contact.is_touching())
+    .filter(each => each.contact.end == end and each.contact.is_touching() and each.pushes())
     .map(each => Footing {
       surface: each.contact.surface,
       pressure: each.pressure / seconds,

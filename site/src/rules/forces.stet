@@ -37,6 +37,8 @@ fn Body.push(edit self, impulse: Point, along: F64) {
 // that it would take to stop the contact from sliding.
 pub data Support { contact: Contact, pressure: F64 = 0.0, friction: F64 = 0.0, needed: F64 = 0.0 }
 
+pub fn Support.pushes(self) -> Bool { @pressure > 0.0 }
+
 // The most friction that the surface can give.
 pub fn Support.grip(self) -> F64 { @contact.surface.grip * @pressure }
 
@@ -44,12 +46,20 @@ fn Support.impulse(self) -> Point {
   @contact.outward * @pressure + @contact.outward.perpendicular() * @friction
 }
 
+// There's one support for each contact, in the same order.
+pub spec fn are_for(supports: [Support], contacts: [Contact]) -> Bool {
+  supports.size == contacts.size
+    and every i in 0..contacts.size { identical(supports[i].contact, contacts[i]) }
+}
+
 const most_rounds = 120
 const close_enough = 1e-6
 
 // Changes the body's velocity so that it doesn't move into any contact during a tick of `seconds`.
-// It returns the contacts that had to push.
+// It returns what each contact did, which may be nothing.
 pub fn support(edit body: Body, contacts: [Contact], seconds: F64) -> List<Support> {
+  claim are_for(result, contacts)
+
   var supports = contacts.map(contact => Support { contact })
 
   // Several contacts can often share the load in more than one way. Trying without friction first
@@ -70,7 +80,6 @@ pub fn support(edit body: Body, contacts: [Contact], seconds: F64) -> List<Suppo
     }
   }
 
-  supports.retain(each => each.pressure > 0.0)
   if body.is_at_rest() { share_friction(edit supports, body.direction) }
   supports
 }
@@ -107,6 +116,9 @@ fn answer(body: Body, contact: Contact, has_friction: Bool, seconds: F64) -> Sup
 // Two contacts can squeeze or stretch the ladder between them without moving it. This does so until
 // they're equally close to slipping, since a ladder at rest goes only when both of them give.
 fn share_friction(edit supports: List<Support>, direction: Point) {
+  claim supports.size == old supports.size
+  claim every i in 0..supports.size { identical(supports[i].contact, (old supports)[i].contact) }
+
   for second in 0..supports.size {
     for first in 0..second {
       var a = supports[first], b = supports[second]

@@ -60,7 +60,7 @@ pub fn Motion.is_moving(self) -> Bool { @progress is :moving(_, _) }
 
 pub fn Motion.is_still(self) -> Bool { @progress is :balanced }
 
-// An end that's on a surface has only moved if the sideways force was more than its grip.
+// An end that has a footing has only moved if the sideways force was more than its grip.
 pub spec fn slips_fairly(before: Ladder, after: Motion) -> Bool {
   (after.ladder.foot == before.foot or may_move(after.foot))
     and (after.ladder.head == before.head or may_move(after.head))
@@ -68,6 +68,52 @@ pub spec fn slips_fairly(before: Ladder, after: Motion) -> Bool {
 
 spec fn may_move(footing: Footing?) -> Bool {
   if footing is some(it) { it.sideways > it.surface.grip * it.pressure }
+}
+
+// The same rule, from the solids and without the footings. Each solid that an end touches was asked
+// how hard it pushes. If it pushes at all, the end has only moved if the sideways force there was
+// more than that solid's own grip.
+pub spec fn keeps_grip(
+  before: Ladder,
+  after: Ladder,
+  supports: [Support],
+  solids: [Solid],
+) -> Bool {
+  every solid in solids {
+    every end: End {
+      if contact.is_beside(before, end, solid) and contact.touches(before, end, solid) {
+        grip = contact.surface_under(before, end, solid).grip
+        (any each in supports { each.contact.joins(before, end, solid) })
+          and every each in supports {
+            if each.contact.joins(before, end, solid) and each.pressure > 0.0 {
+              after.end(end) == before.end(end)
+                or each.needed.abs() / tick_seconds > grip * (each.pressure / tick_seconds)
+            }
+          }
+      }
+    }
+  }
+}
+
+// An end has a footing if anything presses on it. The footing has the surface of a solid that the
+// end touches, and the forces at that very place.
+pub spec fn gauges_truly(
+  before: Ladder,
+  after: Motion,
+  supports: [Support],
+  solids: [Solid],
+) -> Bool {
+  every end: End {
+    if after.footing(end) is some(shown) {
+      any each in supports {
+        footing.bears(each, end)
+          and identical(shown, footing.reading(each, tick_seconds))
+          and any solid in solids { each.contact.joins(before, end, solid) }
+      }
+    } else {
+      every each in supports { not footing.bears(each, end) }
+    }
+  }
 }
 
 // The ladder is where it was, or else it has missed every solid on its way.
@@ -81,7 +127,10 @@ pub spec fn stays_put(motion: Motion, load: Load, solids: [Solid]) -> Bool {
 }
 
 pub fn Motion.next(self, load: Load, solids: [Solid]) -> Motion {
+  spec pushes = @reaction(load, solids).supports
   claim slips_fairly(@ladder, result)
+  claim keeps_grip(@ladder, result.ladder, pushes, solids)
+  claim gauges_truly(@ladder, result, pushes, solids)
   claim moves_cleanly(@ladder, result.ladder, solids)
 
   // It's still just when it had no speed and the forces leave it so. A refused move doesn't count.
@@ -111,6 +160,8 @@ pub fn Motion.next(self, load: Load, solids: [Solid]) -> Motion {
 pub data Reaction { body: Body, supports: List<Support> }
 
 pub fn Motion.reaction(self, load: Load, solids: [Solid]) -> Reaction {
+  claim forces.are_for(result.supports, contact.contacts(@ladder, solids))
+
   contacts = contact.contacts(@ladder, solids)
   var body = @body(load, is_supported: contacts.any(each => each.is_touching()))
   supports = forces.support(edit body, contacts, tick_seconds)
@@ -164,9 +215,10 @@ const deepest = 0.004
 
 // Turning about the contact that bears the most keeps the ladder from drifting off it.
 fn Motion.slid(self, body: Body, supports: [Support], direction: Point) -> Ladder? {
-  pivot = supports.max_by(each => each.pressure)?.contact.along else body.center
+  pushing = supports.filter(each => each.pushes())
+  pivot = pushing.max_by(each => each.pressure)?.contact.along else body.center
   var place = @ladder.at(pivot) + body.velocity_at(pivot) * tick_seconds
-  for each in supports {
+  for each in pushing {
     place += each.contact.outward * max(-each.contact.gap - deepest, 0.0)
   }
 
