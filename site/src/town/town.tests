@@ -1,11 +1,8 @@
 import ../rules/crossing { Crossing }
-import ../rules/ladder { End, Ladder }
-import ../rules/motion { Motion }
 import ../rules/painter { Held }
 import ../rules/route
-import ../rules/solid { Solid }
-import ../rules/space { Point }
 import ../rules/sweep
+import ./referee { play_checked, tick_checked }
 
 test "each job's route paints its sign, and the last finishes the street" {
   place = places[each(0..places.size)]
@@ -15,7 +12,7 @@ test "each job's route paints its sign, and the last finishes the street" {
   expect sweep.is_clear(street.start, street.start, street.solids)
 
   for index, job in place.jobs {
-    for held in route.tick_by_tick(job.route) { crossing.tick(street, held) }
+    play_checked(edit crossing, street, job.route)
     expect crossing.painted.size == index + 1 and crossing.painted[index] == index
   }
 
@@ -82,8 +79,7 @@ test "a sign isn't painted at the turn of a swing" {
   expect crossing.pose.motion.ladder == at_sign
 }
 
-// The rest of this file plays at random from each checkpoint, and checks the rules on every tick by
-// plain arithmetic that shares nothing with the code that keeps them.
+// The rest of this file plays from each checkpoint, with the referee watching every tick.
 
 type Tenths = Int where 1 <= it <= 25
 
@@ -92,41 +88,32 @@ test "random play keeps the rules" (street_number: u8, jobs: u8, moves: [(Held, 
   street = place.street()
   var crossing = after(place, Int(jobs) % place.jobs.size, "rest 0")
   for (held, tenths) in moves {
-    for _ in 0..tenths * 24 {
-      before = copy crossing.pose.motion.ladder
-      crossing.tick(street, held)
-      check_tick(before, crossing.pose.motion, street.solids)
-    }
+    for _ in 0..tenths * 24 { tick_checked(edit crossing, street, held) }
   }
 }
 
-fn check_tick(before: Ladder, now: Motion, solids: [Solid]) {
-  expect now.progress != :refused
+// The leaps, the slide and the skate are rarely reached by chance, so this follows a route into
+// them before it strays. Then it retries, and strays again.
+test "straying from a route keeps the rules" (
+  street_number: u8,
+  jobs: u8,
+  share: u8,
+  moves: [(Held, Tenths); 3],
+) {
+  place = places[Int(street_number) % places.size]
+  street = place.street()
+  job = Int(jobs) % place.jobs.size
+  var crossing = after(place, job, "rest 0")
+  steps = route.tick_by_tick(place.jobs[job].route)
+  for held in steps[..steps.size * Int(share) / 256] { crossing.tick(street, held) }
 
-  (foot, head) = (now.ladder.foot.point(), now.ladder.head.point())
-  expect (head - foot).length().is_near(5.0, 3e-6)
-
-  // The ladder is drawn 0.14 m thick on each side, and nothing may be seen to sink into it.
-  for solid in solids {
-    for index in 0..solid.corners.size {
-      (from, to) = solid.side(index)
-      expect distance(from.point(), foot, head) > 0.13
-      expect min(distance(foot, from.point(), to.point()), distance(head, from.point(), to.point()))
-        > 0.13
+  for _ in 0..2 {
+    for (held, tenths) in moves {
+      for _ in 0..tenths * 24 { tick_checked(edit crossing, street, held) }
     }
-  }
 
-  for end in End.all {
-    if now.footing(end) is some(footing) and footing.percent() < 100 {
-      expect now.ladder.end(end) == before.end(end)
-    }
+    crossing.retry()
   }
-}
-
-// How far a place is from the line between two others.
-fn distance(place: Point, from: Point, to: Point) -> F64 {
-  share = ((place - from).dot(to - from) / (to - from).length_squared()).clamp(0.0, 1.0)
-  (place - from.mix(to, share)).length()
 }
 
 // Random play found these. The solver went round in circles, and let an end sink into the roof.
@@ -137,9 +124,12 @@ test "an end that lands at a slant on a good grip doesn't sink" {
     "left 1.4, up+right 1.1, down+right 2, down+left 1.5, up 0.8, up+right 1.3, rest 2",
     "down+left 1.1, down 0.9, down+left 1.1, right 1.2, up 1.9, right 1.5, down+left 0.5, rest 2",
   )
-  for held in route.tick_by_tick(moves) {
-    before = copy crossing.pose.motion.ladder
-    crossing.tick(street, held)
-    check_tick(before, crossing.pose.motion, street.solids)
-  }
+  play_checked(edit crossing, street, moves)
+}
+
+// Random play found this too. For one tick the foot barely slips, and the ladder's turning carries
+// it 26 microns the other way.
+test "the forces add up when the ladder lands on a corner as its foot is slipping" {
+  var crossing = after(market_row(), 0, "rest 0")
+  play_checked(edit crossing, market_row().street(), "down 0.8, right 0.7, left 0.9, up+right 0.8")
 }
