@@ -32,7 +32,7 @@ pub live is_watching = @lesson is not none
 // What's on the screen: the lesson if there is one, and otherwise the player's crossing.
 pub live shown = @lesson?.crossing else @crossing
 pub live shown_held = @lesson?.held() else controls.held
-pub live next_sign = @lesson?.sign else @crossing.next_sign(@street)
+pub live next_sign = @lesson?.sign else @crossing.next_sign()
 
 live wanted_camera = if @is_finished {
   Camera.surveying(@street, @crossing.trail)
@@ -66,7 +66,7 @@ pub fn show_map(is_open: Bool) {
 
 pub fn start_lesson() {
   hand_over()
-  @lesson = Lesson(@street, @place.jobs.map(job => job.route), @crossing.next_sign(@street))
+  @lesson = Lesson(@street, @place.jobs.map(job => job.route), @crossing.next_sign())
 }
 
 pub fn end_lesson() { hand_over() }
@@ -84,9 +84,9 @@ fn tick() {
 
   before = Instant.of(@shown)
   if edit @lesson is some(lesson) {
-    lesson.tick(@street)
+    lesson.tick()
   } else if @crossing.is_in_play() {
-    @crossing.tick(@street, controls.held)
+    @crossing.tick(controls.held)
     if @crossing.stage == :finished { keep(@place.name, Keepsake.of(@crossing)) }
   }
 

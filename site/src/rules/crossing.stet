@@ -13,6 +13,7 @@ pub type Stage = ready | moving | grounded | dropped | finished
 
 // `painted` has the index of each sign that he has painted. The latest one set the checkpoint.
 pub type Crossing {
+  pub readonly street: Frozen<Street>,
   pub readonly pose: Pose,
   pub readonly checkpoint: Pose,
   pub readonly trail: Trail = Trail {},
@@ -24,8 +25,16 @@ pub type Crossing {
 }
   // Until the player acts, he's in just the pose that was saved.
   claim if @stage == :ready { identical(@pose, @checkpoint) }
+  // A retry never puts him back in the middle of a fall. For as long as he keeps the place and the
+  // lean that he had at the checkpoint, the ladder stays just as it was.
+  claim @checkpoint.motion.is_still()
+  claim motion.stays_put(@checkpoint.motion, @checkpoint.painter.load(), @street.solids)
 
+// Streets are only written in the source, so one with a bad start is a bug.
 pub fn Crossing.new(street: Street) -> Crossing {
+  claim identical(result.street.value, street) and result.pose.motion.ladder == street.start
+  claim result.stage == :ready and result.painted.is_empty() and result.ticks == 0
+
   painter = Painter { along: street.start_along }
 
   // One tick finds the forces on the ladder, for the gauge to show.
@@ -35,7 +44,9 @@ pub fn Crossing.new(street: Street) -> Crossing {
     can: Can.hanging_from(street.start),
   }
 
-  Crossing { pose, checkpoint: pose }
+  if not pose.motion.is_still() { panic("the ladder starts out of balance") }
+
+  Crossing { street: Frozen.of(street), pose, checkpoint: pose }
 }
 
 pub fn Crossing.is_in_play(self) -> Bool { @stage is :ready | :moving }
@@ -44,15 +55,17 @@ pub fn Crossing.has_fallen(self) -> Bool { @stage is :grounded | :dropped }
 
 pub fn Crossing.can_retry(self) -> Bool { @stage is not :ready | :finished }
 
-pub fn Crossing.tick(edit self, street: Street, held: Held) {
+pub fn Crossing.tick(edit self, held: Held) {
+  claim identical(@street, old @street)
+
   spec before = old @pose.motion.ladder
   claim motion.slips_fairly(before, @pose.motion)
-  claim motion.moves_cleanly(before, @pose.motion.ladder, street.solids)
+  claim motion.moves_cleanly(before, @pose.motion.ladder, @street.solids)
 
   // In play, the ladder takes one step under his weight, so all that's claimed of a step holds.
   spec is_played = old @stage == :moving or (old @stage == :ready and held != Held {})
   claim if is_played {
-    identical(@pose.motion, (old @pose.motion).next(@pose.painter.load(), street.solids))
+    identical(@pose.motion, (old @pose.motion).next(@pose.painter.load(), @street.solids))
   } else {
     identical(self, old self)
   }
@@ -64,13 +77,7 @@ pub fn Crossing.tick(edit self, street: Street, held: Held) {
     identical(@checkpoint, old @checkpoint)
   }
 
-  // A retry never puts him back in the middle of a fall. For as long as he keeps the place and the
-  // lean that he had at the checkpoint, the ladder stays just as it was.
-  claim if @painted.size > old @painted.size {
-    motion.stays_put(@checkpoint.motion, @checkpoint.painter.load(), street.solids)
-      and @checkpoint.motion.is_still()
-      and not @has_fallen()
-  }
+  claim if @painted.size > old @painted.size { not @has_fallen() }
 
   if @stage == :ready and held != Held {} {
     @stage = :moving
@@ -81,30 +88,30 @@ pub fn Crossing.tick(edit self, street: Street, held: Held) {
 
   if @stage != :moving { return }
 
-  painter = @pose.painter.next(held, @pose.motion.ladder, street.solids)
-  moved = @pose.motion.next(painter.load(), street.solids)
-  @pose = Pose { painter, motion: moved, can: @pose.can.next(moved.ladder, street.solids) }
+  painter = @pose.painter.next(held, @pose.motion.ladder, @street.solids)
+  moved = @pose.motion.next(painter.load(), @street.solids)
+  @pose = Pose { painter, motion: moved, can: @pose.can.next(moved.ladder, @street.solids) }
   @trail.drip(@pose.can.place)
   @ticks += 1
 
-  if painter.touches_ground(@pose.motion.ladder, street.solids) {
+  if painter.touches_ground(@pose.motion.ladder, @street.solids) {
     @stage = :grounded
-  } else if painter.boots(@pose.motion.ladder).y < street.lowest {
+  } else if painter.boots(@pose.motion.ladder).y < @street.lowest {
     @stage = :dropped
-  } else if @sign_to_paint(street) is some(index) {
+  } else if @sign_to_paint() is some(index) {
     @painted.push(index)
     @checkpoint = @pose
     @trail_at_checkpoint = @trail
-    if index == street.signs.size - 1 { @stage = :finished }
+    if index == @street.signs.size - 1 { @stage = :finished }
   }
 }
 
 // He needs a steady ladder to letter a sign.
-fn Crossing.sign_to_paint(self, street: Street) -> Size? {
+fn Crossing.sign_to_paint(self) -> Size? {
   if not @pose.motion.is_still() { return none }
 
   shoulders = @pose.painter.shoulders(@pose.motion.ladder)
-  for index, sign in street.signs {
+  for index, sign in @street.signs {
     if sign.is_in_reach(shoulders) and not @painted.has(index) { return index }
   }
 
@@ -116,6 +123,7 @@ fn Crossing.sign_to_paint(self, street: Street) -> Size? {
 pub fn Crossing.retry(edit self) {
   claim if old @stage != :finished { identical(@pose, old @checkpoint) and @stage == :ready }
   claim identical(@checkpoint, old @checkpoint) and @painted == old @painted
+  claim identical(@street, old @street)
 
   if not @can_retry() { return }
   @pose = @checkpoint
@@ -125,11 +133,11 @@ pub fn Crossing.retry(edit self) {
 }
 
 // The sign that he's making for: the first blank one that he hasn't left behind.
-pub fn Crossing.next_sign(self, street: Street) -> Size {
+pub fn Crossing.next_sign(self) -> Size {
   x = @pose.painter.boots(@pose.motion.ladder).x
-  for index, sign in street.signs {
+  for index, sign in @street.signs {
     if not @painted.has(index) and x < sign.place.x + 3.0 { return index }
   }
 
-  street.signs.size - 1
+  @street.signs.size - 1
 }

@@ -19,13 +19,13 @@ fn yard() -> Street {
   }
 }
 
-fn play(edit crossing: Crossing, street: Street, moves: Str) {
-  for held in route.tick_by_tick(moves) { crossing.tick(street, held) }
+fn play(edit crossing: Crossing, moves: Str) {
+  for held in route.tick_by_tick(moves) { crossing.tick(held) }
 }
 
 fn played(moves: Str) -> Crossing {
   var crossing = Crossing(yard())
-  play(edit crossing, yard(), moves)
+  play(edit crossing, moves)
   crossing
 }
 
@@ -56,10 +56,10 @@ test "a retry in the middle of a swing goes back to the checkpoint, and keeps th
 test "the same moves after a retry have just the same outcome" {
   var crossing = played("up 1.6")
   crossing.retry()
-  play(edit crossing, yard(), "up 0.8, right 1.5, down 0.3")
+  play(edit crossing, "up 0.8, right 1.5, down 0.3")
   first = copy crossing.pose
   crossing.retry()
-  play(edit crossing, yard(), "up 0.8, right 1.5, down 0.3")
+  play(edit crossing, "up 0.8, right 1.5, down 0.3")
   expect crossing.pose == first
 }
 
@@ -68,7 +68,7 @@ test "the last sign finishes the street, even if another was missed, and then no
   expect crossing.stage == :finished and crossing.painted == [0, 2]
 
   finished = copy crossing
-  play(edit crossing, yard(), "down+left 1")
+  play(edit crossing, "down+left 1")
   crossing.retry()
   expect crossing == finished
 }
@@ -77,14 +77,14 @@ test "falling flat on the cobbles grounds him" {
   start = Ladder.through(point(-10.0, 0.14), 0.0, point(0.0, 1.0)) else panic("no direction")
   street = Street { ..yard(), start }
   var crossing = Crossing(street)
-  play(edit crossing, street, "left 3")
+  play(edit crossing, "left 3")
   expect crossing.stage == :grounded
 }
 
 test "going off the quay drops him" {
   street = Street { ..yard(), signs: [Sign { place: point(50.0, 0.0), words: "Far", hint: "" }] }
   var crossing = Crossing(street)
-  play(edit crossing, street, "up 1.6, right 3, up 2, right 4, rest 3")
+  play(edit crossing, "up 1.6, right 3, up 2, right 4, rest 3")
   expect crossing.stage == :dropped
 }
 
@@ -93,7 +93,7 @@ test "a retry keeps the paint from before the checkpoint, and no more" {
   before = copy crossing.trail_at_checkpoint
   expect crossing.painted == [0] and not before.strokes.is_empty()
 
-  play(edit crossing, yard(), "down 2, left 2")
+  play(edit crossing, "down 2, left 2")
   expect crossing.trail.length() > before.length() + 5.0
   crossing.retry()
   expect crossing.trail == before

@@ -21,7 +21,7 @@ pub type Lesson {
 pub fn Lesson.new(street: Street, routes: [Text], sign: Size) -> Lesson {
   var crossing = Crossing(street)
   for earlier in routes[..sign] {
-    for held in route.tick_by_tick(earlier) { crossing.tick(street, held) }
+    for held in route.tick_by_tick(earlier) { crossing.tick(held) }
   }
 
   Lesson { crossing, sign, moves: Frozen.of(route.tick_by_tick(routes[sign])) }
@@ -31,7 +31,7 @@ pub fn Lesson.held(self) -> Held { @moves.get(@next_move) else Held {} }
 
 pub fn Lesson.is_over(self) -> Bool { @next_move >= @moves.size + pause_ticks }
 
-pub fn Lesson.tick(edit self, street: Street) {
-  if @moves.get(@next_move) is some(held) { @crossing.tick(street, copy held) }
+pub fn Lesson.tick(edit self) {
+  if @moves.get(@next_move) is some(held) { @crossing.tick(copy held) }
   @next_move += 1
 }

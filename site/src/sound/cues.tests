@@ -7,7 +7,7 @@ fn heard(place_index: Size, moves: Str) -> List<Cue> {
   var cues = List<Cue>()
   for held in route.tick_by_tick(moves) {
     before = Instant.of(crossing)
-    crossing.tick(street, held)
+    crossing.tick(held)
     if between(before, Instant.of(crossing)) is some(cue) { cues.push(cue) }
   }
 

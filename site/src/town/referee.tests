@@ -8,16 +8,15 @@ import ../rules/painter { Held }
 import ../rules/route
 import ../rules/solid { Solid, Surface }
 import ../rules/space { Point, point }
-import ../rules/street { Street }
 
-pub fn play_checked(edit crossing: Crossing, street: Street, moves: Str) {
-  for held in route.tick_by_tick(moves) { tick_checked(edit crossing, street, held) }
+pub fn play_checked(edit crossing: Crossing, moves: Str) {
+  for held in route.tick_by_tick(moves) { tick_checked(edit crossing, held) }
 }
 
-pub fn tick_checked(edit crossing: Crossing, street: Street, held: Held) {
+pub fn tick_checked(edit crossing: Crossing, held: Held) {
   (before, ticks) = (copy crossing.pose, crossing.ticks)
-  crossing.tick(street, held)
-  now = crossing.pose
+  crossing.tick(held)
+  (now, street) = (crossing.pose, crossing.street)
   if crossing.ticks == ticks {
     expect now == before
     return

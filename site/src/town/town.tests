@@ -12,7 +12,7 @@ test "each job's route paints its sign, and the last finishes the street" {
   expect sweep.is_clear(street.start, street.start, street.solids)
 
   for index, job in place.jobs {
-    play_checked(edit crossing, street, job.route)
+    play_checked(edit crossing, job.route)
     expect crossing.painted.size == index + 1 and crossing.painted[index] == index
   }
 
@@ -36,7 +36,7 @@ fn after(place: Place, jobs: Size, moves: Str) -> Crossing {
   street = place.street()
   var crossing = Crossing(street)
   for text in place.jobs[..jobs].map(job => job.route) + [moves] {
-    for held in route.tick_by_tick(text) { crossing.tick(street, held) }
+    for held in route.tick_by_tick(text) { crossing.tick(held) }
   }
 
   crossing
@@ -75,7 +75,7 @@ test "a sign isn't painted at the turn of a swing" {
   at_sign = copy crossing.pose.motion.ladder
 
   // Opposite controls cancel, so these start the clock and do nothing else.
-  for held in route.tick_by_tick("up+down 3") { crossing.tick(canal().street(), held) }
+  for held in route.tick_by_tick("up+down 3") { crossing.tick(held) }
   expect crossing.pose.motion.ladder == at_sign
 }
 
@@ -85,10 +85,9 @@ type Tenths = Int where 1 <= it <= 25
 
 test "random play keeps the rules" (street_number: u8, jobs: u8, moves: [(Held, Tenths); 6]) {
   place = places[Int(street_number) % places.size]
-  street = place.street()
   var crossing = after(place, Int(jobs) % place.jobs.size, "rest 0")
   for (held, tenths) in moves {
-    for _ in 0..tenths * 24 { tick_checked(edit crossing, street, held) }
+    for _ in 0..tenths * 24 { tick_checked(edit crossing, held) }
   }
 }
 
@@ -101,15 +100,14 @@ test "straying from a route keeps the rules" (
   moves: [(Held, Tenths); 3],
 ) {
   place = places[Int(street_number) % places.size]
-  street = place.street()
   job = Int(jobs) % place.jobs.size
   var crossing = after(place, job, "rest 0")
   steps = route.tick_by_tick(place.jobs[job].route)
-  for held in steps[..steps.size * Int(share) / 256] { crossing.tick(street, held) }
+  for held in steps[..steps.size * Int(share) / 256] { crossing.tick(held) }
 
   for _ in 0..2 {
     for (held, tenths) in moves {
-      for _ in 0..tenths * 24 { tick_checked(edit crossing, street, held) }
+      for _ in 0..tenths * 24 { tick_checked(edit crossing, held) }
     }
 
     crossing.retry()
@@ -119,17 +117,16 @@ test "straying from a route keeps the rules" (
 // Random play found these. The solver went round in circles, and let an end sink into the roof.
 test "an end that lands at a slant on a good grip doesn't sink" {
   var crossing = after(rooftops(), 1, "rest 0")
-  street = rooftops().street()
   moves = each(
     "left 1.4, up+right 1.1, down+right 2, down+left 1.5, up 0.8, up+right 1.3, rest 2",
     "down+left 1.1, down 0.9, down+left 1.1, right 1.2, up 1.9, right 1.5, down+left 0.5, rest 2",
   )
-  play_checked(edit crossing, street, moves)
+  play_checked(edit crossing, moves)
 }
 
 // Random play found this too. For one tick the foot barely slips, and the ladder's turning carries
 // it 26 microns the other way.
 test "the forces add up when the ladder lands on a corner as its foot is slipping" {
   var crossing = after(market_row(), 0, "rest 0")
-  play_checked(edit crossing, market_row().street(), "down 0.8, right 0.7, left 0.9, up+right 0.8")
+  play_checked(edit crossing, "down 0.8, right 0.7, left 0.9, up+right 0.8")
 }
