@@ -3,6 +3,7 @@ import ./can { Can }
 import ./motion { Motion }
 import ./painter { Held, Painter }
 import ./street { Street }
+import ./sweep
 import ./trail { Trail }
 
 // Everything that decides what happens next.
@@ -25,6 +26,9 @@ pub type Crossing {
 }
   // Until the player acts, he's in just the pose that was saved.
   claim if @stage == :ready { identical(@pose, @checkpoint) }
+  // The ladder is never in a solid.
+  claim sweep.is_outside(@pose.motion.ladder, @street.solids)
+  claim sweep.is_outside(@checkpoint.motion.ladder, @street.solids)
   // A retry never puts him back in the middle of a fall. For as long as he keeps the place and the
   // lean that he had at the checkpoint, the ladder stays just as it was.
   claim @checkpoint.motion.is_still()
@@ -34,6 +38,10 @@ pub type Crossing {
 pub fn Crossing.new(street: Street) -> Crossing {
   claim identical(result.street.value, street) and result.pose.motion.ladder == street.start
   claim result.stage == :ready and result.painted.is_empty() and result.ticks == 0
+
+  if not sweep.is_clear(street.start, street.start, street.solids) {
+    panic("the ladder starts in a solid")
+  }
 
   painter = Painter { along: street.start_along }
 

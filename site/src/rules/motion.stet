@@ -116,9 +116,9 @@ pub spec fn gauges_truly(
   }
 }
 
-// The ladder is where it was, or else it has missed every solid on its way.
+// The ladder has missed every solid on its way, and ends outside them all.
 pub spec fn moves_cleanly(before: Ladder, after: Ladder, solids: [Solid]) -> Bool {
-  after == before or every solid in solids { sweep.misses(before, after, solid) }
+  (every solid in solids { sweep.misses(before, after, solid) }) and sweep.is_outside(after, solids)
 }
 
 // Another tick with the same load changes nothing, not even the gauges. So nor does any number.
@@ -131,7 +131,11 @@ pub fn Motion.next(self, load: Load, solids: [Solid]) -> Motion {
   claim slips_fairly(@ladder, result)
   claim keeps_grip(@ladder, result.ladder, pushes, solids)
   claim gauges_truly(@ladder, result, pushes, solids)
-  claim moves_cleanly(@ladder, result.ladder, solids)
+
+  // Even a ladder that stays where it is keeps this, unless it was in a solid to begin with.
+  claim if result.ladder != @ladder or sweep.is_outside(@ladder, solids) {
+    moves_cleanly(@ladder, result.ladder, solids)
+  }
 
   // It's still just when it had no speed and the forces leave it so. A refused move doesn't count.
   claim result.is_still() == (not @is_moving() and @reaction(load, solids).body.is_at_rest())

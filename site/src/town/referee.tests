@@ -36,6 +36,13 @@ pub fn tick_checked(edit crossing: Crossing, held: Held) {
 // The ladder is drawn 0.14 m thick on each side, and nothing may be seen to sink into it.
 fn check_clearance(on: Ladder, solids: [Solid]) {
   for near in near_places(on, solids) { expect near.gap > -0.01 }
+
+  // It's clear of every outline, so it's all outside if its foot is.
+  for solid in solids {
+    corners = solid.corners.map(corner => corner.point() - on.foot.point())
+    turns = List.filled_by(corners.size, i => corners[i].cross(corners[(i + 1) % corners.size]))
+    expect turns.any(turn => turn < 0.0)
+  }
 }
 
 // Each end goes where its speed takes it, and one whose footing holds goes nowhere at all.
