@@ -2,12 +2,25 @@
 import ./can { Can }
 import ./motion { Motion }
 import ./painter { Held, Painter }
-import ./street { Street }
+import ./street { Sign, Street }
 import ./sweep
 import ./trail { Trail }
 
 // Everything that decides what happens next.
 pub data Pose { motion: Motion, painter: Painter, can: Can }
+
+// He has neither touched the ground nor dropped out of the street.
+spec fn Pose.is_aloft(self, street: Street) -> Bool {
+  not @is_grounded(street) and not @has_dropped(street)
+}
+
+spec fn Pose.is_grounded(self, street: Street) -> Bool {
+  @painter.is_near_ground(0.015, @motion.ladder, street.solids)
+}
+
+spec fn Pose.has_dropped(self, street: Street) -> Bool {
+  @motion.ladder.at(@painter.along).y < street.lowest
+}
 
 // Nothing moves while he's `ready`, which lasts until a control is held.
 pub type Stage = ready | moving | grounded | dropped | finished
@@ -26,6 +39,13 @@ pub type Crossing {
 }
   // Until the player acts, he's in just the pose that was saved.
   claim if @stage == :ready { identical(@pose, @checkpoint) }
+  // Play goes on, or the street is finished, only with him off the ground. A fall is always real.
+  claim match @stage {
+    :ready | :moving | :finished => @pose.is_aloft(@street.value)
+    :grounded => @pose.is_grounded(@street.value)
+    :dropped => @pose.has_dropped(@street.value)
+  }
+  claim @checkpoint.is_aloft(@street.value)
   // The ladder is never in a solid.
   claim sweep.is_outside(@pose.motion.ladder, @street.solids)
   claim sweep.is_outside(@checkpoint.motion.ladder, @street.solids)
@@ -43,7 +63,7 @@ pub fn Crossing.new(street: Street) -> Crossing {
     panic("the ladder starts in a solid")
   }
 
-  painter = Painter { along: street.start_along }
+  painter = Painter.standing(street.start_along) else panic("he starts off the rungs")
 
   // One tick finds the forces on the ladder, for the gauge to show.
   pose = Pose {
@@ -53,6 +73,7 @@ pub fn Crossing.new(street: Street) -> Crossing {
   }
 
   if not pose.motion.is_still() { panic("the ladder starts out of balance") }
+  if pose.fall(street) is not none { panic("he starts on the ground") }
 
   Crossing { street: Frozen.of(street), pose, checkpoint: pose }
 }
@@ -71,6 +92,7 @@ pub fn Crossing.tick(edit self, held: Held) {
   claim motion.moves_cleanly(before, @pose.motion.ladder, @street.solids)
 
   // In play, the ladder takes one step under his weight, so all that's claimed of a step holds.
+  // After a fall or the finish, nothing changes at all.
   spec is_played = old @stage == :moving or (old @stage == :ready and held != Held {})
   claim if is_played {
     identical(@pose.motion, (old @pose.motion).next(@pose.painter.load(), @street.solids))
@@ -102,11 +124,9 @@ pub fn Crossing.tick(edit self, held: Held) {
   @trail.drip(@pose.can.place)
   @ticks += 1
 
-  if painter.touches_ground(@pose.motion.ladder, @street.solids) {
-    @stage = :grounded
-  } else if painter.boots(@pose.motion.ladder).y < @street.lowest {
-    @stage = :dropped
-  } else if @sign_to_paint() is some(index) {
+  if @pose.fall(@street.value) is some(stage) {
+    @stage = stage
+  } else if @pose.sign_to_paint(@street.signs, @painted) is some(index) {
     @painted.push(index)
     @checkpoint = @pose
     @trail_at_checkpoint = @trail
@@ -114,13 +134,19 @@ pub fn Crossing.tick(edit self, held: Held) {
   }
 }
 
-// He needs a steady ladder to letter a sign.
-fn Crossing.sign_to_paint(self) -> Size? {
-  if not @pose.motion.is_still() { return none }
+// How he has fallen, if he has.
+fn Pose.fall(self, street: Street) -> Stage? {
+  if @painter.touches_ground(@motion.ladder, street.solids) { return :grounded }
+  if @painter.boots(@motion.ladder).y < street.lowest { :dropped } else { none }
+}
 
-  shoulders = @pose.painter.shoulders(@pose.motion.ladder)
-  for index, sign in @street.signs {
-    if sign.is_in_reach(shoulders) and not @painted.has(index) { return index }
+// He needs a steady ladder to letter a sign.
+fn Pose.sign_to_paint(self, signs: [Sign], painted: [Size]) -> Size? {
+  if not @motion.is_still() { return none }
+
+  shoulders = @painter.shoulders(@motion.ladder)
+  for index, sign in signs {
+    if sign.is_in_reach(shoulders) and not painted.has(index) { return index }
   }
 
   none

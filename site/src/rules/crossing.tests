@@ -2,7 +2,6 @@ import ./ladder { Ladder }
 import ./route
 import ./solid { block }
 import ./space { point }
-import ./street { Sign }
 
 // The ladder lies on a long bench, with cobbles to its left and water to its right.
 fn yard() -> Street {
@@ -97,4 +96,17 @@ test "a retry keeps the paint from before the checkpoint, and no more" {
   expect crossing.trail.length() > before.length() + 5.0
   crossing.retry()
   expect crossing.trail == before
+}
+
+test "nothing moves after a fall until he retries" {
+  start = Ladder.through(point(-10.0, 0.14), 0.0, point(0.0, 1.0)) else panic("no direction")
+  var crossing = Crossing(Street { ..yard(), start })
+  play(edit crossing, "left 0.4, rest 9")
+  expect crossing.stage == :grounded
+
+  fallen = copy crossing
+  play(edit crossing, "up+right 3")
+  expect crossing == fallen
+  crossing.retry()
+  expect crossing.stage == :ready and crossing.pose.motion.ladder == start
 }

@@ -40,7 +40,15 @@ const level_rise = 0.2
 pub data Climb { is_up: Bool, toward: End }
 
 // `along` is in meters from the foot, and `lean` in meters to the right of his boots.
-pub data Painter { along: F64, lean: F64 = 0.0, climb: Climb? = none }
+pub type Painter { pub readonly along: F64, pub readonly lean: F64 = 0.0, pub climb: Climb? = none }
+  // He stays on the rungs, and leans no further than his strap lets him.
+  claim 0.25 <= @along <= 4.75
+  claim -0.9 <= @lean <= 0.9
+
+// He's standing upright, `along` meters from the foot. It's none if there's no rung there.
+pub fn Painter.standing(along: F64) -> Painter? {
+  if first_rung <= along <= last_rung { Painter { along } } else { none }
+}
 
 pub fn Painter.load(self) -> Load { Load { along: @along, lean: @lean } }
 
@@ -48,8 +56,19 @@ pub fn Painter.boots(self, on: Ladder) -> Point { on.at(@along) }
 
 pub fn Painter.shoulders(self, on: Ladder) -> Point { @boots(on) + point(@lean, shoulder_height) }
 
+// There's ground within `gap` meters of the rung that he's on, which is 0.14 m round.
+pub spec fn Painter.is_near_ground(self, gap: F64, on: Ladder, solids: [Solid]) -> Bool {
+  any solid in solids {
+    solid.surface is :cobbles | :wet_stone | :ice
+      and solid.approach(on.at(@along)).distance < 0.14 + gap
+  }
+}
+
 pub fn Painter.touches_ground(self, on: Ladder, solids: [Solid]) -> Bool {
-  height_above_ground(@boots(on), solids) < touching_height
+  claim result == @is_near_ground(0.015, on, solids)
+
+  boots = @boots(on)
+  solids.any(solid => solid.surface.is_ground and solid.approach(boots).distance < touching_height)
 }
 
 // The end that "up" leads to. On a level ladder that's the right-hand one, which is the way on.
@@ -103,5 +122,8 @@ fn height_above_ground(place: Point, solids: [Solid]) -> F64 {
 
 // Where something gets to in a tick, on its way to a goal.
 fn toward(from: F64, goal: F64, speed: F64) -> F64 {
+  proved require from.abs() <= 5.0 and goal.abs() <= 5.0 and 1.0 <= speed <= 5.0
+  claim min(from, goal) <= result <= max(from, goal)
+
   goal.clamp(from - speed * tick_seconds, from + speed * tick_seconds)
 }

@@ -27,6 +27,7 @@ pub fn tick_checked(edit crossing: Crossing, held: Held) {
     .is_near(5.0, 3e-6)
 
   check_clearance(now.motion.ladder, street.solids)
+  check_painter(crossing)
 
   places = near_places(before.motion.ladder, street.solids)
   check_travel(before.motion.ladder, now.motion, places)
@@ -42,6 +43,25 @@ fn check_clearance(on: Ladder, solids: [Solid]) {
     corners = solid.corners.map(corner => corner.point() - on.foot.point())
     turns = List.filled_by(corners.size, i => corners[i].cross(corners[(i + 1) % corners.size]))
     expect turns.any(turn => turn < 0.0)
+  }
+}
+
+// He has fallen just when his boots are within 15 mm of the ground, or below the street's limit.
+fn check_painter(crossing: Crossing) {
+  on = crossing.pose.motion.ladder
+  rung = on.foot.point().mix(on.head.point(), crossing.pose.painter.along / 5.0)
+
+  var height = F64.infinity()
+  for solid in crossing.street.solids {
+    if solid.surface is not :cobbles | :wet_stone | :ice { continue }
+    ground = nearest_on_outline(rung, solid.corners.map(corner => corner.point()))
+    height = min(height, (rung - ground).length() - 0.14)
+  }
+
+  expect match crossing.stage {
+    :grounded => height < 0.015001
+    :dropped => rung.y < crossing.street.lowest + 1e-6
+    else => height > 0.014999 and rung.y > crossing.street.lowest - 1e-6
   }
 }
 
