@@ -159,6 +159,22 @@ test "the drawn curve follows the can round the foot, and a retry wipes it off" 
   expect tab.count(css(".curve")) == 0
 }
 
+test "a retry draws the paint and the can just as they were at the last sign" {
+  tab = open_quietly()
+  reach_first_sign(tab)
+  tab.press("r")
+  (curve, can) = (drawn_curve(tab), numbers(tab, ".can", "transform"))
+  expect is_near(curve[0], point(-0.53, 4.31), 0.02)
+  expect is_near(curve[curve.size - 1], point(can[0], -can[1]) / 100.0, 0.13)
+
+  follow(tab, "down 2, left 2")
+  longer = drawn_curve(tab)
+  expect longer.size > curve.size + 20 and longer[..curve.size] == curve
+
+  tab.press("r")
+  expect drawn_curve(tab) == curve and numbers(tab, ".can", "transform") == can
+}
+
 test "a finished street is shown whole, with all of its paint and how it went" {
   tab = open_quietly()
   tab.set_frame_rate(20)

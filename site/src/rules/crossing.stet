@@ -37,8 +37,10 @@ pub type Crossing {
   pub readonly ticks: Size = 0,
   pub readonly retries: Int = 0,
 }
-  // Until the player acts, he's in just the pose that was saved.
-  claim if @stage == :ready { identical(@pose, @checkpoint) }
+  // Until the player acts, he's in just the pose that was saved, with just the same paint.
+  claim if @stage == :ready {
+    identical(@pose, @checkpoint) and @trail == @trail_at_checkpoint
+  }
   // Play goes on, or the street is finished, only with him off the ground. A fall is always real.
   claim match @stage {
     :ready | :moving | :finished => @pose.is_aloft(@street.value)
@@ -53,11 +55,15 @@ pub type Crossing {
   // lean that he had at the checkpoint, the ladder stays just as it was.
   claim @checkpoint.motion.is_still()
   claim motion.stays_put(@checkpoint.motion, @checkpoint.painter.load(), @street.solids)
+  // The paint is one line, which still has all that had dripped by the checkpoint.
+  claim @trail.is_unbroken() and @trail_at_checkpoint.is_unbroken()
+  claim @trail.keeps(@trail_at_checkpoint)
 
 // Streets are only written in the source, so one with a bad start is a bug.
 pub fn Crossing.new(street: Street) -> Crossing {
   claim identical(result.street.value, street) and result.pose.motion.ladder == street.start
   claim result.stage == :ready and result.painted.is_empty() and result.ticks == 0
+  claim result.trail.strokes.is_empty()
 
   if not sweep.is_clear(street.start, street.start, street.solids) {
     panic("the ladder starts in a solid")
@@ -100,11 +106,15 @@ pub fn Crossing.tick(edit self, held: Held) {
     identical(self, old self)
   }
 
-  // The checkpoint changes just when a sign is painted, to the pose that he painted it from.
+  // A tick only adds paint, and only where the can is.
+  claim @trail.keeps(old @trail) and @trail.adds_only(old @trail, @pose.can.place)
+  claim if is_played { @trail.reaches(@pose.can.place) and @ticks == old @ticks + 1 }
+
+  // The checkpoint changes just when a sign is painted, to the pose and the paint of that moment.
   claim if @painted.size > old @painted.size {
-    identical(@checkpoint, @pose)
+    identical(@checkpoint, @pose) and @trail_at_checkpoint == @trail
   } else {
-    identical(@checkpoint, old @checkpoint)
+    identical(@checkpoint, old @checkpoint) and @trail_at_checkpoint == old @trail_at_checkpoint
   }
 
   claim if @painted.size > old @painted.size { not @has_fallen() }
@@ -157,7 +167,13 @@ fn Pose.sign_to_paint(self, signs: [Sign], painted: [Size]) -> Size? {
 pub fn Crossing.retry(edit self) {
   claim if old @stage != :finished { identical(@pose, old @checkpoint) and @stage == :ready }
   claim identical(@checkpoint, old @checkpoint) and @painted == old @painted
-  claim identical(@street, old @street)
+  claim identical(@street, old @street) and @ticks == old @ticks
+  claim @trail_at_checkpoint == old @trail_at_checkpoint
+  claim if old @stage == :finished {
+    identical(self, old self)
+  } else {
+    @trail == old @trail_at_checkpoint
+  }
 
   if not @can_retry() { return }
   @pose = @checkpoint

@@ -24,7 +24,40 @@ fn centimeters(meters: F64) -> i16 {
 pub data Trail { strokes: List<List<Drop>> = [] }
 pub Trail is Json
 
+// Every drop of the earlier trail is still there, in the same place in the same stroke.
+pub spec fn Trail.keeps(self, earlier: Trail) -> Bool {
+  earlier.strokes.size <= @strokes.size and every i, stroke in earlier.strokes {
+    stroke.size <= @strokes[i].size and every j, drop in stroke { @strokes[i][j] == drop }
+  }
+}
+
+// The line ends where `place` is, to the centimeter, or at any rate within 12 cm of it.
+pub spec fn Trail.reaches(self, place: Point) -> Bool {
+  @strokes.last()?.last() is some(tip)
+    and (tip == Drop.nearest(place) or (place - tip.point()).length() < 0.12)
+}
+
+// Each stroke begins where the one before it ends.
+pub spec fn Trail.is_unbroken(self) -> Bool {
+  (every stroke in @strokes { not stroke.is_empty() })
+    and every i in 1..@strokes.size { @strokes[i].first() == @strokes[i - 1].last() }
+}
+
+// All that's new since the earlier trail is a line from its tip to `place`.
+pub spec fn Trail.adds_only(self, earlier: Trail, place: Point) -> Bool {
+  every i, stroke in @strokes {
+    every j, drop in stroke {
+      (i < earlier.strokes.size and j < earlier.strokes[i].size)
+        or drop == Drop.nearest(place)
+        or (j == 0 and drop == earlier.strokes.last()?.last())
+    }
+  }
+}
+
 pub fn Trail.drip(edit self, place: Point) {
+  claim @keeps(old self) and @adds_only(old self, place) and @reaches(place)
+  claim if (old self).is_unbroken() { @is_unbroken() }
+
   drop = Drop.nearest(place)
   latest = @strokes.last()?.last() else {
     @strokes.push([drop])
