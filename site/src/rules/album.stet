@@ -7,6 +7,10 @@ pub data Keepsake { signs: Size, ticks: Size, trail: Trail }
 Keepsake is Json
 
 pub fn Keepsake.of(done: Crossing) -> Keepsake {
+  claim result.trail == done.trail
+    and result.signs == done.painted.size
+    and result.ticks == done.ticks
+
   Keepsake { signs: done.painted.size, ticks: done.ticks, trail: done.trail }
 }
 
@@ -28,6 +32,14 @@ pub fn Album.offer(edit self, street: Str, take new: Keepsake) {
     @best.get(name) is some(now)
       and (now.signs > before.signs or (now.signs == before.signs and now.ticks <= before.ticks))
   }
+
+  // A first or a better crossing is kept whole, with its paint, and nothing else changes.
+  spec is_best = if (old @best).get(street) is some(kept) {
+    (old new).signs > kept.signs or ((old new).signs == kept.signs and (old new).ticks < kept.ticks)
+  }
+
+  claim if is_best { @best.get(street) == old new } else { identical(self, old self) }
+  claim every name, before in old @best { name == street or @best.get(name) == before }
 
   if @best.get(street) is some(kept) and not new.beats(kept) { return }
   @best[street] = new

@@ -48,6 +48,8 @@ pub type Crossing {
     :dropped => @pose.has_dropped(@street.value)
   }
   claim @checkpoint.is_aloft(@street.value)
+  // The street is finished just when its last sign is painted.
+  claim (@stage == :finished) == any index in @painted { index == @street.signs.size - 1 }
   // The ladder is never in a solid.
   claim sweep.is_outside(@pose.motion.ladder, @street.solids)
   claim sweep.is_outside(@checkpoint.motion.ladder, @street.solids)
@@ -117,7 +119,20 @@ pub fn Crossing.tick(edit self, held: Held) {
     identical(@checkpoint, old @checkpoint) and @trail_at_checkpoint == old @trail_at_checkpoint
   }
 
-  claim if @painted.size > old @painted.size { not @has_fallen() }
+  // He paints at most one sign, which was blank and in reach, and never as he falls.
+  claim @painted == old @painted or any index, sign in @street.signs {
+    @painted == old @painted + [index]
+      and not (old @painted).has(index)
+      and sign.is_in_reach(@pose.painter.shoulders(@pose.motion.ladder))
+      and not @has_fallen()
+  }
+
+  // And he does paint one whenever he can.
+  claim if is_played and @pose.motion.is_still() and not @has_fallen() {
+    @painted.size > old @painted.size or every index, sign in @street.signs {
+      @painted.has(index) or not sign.is_in_reach(@pose.painter.shoulders(@pose.motion.ladder))
+    }
+  }
 
   if @stage == :ready and held != Held {} {
     @stage = :moving

@@ -18,6 +18,12 @@ pub fn Footing.percent(self) -> Int {
   claim 0 <= result <= 100
   claim (result == 100) == (@sideways > @surface.grip * @pressure)
 
+  // Below that it's the true share to within one point, for any force from a millinewton up.
+  spec grip = @surface.grip * @pressure
+  claim if 0.001 <= grip <= 1e9 and 0.0 <= @sideways <= grip {
+    -1e-9 <= 100.0 * @sideways / grip - F64(result) <= 1.000001
+  }
+
   if not @holds() { return 100 }
   if @sideways == 0.0 { return 0 }
   (100.0 * @sideways / @grip()).to_int_clamped(0, 99)
