@@ -80,6 +80,10 @@ pub fn upper_end(of: Ladder) -> End {
 
 // The painter one tick later.
 pub fn Painter.next(self, held: Held, on: Ladder, solids: [Solid]) -> Painter {
+  // He climbs only when he's told to, and doesn't lean by himself.
+  claim if held.up == held.down { result.along == @along }
+  claim if held.left == held.right { result.lean.abs() <= @lean.abs() }
+
   climb = @climb_for(held, on)
   along = if climb is some(it) { @step_toward(it.toward, on, solids) } else { @along }
   Painter { along, lean: @lean_for(held, on, solids), climb }

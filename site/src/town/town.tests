@@ -111,7 +111,17 @@ test "straying from a route keeps the rules" (
     }
 
     crossing.retry()
+    check_checkpoint(crossing)
   }
+}
+
+// If he painted the sign standing upright, the ladder stays there when the clock starts again.
+fn check_checkpoint(retried: Crossing) {
+  if retried.stage != :ready or retried.pose.painter.lean != 0.0 { return }
+
+  var crossing = copy retried
+  play_checked(edit crossing, "up+down 0.1")
+  expect crossing.pose.motion == retried.pose.motion
 }
 
 // Random play found these. The solver went round in circles, and let an end sink into the roof.
