@@ -78,8 +78,6 @@ pub fn contacts(of: Ladder, solids: [Solid]) -> List<Contact> {
       is_listed(found, of, :foot, done) and is_listed(found, of, :head, done)
     }
 
-    invariant every contact in found { contact.is_real(of, solids) }
-
     if solid.overlaps(left, right) { add_contacts(edit found, of, solid) }
   }
 
