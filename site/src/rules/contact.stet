@@ -22,6 +22,11 @@ pub data Contact { along: F64, outward: Point, gap: F64, surface: Surface, end: 
 
 pub fn Contact.is_touching(self) -> Bool { @gap <= touching_gap }
 
+// Where there's still a gap, the ladder may come just fast enough to close it in a tick.
+pub fn Contact.closing_speed(self, seconds: F64) -> F64 {
+  if @is_touching() { 0.0 } else { @gap / seconds }
+}
+
 // The end's shoe is within 2 mm of the solid.
 pub spec fn touches(of: Ladder, end: End, solid: Solid) -> Bool {
   solid.approach(of.end(end).point()).distance - radius <= 0.002

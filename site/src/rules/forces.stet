@@ -4,6 +4,7 @@
 import ./contact { Contact }
 import ./ladder
 import ./space { Point }
+import ./wedge
 
 // The ladder and its load as one rigid body. `center` is their center of mass, in meters from the
 // foot. `velocity` is that point's, and `spin` is in radians a second, counterclockwise.
@@ -33,6 +34,19 @@ fn Body.push(edit self, impulse: Point, along: F64) {
   @spin += @leverage(along, impulse) / @inertia
 }
 
+pub fn Body.pushed_by(self, supports: [Support]) -> Body {
+  var body = self
+  for each in supports { body.push(each.impulse(), each.contact.along) }
+  body
+}
+
+// The further friction that would stop a contact's `sliding`, if its pressure changed to suit.
+pub fn Body.friction_to_stop(self, contact: Contact, sliding: F64) -> F64 {
+  (along, out, side) = (contact.along, contact.outward, contact.outward.perpendicular())
+  across = @response(along, out, side)
+  -sliding / (@response(along, side, side) - across * across / @response(along, out, out))
+}
+
 // `pressure` acts straight out of the surface, and `friction` along it. `needed` is the friction
 // that it would take to stop the contact from sliding.
 pub data Support { contact: Contact, pressure: F64 = 0.0, friction: F64 = 0.0, needed: F64 = 0.0 }
@@ -42,7 +56,7 @@ pub fn Support.pushes(self) -> Bool { @pressure > 0.0 }
 // The most friction that the surface can give.
 pub fn Support.grip(self) -> F64 { @contact.surface.grip * @pressure }
 
-fn Support.impulse(self) -> Point {
+pub fn Support.impulse(self) -> Point {
   @contact.outward * @pressure + @contact.outward.perpendicular() * @friction
 }
 
@@ -60,7 +74,9 @@ const close_enough = 1e-6
 pub fn support(edit body: Body, contacts: [Contact], seconds: F64) -> List<Support> {
   claim are_for(result, contacts)
 
+  free = copy body
   var supports = contacts.map(contact => Support { contact })
+  var is_settled = false
 
   // Several contacts can often share the load in more than one way. Trying without friction first
   // finds a way that uses little of it, so that the gauge doesn't cry wolf.
@@ -76,8 +92,17 @@ pub fn support(edit body: Body, contacts: [Contact], seconds: F64) -> List<Suppo
         change += (each.impulse() - before).length()
       }
 
-      if change < close_enough { break }
+      is_settled = change < close_enough
+      if is_settled { break }
     }
+  }
+
+  // Now and then a wedged ladder sends that round in circles, and it would sink or chatter.
+  if not is_settled
+      and not body.is_at_rest()
+      and wedge.solve(free, supports, seconds) is some(exact) {
+    supports = exact
+    body = free.pushed_by(supports)
   }
 
   if body.is_at_rest() { share_friction(edit supports, body.direction) }
@@ -88,10 +113,7 @@ pub fn support(edit body: Body, contacts: [Contact], seconds: F64) -> List<Suppo
 // surface that grips well, finding them in turn can go round in circles.
 fn answer(body: Body, contact: Contact, has_friction: Bool, seconds: F64) -> Support {
   (along, out, side) = (contact.along, contact.outward, contact.outward.perpendicular())
-
-  // Where there's still a gap, the ladder may come just fast enough to close it.
-  allowed = if contact.is_touching() { 0.0 } else { contact.gap / seconds }
-  sinking = -body.velocity_at(along).dot(out) - allowed
+  sinking = -body.velocity_at(along).dot(out) - contact.closing_speed(seconds)
   sliding = body.velocity_at(along).dot(side)
   if sinking <= 0.0 { return Support { contact } }
 

@@ -1,4 +1,5 @@
 import ./solid { Surface, block }
+import ./wedge
 
 fn floor(surface: Surface) -> Solid { block(-50.0, 50.0, -5.0, 0.0, surface) }
 
@@ -101,4 +102,20 @@ test "a move that would pass through a rail is refused, and doesn't count as bei
   hurled = Motion { ..standing(point(1.0, 0.0)), progress: :moving(point(0.0, -200.0), 0.0) }
   next = hurled.next(Load { along: 2.5, lean: 0.0 }, [rail])
   expect next.ladder == hurled.ladder and next.progress == :refused and not next.is_still()
+}
+
+// It holds on cobbles, skids on ice, and on wet stone does either.
+test "trying every guess finds the same forces as taking the contacts in turn" {
+  load = Load { along: each(1.0, 4.0), lean: each(0.0, 0.5) }
+  yard = [floor(each(Surface.cobbles, :wet_stone, :ice)), wall()]
+  in_turn = leaning().reaction(load, yard).supports
+  blank = in_turn.map(each => Support { contact: each.contact })
+  exact = wedge.solve(leaning().body(load, is_supported: true), blank, tick_seconds)
+    else panic("no guess was lawful")
+
+  expect exact.size == 2
+  for index, support in exact {
+    expect (support.impulse() - in_turn[index].impulse()).length() < 1e-4
+    expect support.needed.is_near(in_turn[index].needed, 1e-4)
+  }
 }

@@ -67,16 +67,9 @@ fn check_painter(crossing: Crossing) {
 
 // Each end goes where its speed takes it, and one whose footing holds goes nowhere at all.
 fn check_travel(before: Ladder, now: Motion, places: [Near]) {
-  // In a hard landing the solver can run out of rounds, and leave an end that holds with a trace of
-  // speed. The end is pinned anyway, so the ladder goes that much off its course.
-  unsolved = 0.02 * (now.velocity().length() + now.spin().abs() * 5.0) / 240.0
-
-  // A ladder that has sunk in by more than 4 mm is eased back out.
-  eased = places.sum(near => max(-near.gap - 0.004, 0.0))
-
   for end in End.all {
     expected = velocity_at(now, if end == :foot { 0.0 } else { 5.0 }) / 240.0
-    expect (travel(before, now.ladder, end) - expected).length() <= slack(now) + unsolved + eased
+    expect (travel(before, now.ladder, end) - expected).length() <= slack(now, places)
 
     if now.footing(end) is some(footing) and footing.percent() < 100 {
       expect now.ladder.end(end) == before.end(end)
@@ -141,11 +134,15 @@ fn gauged_pushes(end: End, before: Ladder, now: Motion, places: [Near]) -> List<
   var pushes = List<Gauged>()
   for index, near in places {
     if near.end != end or near.gap > 0.0021 or near.surface != footing.surface { continue }
+
+    // A surface presses only on an end that stays against it.
+    if near.outward.dot(travel(before, now.ladder, end)).abs() > slack(now, places) { continue }
+
     side = near.outward.perpendicular()
     friction = min(footing.sideways, near.surface.grip * footing.pressure)
     for way in [side, -side] {
       // Friction never helps a slide along.
-      if way.dot(travel(before, now.ladder, end)) > slack(now) { continue }
+      if way.dot(travel(before, now.ladder, end)) > slack(now, places) { continue }
       pushes.push(Gauged { force: near.outward * footing.pressure + way * friction, index })
     }
   }
@@ -156,10 +153,11 @@ fn gauged_pushes(end: End, before: Ladder, now: Motion, places: [Near]) -> List<
 }
 
 // How far an end can get from the straight line of its velocity in a tick, in meters. The ladder's
-// turning bends its path, and its place is rounded to microns.
-fn slack(motion: Motion) -> F64 {
+// turning bends its path, it's eased back out if it has sunk in by over 4 mm, and its place is
+// rounded to microns.
+fn slack(motion: Motion, places: [Near]) -> F64 {
   turn = motion.spin() / 240.0
-  5.0 * turn * turn + 5e-6
+  5.0 * turn * turn + places.sum(near => max(-near.gap - 0.004, 0.0)) + 5e-6
 }
 
 fn travel(before: Ladder, after: Ladder, end: End) -> Point {

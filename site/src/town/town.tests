@@ -140,3 +140,14 @@ test "the forces add up when the ladder lands on a corner as its foot is slippin
   var crossing = after(market_row(), 0, "rest 0")
   play_checked(edit crossing, "down 0.8, right 0.7, left 0.9, up+right 0.8")
 }
+
+// A long run of random play found these. With the ladder wedged, the solver never settled. The
+// first sank 3.4 cm into the roof, and in the second a surface pushed an end that had left it.
+test "a ladder that's wedged between two things keeps the rules" {
+  (place, jobs, moves) = each(
+    (3, 2, "right 2.4, up+left 2.3, left 0.1, down+right 2.4, up+left 1.9, up+right 0.4"),
+    (2, 0, "up 1.5, right 1.5, up+left 1, down 1, left 2.3, right 1.1, up 0.7"),
+  )
+  var crossing = after(places[place], Size(jobs), "rest 0")
+  play_checked(edit crossing, moves)
+}

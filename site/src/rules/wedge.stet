@@ -1,0 +1,132 @@
+// Finds the forces on a wedged ladder, for the rare tick on which taking the contacts in turn never
+// settles.
+//
+// Each contact either lets go, holds, or slides one way or the other. Once that's guessed for them
+// all, the forces follow from three equations at most, since the ladder has only three ways to
+// move. So this tries every guess, and keeps those whose forces turn out to be lawful.
+import vectors { Vec3 }
+import ./contact { Contact }
+import ./forces { Body, Support, are_for }
+import ./space { Point }
+
+// The contact at `index` pushes with some amount of `pressure` and `friction` together, and that's
+// to leave the ladder there with `speed` in the direction `way`.
+data Demand { index: Size, pressure: F64, friction: F64, way: Point, speed: F64 }
+
+// In meters a second. Anything slower is only rounding.
+const least_error = 1e-7
+
+// `free` is the body before anything has pushed it. If there's more than one lawful answer, this is
+// the nearest to the `rough` one.
+pub fn solve(free: Body, rough: [Support], seconds: F64) -> List<Support>? {
+  claim if result is some(exact) { are_for(exact, rough.map(each => each.contact)) }
+
+  var best: List<Support>? = none
+  var least_change = F64.infinity()
+  for guess in guesses(rough, seconds) {
+    supports = outcome(free, rough, guess, seconds) else continue
+    var change = 0.0
+    for index, each in supports { change += (each.impulse() - rough[index].impulse()).length() }
+    if change < least_change {
+      best = supports
+      least_change = change
+    }
+  }
+
+  best
+}
+
+fn guesses(supports: [Support], seconds: F64) -> List<List<Demand>> {
+  var found: List<List<Demand>> = [[]]
+  for index, each in supports {
+    for earlier in copy found {
+      for demands in ways_to_push(Size(index), each.contact, seconds) {
+        if earlier.size + demands.size <= 3 { found.push(earlier + demands) }
+      }
+    }
+  }
+
+  found
+}
+
+// It slides with all of its grip in use, one way or the other, or else it holds.
+fn ways_to_push(index: Size, contact: Contact, seconds: F64) -> List<List<Demand>> {
+  (out, grip) = (contact.outward, contact.surface.grip)
+  no_sinking = Demand {
+    index,
+    pressure: 1.0,
+    friction: 0.0,
+    way: out,
+    speed: -contact.closing_speed(seconds),
+  }
+
+  no_sliding = Demand { index, pressure: 0.0, friction: 1.0, way: out.perpendicular(), speed: 0.0 }
+
+  [
+    [Demand { ..no_sinking, friction: grip }],
+    [Demand { ..no_sinking, friction: -grip }],
+    [no_sinking, no_sliding],
+  ]
+}
+
+// The supports that meet the demands, if they're lawful.
+fn outcome(free: Body, rough: [Support], guess: [Demand], seconds: F64) -> List<Support>? {
+  claim if result is some(exact) { are_for(exact, rough.map(each => each.contact)) }
+
+  amounts = amounts_for(free, rough, guess)
+  var supports = rough.map(each => Support { contact: each.contact })
+  for at, demand in guess {
+    supports[demand.index].pressure += demand.pressure * amounts[at]
+    supports[demand.index].friction += demand.friction * amounts[at]
+  }
+
+  body = free.pushed_by(supports)
+  for edit each in supports {
+    velocity = body.velocity_at(each.contact.along)
+    rising = velocity.dot(each.contact.outward) + each.contact.closing_speed(seconds)
+    sliding = velocity.dot(each.contact.outward.perpendicular())
+    if not is_lawful(each, rising, sliding) { return none }
+    each.needed = each.friction + body.friction_to_stop(each.contact, sliding)
+  }
+
+  supports
+}
+
+// A contact never pulls, and nothing sinks into it. It pushes only while the ladder stays against
+// it, and its friction is within its grip and never helps a slide along.
+fn is_lawful(support: Support, rising: F64, sliding: F64) -> Bool {
+  if support.pressure == 0.0 and support.friction == 0.0 { return rising >= -least_error }
+
+  support.pushes()
+    and rising.abs() <= least_error
+    and support.friction.abs() <= support.grip()
+    and (sliding.abs() <= least_error or sliding * support.friction <= 0.0)
+}
+
+// How much of each demand's push it takes to meet them all, by Cramer's rule. If no amounts do,
+// these aren't finite, and `is_lawful` turns them down.
+fn amounts_for(free: Body, supports: [Support], guess: [Demand]) -> [F64; 3] {
+  // A row for a demand that isn't there only says that its amount is 0.
+  var effects = [[1.0, 0.0, 0.0], [0.0, 1.0, 0.0], [0.0, 0.0, 1.0]]
+  var wanted = [0.0; 3]
+  for row, demand in guess {
+    along = supports[demand.index].contact.along
+    wanted[row] = demand.speed - free.velocity_at(along).dot(demand.way)
+    for column, cause in guess {
+      unit = Support {
+        contact: supports[cause.index].contact,
+        pressure: cause.pressure,
+        friction: cause.friction,
+      }
+
+      gained = free.pushed_by([unit]).velocity_at(along) - free.velocity_at(along)
+      effects[column][row] = gained.dot(demand.way)
+    }
+  }
+
+  (a, b, c, goal) = (vector(effects[0]), vector(effects[1]), vector(effects[2]), vector(wanted))
+  volume = a.cross(b).dot(c)
+  [b.cross(c).dot(goal) / volume, c.cross(a).dot(goal) / volume, a.cross(b).dot(goal) / volume]
+}
+
+fn vector(parts: [F64; 3]) -> Vec3<F64> { Vec3 { x: parts[0], y: parts[1], z: parts[2] } }
