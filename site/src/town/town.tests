@@ -79,6 +79,21 @@ test "a sign isn't painted at the turn of a swing" {
   expect crossing.pose.motion.ladder == at_sign
 }
 
+// The ladder lies flat from the stall to the crates, and its head has nothing to bear.
+test "an end that's only lying on a stall doesn't read as slipping" {
+  motion = after(
+    market_row(),
+    0,
+    "rest 1.1, down+right 0.4, up+right 1.95, down+right 0.3, left 0.3, up+right 0.95, up+left 0.55, right 1.45",
+  ).pose.motion
+  expect motion.is_still() and motion.foot?.percent() == 0 and motion.head is none
+}
+
+test "a foot that holds with all of its grip in use doesn't read as slipping" {
+  motion = after(fish_street(), 0, "down+right 0.5, left 2.5").pose.motion
+  expect motion.is_still() and motion.foot?.percent() == 99
+}
+
 // The rest of this file plays from each checkpoint, with the referee watching every tick.
 
 type Tenths = Int where 1 <= it <= 25
