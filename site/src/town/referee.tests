@@ -32,6 +32,7 @@ pub fn tick_checked(edit crossing: Crossing, held: Held) {
   places = near_places(before.motion.ladder, street.solids)
   check_travel(before.motion.ladder, now.motion, places)
   check_forces(before.motion, now, places)
+  check_alarms(now.motion, places)
 }
 
 // The ladder is drawn 0.14 m thick on each side, and nothing may be seen to sink into it.
@@ -73,6 +74,19 @@ fn check_travel(before: Ladder, now: Motion, places: [Near]) {
 
     if now.footing(end) is some(footing) and footing.percent() < 100 {
       expect now.ladder.end(end) == before.end(end)
+    }
+  }
+}
+
+// The gauge doesn't cry wolf. Nothing is slipping on a ladder that stays where it is, and one that
+// rests on level surfaces alone needs next to none of their grip.
+fn check_alarms(now: Motion, places: [Near]) {
+  if now.is_moving() { return }
+
+  is_level = places.all(near => near.gap > 0.0021 or near.outward.y > 0.99999)
+  for end in End.all {
+    if now.footing(end) is some(footing) and footing.surface != :wall {
+      expect footing.percent() <= if is_level and now.is_still() { 5 } else { 99 }
     }
   }
 }
