@@ -69,6 +69,10 @@ pub spec fn are_for(supports: [Support], contacts: [Contact]) -> Bool {
 const most_rounds = 120
 const close_enough = 1e-6
 
+// In newtons. The solver leaves traces of force at a contact that bears nothing, and one trace's
+// share of another could be anything.
+const least_pressure = 0.1
+
 // Changes the body's velocity so that it doesn't move into any contact during a tick of `seconds`.
 // It returns what each contact did, which may be nothing.
 pub fn support(edit body: Body, contacts: [Contact], seconds: F64) -> List<Support> {
@@ -106,7 +110,16 @@ pub fn support(edit body: Body, contacts: [Contact], seconds: F64) -> List<Suppo
   }
 
   if body.is_at_rest() { share_friction(edit supports, body.direction) }
-  supports
+  supports.map(each => each.without_rounding(body.is_at_rest(), seconds))
+}
+
+// Keeps the solver's rounding from being taken for a push or a slip.
+fn Support.without_rounding(self, is_at_rest: Bool, seconds: F64) -> Support {
+  if @pressure < least_pressure * seconds { return Support { contact: @contact } }
+  if not is_at_rest or @grip() == 0.0 { return self }
+
+  // A ladder at rest has all the friction that it needs, even if that's the very last of the grip.
+  Support { ..self, needed: min(@friction.abs(), @grip() * (1.0 - 1e-9)).copysign(@friction) }
 }
 
 // What one contact has to do to the body. Pressure and friction are found together, since on a
