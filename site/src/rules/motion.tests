@@ -90,6 +90,27 @@ test "ends that share a slope are equally close to slipping, wherever he sits" {
   expect settled.foot?.percent() is some(81..=82) and settled.head?.percent() is some(81..=82)
 }
 
+// The ladder leans to the right, and touches this crate's corner `along` meters from its foot.
+fn crate_under(on: Ladder, along: F64) -> Solid {
+  corner = on.at(along) - on.direction().perpendicular() * 0.14
+  block(corner.x, corner.x + 3.0, -1.0, corner.y, :wood)
+}
+
+test "the gauge fills before the foot is levered out from beside a crate" {
+  var motion = standing(point(0.588, 4.965))
+  yard = [floor(:cobbles), crate_under(motion.ladder, 1.084)]
+
+  var last_reading = 0
+  for step in 25..100 {
+    motion = motion.next(Load { along: F64(step) / 100.0, lean: 0.85 }, yard)
+    if motion.is_moving() { break }
+    last_reading = motion.foot?.percent() else 0
+  }
+
+  expect motion.is_moving() and motion.foot?.percent() == 100
+  expect last_reading == 99
+}
+
 test "a ladder that's dropped from a height lands on a thin rail, and not through it" {
   rail = Solid([point(2.49, -40.0), point(2.51, -40.0), point(2.5, -30.0)], :railing)
   landed = after(3.5, standing(point(1.0, 0.0)), Load { along: 2.5, lean: 0.0 }, [rail])
