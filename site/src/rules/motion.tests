@@ -90,25 +90,51 @@ test "ends that share a slope are equally close to slipping, wherever he sits" {
   expect settled.foot?.percent() is some(81..=82) and settled.head?.percent() is some(81..=82)
 }
 
-// The ladder leans to the right, and touches this crate's corner `along` meters from its foot.
-fn crate_under(on: Ladder, along: F64) -> Solid {
-  corner = on.at(along) - on.direction().perpendicular() * 0.14
-  block(corner.x, corner.x + 3.0, -1.0, corner.y, :wood)
+// The ladder leans to the right over a crate, whose corner is `corner_along` meters from its foot.
+// He climbs until it moves. If that's a skid, this is what the foot's gauge read a centimeter
+// before.
+fn warning_of_skid(ground: Surface, degrees: F64, corner_along: F64, lean: F64) -> Int? {
+  var motion = standing(point(degrees.to_radians().sin(), degrees.to_radians().cos()))
+  corner = motion.ladder.at(corner_along) - motion.ladder.direction().perpendicular() * 0.14
+  yard = [floor(ground), block(corner.x, corner.x + 3.0, -1.0, corner.y, :wood)]
+
+  var reading: Int? = none
+  for centimeters in 25..=475 {
+    motion = motion.next(Load { along: F64(centimeters) / 100.0, lean }, yard)
+    if motion.is_moving() {
+      return if motion.foot?.percent() == 100 { reading } else { none }
+    }
+
+    reading = motion.foot?.percent() else 0
+  }
+
+  none
 }
 
 test "the gauge fills before the foot is levered out from beside a crate" {
-  var motion = standing(point(0.588, 4.965))
-  yard = [floor(:cobbles), crate_under(motion.ladder, 1.084)]
+  expect warning_of_skid(:cobbles, 6.75, 1.084, 0.85) == 99
+}
 
-  var last_reading = 0
-  for step in 25..100 {
-    motion = motion.next(Load { along: F64(step) / 100.0, lean: 0.85 }, yard)
-    if motion.is_moving() { break }
-    last_reading = motion.foot?.percent() else 0
+// From the top rung the corner pushes with 7 * (8 * 0.434 + 72 * 1.275) / 1.8 = 370 N. That leaves
+// the foot 365 N to hold, and wood takes 1.3 * 496 = 644 N.
+test "a foot with grip to spare doesn't skid when he climbs past a corner" {
+  expect warning_of_skid(:wood, 10.0, 1.8, 0.45) is none
+}
+
+type Degrees = Int where 5 <= it <= 60
+type Decimeters = Int where 6 <= it <= 44
+type Lean = Int where -9 <= it <= 9
+
+// The gauge turns amber at 75.
+test "however the ladder leans over a corner, the gauge warns of a skid" (
+  degrees: Degrees,
+  corner_along: Decimeters,
+  lean: Lean,
+) {
+  for ground in [Surface.cobbles, :wet_stone, :wood] {
+    warning = warning_of_skid(ground, F64(degrees), F64(corner_along) / 10.0, F64(lean) / 10.0)
+    expect warning is none | some(75..=99)
   }
-
-  expect motion.is_moving() and motion.foot?.percent() == 100
-  expect last_reading == 99
 }
 
 test "a ladder that's dropped from a height lands on a thin rail, and not through it" {
