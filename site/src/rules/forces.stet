@@ -148,34 +148,46 @@ fn answer(body: Body, contact: Contact, has_friction: Bool, seconds: F64) -> Sup
   Support { contact, pressure, friction: grip.copysign(needed) * pressure, needed }
 }
 
-// Two contacts can squeeze or stretch the ladder between them without moving it. This does so until
-// they're equally close to slipping, since a ladder at rest goes only when both of them give.
+// Two contacts can squeeze or stretch the ladder between them without moving it. So the one that's
+// nearer to slipping can give a little, and leave more of the load to the other.
 fn share_friction(edit supports: List<Support>, direction: Point) {
   claim supports.size == old supports.size
   claim every i in 0..supports.size { identical(supports[i].contact, (old supports)[i].contact) }
 
   for second in 0..supports.size {
     for first in 0..second {
-      var a = supports[first], b = supports[second]
+      (a, b) = (supports[first], supports[second])
       if a.grip() == 0.0 or b.grip() == 0.0 { continue }
 
-      var squeeze = direction * (a.pressure + b.pressure)
-      for _ in 0..20 {
-        for way in [squeeze, -squeeze] {
-          (new_a, new_b) = (a.plus(way), b.plus(-way))
-          if max(new_a.strain(), new_b.strain()) < max(a.strain(), b.strain()) {
-            a = new_a
-            b = new_b
-          }
-        }
-
-        squeeze = squeeze / 2.0
-      }
-
-      supports[first] = a
-      supports[second] = b
+      (giver, taker) = if a.strain() > b.strain() { (first, second) } else { (second, first) }
+      (eased, loaded) = give_way(supports[giver], supports[taker], direction)
+      supports[giver] = eased
+      supports[taker] = loaded
     }
   }
+}
+
+// Moves load from the giver to the taker, until they're equally close to slipping. A contact can
+// only give by shedding friction. Jamming the ladder harder between the two might hold it better,
+// but nothing is there to jam it, so the gauge can't count on that.
+fn give_way(giver: Support, taker: Support, direction: Point) -> (Support, Support) {
+  claim identical(result.0.contact, giver.contact) and identical(result.1.contact, taker.contact)
+
+  var shift = direction * (giver.pressure + taker.pressure)
+  if shift.dot(giver.contact.outward.perpendicular()) * giver.friction > 0.0 { shift = -shift }
+
+  var eased = giver, loaded = taker
+  for _ in 0..20 {
+    (less, more) = (eased.plus(shift), loaded.plus(-shift))
+    if less.friction * giver.friction > 0.0 and more.strain() <= less.strain() < eased.strain() {
+      eased = less
+      loaded = more
+    }
+
+    shift = shift / 2.0
+  }
+
+  (eased, loaded)
 }
 
 fn Support.plus(self, impulse: Point) -> Support {
