@@ -75,7 +75,12 @@ const least_pressure = 0.1
 
 // Changes the body's velocity so that it doesn't move into any contact during a tick of `seconds`.
 // It returns what each contact did, which may be nothing.
-pub fn support(edit body: Body, contacts: [Contact], seconds: F64) -> List<Support> {
+pub fn support(
+  edit body: Body,
+  contacts: [Contact],
+  seconds: F64,
+  was_at_rest: Bool,
+) -> List<Support> {
   claim are_for(result, contacts)
 
   free = copy body
@@ -106,6 +111,14 @@ pub fn support(edit body: Body, contacts: [Contact], seconds: F64) -> List<Suppo
       and not body.is_at_rest()
       and wedge.solve(free, supports, seconds) is some(exact) {
     supports = exact
+    body = free.pushed_by(supports)
+  }
+
+  // Over a corner it can be lawful both to stand and to slide, and a ladder that's standing stays.
+  if was_at_rest
+      and not body.is_at_rest()
+      and wedge.prop_up(free, supports, seconds) is some(held) {
+    supports = held
     body = free.pushed_by(supports)
   }
 

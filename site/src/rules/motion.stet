@@ -168,7 +168,7 @@ pub fn Motion.reaction(self, load: Load, solids: [Solid]) -> Reaction {
 
   contacts = contact.contacts(@ladder, solids)
   var body = @body(load, is_supported: contacts.any(each => each.is_touching()))
-  supports = forces.support(edit body, contacts, tick_seconds)
+  supports = forces.support(edit body, contacts, tick_seconds, not @is_moving())
   Reaction { body, supports }
 }
 

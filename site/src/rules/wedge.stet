@@ -1,5 +1,5 @@
 // Finds the forces on a wedged ladder, for the rare tick on which taking the contacts in turn never
-// settles.
+// settles, or lets go of a ladder that could have stood.
 //
 // Each contact either lets go, holds, or slides one way or the other. Once that's guessed for them
 // all, the forces follow from three equations at most, since the ladder has only three ways to
@@ -36,6 +36,28 @@ pub fn solve(free: Body, rough: [Support], seconds: F64) -> List<Support>? {
   best
 }
 
+// The textbook's answer for a leaning ladder, if it's lawful: one contact holds, and another props
+// it up with no friction at all.
+pub fn prop_up(free: Body, rough: [Support], seconds: F64) -> List<Support>? {
+  claim if result is some(exact) { are_for(exact, rough.map(each => each.contact)) }
+
+  for base, holder in rough {
+    for prop, other in rough {
+      if prop == base { continue }
+      guess = [
+        no_sinking(Size(base), holder.contact, seconds),
+        no_sliding(Size(base), holder.contact),
+        no_sinking(Size(prop), other.contact, seconds),
+      ]
+
+      supports = outcome(free, rough, guess, seconds) else continue
+      if free.pushed_by(supports).is_at_rest() { return supports }
+    }
+  }
+
+  none
+}
+
 fn guesses(supports: [Support], seconds: F64) -> List<List<Demand>> {
   var found: List<List<Demand>> = [[]]
   for index, each in supports {
@@ -51,22 +73,21 @@ fn guesses(supports: [Support], seconds: F64) -> List<List<Demand>> {
 
 // It slides with all of its grip in use, one way or the other, or else it holds.
 fn ways_to_push(index: Size, contact: Contact, seconds: F64) -> List<List<Demand>> {
-  (out, grip) = (contact.outward, contact.surface.grip)
-  no_sinking = Demand {
-    index,
-    pressure: 1.0,
-    friction: 0.0,
-    way: out,
-    speed: -contact.closing_speed(seconds),
-  }
-
-  no_sliding = Demand { index, pressure: 0.0, friction: 1.0, way: out.perpendicular(), speed: 0.0 }
-
+  (push, grip) = (no_sinking(index, contact, seconds), contact.surface.grip)
   [
-    [Demand { ..no_sinking, friction: grip }],
-    [Demand { ..no_sinking, friction: -grip }],
-    [no_sinking, no_sliding],
+    [Demand { ..push, friction: grip }],
+    [Demand { ..push, friction: -grip }],
+    [push, no_sliding(index, contact)],
   ]
+}
+
+fn no_sinking(index: Size, contact: Contact, seconds: F64) -> Demand {
+  speed = -contact.closing_speed(seconds)
+  Demand { index, pressure: 1.0, friction: 0.0, way: contact.outward, speed }
+}
+
+fn no_sliding(index: Size, contact: Contact) -> Demand {
+  Demand { index, pressure: 0.0, friction: 1.0, way: contact.outward.perpendicular(), speed: 0.0 }
 }
 
 // The supports that meet the demands, if they're lawful.
