@@ -34,6 +34,17 @@ test "the map stops the ladder and the clock, and lets go of the keys" {
   expect drawn_ends(tab).1.x > 4.0 and tab.count(css(".strap")) == 0
 }
 
+// The map opens with the focus on that street.
+test "choosing the street that he's in goes back to it, with his signs and his time" {
+  tab = open_street("Market Row")
+  follow(tab, town.places[0].jobs[0].route)
+  before = drawn_ends(tab)
+
+  tab.press("m")
+  tab.press("enter")
+  expect tab.texts(css(".plate span")) == ["1 of 4 signs", "0:03"] and drawn_ends(tab) == before
+}
+
 test "the last street leads to the map" {
   tab = open_street("Frost Fair")
   tab.set_frame_rate(60)
