@@ -147,6 +147,37 @@ test "starting over wipes the signs and the clock" {
   expect drawn_pose(tab) == start and tab.texts(css(".plate span")) == ["0 of 4 signs", "0:00"]
 }
 
+type Errand = retry | lesson | sound | hide | map_and_escape | map_and_close | map_and_same_street
+
+fn run_errand(tab: BrowserTab, errand: Errand) {
+  steps: List<Str> = match errand {
+    :retry => return tab.press("r")
+    :lesson => ["Show me", "My turn"]
+    :sound => ["Sound", "Sound"]
+    :map_and_close => ["Town", "Close"]
+    :map_and_same_street => ["Town", "Market Row"]
+    :map_and_escape => {
+      tab.press("m")
+      return tab.press("escape")
+    }
+    :hide => {
+      tab.hide()
+      return tab.show()
+    }
+  }
+
+  for label in steps { tab.click(label) }
+}
+
+test "nothing short of starting over or leaving the street takes away a painted sign" {
+  tab = open_quietly()
+  tab.set_frame_rate(20)
+  reach_first_sign(tab)
+  at_sign = drawn_pose(tab)
+  run_errand(tab, Errand.all[each(0..Errand.all.size)])
+  expect tab.texts(css(".sign.painted")) == ["Apples"] and drawn_pose(tab) == at_sign
+}
+
 // The can hangs 0.55 m from a hook that's 4.75 m from the foot, which barely moves as it tips.
 test "the drawn curve follows the can round the foot, and a retry wipes it off" {
   tab = open_quietly()
