@@ -53,7 +53,9 @@ pub fn start_over() {
   @crossing = Crossing(@street)
 }
 
+// A crossing that's under way in that very street carries on.
 pub fn go_to(index: Size) {
+  if index == @place_index and not @is_finished { return }
   @place_index = index
   start_over()
   @camera = @wanted_camera

@@ -45,12 +45,15 @@ test "choosing the street that he's in goes back to it, with his signs and his t
   expect tab.texts(css(".plate span")) == ["1 of 4 signs", "0:03"] and drawn_ends(tab) == before
 }
 
-test "the last street leads to the map" {
+test "the last street leads to the map, where it can be begun again" {
   tab = open_street("Frost Fair")
   tab.set_frame_rate(60)
   cross(tab, town.places[4])
   tab.click("See the whole town")
   expect tab.is_visible("1 of 5 streets crossed")
+
+  tab.click("Frost Fair")
+  expect tab.texts(css(".plate span")) == ["0 of 4 signs", "0:00"]
 }
 
 test "a damaged album doesn't stop the game" {
