@@ -18,11 +18,15 @@ const commands: List<Command<Shortcut>> = [
   Command { id: Shortcut.map, label: "Town", keys: "m" },
 ]
 
+fn shortcut_of(edit listener: shortcuts.Listener, event: KeyEvent) -> Shortcut? {
+  listener.press(event, commands)
+}
+
 view Page() {
   var listener = shortcuts.Listener()
 
   fn press(event: KeyEvent) {
-    match @listener.press(event, commands) {
+    match shortcut_of(edit @listener, event) {
       some(:retry) => game.retry()
       some(:map) => game.show_map(true)
       none => controls.press_key(event)

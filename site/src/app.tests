@@ -139,6 +139,16 @@ test "a key that's still down at a retry doesn't set him off until it's pressed 
   expect drawn_pose(tab) != start
 }
 
+// A test's tab has only a US keyboard, so this makes the event by hand.
+fn shortcut_at(code: Str, letter: Str) -> Shortcut? {
+  var listener = shortcuts.Listener()
+  shortcut_of(edit listener, KeyEvent { code, key: letter })
+}
+
+test "on a Colemak keyboard, the key that climbs down doesn't retry, though it types an R" {
+  expect shortcut_at("KeyS", "r") is none
+}
+
 test "starting over wipes the signs and the clock" {
   tab = open_quietly()
   start = drawn_pose(tab)
