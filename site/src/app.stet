@@ -18,8 +18,14 @@ const commands: List<Command<Shortcut>> = [
   Command { id: Shortcut.map, label: "Town", keys: "m" },
 ]
 
+// The keys that move him go by their places, and come first, since on some keyboards one of them
+// types an R. So a shortcut is also found at its place on a US keyboard.
 fn shortcut_of(edit listener: shortcuts.Listener, event: KeyEvent) -> Shortcut? {
-  listener.press(event, commands)
+  if controls.control_of(event.code) is not none { return none }
+  if listener.press(event, commands) is some(by_letter) { return by_letter }
+
+  us_letter = try event.code.strip_prefix("Key")
+  listener.press(KeyEvent { ..event, key: us_letter.lower_ascii() }, commands)
 }
 
 view Page() {

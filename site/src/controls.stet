@@ -2,7 +2,7 @@
 import ./rules/painter { Control, Held }
 
 // These are physical keys, so W, A, S and D are in the same places on any keyboard.
-table control_of(code: Str) -> Control? {
+pub table control_of(code: Str) -> Control? {
   "ArrowUp" or "KeyW"    => :up
   "ArrowDown" or "KeyS"  => :down
   "ArrowLeft" or "KeyA"  => :left
