@@ -1,6 +1,7 @@
-import test_tabs { BrowserTab, css, open_blank_tab, open_tab, wait }
-import ../helpers { drawn_ends, is_near }
+import test_tabs { BrowserTab, becomes_true, css, open_blank_tab, open_tab, wait }
+import ../helpers { drawn_ends, follow, is_near }
 import ../rules/space { point }
+import ../town/town
 
 with test_tabs
 
@@ -39,6 +40,31 @@ test "two thumbs hold two buttons, and a canceled touch holds none" {
   expect lit(tab) == ["Climb up"]
   tab.cancel_touch()
   expect lit(tab).is_empty()
+}
+
+// Plays Market Row up to the very frame in which its last sign is painted.
+fn finish_first_street(tab: BrowserTab) {
+  tab.set_frame_rate(20)
+  for job in town.places[0].jobs[..3] { follow(tab, job.route) }
+  follow(tab, "right 2.6, up 2, rest 0.7, right 2.6, up 2, rest 1, right 2.7")
+  tab.key_down("up")
+  expect becomes_true(3s, () => tab.count(css(".finish")) == 1)
+  tab.key_up("up")
+}
+
+fn tap_at(tab: BrowserTab, x: F64, y: F64) {
+  tab.finger_down(css("#game"), x, y)
+  tab.finger_up()
+}
+
+test "a tap that was meant for the pad doesn't leave the street as it's finished" {
+  set_time_limit(120s)
+  tab = open_on_phone(844, 390)
+  key = tab.bounding_box("Climb down")
+  finish_first_street(tab)
+  wait(200ms)
+  tap_at(tab, key.x + key.width / 2.0, key.y + key.height - 10.0)
+  expect tab.texts(css("h1")) == ["Market Row"]
 }
 
 test "a control stays held until both of its keys are up" {
