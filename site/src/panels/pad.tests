@@ -67,6 +67,25 @@ test "a tap that was meant for the pad doesn't leave the street as it's finished
   expect tab.texts(css("h1")) == ["Market Row"]
 }
 
+// Without its animation, the card is in its final place from the start.
+test "none of the finish card's buttons takes a tap at first, but they soon do" {
+  set_time_limit(120s)
+  tab = open_on_phone(390, 800)
+  tab.set_reduced_motion(true)
+  finish_first_street(tab)
+  buttons = tab.bounding_boxes(css(".finish button"))
+  wait(700ms)
+  for box in buttons {
+    tap_at(tab, box.x + box.width / 2.0, box.y + box.height / 2.0)
+  }
+
+  expect tab.texts(css("h1, .progress")) == ["Market Row", "4 of 4 signs"]
+
+  wait(500ms)
+  tab.tap("On to Fish Street")
+  expect tab.texts(css("h1")) == ["Fish Street"]
+}
+
 test "a control stays held until both of its keys are up" {
   tab = open_tab("/")
   tab.key_down("left")
