@@ -19,6 +19,7 @@ dl { display: flex; gap: clamp(1rem, 3vw, 1.8rem); margin: 0; }
 dt { font-size: 0.8rem; color: #685d6e; }
 dd { margin: 0; font-size: 1.15rem; font-weight: 700; }
 .choices { display: flex; gap: 0.5rem; }
+.arriving { pointer-events: none; }
 
 @media (prefers-reduced-motion: no-preference) {
   .finish { animation: arrive 0.6s 0.5s backwards; }

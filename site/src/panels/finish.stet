@@ -6,7 +6,15 @@ import ./header { clock }
 pub view Finish() {
   live done = game.crossing
 
-  <section class="finish" aria-labelledby="finish-title">
+  // It appears under the player's thumbs, which may still be tapping the pad.
+  var is_arriving = true
+
+  task arrive {
+    await sleep(1s)
+    @is_arriving = false
+  }
+
+  <section class="finish" class.arriving={@is_arriving} aria-labelledby="finish-title">
     <h2 id="finish-title" role="status">"{game.place.name}, without touching the ground"</h2>
     <dl>
       <div><dt>"Time"</dt><dd>{clock(@done.ticks)}</dd></div>

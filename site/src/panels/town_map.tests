@@ -46,9 +46,11 @@ test "choosing the street that he's in goes back to it, with his signs and his t
 }
 
 test "the last street leads to the map, where it can be begun again" {
+  set_time_limit(120s)
   tab = open_street("Frost Fair")
   tab.set_frame_rate(60)
   cross(tab, town.places[4])
+  wait(1s)
   tab.click("See the whole town")
   expect tab.is_visible("1 of 5 streets crossed")
 
