@@ -107,3 +107,10 @@ test "on a phone, either way up, the panels fit and don't cover each other" {
     expect boxes[..i].all(other => not other.overlaps(box))
   }
 }
+
+test "on a small phone on its side, the hint doesn't hide the ladder" {
+  tab = open_on_phone(640, 360)
+  tab.click("Town")
+  tab.click("Tanners' Canal")
+  expect not tab.bounding_box(css(".advice")).overlaps(tab.bounding_box(css(".ladder")))
+}
