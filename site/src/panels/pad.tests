@@ -96,15 +96,24 @@ test "a control stays held until both of its keys are up" {
   expect lit(tab).is_empty()
 }
 
-test "on a phone, either way up, the panels fit and don't cover each other" {
-  (width, height) = each((360, 700), (844, 390))
-  tab = open_on_phone(width, height)
+const phones: List<(Int, Int)> = [
+  (360, 640), (360, 700), (568, 320), (640, 360), (667, 375), (740, 360), (844, 390),
+]
+
+test "on a phone, either way up, the panels fit and don't cover each other or the painter" {
+  set_time_limit(120s)
+  tab = open_on_phone(360, 700)
   tab.click("Town")
-  tab.click("Tanners' Canal")
-  boxes = tab.bounding_boxes(css(".plate, .tools, .gauges, .advice, .pair"))
-  for i, box in boxes {
-    expect box.x >= 0.0 and box.x + box.width <= F64(width) and box.y + box.height <= F64(height)
-    expect boxes[..i].all(other => not other.overlaps(box))
+  tab.click(town.places[each(0..town.places.size)].name)
+  for (width, height) in phones {
+    tab.resize(width, height)
+    boxes = tab.bounding_boxes(css(".plate, .tools, .gauges, .advice, .pair, .painter"))
+    for i, box in boxes {
+      expect box.x >= 0.0 and box.x + box.width <= F64(width) and box.y + box.height <= F64(height)
+      expect boxes[..i].all(other => not other.overlaps(box))
+    }
+
+    expect not tab.overflows_horizontally(css(".gauge, .advice"))
   }
 }
 
