@@ -15,6 +15,12 @@ strong { font: 700 clamp(1.05rem, 2vw, 1.5rem) var(--font-heading); color: #a62c
 button { flex: none; }
 .lesson { background: #ffe6ae; }
 
+@media (height < 32rem) and (width < 50rem) {
+  .advice { flex-direction: column; align-items: start; gap: 0.2rem; }
+  p { font-size: 0.8rem; line-height: 1.2; }
+  .advice button { height: 2rem; min-height: 0; font-size: 0.85rem; }
+}
+
 @media (prefers-reduced-motion: no-preference) {
   .fallen { animation: bump 0.35s; }
 }

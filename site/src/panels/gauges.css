@@ -31,3 +31,12 @@ strong { font-size: 1.15rem; font-variant-numeric: tabular-nums; color: var(--le
 .hub { stroke: var(--paper); stroke-width: 2.5; }
 .foot .hub { fill: var(--foot); }
 .head .hub { fill: var(--head); }
+
+/* Between two thumbs on a small phone, the dials give way to the words. */
+@media (height < 32rem) and (width < 44rem) {
+  .gauges { gap: 0.25rem; }
+  .gauge { gap: 0.25rem; padding-inline: 0.3rem; }
+  svg { flex: 0 1 3.6rem; min-width: 0; }
+  small, .surface { font-size: 0.7rem; }
+  strong { font-size: 0.95rem; }
+}

@@ -47,6 +47,11 @@ i { font-weight: 400; }
   .name { font-size: 1.4rem; }
 }
 
+/* The hint has the left of a small phone. */
+@media (height < 32rem) and (width < 50rem) {
+  .title { inset: 3.6rem 0.5rem auto auto; max-width: 16rem; }
+}
+
 @media (prefers-reduced-motion: no-preference) {
   .title { transition: translate 0.7s ease-in; }
 }
