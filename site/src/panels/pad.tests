@@ -123,3 +123,17 @@ test "on a small phone on its side, the hint doesn't hide the ladder" {
   tab.click("Tanners' Canal")
   expect not tab.bounding_box(css(".advice")).overlaps(tab.bounding_box(css(".ladder")))
 }
+
+test "on any phone, the finish card leaves the street's curves in view" {
+  set_time_limit(120s)
+  tab = open_on_phone(360, 700)
+  tab.set_reduced_motion(true)
+  finish_first_street(tab)
+  wait(3s)
+  for (width, height) in phones {
+    tab.resize(width, height)
+    card = tab.bounding_box(css(".finish"))
+    expect tab.bounding_boxes(css(".curve"))
+      .all(curve => curve.y >= 0.0 and not curve.overlaps(card))
+  }
+}
