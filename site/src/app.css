@@ -31,6 +31,10 @@
   .game :global(.scene) { height: calc(100% - 7rem); }
 }
 
+@media (height < 32rem) {
+  .game.finished :global(.scene) { height: calc(100% - 5rem); overflow: visible; }
+}
+
 /* A phone that's on its side has a thumb at each edge, and the rest goes between them. */
 @media (height < 32rem) {
   .dashboard { grid-template: "advice" "pad" / minmax(0, 1fr); padding: 0.4rem; }

@@ -43,6 +43,7 @@ view Page() {
     id="game"
     tabindex="-1"
     class="game light {game.place.weather.name}"
+    class.finished={game.is_finished}
     on.keydown={press(event)}
     on.keyup={controls.release_key(event)}
   >
