@@ -1,7 +1,7 @@
 import test_tabs { BrowserTab, css, open_tab, role, wait }
 import ./town/town
 import ./helpers {
-  cross, follow, drawn_curve, drawn_ends, hold, is_near, numbers, open_quietly, open_street,
+  cross, follow, drawn_curve, drawn_ends, drawn_pose, hold, is_near, numbers, open_quietly, open_street,
 }
 import ./rules/space { point }
 
@@ -100,13 +100,6 @@ fn reach_first_sign(tab: BrowserTab) {
   hold(tab, "right", 2s)
   hold(tab, "up", 1s)
   wait(1.4s)
-}
-
-fn drawn_pose(tab: BrowserTab) -> List<Text?> {
-  [
-    tab.attribute(css(".player .ladder"), "transform"),
-    tab.attribute(css(".player .face"), "transform"),
-  ]
 }
 
 test "a retry, by its key or its button, draws just the pose in which he painted the last sign" {

@@ -61,6 +61,28 @@ pub fn drawn_ends(tab: BrowserTab) -> (Point, Point) {
   (foot, foot + point(degrees.to_radians().cos(), -degrees.to_radians().sin()) * length)
 }
 
+pub fn drawn_pose(tab: BrowserTab) -> List<Text?> {
+  [
+    tab.attribute(css(".player .ladder"), "transform"),
+    tab.attribute(css(".player .face"), "transform"),
+  ]
+}
+
+// All that a checkpoint restores, as it's drawn.
+pub data Picture { pose: List<Text?>, can: Text?, curve: List<Point>, signs: List<Text> }
+
+pub fn picture(tab: BrowserTab) -> Picture {
+  Picture {
+    pose: drawn_pose(tab),
+    can: tab.attribute(css(".can"), "transform"),
+    curve: drawn_curve(tab),
+    signs: tab.texts(css(".sign.painted")),
+  }
+}
+
+// The street, the count of signs and the clock.
+pub fn plate(tab: BrowserTab) -> List<Text> { tab.texts(css(".plate h1, .plate span")) }
+
 // Every point of the paint trail in the street, in meters with y up.
 pub fn drawn_curve(tab: BrowserTab) -> List<Point> {
   var curve = List<Point>()
