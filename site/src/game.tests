@@ -1,5 +1,8 @@
-import test_tabs { css }
-import ./helpers { drawn_curve, drawn_ends, drawn_pose, follow, open_street, plate }
+import test_tabs { css, wait }
+import ./helpers {
+  drawn_curve, drawn_ends, drawn_pose, follow, is_near, numbers, open_street, picture, plate,
+}
+import ./rules/space { point }
 
 with test_tabs
 
@@ -26,4 +29,40 @@ test "Back a sign frees a ladder that's jammed in the alley, where Retry can't" 
   follow(tab, "up 0.5")
   for job in jobs[2..] { follow(tab, job.route) }
   expect tab.texts(css(".finish dd"))[1..3] == ["4 of 4", "2"]
+}
+
+// The start has a way on, as town.tests shows. So no checkpoint is a trap if each leads back there.
+test "in any street, whatever he's doing, each checkpoint leads back to the one before" {
+  here = town.places[each(0..town.places.size)]
+  tab = open_street(here.name)
+  tab.set_frame_rate(60)
+  start = picture(tab)
+  var chalks = List<Text?>()
+  for job in here.jobs[..3] {
+    chalks.push(tab.attribute(css(".chalk"), "transform"))
+    follow(tab, job.route)
+  }
+
+  match each(0..3) {
+    0 => tab.press("r")
+    1 => follow(tab, "down+left 1.5")
+    else => tab.click("Show me")
+  }
+
+  wait(500ms)
+  (time, whole_curve) = (plate(tab)[2], drawn_curve(tab))
+  for signs in reverse 0..3 {
+    tab.press("b")
+    expect plate(tab) == [here.name, "{signs} of 4 signs", time] and tab.is_visible("Show me")
+    drawn = picture(tab)
+    expect drawn.pose[0] == chalks[signs]
+    expect drawn.signs == here.jobs[..signs].map(job => job.words)
+    expect drawn.curve == whole_curve[..drawn.curve.size]
+    if signs == 0 { continue }
+
+    can = numbers(tab, ".can", "transform")
+    expect is_near(drawn.curve[drawn.curve.size - 1], point(can[0], -can[1]) / 100.0, 0.13)
+  }
+
+  expect picture(tab) == start
 }
