@@ -39,10 +39,10 @@
 @media (height < 32rem) {
   .dashboard { grid-template: "advice" "pad" / minmax(0, 1fr); padding: 0.4rem; }
   .dashboard :global(.gauges) { position: absolute; inset: auto 11rem 0.4rem; grid-area: auto; max-width: 21rem; margin-inline: auto; }
-  .dashboard :global(.advice) { position: fixed; inset: 0.5rem 11.8rem auto 12rem; min-height: 0; padding: 0.25rem 0.6rem; }
+  .dashboard :global(.advice) { position: fixed; inset: 0.5rem 13.8rem auto 12rem; min-height: 0; padding: 0.25rem 0.6rem; }
 }
 
 /* On a small one there's no room for the hint up there, so it goes behind him, under the nameplate. */
 @media (height < 32rem) and (width < 50rem) {
-  .dashboard :global(.advice) { inset: 4.7rem auto auto 0.5rem; width: max(11.5rem, 50vw - 8rem); }
+  .dashboard :global(.advice) { inset: 4.7rem auto auto 0.5rem; width: max(12rem, 50vw - 8rem); }
 }

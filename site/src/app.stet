@@ -11,10 +11,11 @@ import ./panels/pad { Pad }
 import ./panels/title { Title }
 import ./panels/town_map { TownMap }
 
-type Shortcut = retry | map
+type Shortcut = retry | back | map
 
 const commands: List<Command<Shortcut>> = [
   Command { id: Shortcut.retry, label: "Retry", keys: "r" },
+  Command { id: Shortcut.back, label: "Back a sign", keys: "b" },
   Command { id: Shortcut.map, label: "Town", keys: "m" },
 ]
 
@@ -34,6 +35,8 @@ view Page() {
   fn press(event: KeyEvent) {
     match shortcut_of(edit @listener, event) {
       some(:retry) => game.retry()
+      // A key that's held a little too long mustn't cost a second sign.
+      some(:back) => if not event.repeat { game.back_a_sign() }
       some(:map) => game.show_map(true)
       none => controls.press_key(event)
     }

@@ -1,7 +1,8 @@
 import test_tabs { BrowserTab, css, open_tab, role, wait }
 import ./town/town
 import ./helpers {
-  cross, follow, drawn_curve, drawn_ends, drawn_pose, hold, is_near, numbers, open_quietly, open_street,
+  cross, follow, drawn_curve, drawn_ends, drawn_pose, hold, is_near, numbers, open_quietly,
+  open_street,
 }
 import ./rules/space { point }
 
@@ -142,13 +143,14 @@ test "on a Colemak keyboard, the key that climbs down doesn't retry, though it t
   expect shortcut_at("KeyS", "r") is none
 }
 
-test "whatever letter a key types, one that moves him is no shortcut, and R and M can be found" {
-  letter = each("r", "R", "m", "p", "h", ",", "к", "ь")
+test "whatever letter a key types, one that moves him is no shortcut, and R, B and M can be found" {
+  letter = each("r", "R", "b", "m", "p", "h", ",", "к", "ь")
   for code in ["KeyW", "KeyA", "KeyS", "KeyD"] { expect shortcut_at(code, letter) is none }
 
   // A key goes by its letter if that's a shortcut, and otherwise by its place.
   by_letter = shortcut_at("KeyO", letter)
   expect shortcut_at("KeyR", letter) == (by_letter else Shortcut.retry)
+  expect shortcut_at("KeyB", letter) == (by_letter else Shortcut.back)
   expect shortcut_at("KeyM", letter) == (by_letter else Shortcut.map)
   expect shortcut_at("KeyO", "r") == Shortcut.retry
 }

@@ -48,6 +48,12 @@ pub fn retry() {
   @crossing.retry()
 }
 
+pub fn back_a_sign() {
+  if not @crossing.has_signs_to_lose() { return }
+  hand_over()
+  @crossing.back_a_sign()
+}
+
 pub fn start_over() {
   hand_over()
   @crossing = Crossing(@street)

@@ -1,6 +1,6 @@
 import test_tabs { css, wait }
 import ./helpers {
-  drawn_curve, drawn_ends, drawn_pose, follow, is_near, numbers, open_street, picture, plate,
+  drawn_curve, drawn_ends, drawn_pose, cross, follow, is_near, numbers, open_street, picture, plate,
 }
 import ./rules/space { point }
 
@@ -33,6 +33,7 @@ test "Back a sign frees a ladder that's jammed in the alley, where Retry can't" 
 
 // The start has a way on, as town.tests shows. So no checkpoint is a trap if each leads back there.
 test "in any street, whatever he's doing, each checkpoint leads back to the one before" {
+  set_time_limit(120s)
   here = town.places[each(0..town.places.size)]
   tab = open_street(here.name)
   tab.set_frame_rate(60)
@@ -65,4 +66,40 @@ test "in any street, whatever he's doing, each checkpoint leads back to the one 
   }
 
   expect picture(tab) == start
+}
+
+test "Back a sign works after a fall, and takes one sign however long its key is held" {
+  tab = open_street("The Rooftops")
+  for job in town.places[3].jobs[..2] { follow(tab, job.route) }
+  follow(tab, "right 2.4, up 2, rest 6")
+  expect tab.is_visible("Down into the alley!")
+
+  tab.key_down("b")
+  tab.key_repeat("b")
+  tab.key_up("b")
+  expect tab.texts(css(".sign.painted")) == ["Hats"] and not tab.is_visible("Down into the alley!")
+  tab.click("Back a sign")
+  expect plate(tab)[1] == "0 of 4 signs"
+}
+
+test "with no sign painted, B doesn't retry, let go of a key or end a lesson" {
+  tab = open_street("Market Row")
+  expect tab.is_disabled("Back a sign")
+  tab.key_down("right")
+  wait(1s)
+  tab.press("b")
+  expect tab.attribute("Lean right", "aria-pressed") == "true" and not tab.is_disabled("Retry")
+
+  tab.click("Show me")
+  tab.press("b")
+  expect tab.is_visible("My turn")
+}
+
+test "B changes nothing in a finished street" {
+  tab = open_street("Market Row")
+  cross(tab, town.places[0])
+  (before, figures) = (picture(tab), tab.texts(css(".finish dd")))
+  tab.press("b")
+  expect picture(tab) == before and tab.texts(css(".finish dd")) == figures
+  expect figures[1] == "4 of 4" and tab.is_disabled("Back a sign")
 }

@@ -27,7 +27,7 @@ pub view Scene() {
     for i, prop in game.place.props key i { <PropArt prop={prop}/> }
     <TrailArt paint={game.shown.trail} is_on_show={game.is_finished}/>
     <Signs/>
-    if not game.is_finished { <Chalk pose={game.shown.checkpoint}/> }
+    if not game.is_finished { <Chalk pose={game.shown.checkpoint().pose}/> }
     <g class="player">
       <LadderArt pose={@pose.motion.ladder}/>
       <CanArt tin={@pose.can} on={@pose.motion.ladder}/>

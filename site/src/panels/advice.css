@@ -12,6 +12,8 @@
 
 p { margin: 0; font-size: clamp(0.9rem, 1.3vw, 1.1rem); line-height: 1.35; text-wrap: pretty; }
 strong { font: 700 clamp(1.05rem, 2vw, 1.5rem) var(--font-heading); color: #a62c19; }
+b span { white-space: nowrap; }
+b :global(svg) { display: inline; }
 button { flex: none; }
 .lesson { background: #ffe6ae; }
 

@@ -44,5 +44,14 @@ view Hint() {
 
   if game.is_watching { <b>"Watch the arrows. "</b> }
   "{game.street.signs[game.next_sign].hint}"
-  if @seems_stuck { <b>" Stuck? Retry goes back to the chalk line."</b> }
+
+  // On a phone, those buttons have only their icons.
+  if @seems_stuck {
+    <b>
+      " Stuck? "
+      <span><Icon name={icons.undo_2}/>" Retry,"</span>
+      " or "
+      <span><Icon name={icons.eraser}/>" Back a sign."</span>
+    </b>
+  }
 }

@@ -50,13 +50,13 @@ test "watching the last lesson doesn't finish the street" {
   expect tab.is_visible("0 of 5 streets crossed")
 }
 
-test "after a long rest, the hint mentions Retry" {
+test "after a long rest, the hint mentions Retry and Back a sign" {
   tab = open_street("Market Row")
   hold(tab, "right", 2s)
   wait(8s)
   expect not tab.has_text(css(".advice"), "Stuck?")
   wait(3s)
-  expect tab.has_text(css(".advice"), "Stuck?")
+  expect ["Stuck?", "Retry", "Back a sign"].all(words => tab.has_text(css(".advice"), words))
   tab.click("Retry")
   expect not tab.has_text(css(".advice"), "Stuck?")
 }

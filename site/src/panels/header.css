@@ -34,3 +34,12 @@ p { display: flex; justify-content: space-between; gap: 1rem; margin: 0; font-si
   .tools button { padding-inline: 0.55rem; }
   .tools span { position: absolute; clip-path: inset(50%); width: 1px; overflow: hidden; white-space: nowrap; }
 }
+
+/* An upright phone has just room for five buttons beside the longest name. */
+@media (width < 26rem) {
+  .top { gap: 0.25rem; }
+  .plate { padding-inline: 0.75rem; }
+  h1 { font-size: 1rem; }
+  .tools { gap: 0.15rem; }
+  .tools button { padding-inline: 0.45rem; }
+}

@@ -32,6 +32,14 @@ pub view Header() {
       >
         <Icon name={icons.undo_2}/><span>"Retry"</span>
       </button>
+      <button
+        data-tip="Give up the last sign, and go back to the one before"
+        data-tip-keys="B"
+        disabled={not game.crossing.has_signs_to_lose()}
+        on.click={game.back_a_sign()}
+      >
+        <Icon name={icons.eraser}/><span>"Back a sign"</span>
+      </button>
       <button data-tip="Start this street again" on.click={game.start_over()}>
         <Icon name={icons.skip_back}/><span>"Start over"</span>
       </button>

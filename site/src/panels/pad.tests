@@ -105,9 +105,16 @@ test "on a phone, either way up, the panels fit and don't cover each other or th
   tab = open_on_phone(360, 700)
   tab.click("Town")
   tab.click(town.places[each(0..town.places.size)].name)
+  check_fit(tab, "{panels}, .painter")
+}
+
+const panels = ".plate, .tools, .gauges, .advice, .pair"
+
+// On every phone, these are all on the screen, and none covers another.
+fn check_fit(tab: BrowserTab, selector: Str) {
   for (width, height) in phones {
     tab.resize(width, height)
-    boxes = tab.bounding_boxes(css(".plate, .tools, .gauges, .advice, .pair, .painter"))
+    boxes = tab.bounding_boxes(css(selector))
     for i, box in boxes {
       expect box.x >= 0.0 and box.x + box.width <= F64(width) and box.y + box.height <= F64(height)
       expect boxes[..i].all(other => not other.overlaps(box))
@@ -115,6 +122,34 @@ test "on a phone, either way up, the panels fit and don't cover each other or th
 
     expect not tab.overflows_horizontally(css(".gauge, .advice"))
   }
+}
+
+test "on any phone, a finger can go back a sign" {
+  set_time_limit(120s)
+  tab = open_on_phone(360, 700)
+  tab.set_frame_rate(10)
+  for (width, height) in phones {
+    tab.resize(width, height)
+    follow(tab, town.places[0].jobs[0].route)
+    expect tab.texts(css(".progress")) == ["1 of 4 signs"]
+    button = tab.bounding_box("Back a sign")
+    expect button.width >= 32.0 and button.height >= 32.0
+    tap_at(tab, button.x + button.width / 2.0, button.y + button.height / 2.0)
+    expect tab.texts(css(".progress")) == ["0 of 4 signs"]
+  }
+}
+
+// The way to Laundry has the longest hint in town.
+test "on any phone, the panels still fit when he has signs painted and seems stuck" {
+  set_time_limit(120s)
+  tab = open_on_phone(360, 700)
+  tab.set_frame_rate(10)
+  tab.click("Town")
+  tab.click("The Rooftops")
+  for job in town.places[3].jobs[..2] { follow(tab, job.route) }
+  wait(11s)
+  expect tab.has_text(css(".advice"), "Slate won't") and tab.has_text(css(".advice"), "Stuck?")
+  check_fit(tab, panels)
 }
 
 test "on a small phone on its side, the hint doesn't hide the ladder" {

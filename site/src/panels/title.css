@@ -36,7 +36,13 @@ p { margin: 0; font-size: 1rem; line-height: 1.35; text-wrap: balance; }
 
 i { font-weight: 400; }
 
-@media (width < 76rem) {
+/* It hangs between the nameplate and the buttons, or else below them. */
+@media (78rem <= width < 104rem) {
+  .title { inset-inline: 14rem 35rem; }
+  .name { font-size: 2.4rem; }
+}
+
+@media (width < 78rem) {
   .title { top: 6rem; }
 }
 

@@ -25,21 +25,40 @@ spec fn Pose.has_dropped(self, street: Street) -> Bool {
 // Nothing moves while he's `ready`, which lasts until a control is held.
 pub type Stage = ready | moving | grounded | dropped | finished
 
-// `painted` has the index of each sign that he has painted. The latest one set the checkpoint.
+// A moment that he can go back to.
+pub data Checkpoint { pose: Pose, trail: Trail }
+
+// Going back never puts him on the ground, in a solid or in the middle of a fall. For as long as he
+// keeps the place and the lean that he had, the ladder stays just as it was.
+spec fn Checkpoint.is_sound(self, street: Street) -> Bool {
+  @pose.is_aloft(street)
+    and sweep.is_outside(@pose.motion.ladder, street.solids)
+    and @pose.motion.is_still()
+    and motion.stays_put(@pose.motion, @pose.painter.load(), street.solids)
+    and @trail.is_unbroken()
+}
+
+// `painted` has the index of each sign that he has painted, in order. The first of the
+// `checkpoints` is the street's start, and each of those signs added another.
 pub type Crossing {
   pub readonly street: Frozen<Street>,
   pub readonly pose: Pose,
-  pub readonly checkpoint: Pose,
   pub readonly trail: Trail = Trail {},
-  trail_at_checkpoint: Trail = Trail {},
+  pub readonly checkpoints: List<Checkpoint>,
   pub readonly stage: Stage = :ready,
   pub readonly painted: List<Size> = [],
   pub readonly ticks: Size = 0,
   pub readonly retries: Int = 0,
 }
+  // However he got here, there's a way back to the street's start, a sign at a time.
+  claim @checkpoints.size == @painted.size + 1
+  claim @checkpoints[0].pose.motion.ladder == @street.start
+  claim @checkpoints[0].trail.strokes.is_empty()
+  claim every each in @checkpoints { each.is_sound(@street.value) }
   // Until the player acts, he's in just the pose that was saved, with just the same paint.
   claim if @stage == :ready {
-    identical(@pose, @checkpoint) and @trail == @trail_at_checkpoint
+    identical(@pose, @checkpoints[@painted.size].pose)
+      and @trail == @checkpoints[@painted.size].trail
   }
   // Play goes on, or the street is finished, only with him off the ground. A fall is always real.
   claim match @stage {
@@ -47,19 +66,12 @@ pub type Crossing {
     :grounded => @pose.is_grounded(@street.value)
     :dropped => @pose.has_dropped(@street.value)
   }
-  claim @checkpoint.is_aloft(@street.value)
   // The street is finished just when its last sign is painted.
   claim (@stage == :finished) == any index in @painted { index == @street.signs.size - 1 }
   // The ladder is never in a solid.
   claim sweep.is_outside(@pose.motion.ladder, @street.solids)
-  claim sweep.is_outside(@checkpoint.motion.ladder, @street.solids)
-  // A retry never puts him back in the middle of a fall. For as long as he keeps the place and the
-  // lean that he had at the checkpoint, the ladder stays just as it was.
-  claim @checkpoint.motion.is_still()
-  claim motion.stays_put(@checkpoint.motion, @checkpoint.painter.load(), @street.solids)
   // The paint is one line, which still has all that had dripped by the checkpoint.
-  claim @trail.is_unbroken() and @trail_at_checkpoint.is_unbroken()
-  claim @trail.keeps(@trail_at_checkpoint)
+  claim @trail.is_unbroken() and @trail.keeps(@checkpoints[@painted.size].trail)
 
 // Streets are only written in the source, so one with a bad start is a bug.
 pub fn Crossing.new(street: Street) -> Crossing {
@@ -83,14 +95,19 @@ pub fn Crossing.new(street: Street) -> Crossing {
   if not pose.motion.is_still() { panic("the ladder starts out of balance") }
   if pose.fall(street) is not none { panic("he starts on the ground") }
 
-  Crossing { street: Frozen.of(street), pose, checkpoint: pose }
+  Crossing { street: Frozen.of(street), pose, checkpoints: [Checkpoint { pose, trail: Trail {} }] }
 }
+
+// The one that a retry goes back to.
+pub fn Crossing.checkpoint(self) -> read Checkpoint { @checkpoints[@painted.size] }
 
 pub fn Crossing.is_in_play(self) -> Bool { @stage is :ready | :moving }
 
 pub fn Crossing.has_fallen(self) -> Bool { @stage is :grounded | :dropped }
 
 pub fn Crossing.can_retry(self) -> Bool { @stage is not :ready | :finished }
+
+pub fn Crossing.has_signs_to_lose(self) -> Bool { @stage != :finished and not @painted.is_empty() }
 
 pub fn Crossing.tick(edit self, held: Held) {
   claim identical(@street, old @street)
@@ -112,11 +129,13 @@ pub fn Crossing.tick(edit self, held: Held) {
   claim @trail.keeps(old @trail) and @trail.adds_only(old @trail, @pose.can.place)
   claim if is_played { @trail.reaches(@pose.can.place) and @ticks == old @ticks + 1 }
 
-  // The checkpoint changes just when a sign is painted, to the pose and the paint of that moment.
+  // A checkpoint is added just when a sign is painted, with the pose and the paint of that moment.
+  // The earlier ones never change.
+  claim every i, each in old @checkpoints { identical(@checkpoints[i], each) }
   claim if @painted.size > old @painted.size {
-    identical(@checkpoint, @pose) and @trail_at_checkpoint == @trail
+    identical(@checkpoint().pose, @pose) and @checkpoint().trail == @trail
   } else {
-    identical(@checkpoint, old @checkpoint) and @trail_at_checkpoint == old @trail_at_checkpoint
+    identical(@checkpoints, old @checkpoints)
   }
 
   // He paints at most one sign, which was blank and in reach, and never as he falls.
@@ -153,8 +172,7 @@ pub fn Crossing.tick(edit self, held: Held) {
     @stage = stage
   } else if @pose.sign_to_paint(@street.signs, @painted) is some(index) {
     @painted.push(index)
-    @checkpoint = @pose
-    @trail_at_checkpoint = @trail
+    @checkpoints.push(Checkpoint { pose: @pose, trail: @trail })
     if index == @street.signs.size - 1 { @stage = :finished }
   }
 }
@@ -180,19 +198,50 @@ fn Pose.sign_to_paint(self, signs: [Sign], painted: [Size]) -> Size? {
 // Goes back to the checkpoint, and wipes off the paint that has dripped since. The clock keeps the
 // time that was lost.
 pub fn Crossing.retry(edit self) {
-  claim if old @stage != :finished { identical(@pose, old @checkpoint) and @stage == :ready }
-  claim identical(@checkpoint, old @checkpoint) and @painted == old @painted
+  claim if old @stage != :finished {
+    identical(@pose, old @checkpoint().pose) and @stage == :ready
+  }
+
+  claim identical(@checkpoints, old @checkpoints) and @painted == old @painted
   claim identical(@street, old @street) and @ticks == old @ticks
-  claim @trail_at_checkpoint == old @trail_at_checkpoint
   claim if old @stage == :finished {
     identical(self, old self)
   } else {
-    @trail == old @trail_at_checkpoint
+    @trail == old @checkpoint().trail
   }
 
   if not @can_retry() { return }
-  @pose = @checkpoint
-  @trail = @trail_at_checkpoint
+  @return_to(@painted.size)
+}
+
+// Makes the latest sign blank again, and retries from the checkpoint before that one.
+pub fn Crossing.back_a_sign(edit self) {
+  claim identical(@street, old @street) and @ticks == old @ticks
+
+  spec signs = old @painted.size - 1
+  claim if signs < 0 or old @stage == :finished {
+    identical(self, old self)
+  } else {
+    @painted == (old @painted)[..signs]
+      and (every i, each in @checkpoints { identical(each, (old @checkpoints)[i]) })
+      and identical(@pose, (old @checkpoints)[signs].pose)
+      and @trail == (old @checkpoints)[signs].trail
+      and @stage == :ready
+      and @retries == old @retries + 1
+  }
+
+  if not @has_signs_to_lose() { return }
+  @return_to(@painted.size - 1)
+}
+
+// Retries from the moment when he had painted that many signs.
+fn Crossing.return_to(edit self, signs: Size) {
+  proved require signs <= @painted.size and @stage != :finished
+
+  @painted.truncate(signs)
+  @checkpoints.truncate(signs + 1)
+  @pose = @checkpoints[signs].pose
+  @trail = @checkpoints[signs].trail
   @stage = :ready
   @retries += 1
 }

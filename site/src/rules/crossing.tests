@@ -39,7 +39,7 @@ test "a sign is painted when it comes within reach, and that pose is the checkpo
 
   crossing = played("up 1.6")
   expect crossing.painted == [0] and crossing.stage == :moving
-  expect crossing.checkpoint.painter.along.is_near(3.0, 0.011)
+  expect crossing.checkpoint().pose.painter.along.is_near(3.0, 0.011)
 }
 
 test "a retry in the middle of a swing goes back to the checkpoint, and keeps the time" {
@@ -89,7 +89,7 @@ test "going off the quay drops him" {
 
 test "a retry keeps the paint from before the checkpoint, and no more" {
   var crossing = played("up 0.5, right 0.5, up 0.6")
-  before = copy crossing.trail_at_checkpoint
+  before = copy crossing.checkpoint().trail
   expect crossing.painted == [0] and not before.strokes.is_empty()
 
   play(edit crossing, "down 2, left 2")
