@@ -1,6 +1,7 @@
 import test_tabs { css, wait }
 import ./helpers {
-  drawn_curve, drawn_ends, drawn_pose, cross, follow, is_near, numbers, open_street, picture, plate,
+  choose_street, map_notes, drawn_curve, drawn_ends, drawn_pose, cross, follow, is_near, numbers,
+  open_street, picture, plate,
 }
 import ./rules/space { point }
 
@@ -102,4 +103,47 @@ test "B changes nothing in a finished street" {
   tab.press("b")
   expect picture(tab) == before and tab.texts(css(".finish dd")) == figures
   expect figures[1] == "4 of 4" and tab.is_disabled("Back a sign")
+}
+
+test "after a reload he's at his checkpoint, with his time and the way back" {
+  tab = open_street("Market Row")
+  start = picture(tab)
+  follow(tab, town.places[0].jobs[0].route)
+  apples_chalk = tab.attribute(css(".chalk"), "transform")
+  follow(tab, town.places[0].jobs[1].route)
+  (chalk, curve) = (tab.attribute(css(".chalk"), "transform"), drawn_curve(tab))
+  wait(5s)
+  expect plate(tab) == ["Market Row", "2 of 4 signs", "0:13"]
+
+  tab.reload()
+  wait(3s)
+  expect plate(tab) == ["Market Row", "2 of 4 signs", "0:13"] and tab.is_disabled("Retry")
+  at_bakery = picture(tab)
+  expect at_bakery.pose[0] == chalk and at_bakery.curve == curve[..at_bakery.curve.size]
+  expect at_bakery.curve.any(drop => drop.y > 5.0)
+
+  tab.press("b")
+  expect drawn_pose(tab)[0] == apples_chalk and plate(tab)[1] == "1 of 4 signs"
+  for _ in 0..2 {
+    tab.press("b")
+    expect picture(tab) == start and plate(tab) == ["Market Row", "0 of 4 signs", "0:13"]
+  }
+}
+
+test "each street keeps its crossing, and the page opens in the one that he was last in" {
+  tab = open_street("Market Row")
+  follow(tab, town.places[0].jobs[0].route)
+  tab.press("r")
+  at_apples = picture(tab)
+  choose_street(tab, "The Rooftops")
+  follow(tab, town.places[3].jobs[0].route)
+
+  tab.reload()
+  expect plate(tab)[..2] == ["The Rooftops", "1 of 4 signs"]
+  notes = map_notes(tab)
+  expect notes[0] == ["Not crossed yet", "1 of 4 signs so far"] and notes[3] == notes[0]
+  expect notes[1] == ["Not crossed yet"]
+
+  choose_street(tab, "Market Row")
+  expect picture(tab) == at_apples and plate(tab) == ["Market Row", "1 of 4 signs", "0:03"]
 }

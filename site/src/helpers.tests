@@ -15,9 +15,21 @@ pub fn open_quietly() -> BrowserTab {
 pub fn open_street(name: Str) -> BrowserTab {
   tab = open_quietly()
   tab.set_frame_rate(20)
+  choose_street(tab, name)
+  tab
+}
+
+pub fn choose_street(tab: BrowserTab, name: Str) {
   tab.click("Town")
   tab.click(name)
-  tab
+}
+
+// What the map says of each street.
+pub fn map_notes(tab: BrowserTab) -> List<List<Text>> {
+  tab.click("Town")
+  notes = List.filled_by(tab.count(css(".street")), i => tab.texts(css("li:nth-child({i + 1}) .street small")))
+  tab.click("Close")
+  notes
 }
 
 pub fn hold(tab: BrowserTab, key: Str, time: Duration) {
