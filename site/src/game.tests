@@ -1,22 +1,25 @@
-import test_tabs { css, wait }
+import random
+import test_tabs { BrowserTab, css, wait }
 import ./helpers {
-  choose_street, map_notes, drawn_curve, drawn_ends, drawn_pose, cross, follow, is_near, numbers,
-  open_street, picture, plate,
+  Picture, choose_street, map_notes, drawn_curve, drawn_ends, drawn_pose, cross, follow, is_near,
+  numbers, open_street, picture, plate,
 }
 import ./rules/space { point }
 
 with test_tabs
+
+fn chalk(tab: BrowserTab) -> Text? { tab.attribute(css(".chalk"), "transform") }
 
 test "Back a sign frees a ladder that's jammed in the alley, where Retry can't" {
   tab = open_street("The Rooftops")
   tab.set_frame_rate(60)
   jobs = town.places[3].jobs
   for job in jobs[..2] { follow(tab, job.route) }
-  at_pianos = tab.attribute(css(".chalk"), "transform")
+  at_pianos = chalk(tab)
   follow(tab, "right 2.4, up 2, rest 1.7, right 1, up 2")
   expect plate(tab) == ["The Rooftops", "3 of 4 signs", "0:22"]
 
-  jammed = tab.attribute(css(".chalk"), "transform")
+  jammed = chalk(tab)
   for _ in 0..2 { tab.press("r") }
   expect drawn_pose(tab)[0] == jammed and plate(tab)[1] == "3 of 4 signs"
   expect drawn_curve(tab).any(drop => drop.x > 20.0)
@@ -41,7 +44,7 @@ test "in any street, whatever he's doing, each checkpoint leads back to the one 
   start = picture(tab)
   var chalks = List<Text?>()
   for job in here.jobs[..3] {
-    chalks.push(tab.attribute(css(".chalk"), "transform"))
+    chalks.push(chalk(tab))
     follow(tab, job.route)
   }
 
@@ -109,9 +112,9 @@ test "after a reload he's at his checkpoint, with his time and the way back" {
   tab = open_street("Market Row")
   start = picture(tab)
   follow(tab, town.places[0].jobs[0].route)
-  apples_chalk = tab.attribute(css(".chalk"), "transform")
+  apples_chalk = chalk(tab)
   follow(tab, town.places[0].jobs[1].route)
-  (chalk, curve) = (tab.attribute(css(".chalk"), "transform"), drawn_curve(tab))
+  (bakery_chalk, curve) = (chalk(tab), drawn_curve(tab))
   wait(5s)
   expect plate(tab) == ["Market Row", "2 of 4 signs", "0:13"]
 
@@ -119,7 +122,7 @@ test "after a reload he's at his checkpoint, with his time and the way back" {
   wait(3s)
   expect plate(tab) == ["Market Row", "2 of 4 signs", "0:13"] and tab.is_disabled("Retry")
   at_bakery = picture(tab)
-  expect at_bakery.pose[0] == chalk and at_bakery.curve == curve[..at_bakery.curve.size]
+  expect at_bakery.pose[0] == bakery_chalk and at_bakery.curve == curve[..at_bakery.curve.size]
   expect at_bakery.curve.any(drop => drop.y > 5.0)
 
   tab.press("b")
@@ -146,4 +149,72 @@ test "each street keeps its crossing, and the page opens in the one that he was 
 
   choose_street(tab, "Market Row")
   expect picture(tab) == at_apples and plate(tab) == ["Market Row", "1 of 4 signs", "0:03"]
+}
+
+type Step = paint | stray | idle | retry | back | watch | reload | change_street
+
+// What the player remembers of a street: the chalk at each checkpoint, and the clock.
+data Memory { chalks: List<Text?> = [], time: Text = "0:00" }
+
+test "whatever he does in two streets, only Back a sign takes a sign, and no time is forgiven" {
+  set_time_limit(120s)
+  var dice = random.new(each(1, 2, 3))
+  tab = open_street("Market Row")
+  streets = [town.places[0], town.places[3]]
+  var memories = [Memory {}, Memory {}], at = 0
+
+  // How each checkpoint looked when he first went back to it, by its street and its count of signs.
+  var pictures = Map<(Int, Int), Picture>()
+
+  for _ in 0..40 {
+    signs = memories[at].chalks.size
+    step = if signs == 0 and dice.below(2) == 0 {
+      :paint
+    } else {
+      Step.all[dice.below(Step.all.size)]
+    }
+
+    match step {
+      :paint => {
+        if signs == 2 { continue }
+        tab.press("r")
+        if signs > 0 { follow(tab, "up 0.5") }
+        follow(tab, streets[at].jobs[signs].route)
+        memories[at].chalks.push(chalk(tab))
+        _ = pictures.swap_remove((at, signs + 1))
+      }
+      :stray => follow(tab, "down+left 1.3")
+      :idle => wait(1.7s)
+      :retry => tab.press("r")
+      :back => {
+        tab.press("b")
+        _ = memories[at].chalks.pop()
+      }
+      :watch => if tab.is_visible("Show me") { tab.click("Show me") }
+      :reload => {
+        tab.reload()
+        if signs == 0 { at = 0 }
+      }
+      :change_street => {
+        at = 1 - at
+        choose_street(tab, streets[at].name)
+      }
+    }
+
+    edit memory = memories[at]
+    [name, progress, time] = plate(tab) else panic("an odd nameplate")
+    expect name == streets[at].name and progress == "{memory.chalks.size} of 4 signs"
+    if step is :reload | :change_street {
+      expect time == if memory.chalks.is_empty() { "0:00" } else { memory.time }
+    } else {
+      expect time >= memory.time
+    }
+
+    memory.time = time
+    if step is :retry | :back | :reload | :change_street and memory.chalks.last() is some(line) {
+      drawn = picture(tab)
+      expect drawn.pose[0] == line
+      expect drawn == pictures.get_or_insert((at, memory.chalks.size), copy drawn)
+    }
+  }
 }
