@@ -27,7 +27,10 @@ pub fn choose_street(tab: BrowserTab, name: Str) {
 // What the map says of each street.
 pub fn map_notes(tab: BrowserTab) -> List<List<Text>> {
   tab.click("Town")
-  notes = List.filled_by(tab.count(css(".street")), i => tab.texts(css("li:nth-child({i + 1}) .street small")))
+  notes = List.filled_by(
+    tab.count(css(".street")),
+    i => tab.texts(css("li:nth-child({i + 1}) .street small")),
+  )
   tab.click("Close")
   notes
 }

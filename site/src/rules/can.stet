@@ -1,5 +1,6 @@
 // The paint can, which swings on a cord from the ladder's top rung. It's too light to pull on the
 // ladder.
+import json { Json }
 import ./ladder { Ladder }
 import ./motion { gravity, tick_seconds }
 import ./painter
@@ -15,10 +16,19 @@ const air_drag = 2.4
 const scraping_drag = 12.0
 
 pub data Can { place: Point, velocity: Point = point(0.0, 0.0) }
+Can is Json
 
 pub fn hook(on: Ladder) -> Point { on.at(painter.last_rung) }
 
 pub fn Can.hanging_from(on: Ladder) -> Can { Can { place: hook(on) - point(0.0, cord_length) } }
+
+// Whether it could be hanging from a ladder that's still. It's within the cord's reach, and it was
+// a tick ago too.
+pub fn Can.could_hang_from(self, on: Ladder) -> Bool {
+  [@place, @place - @velocity * tick_seconds].all(
+    it => (it - hook(on)).length() < cord_length + 1e-6
+  )
+}
 
 // The can one tick later.
 pub fn Can.next(self, on: Ladder, solids: [Solid]) -> Can {

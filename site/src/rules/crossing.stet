@@ -1,5 +1,8 @@
 // One attempt at a street, with its checkpoints and retries.
 import ./can { Can }
+import ./contact
+import ./kept { Kept, KeptSign }
+import ./ladder { Ladder }
 import ./motion { Motion }
 import ./painter { Held, Painter }
 import ./street { Sign, Street }
@@ -31,6 +34,8 @@ pub data Checkpoint { pose: Pose, trail: Trail }
 // Going back never puts him on the ground, in a solid or in the middle of a fall. For as long as he
 // keeps the place and the lean that he had, the ladder stays just as it was.
 spec fn Checkpoint.is_sound(self, street: Street) -> Bool {
+  opaque
+
   @pose.is_aloft(street)
     and sweep.is_outside(@pose.motion.ladder, street.solids)
     and @pose.motion.is_still()
@@ -52,7 +57,7 @@ pub type Crossing {
 }
   // However he got here, there's a way back to the street's start, a sign at a time.
   claim @checkpoints.size == @painted.size + 1
-  claim @checkpoints[0].pose.motion.ladder == @street.start
+  claim Pose.starting(@street.value) is some(start) and identical(@checkpoints[0].pose, start)
   claim @checkpoints[0].trail.strokes.is_empty()
   claim every each in @checkpoints { each.is_sound(@street.value) }
   // Until the player acts, he's in just the pose that was saved, with just the same paint.
@@ -83,19 +88,21 @@ pub fn Crossing.new(street: Street) -> Crossing {
     panic("the ladder starts in a solid")
   }
 
-  painter = Painter.standing(street.start_along) else panic("he starts off the rungs")
-
-  // One tick finds the forces on the ladder, for the gauge to show.
-  pose = Pose {
-    painter,
-    motion: Motion { ladder: street.start }.next(painter.load(), street.solids),
-    can: Can.hanging_from(street.start),
-  }
-
+  pose = Pose.starting(street) else panic("he starts off the rungs")
   if not pose.motion.is_still() { panic("the ladder starts out of balance") }
   if pose.fall(street) is not none { panic("he starts on the ground") }
 
   Crossing { street: Frozen.of(street), pose, checkpoints: [Checkpoint { pose, trail: Trail {} }] }
+}
+
+fn Pose.starting(street: Street) -> Pose? {
+  painter = try Painter.standing(street.start_along)
+  Pose.placed(street.start, painter, Can.hanging_from(street.start), street)
+}
+
+// One tick finds the forces on the ladder, for the gauge to show.
+fn Pose.placed(on: Ladder, painter: Painter, can: Can, street: Street) -> Pose {
+  Pose { motion: Motion { ladder: on }.next(painter.load(), street.solids), painter, can }
 }
 
 // The one that a retry goes back to.
@@ -171,6 +178,8 @@ pub fn Crossing.tick(edit self, held: Held) {
   if @pose.fall(@street.value) is some(stage) {
     @stage = stage
   } else if @pose.sign_to_paint(@street.signs, @painted) is some(index) {
+    prove motion.stays_put(moved, painter.load(), @street.solids)
+    prove Checkpoint { pose: @pose, trail: @trail }.is_sound(@street.value)
     @painted.push(index)
     @checkpoints.push(Checkpoint { pose: @pose, trail: @trail })
     if index == @street.signs.size - 1 { @stage = :finished }
@@ -254,4 +263,137 @@ pub fn Crossing.next_sign(self) -> Size {
   }
 
   @street.signs.size - 1
+}
+
+// What to store, if anything.
+pub fn Crossing.kept(self) -> Kept? {
+  claim (result is none) == (@stage == :finished or @painted.is_empty())
+
+  if not @has_signs_to_lose() { return none }
+  signs = List.filled_by(@painted.size, i => {
+    Checkpoint { pose, trail } = @checkpoints[i + 1]
+    KeptSign {
+      index: @painted[i],
+      ladder: pose.motion.ladder,
+      painter: pose.painter,
+      can: pose.can,
+      trail,
+    }
+  })
+
+  Kept { signs, ticks: @ticks, retries: @retries }
+}
+
+// No real crossing counts this high, and one that began much higher could overflow.
+const highest_count = 1 << 50
+
+// The crossing, waiting at its checkpoint. It's none unless he could have painted each of those
+// signs in that pose, in the street as it is now.
+pub fn Crossing.resumed(from: Kept, street: Street) -> Crossing? {
+  claim if result is some(crossing) {
+    identical(crossing.street.value, street)
+      and crossing.stage == :ready
+      and crossing.ticks == from.ticks
+      and crossing.retries == from.retries
+      and crossing.has_signs(from.signs)
+  }
+
+  if from.signs.is_empty()
+      or from.ticks > highest_count
+      or not (0 <= from.retries <= highest_count) {
+    return none
+  }
+
+  var crossing = Crossing(street)
+  for at, sign in from.signs {
+    invariant identical(crossing.street.value, street) and crossing.stage == :ready
+    invariant crossing.has_signs(from.signs[..at])
+
+    if not crossing.repaint(sign) { return none }
+  }
+
+  Crossing { ..crossing, ticks: from.ticks, retries: from.retries }
+}
+
+// It has just those signs, each with the pose and the paint that were kept.
+spec fn Crossing.has_signs(self, signs: [KeptSign]) -> Bool {
+  @painted.size == signs.size and @checkpoints.size == signs.size + 1 and every i, sign in signs {
+    @painted[i] == sign.index and @checkpoints[i + 1].is_at(sign)
+  }
+}
+
+spec fn Checkpoint.is_at(self, sign: KeptSign) -> Bool {
+  @pose.motion.ladder == sign.ladder
+    and identical(@pose.painter, sign.painter)
+    and identical(@pose.can, sign.can)
+    and @trail == sign.trail
+}
+
+// In meters. Play never sinks the ladder's rails half as far as this into anything.
+const deepest_dent = 0.02
+
+// Puts him at a kept sign's checkpoint, or returns false if that doesn't fit the street.
+fn Crossing.repaint(edit self, sign: KeptSign) -> Bool {
+  proved require @stage == :ready
+  claim identical(@street, old @street) and @stage == :ready
+  claim if result {
+    @painted == old @painted + [sign.index]
+      and (every i, each in old @checkpoints { identical(@checkpoints[i], each) })
+      and @checkpoints[@painted.size].is_at(sign)
+  }
+
+  // The last sign would have finished the street.
+  if sign.index >= @street.signs.size - 1 or @painted.has(sign.index) { return false }
+
+  on = sign.ladder
+  if not sweep.is_clear(on, on, @street.solids) { return false }
+  if contact.contacts(on, @street.solids).any(each => each.gap < -deepest_dent) { return false }
+  if not @street.signs[sign.index].is_in_reach(sign.painter.shoulders(on)) { return false }
+  if not sign.can.could_hang_from(on) or not sign.trail.has_no_gaps() { return false }
+
+  pose = Pose.placed(on, sign.painter, sign.can, @street.value)
+  if not pose.motion.is_still() or pose.fall(@street.value) is not none { return false }
+
+  prove motion.stays_put(pose.motion, pose.painter.load(), @street.solids)
+  prove Checkpoint { pose, trail: sign.trail }.is_sound(@street.value)
+  @painted.push(sign.index)
+  @checkpoints.push(Checkpoint { pose, trail: sign.trail })
+  @pose = pose
+  @trail = sign.trail
+  true
+}
+
+// If he comes back to a crossing at all, it's just as he left it, back to the street's start.
+pub proof fn comes_back_exactly(left: Crossing) {
+  claim if left.kept() is some(stored)
+      and Crossing.resumed(stored, left.street.value) is some(back) {
+    back.painted == left.painted
+      and back.ticks == left.ticks
+      and back.retries == left.retries
+      and identical(back.pose, left.checkpoint().pose)
+      and back.trail == left.checkpoint().trail
+      and every i, each in left.checkpoints {
+        identical(back.checkpoints[i].pose, each.pose) and back.checkpoints[i].trail == each.trail
+      }
+  }
+
+  street = left.street.value
+  stored = left.kept() else return
+  back = Crossing.resumed(stored, street) else return
+  prove every i in 0..stored.signs.size {
+    identical(back.checkpoints[i + 1].pose, left.checkpoints[i + 1].pose)
+      and back.checkpoints[i + 1].trail == left.checkpoints[i + 1].trail
+  } by {
+    (before, after) = (left.checkpoints[i + 1], back.checkpoints[i + 1])
+    prove before.is_sound(street) and after.is_sound(street)
+    motion.rests_one_way(
+      before.pose.motion,
+      after.pose.motion,
+      before.pose.painter.load(),
+      street.solids,
+    )
+  }
+
+  prove identical(back.checkpoints[0].pose, left.checkpoints[0].pose)
+  prove back.checkpoints[0].trail == left.checkpoints[0].trail
 }

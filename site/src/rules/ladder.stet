@@ -1,4 +1,5 @@
 // The ladder, which never changes length.
+import json { Json }
 import ./space { Point, Spot }
 
 // In meters.
@@ -7,6 +8,7 @@ pub const length = 5.0
 // The foot is the end that starts on the ground, and the head has the paint can. They keep their
 // names when the ladder turns over.
 pub type End = foot | head
+End is Json
 
 pub fn End.other(self) -> End {
   if self == :foot { :head } else { :foot }
@@ -16,6 +18,8 @@ pub fn End.other(self) -> End {
 pub type Ladder { pub readonly foot: Spot, pub readonly head: Spot }
   // It's five meters long, give or take the two microns that rounding its ends can cost.
   claim 4_999_998 * 4_999_998 <= squared_distance(@foot, @head) <= 5_000_002 * 5_000_002
+
+pub Ladder is Json
 
 spec fn squared_distance(a: Spot, b: Spot) -> Int {
   (a.x - b.x) * (a.x - b.x) + (a.y - b.y) * (a.y - b.y)

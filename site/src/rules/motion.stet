@@ -160,6 +160,14 @@ pub fn Motion.next(self, load: Load, solids: [Solid]) -> Motion {
   Motion { ..stopped, ladder: moved, progress: :moving(velocity, body.spin) }
 }
 
+// The forces on a ladder that's still follow from where it is, so they needn't be stored.
+pub proof fn rests_one_way(a: Motion, b: Motion, load: Load, solids: [Solid]) {
+  require a.is_still() and stays_put(a, load, solids)
+  require b.is_still() and stays_put(b, load, solids)
+  require a.ladder == b.ladder
+  claim identical(a, b)
+}
+
 // How the town pushes on the ladder in one tick, and the body's velocity after those pushes.
 pub data Reaction { body: Body, supports: List<Support> }
 

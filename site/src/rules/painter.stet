@@ -1,4 +1,5 @@
 // The painter, whose weight is the only control.
+import json { Json }
 import ./contact
 import ./ladder { End, Ladder }
 import ./motion { Load, tick_seconds }
@@ -38,12 +39,15 @@ const level_rise = 0.2
 
 // A climb keeps going toward the same end for as long as its key is held, even if the ladder tips.
 pub data Climb { is_up: Bool, toward: End }
+Climb is Json
 
 // `along` is in meters from the foot, and `lean` in meters to the right of his boots.
 pub type Painter { pub readonly along: F64, pub readonly lean: F64 = 0.0, pub climb: Climb? = none }
   // He stays on the rungs, and leans no further than his strap lets him.
   claim 0.25 <= @along <= 4.75
   claim -0.9 <= @lean <= 0.9
+
+pub Painter is Json
 
 // He's standing upright, `along` meters from the foot. It's none if there's no rung there.
 pub fn Painter.standing(along: F64) -> Painter? {

@@ -1,4 +1,5 @@
 // Two ways to say where something is. In both, x runs along the street and y points up.
+import json { Json }
 import vectors { Vec2 }
 
 // A position in meters, or a velocity or a direction. Forces are worked out with these.
@@ -15,6 +16,7 @@ pub type Microns = Int where -farthest <= it <= farthest
 // A position in whole microns. The ladder and the corners are kept as these, so that the rules
 // about them are exact, with no rounding to argue about.
 pub data Spot { x: Microns, y: Microns }
+Spot is Json
 
 pub fn Spot.nearest(to: Point) -> Spot { Spot { x: microns(to.x), y: microns(to.y) } }
 

@@ -43,6 +43,17 @@ pub spec fn Trail.is_unbroken(self) -> Bool {
     and every i in 1..@strokes.size { @strokes[i].first() == @strokes[i - 1].last() }
 }
 
+// The same, for a trail that has come from storage.
+pub fn Trail.has_no_gaps(self) -> Bool {
+  claim result == @is_unbroken()
+
+  for i, stroke in @strokes {
+    if stroke.is_empty() or (i > 0 and stroke.first() != @strokes[i - 1].last()) { return false }
+  }
+
+  true
+}
+
 // All that's new since the earlier trail is a line from its tip to `place`.
 pub spec fn Trail.adds_only(self, earlier: Trail, place: Point) -> Bool {
   every i, stroke in @strokes {

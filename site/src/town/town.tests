@@ -1,4 +1,5 @@
 import ../rules/crossing { Crossing }
+import ../rules/kept { Kept }
 import ../rules/painter { Held }
 import ../rules/route
 import ../rules/sweep
@@ -14,6 +15,7 @@ test "each job's route paints its sign, and the last finishes the street" {
   for index, job in place.jobs {
     play_checked(edit crossing, job.route)
     expect crossing.painted.size == index + 1 and crossing.painted[index] == index
+    check_keeping(crossing)
   }
 
   expect crossing.stage == :finished
@@ -104,6 +106,8 @@ test "random play keeps the rules" (street_number: u8, jobs: u8, moves: [(Held, 
   for (held, tenths) in moves {
     for _ in 0..tenths * 24 { tick_checked(edit crossing, held) }
   }
+
+  check_keeping(crossing)
 }
 
 // The leaps, the slide and the skate are rarely reached by chance, so this follows a route into
@@ -127,7 +131,16 @@ test "straying from a route keeps the rules" (
 
     crossing.retry()
     check_checkpoint(crossing)
+    check_keeping(crossing)
   }
+}
+
+// No crossing that was really played is taken for a damaged one, or changed by being stored.
+fn check_keeping(left: Crossing) {
+  stored = left.kept() else return
+  expect Kept.from_text(stored.to_text()) == stored
+  back = Crossing.resumed(stored, left.street.value)
+  expect back?.checkpoints == left.checkpoints and back?.kept() == stored
 }
 
 // If he painted the sign standing upright, the ladder stays there when the clock starts again.
@@ -137,6 +150,12 @@ fn check_checkpoint(retried: Crossing) {
   var crossing = copy retried
   play_checked(edit crossing, "up+down 0.1")
   expect crossing.pose.motion == retried.pose.motion
+}
+
+test "a checkpoint that's jammed in the alley can be kept" {
+  jammed = after(rooftops(), 2, "right 2.4, up 2, rest 1.7, right 1, up 2")
+  expect jammed.painted == [0, 1, 2]
+  check_keeping(jammed)
 }
 
 // Random play found these. The solver went round in circles, and let an end sink into the roof.
