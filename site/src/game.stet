@@ -3,10 +3,11 @@ import storage
 import ./art/camera { Camera }
 import ./controls
 import ./rules/album { Album, Keepsake }
-import ./rules/crossing { Crossing }
+import ./rules/crossing { Crossing, Stage }
 import ./rules/lesson { Lesson }
 import ./rules/motion
 import ./rules/painter { Held }
+import ./shelf
 import ./sound/cues { Instant }
 import ./sound/speaker
 import ./town/place { Place }
@@ -16,12 +17,21 @@ live album = storage.slot("album", Album {})
 
 pub fn best(of: Place) -> Keepsake? { @album.value.best.get(of.name) }
 
-// Someone who comes back starts at the first street that they haven't crossed.
-pub var place_index: Size = town.places.find_where(it => best(it) is none) else 0
+live last_street = storage.slot("street", "", shows_notice: false)
+
+// Someone who comes back carries on where they were, or else starts at the first street that they
+// haven't crossed.
+fn opening_street() -> Size {
+  town.places.find_where(it => it.name == @last_street.value and shelf.signs_so_far(it) is not none)
+    else town.places.find_where(it => best(it) is none)
+    else 0
+}
+
+pub var place_index: Size = opening_street()
 pub live place = town.places[@place_index]
 pub live street = @place.street()
 
-pub var crossing = Crossing(@street)
+pub var crossing = shelf.crossing_of(@place)
 pub live is_finished = @crossing.stage == :finished
 
 // The player's own crossing stands still during a lesson, and while the map is open.
@@ -46,25 +56,49 @@ pub fn retry() {
   if @is_finished { return }
   hand_over()
   @crossing.retry()
+  save()
 }
 
 pub fn back_a_sign() {
   if not @crossing.has_signs_to_lose() { return }
   hand_over()
   @crossing.back_a_sign()
+  save()
 }
 
 pub fn start_over() {
-  hand_over()
-  @crossing = Crossing(@street)
+  if @crossing.has_signs_to_lose() { shelf.put(@place, Crossing(@street)) }
+  enter()
 }
 
 // A crossing that's under way in that very street carries on.
 pub fn go_to(index: Size) {
   if index == @place_index and not @is_finished { return }
+  if not @is_finished { save() }
   @place_index = index
-  start_over()
+  @last_street.set(@place.name)
+  enter()
   @camera = @wanted_camera
+}
+
+// Takes up the street's kept crossing, or begins a new one.
+fn enter() {
+  hand_over()
+  @crossing = shelf.crossing_of(@place)
+}
+
+fn save() {
+  shelf.put(@place, @crossing)
+  if @last_street.value != @place.name { @last_street.set(@place.name) }
+}
+
+// A tab follows another that plays the same street, or its next save would undo that one's signs.
+live other_tabs = storage.watch(shelf.key_prefix, on.outside_change: follow_other_tabs())
+
+fn follow_other_tabs() {
+  for index, each in town.places {
+    if shelf.catch_up(each) and index == @place_index and not @is_finished { enter() }
+  }
 }
 
 pub fn show_map(is_open: Bool) {
@@ -94,11 +128,18 @@ fn tick() {
   if edit @lesson is some(lesson) {
     lesson.tick()
   } else if @crossing.is_in_play() {
+    saved = milestone()
     @crossing.tick(controls.held)
+    if milestone() != saved { save() }
     if @crossing.stage == :finished { keep(@place.name, Keepsake.of(@crossing)) }
   }
 
   if cues.between(before, Instant.of(@shown)) is some(cue) { speaker.play(cue) }
+}
+
+// The crossing is saved whenever one of these changes, so a reload loses less than a second.
+fn milestone() -> (Stage, Size, Int) {
+  (@crossing.stage, @crossing.painted.size, @crossing.ticks / motion.ticks_a_second)
 }
 
 fn keep(name: Str, keepsake: Keepsake) { @album.change(it => it.offer(name, copy keepsake)) }

@@ -10,6 +10,11 @@ with test_tabs
 
 fn chalk(tab: BrowserTab) -> Text? { tab.attribute(css(".chalk"), "transform") }
 
+fn is_tip_at_can(tab: BrowserTab) -> Bool {
+  can = numbers(tab, ".can", "transform")
+  drawn_curve(tab).last() is some(tip) and is_near(tip, point(can[0], -can[1]) / 100.0, 0.13)
+}
+
 test "Back a sign frees a ladder that's jammed in the alley, where Retry can't" {
   tab = open_street("The Rooftops")
   tab.set_frame_rate(60)
@@ -63,10 +68,7 @@ test "in any street, whatever he's doing, each checkpoint leads back to the one 
     expect drawn.pose[0] == chalks[signs]
     expect drawn.signs == here.jobs[..signs].map(job => job.words)
     expect drawn.curve == whole_curve[..drawn.curve.size]
-    if signs == 0 { continue }
-
-    can = numbers(tab, ".can", "transform")
-    expect is_near(drawn.curve[drawn.curve.size - 1], point(can[0], -can[1]) / 100.0, 0.13)
+    expect signs == 0 or is_tip_at_can(tab)
   }
 
   expect picture(tab) == start
@@ -123,7 +125,7 @@ test "after a reload he's at his checkpoint, with his time and the way back" {
   expect plate(tab) == ["Market Row", "2 of 4 signs", "0:13"] and tab.is_disabled("Retry")
   at_bakery = picture(tab)
   expect at_bakery.pose[0] == bakery_chalk and at_bakery.curve == curve[..at_bakery.curve.size]
-  expect at_bakery.curve.any(drop => drop.y > 5.0)
+  expect is_tip_at_can(tab)
 
   tab.press("b")
   expect drawn_pose(tab)[0] == apples_chalk and plate(tab)[1] == "1 of 4 signs"
@@ -149,6 +151,35 @@ test "each street keeps its crossing, and the page opens in the one that he was 
 
   choose_street(tab, "Market Row")
   expect picture(tab) == at_apples and plate(tab) == ["Market Row", "1 of 4 signs", "0:03"]
+}
+
+test "a finished street isn't kept, and its count of retries had outlasted a reload" {
+  tab = open_street("Market Row")
+  jobs = town.places[0].jobs
+  follow(tab, jobs[0].route)
+  tab.press("r")
+  follow(tab, "down 0.5")
+  tab.reload()
+  follow(tab, "up 0.5")
+  for job in jobs[1..] { follow(tab, job.route) }
+  expect tab.texts(css(".finish dd"))[..3] == ["0:34", "4 of 4", "1"]
+
+  tab.reload()
+  expect plate(tab) == ["Fish Street", "0 of 4 signs", "0:00"]
+  expect map_notes(tab)[0] == ["4 of 4 signs in 0:34"]
+  choose_street(tab, "Market Row")
+  expect plate(tab) == ["Market Row", "0 of 4 signs", "0:00"]
+
+  follow(tab, jobs[0].route)
+  expect map_notes(tab)[0] == ["4 of 4 signs in 0:34", "1 of 4 signs so far"]
+}
+
+test "if the street that he was last in has nothing kept, the page opens at the first uncrossed" {
+  tab = open_street("The Rooftops")
+  follow(tab, town.places[3].jobs[0].route)
+  choose_street(tab, "Frost Fair")
+  tab.reload()
+  expect plate(tab) == ["Market Row", "0 of 4 signs", "0:00"]
 }
 
 type Step = paint | stray | idle | retry | back | watch | reload | change_street
@@ -178,7 +209,9 @@ test "whatever he does in two streets, only Back a sign takes a sign, and no tim
       :paint => {
         if signs == 2 { continue }
         tab.press("r")
-        if signs > 0 { follow(tab, "up 0.5") }
+
+        // The second route begins at the end rung, which is uphill from Apples, and down from Hats.
+        if signs > 0 { follow(tab, ["up 0.5", "down 0.5"][at]) }
         follow(tab, streets[at].jobs[signs].route)
         memories[at].chalks.push(chalk(tab))
         _ = pictures.swap_remove((at, signs + 1))

@@ -10,6 +10,7 @@
 
 /* An enamel street sign. */
 .plate {
+  position: relative;
   padding: 0.6rem 1.2rem 0.7rem;
   border-radius: 0.6rem;
   background: #1f3f77;
@@ -23,6 +24,9 @@
 h1 { margin: 0; font-size: 1.5rem; line-height: 1.25; color: inherit; }
 p { display: flex; justify-content: space-between; gap: 1rem; margin: 0; font-size: 0.85rem; }
 [role="timer"] { font-variant-numeric: tabular-nums; }
+
+/* A tag that's stuck across the nameplate's lower edge. */
+.unsaved { position: absolute; inset: auto 0.8rem -0.35rem; border-radius: 0.3rem; background: #a62c19; font-size: 0.75rem; line-height: 1.3; text-align: center; }
 
 .tools { display: flex; flex-wrap: wrap; justify-content: end; gap: 0.4rem; }
 

@@ -4,6 +4,7 @@ import widgets/tooltips
 import ../sound/speaker
 import ../game
 import ../rules/motion
+import ../shelf
 
 pub fn clock(ticks: Int) -> Text {
   seconds = ticks / motion.ticks_a_second
@@ -22,6 +23,7 @@ pub view Header() {
         </span>
         <span role="timer">{clock(game.crossing.ticks)}</span>
       </p>
+      if shelf.is_refused(game.place) { <strong class="unsaved" role="alert">"Not saved"</strong> }
     </div>
     <div class="tools">
       <button

@@ -19,9 +19,10 @@ li { margin: 0; }
   display: grid;
   grid-template-columns: 100%;
   justify-items: start;
+  align-content: start;
   gap: 0;
   width: 100%;
-  height: auto;
+  height: 100%;
   padding: 0 0 0.6rem;
   overflow: hidden;
 }
@@ -29,6 +30,7 @@ li { margin: 0; }
 .street[aria-current="true"] { box-shadow: 0 0 0 3px #f0bd4a; }
 strong { padding: 0.5rem 0.8rem 0; font: 700 1.1rem var(--font-heading); }
 small { padding-inline: 0.8rem; font-weight: 400; }
+.so-far { font-weight: 700; color: #a62c19; }
 
 svg { width: 100%; height: auto; aspect-ratio: 2; background: var(--sky); }
 svg :global(.trail) { --brush: 24px; }

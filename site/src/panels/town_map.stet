@@ -7,6 +7,7 @@ import ../art/water { Water }
 import ../game
 import ../rules/album { Keepsake }
 import ../rules/trail { Trail }
+import ../shelf
 import ../town/place { Place }
 import ../town/town
 import ./header { clock }
@@ -28,7 +29,7 @@ pub view TownMap(on.close) {
           <button
             class="street {place.weather.name}"
             aria-label={place.name}
-            aria-describedby="record-{i}"
+            aria-describedby="record-{i} so-far-{i}"
             aria-current={i == game.place_index}
             autofocus={i == game.place_index}
             on.click={
@@ -39,6 +40,11 @@ pub view TownMap(on.close) {
             <Thumbnail place={place} paint={game.best(place)?.trail else Trail {}}/>
             <strong>{place.name}</strong>
             <small id="record-{i}">{record(place, game.best(place))}</small>
+            if shelf.signs_so_far(place) is some(signs) {
+              <small id="so-far-{i}" class="so-far">
+                "{signs} of {place.jobs.size} signs so far"
+              </small>
+            }
           </button>
         </li>
       }

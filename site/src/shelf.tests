@@ -1,0 +1,126 @@
+import test_tabs { BrowserTab, css, role, wait }
+import ./helpers { choose_street, follow, map_notes, open_quietly, open_street, picture, plate }
+import ./rules/ladder { Ladder }
+import ./rules/space { point }
+
+with test_tabs
+
+// As the page saved it before it kept crossings.
+const old_album = `{"best":{"Market Row":{"signs":4,"ticks":8000,"trail":{"strokes":[[{"x":-53,"y":431},{"x":-40,"y":432}]]}}}}`
+
+fn paint_first_sign(tab: BrowserTab, index: Size) {
+  choose_street(tab, town.places[index].name)
+  follow(tab, town.places[index].jobs[0].route)
+  expect plate(tab)[1] == "1 of 4 signs"
+}
+
+// This has a true checksum, as it would if a house had been built there since.
+fn moved_into_a_house(text: Str) -> Text {
+  var altered = Kept.from_text(text) else panic("it's damaged already")
+  inside = Ladder.through(point(4.0, 5.0), 0.0, point(1.0, 0.0)) else panic("no direction")
+  altered.signs[0].ladder = inside
+  altered.to_text()
+}
+
+test "a damaged crossing is dropped, and the records and the other streets are untouched" {
+  tab = open_street("Market Row")
+  tab.store(:local, "album", old_album)
+  paint_first_sign(tab, 1)
+  tab.press("r")
+  on_fish_street = (picture(tab), plate(tab))
+  paint_first_sign(tab, 3)
+  tab.press("r")
+
+  key = key_of(town.places[3])
+  text = tab.stored(:local, key) else panic("nothing is stored")
+  damaged = match each(0..4) {
+    0 => "nonsense"
+    1 => text[..text.size / 2]
+    2 => text.replace(`"ticks":`, `"ticks":1`)
+    else => moved_into_a_house(text)
+  }
+
+  tab.store(:local, key, damaged, is_heard: false)
+  tab.reload()
+  expect (picture(tab), plate(tab)) == on_fish_street
+  notes = map_notes(tab)
+  expect notes[0] == ["4 of 4 signs in 0:33"] and notes[3] == ["Not crossed yet"]
+
+  choose_street(tab, "The Rooftops")
+  expect plate(tab) == ["The Rooftops", "0 of 4 signs", "0:00"]
+}
+
+test "whatever is under any key, the map opens and a sign can be painted" {
+  tab = open_quietly()
+  junk = each(
+    "",
+    "null",
+    `"No such street"`,
+    `{"best":{"Market Row":{"signs":72057594037927936,"ticks":72057594037927936,"trail":{"strokes":[[],[{"x":-32768,"y":32767}]]}}}}`,
+  )
+  for key in ["album", "street"] + town.places.map(key_of) { tab.store(:local, key, junk) }
+  tab.reload()
+  tab.set_frame_rate(20)
+  paint_first_sign(tab, 0)
+}
+
+test "with the highest counts that are accepted, play goes on" {
+  tab = open_street("Market Row")
+  paint_first_sign(tab, 0)
+  key = key_of(town.places[0])
+  real = Kept.from_text(tab.stored(:local, key) else "") else panic("nothing is stored")
+  tab.store(:local, key, Kept { ..real, ticks: 1 << 50, retries: 1 << 50 }.to_text())
+  follow(tab, "up 0.5, {town.places[0].jobs[1].route}")
+  expect plate(tab)[1] == "2 of 4 signs" and plate(tab)[2].size > 10
+  tab.press("b")
+  expect plate(tab)[1] == "1 of 4 signs"
+}
+
+test "if storage is full he's told, and his signs still outlast a visit to another street" {
+  tab = open_street("Market Row")
+  tab.set_storage_full(true)
+  paint_first_sign(tab, 0)
+  expect tab.texts(role(:alert)) == ["Not saved"]
+
+  choose_street(tab, "Fish Street")
+  choose_street(tab, "Market Row")
+  expect plate(tab) == ["Market Row", "1 of 4 signs", "0:03"]
+
+  tab.set_storage_full(false)
+  follow(tab, "up 0.1")
+  expect not tab.is_visible("Not saved")
+  tab.reload()
+  expect plate(tab)[1] == "1 of 4 signs"
+}
+
+test "two tabs that play at once don't undo each other's signs" {
+  (first, second) = (open_street("Market Row"), open_street("Market Row"))
+  jobs = town.places[0].jobs
+  follow(second, "left 0.2")
+  follow(first, jobs[0].route)
+
+  // The first tab's clock is still running when the second takes over.
+  follow(second, "up 0.5, {jobs[1].route}")
+  wait(3s)
+  expect plate(second)[1] == "2 of 4 signs" and plate(first) == plate(second)
+
+  paint_first_sign(first, 3)
+  wait(2s)
+  for tab in [first, second] {
+    tab.reload()
+    expect map_notes(tab).map(notes => notes[1..].join(""))
+      == ["2 of 4 signs so far", "", "", "1 of 4 signs so far", ""]
+  }
+}
+
+test "crossing a street again takes up what another tab has begun there since" {
+  first = open_street("Market Row")
+  for job in town.places[0].jobs { follow(first, job.route) }
+  second = open_street("Market Row")
+  paint_first_sign(second, 0)
+  second.close()
+
+  expect first.count(css(".finish")) == 1
+  first.click("Cross it again")
+  expect plate(first) == ["Market Row", "1 of 4 signs", "0:03"]
+}
