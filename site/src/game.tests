@@ -182,6 +182,43 @@ test "if the street that he was last in has nothing kept, the page opens at the 
   expect plate(tab) == ["Market Row", "0 of 4 signs", "0:00"]
 }
 
+test "Start over asks before it takes a sign, and nothing moves while it asks" {
+  tab = open_street("Market Row")
+  start = picture(tab)
+  follow(tab, town.places[0].jobs[0].route)
+  tab.key_down("right")
+  wait(1s)
+  (asked_at, before) = (plate(tab), picture(tab))
+  tab.click("Start over")
+  for key in ["r", "b", "m"] { tab.press(key) }
+  wait(3s)
+  expect plate(tab) == asked_at and picture(tab) == before
+
+  if each(true, false) { tab.click("Keep going") } else { tab.press("escape") }
+  expect plate(tab) == asked_at and picture(tab) == before
+  expect tab.attribute("Lean right", "aria-pressed") == "false"
+  tab.key_up("right")
+  wait(1s)
+  expect plate(tab)[2] != asked_at[2]
+
+  tab.click("Start over")
+  tab.click("Yes, start over")
+  expect tab.is_focused(css("#game"))
+  for _ in 0..2 {
+    expect plate(tab) == ["Market Row", "0 of 4 signs", "0:00"] and picture(tab) == start
+    tab.reload()
+  }
+}
+
+test "with no sign to lose, nothing asks" {
+  tab = open_street("Market Row")
+  (is_over, button) = each((false, "Start over"), (true, "Start over"), (true, "Cross it again"))
+  if is_over { cross(tab, town.places[0]) } else { follow(tab, "right 1.5") }
+  wait(1s)
+  tab.click(button)
+  expect plate(tab) == ["Market Row", "0 of 4 signs", "0:00"] and tab.count(css("dialog")) == 0
+}
+
 type Step = paint | stray | idle | retry | back | watch | reload | change_street
 
 // What the player remembers of a street: the chalk at each checkpoint, and the clock.
