@@ -1,4 +1,5 @@
 // Travel by Ladder: the page, and its keys.
+import widgets/dialog
 import widgets/shortcuts { Command }
 import ./art/scene { Scene }
 import ./controls
@@ -10,6 +11,9 @@ import ./panels/header { Header }
 import ./panels/pad { Pad }
 import ./panels/title { Title }
 import ./panels/town_map { TownMap }
+
+// Whichever control leads there, a crossing is thrown away only after the player has said yes.
+claim before game.give_up_signs() { dialog.confirm returned true }
 
 type Shortcut = retry | back | map
 

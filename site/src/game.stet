@@ -67,9 +67,11 @@ pub fn back_a_sign() {
 }
 
 pub fn start_over() {
-  if @crossing.has_signs_to_lose() { shelf.put(@place, Crossing(@street)) }
+  if @crossing.has_signs_to_lose() { give_up_signs() }
   enter()
 }
+
+pub fn give_up_signs() { shelf.put(@place, Crossing(@street)) }
 
 // A crossing that's under way in that very street carries on.
 pub fn go_to(index: Size) {

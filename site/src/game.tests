@@ -219,6 +219,21 @@ test "with no sign to lose, nothing asks" {
   expect plate(tab) == ["Market Row", "0 of 4 signs", "0:00"] and tab.count(css("dialog")) == 0
 }
 
+test "no button but Back a sign takes a sign at one press" {
+  tab = open_street("Market Row")
+  follow(tab, town.places[0].jobs[0].route)
+  labels = tab.texts(css(".tools button span, .advice button"))
+  expect labels.has("Start over")
+  for label in labels.filter(it => it != "Back a sign") {
+    tab.click(label)
+    tab.press("escape")
+    expect plate(tab)[1] == "1 of 4 signs"
+  }
+
+  tab.reload()
+  expect plate(tab)[1] == "1 of 4 signs"
+}
+
 type Step = paint | stray | idle | retry | back | watch | reload | change_street
 
 // What the player remembers of a street: the chalk at each checkpoint, and the clock.
