@@ -70,5 +70,6 @@ view Page() {
       </footer>
     }
     if game.is_map_open { <TownMap on.close={game.show_map(false)}/> }
+    <dialog.ConfirmDialog/>
   </main>
 }

@@ -160,6 +160,7 @@ test "starting over wipes the signs and the clock" {
   start = drawn_pose(tab)
   reach_first_sign(tab)
   tab.click("Start over")
+  tab.click("Yes, start over")
   expect drawn_pose(tab) == start and tab.texts(css(".plate span")) == ["0 of 4 signs", "0:00"]
 }
 
@@ -185,7 +186,7 @@ fn run_errand(tab: BrowserTab, errand: Errand) {
   for label in steps { tab.click(label) }
 }
 
-test "nothing short of starting over or leaving the street takes away a painted sign" {
+test "no errand takes away a painted sign" {
   tab = open_quietly()
   tab.set_frame_rate(20)
   reach_first_sign(tab)

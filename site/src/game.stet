@@ -1,5 +1,6 @@
 // The state of play, and the loop that moves it on.
 import storage
+import widgets/dialog
 import ./art/camera { Camera }
 import ./controls
 import ./rules/album { Album, Keepsake }
@@ -34,7 +35,7 @@ pub live street = @place.street()
 pub var crossing = shelf.crossing_of(@place)
 pub live is_finished = @crossing.stage == :finished
 
-// The player's own crossing stands still during a lesson, and while the map is open.
+// The player's own crossing stands still during a lesson, and while the game is paused.
 var lesson: Lesson? = none
 pub var is_map_open = false
 pub live is_watching = @lesson is not none
@@ -66,8 +67,22 @@ pub fn back_a_sign() {
   save()
 }
 
-pub fn start_over() {
-  if @crossing.has_signs_to_lose() { give_up_signs() }
+pub action start_over() {
+  skip if running
+
+  if @crossing.has_signs_to_lose() {
+    controls.let_go()
+    is_sure = await dialog.confirm(
+      "Start {@place.name} over?",
+      detail: "You'll lose {@crossing.painted.size.with_noun("painted sign", "painted signs")}.",
+      accept: "Yes, start over",
+      decline: "Keep going",
+      is_destructive: true,
+    )
+    if not is_sure { return }
+    give_up_signs()
+  }
+
   enter()
 }
 
@@ -146,6 +161,8 @@ fn milestone() -> (Stage, Size, Int) {
 
 fn keep(name: Str, keepsake: Keepsake) { @album.change(it => it.offer(name, copy keepsake)) }
 
+live is_paused = @is_map_open or start_over.running
+
 live is_moving = @is_watching
   or @crossing.stage == :moving
   or (@crossing.stage == :ready and controls.held != Held {})
@@ -156,7 +173,7 @@ const longest_frame_seconds = 0.1
 // The rules go in ticks of one length, whatever the screen's rate, so the same moves always give
 // the same result.
 task play {
-  run while not @is_map_open and (@is_moving or @camera != @wanted_camera)
+  run while not @is_paused and (@is_moving or @camera != @wanted_camera)
 
   var last_frame = await Window.next_frame()
   var unspent = 0.0
