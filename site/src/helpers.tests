@@ -1,5 +1,5 @@
 // Ways for page tests to play, and to read the picture back.
-import test_tabs { BrowserTab, css, open_tab, wait }
+import test_tabs { BrowserTab, css, open_blank_tab, open_tab, wait }
 import ./rules/motion
 import ./rules/route
 import ./rules/space { Point, point }
@@ -9,6 +9,18 @@ import ./town/place { Place }
 pub fn open_quietly() -> BrowserTab {
   tab = open_tab("/")
   tab.store(:local, "muted", "true")
+  tab
+}
+
+pub const phones: List<(Int, Int)> = [
+  (360, 640), (360, 700), (568, 320), (640, 360), (667, 375), (740, 360), (844, 390),
+]
+
+pub fn open_on_phone(width: Int, height: Int) -> BrowserTab {
+  tab = open_blank_tab()
+  tab.add_touch_screen()
+  tab.resize(width, height)
+  tab.visit("/")
   tab
 }
 

@@ -1,17 +1,9 @@
-import test_tabs { BrowserTab, becomes_true, css, open_blank_tab, open_tab, wait }
-import ../helpers { drawn_ends, follow, is_near }
+import test_tabs { BrowserTab, becomes_true, css, open_tab, wait }
+import ../helpers { drawn_ends, follow, is_near, open_on_phone, phones }
 import ../rules/space { point }
 import ../town/town
 
 with test_tabs
-
-fn open_on_phone(width: Int, height: Int) -> BrowserTab {
-  tab = open_blank_tab()
-  tab.add_touch_screen()
-  tab.resize(width, height)
-  tab.visit("/")
-  tab
-}
 
 fn lit(tab: BrowserTab) -> List<Str> {
   ["Lean left", "Lean right", "Climb down", "Climb up"].filter(
@@ -95,10 +87,6 @@ test "a control stays held until both of its keys are up" {
   tab.key_up("a")
   expect lit(tab).is_empty()
 }
-
-const phones: List<(Int, Int)> = [
-  (360, 640), (360, 700), (568, 320), (640, 360), (667, 375), (740, 360), (844, 390),
-]
 
 test "on a phone, either way up, the panels fit and don't cover each other or the painter" {
   set_time_limit(120s)
