@@ -46,11 +46,27 @@ i { font-weight: 400; }
   .title { top: 6rem; }
 }
 
-@media (height < 32rem) {
-  .title { inset: 5.5rem auto auto 0.8rem; max-width: 19rem; padding: 0.7rem 1rem; }
-  .title::before { display: none; }
+/* The ladder's top is under a third of the way down the picture, so a short screen needs a small title. */
+@media (width < 78rem) and (height < 58rem), (height < 39.5rem) {
+  .title { padding: 0.6rem 1.1rem 0.7rem; outline-offset: -6px; }
   p { font-size: 0.8rem; }
-  .name { font-size: 1.4rem; }
+  .name { margin-bottom: 0.1rem; font-size: 1.4rem; text-shadow: 2px 2px 0 #40100d; }
+}
+
+@media (width < 52rem) and (height < 58rem) {
+  .title { top: 4.9rem; }
+}
+
+/* On these there's room only for the name. */
+@media (28rem <= width < 78rem) and (32rem <= height < 46rem), (32rem <= height < 39.5rem), (width < 50rem) and (height < 32rem) {
+  .title { top: 4.5rem; padding-block: 0.55rem; }
+  .name { margin: 0; font-size: 1.2rem; }
+  .name + p { display: none; }
+}
+
+@media (height < 32rem) {
+  .title { inset: 5.5rem auto auto 0.8rem; max-width: min(19rem, 50vw - 20vh - 1rem); }
+  .title::before { display: none; }
 }
 
 /* The hint has the left of a small phone. */

@@ -15,8 +15,9 @@ test "on a small phone, the title doesn't hide the sign that the hint points to,
 // These are on either side of the sizes at which the layout changes.
 const other_screens: List<(Int, Int)> = [
   (375, 553), (390, 844), (430, 932), (600, 600), (703, 512), (704, 512), (768, 1024), (799, 400),
-  (800, 360), (833, 600), (932, 430), (1024, 511), (1024, 600), (1024, 768), (1151, 700),
-  (1152, 600), (1247, 650), (1248, 600), (1280, 720), (1366, 640), (1664, 800), (1920, 1080),
+  (800, 360), (800, 511), (833, 600), (932, 430), (1024, 511), (1024, 600), (1024, 768),
+  (1151, 700), (1152, 600), (1247, 650), (1248, 600), (1280, 720), (1366, 640), (1664, 800),
+  (1920, 1080),
 ]
 
 test "on a first visit, on any screen, the title is whole and covers nothing that matters" {
