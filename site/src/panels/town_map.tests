@@ -45,6 +45,17 @@ test "choosing the street that he's in goes back to it, with his signs and his t
   expect tab.texts(css(".plate span")) == ["1 of 4 signs", "0:03"] and drawn_ends(tab) == before
 }
 
+test "M closes the map too, and the crossing carries on with its sign" {
+  tab = open_street("Market Row")
+  follow(tab, town.places[0].jobs[0].route)
+  tab.press("m")
+  expect tab.is_visible("The town")
+  tab.press("m")
+  expect not tab.is_visible("The town")
+  follow(tab, town.places[0].jobs[1].route)
+  expect tab.texts(css(".sign.painted")) == ["Apples", "Bakery"]
+}
+
 test "the last street leads to the map, where it can be begun again" {
   set_time_limit(120s)
   tab = open_street("Frost Fair")
