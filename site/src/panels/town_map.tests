@@ -56,6 +56,27 @@ test "M closes the map too, and the crossing carries on with its sign" {
   expect tab.texts(css(".sign.painted")) == ["Apples", "Bakery"]
 }
 
+test "wherever the focus is, each press of M turns the map on or off once, and R and B wait" {
+  tab = open_street("Market Row")
+  follow(tab, town.places[0].jobs[0].route)
+  before = drawn_ends(tab)
+  for target in ["Close"] + town.places.map(place => place.name) {
+    for is_open in [true, false] {
+      tab.key_down("m")
+      tab.key_repeat("m")
+      tab.key_up("m")
+      expect tab.is_visible("The town") == is_open
+      if not is_open { continue }
+
+      tab.focus(target)
+      for key in ["r", "b"] { tab.press(key) }
+    }
+  }
+
+  expect tab.texts(css(".plate span")) == ["1 of 4 signs", "0:03"] and drawn_ends(tab) == before
+  expect not tab.is_disabled("Retry")
+}
+
 test "the last street leads to the map, where it can be begun again" {
   set_time_limit(120s)
   tab = open_street("Frost Fair")
