@@ -36,12 +36,13 @@ fn shortcut_of(edit listener: shortcuts.Listener, event: KeyEvent) -> Shortcut? 
 view Page() {
   var listener = shortcuts.Listener()
 
+  // A key that's held a little too long mustn't cost a second sign, or make the map flicker.
   fn press(event: KeyEvent) {
     match shortcut_of(edit @listener, event) {
+      some(:map) => if not event.repeat { game.show_map(not game.is_map_open) }
+      _ if game.is_map_open => {}
       some(:retry) => game.retry()
-      // A key that's held a little too long mustn't cost a second sign.
       some(:back) => if not event.repeat { game.back_a_sign() }
-      some(:map) => game.show_map(true)
       none => controls.press_key(event)
     }
   }
@@ -69,7 +70,8 @@ view Page() {
         <Pad held={game.shown_held}/>
       </footer>
     }
-    if game.is_map_open { <TownMap on.close={game.show_map(false)}/> }
+    // A key that's pressed in a dialog doesn't reach the page.
+    if game.is_map_open { <TownMap on.close={game.show_map(false)} on.keydown={press(event)}/> }
     <dialog.ConfirmDialog/>
   </main>
 }

@@ -12,10 +12,10 @@ import ../town/place { Place }
 import ../town/town
 import ./header { clock }
 
-pub view TownMap(on.close) {
+pub view TownMap(on.close, ...dialog) {
   live finished = town.places.count(place => game.best(place) is not none)
 
-  <dialog.Dialog class="town-map" aria-label="The town" on.close={on.close()}>
+  <dialog.Dialog class="town-map" aria-label="The town" on.close={on.close()} ...>
     <header>
       <hgroup>
         <h2>"The town"</h2>
