@@ -71,7 +71,9 @@ view Page() {
       </footer>
     }
     // A key that's pressed in a dialog doesn't reach the page.
-    if game.is_map_open { <TownMap on.close={game.show_map(false)} on.keydown={press(event)}/> }
+    if game.is_map_open {
+      <TownMap on.close={game.show_map(false)} on.keydown={press(event)}/>
+    }
     <dialog.ConfirmDialog/>
   </main>
 }

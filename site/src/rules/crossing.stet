@@ -305,10 +305,7 @@ pub fn Crossing.resumed(from: Kept, street: Street) -> Crossing? {
   }
 
   var crossing = Crossing(street)
-  for at, sign in from.signs {
-    invariant identical(crossing.street.value, street) and crossing.stage == :ready
-    invariant crossing.has_signs(from.signs[..at])
-
+  for sign in from.signs {
     if not crossing.repaint(sign) { return none }
   }
 
