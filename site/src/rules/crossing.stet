@@ -5,6 +5,7 @@ import ./kept { Kept, KeptSign }
 import ./ladder { Ladder }
 import ./motion { Motion }
 import ./painter { Held, Painter }
+import ./route { Leg, Route }
 import ./street { Sign, Street }
 import ./sweep
 import ./trail { Trail }
@@ -28,8 +29,8 @@ spec fn Pose.has_dropped(self, street: Street) -> Bool {
 // Nothing moves while he's `ready`, which lasts until a control is held.
 pub type Stage = ready | moving | grounded | dropped | finished
 
-// A moment that he can go back to.
-pub data Checkpoint { pose: Pose, trail: Trail }
+// A moment that he can go back to, and the `leg` that led there from the one before.
+pub data Checkpoint { pose: Pose, trail: Trail, leg: Leg = Leg {} }
 
 // Going back never puts him on the ground, in a solid or in the middle of a fall. For as long as he
 // keeps the place and the lean that he had, the ladder stays just as it was.
@@ -44,11 +45,13 @@ spec fn Checkpoint.is_sound(self, street: Street) -> Bool {
 }
 
 // `painted` has the index of each sign that he has painted, in order. The first of the
-// `checkpoints` is the street's start, and each of those signs added another.
+// `checkpoints` is the street's start, and each of those signs added another. `leg` has his moves
+// since the latest.
 pub type Crossing {
   pub readonly street: Frozen<Street>,
   pub readonly pose: Pose,
   pub readonly trail: Trail = Trail {},
+  leg: Leg = Leg {},
   pub readonly checkpoints: List<Checkpoint>,
   pub readonly stage: Stage = :ready,
   pub readonly painted: List<Size> = [],
@@ -65,6 +68,8 @@ pub type Crossing {
     identical(@pose, @checkpoints[@painted.size].pose)
       and @trail == @checkpoints[@painted.size].trail
   }
+  // No move that was retried or taken back is left to get into his route.
+  claim if @stage == :ready { @leg.presses.is_empty() }
   // Play goes on, or the street is finished, only with him off the ground. A fall is always real.
   claim match @stage {
     :ready | :moving | :finished => @pose.is_aloft(@street.value)
@@ -107,6 +112,9 @@ fn Pose.placed(on: Ladder, painter: Painter, can: Can, street: Street) -> Pose {
 
 // The one that a retry goes back to.
 pub fn Crossing.checkpoint(self) -> read Checkpoint { @checkpoints[@painted.size] }
+
+// The moves that led to his checkpoint, without any that were retried or taken back.
+pub fn Crossing.route(self) -> Route { Route { legs: @checkpoints[1..].map(each => each.leg) } }
 
 pub fn Crossing.is_in_play(self) -> Bool { @stage is :ready | :moving }
 
@@ -165,6 +173,7 @@ pub fn Crossing.tick(edit self, held: Held) {
 
     // A climb that was under way at the checkpoint doesn't steer the new press.
     @pose.painter.climb = none
+    @leg.is_afresh = true
   }
 
   if @stage != :moving { return }
@@ -173,16 +182,26 @@ pub fn Crossing.tick(edit self, held: Held) {
   moved = @pose.motion.next(painter.load(), @street.solids)
   @pose = Pose { painter, motion: moved, can: @pose.can.next(moved.ladder, @street.solids) }
   @trail.drip(@pose.can.place)
+  @leg.add(held)
   @ticks += 1
 
   if @pose.fall(@street.value) is some(stage) {
     @stage = stage
   } else if @pose.sign_to_paint(@street.signs, @painted) is some(index) {
     prove motion.stays_put(moved, painter.load(), @street.solids)
-    prove Checkpoint { pose: @pose, trail: @trail }.is_sound(@street.value)
+    reached = Checkpoint { pose: @pose, trail: @trail, leg: replace(edit @leg, Leg {}) }
+    prove reached.is_sound(@street.value)
     @painted.push(index)
-    @checkpoints.push(Checkpoint { pose: @pose, trail: @trail })
+    @checkpoints.push(reached)
     if index == @street.signs.size - 1 { @stage = :finished }
+  }
+}
+
+// Plays a leg, from the moment when its checkpoint was reached.
+pub fn Crossing.follow(edit self, leg: Leg) {
+  if leg.is_afresh { @retry() }
+  for press in leg.presses {
+    for _ in 0..press.ticks { @tick(press.held) }
   }
 }
 
@@ -251,6 +270,7 @@ fn Crossing.return_to(edit self, signs: Size) {
   @checkpoints.truncate(signs + 1)
   @pose = @checkpoints[signs].pose
   @trail = @checkpoints[signs].trail
+  @leg = Leg {}
   @stage = :ready
   @retries += 1
 }
@@ -271,13 +291,14 @@ pub fn Crossing.kept(self) -> Kept? {
 
   if not @has_signs_to_lose() { return none }
   signs = List.filled_by(@painted.size, i => {
-    Checkpoint { pose, trail } = @checkpoints[i + 1]
+    Checkpoint { pose, trail, leg } = @checkpoints[i + 1]
     KeptSign {
       index: @painted[i],
       ladder: pose.motion.ladder,
       painter: pose.painter,
       can: pose.can,
       trail,
+      leg,
     }
   })
 
@@ -312,7 +333,7 @@ pub fn Crossing.resumed(from: Kept, street: Street) -> Crossing? {
   Crossing { ..crossing, ticks: from.ticks, retries: from.retries }
 }
 
-// It has just those signs, each with the pose and the paint that were kept.
+// It has just those signs, each with the pose, the paint and the moves that were kept.
 spec fn Crossing.has_signs(self, signs: [KeptSign]) -> Bool {
   @painted.size == signs.size and @checkpoints.size == signs.size + 1 and every i, sign in signs {
     @painted[i] == sign.index and @checkpoints[i + 1].is_at(sign)
@@ -324,6 +345,7 @@ spec fn Checkpoint.is_at(self, sign: KeptSign) -> Bool {
     and identical(@pose.painter, sign.painter)
     and identical(@pose.can, sign.can)
     and @trail == sign.trail
+    and @leg == sign.leg
 }
 
 // In meters. Play never sinks the ladder's rails half as far as this into anything.
@@ -352,9 +374,10 @@ fn Crossing.repaint(edit self, sign: KeptSign) -> Bool {
   if not pose.motion.is_still() or pose.fall(@street.value) is not none { return false }
 
   prove motion.stays_put(pose.motion, pose.painter.load(), @street.solids)
-  prove Checkpoint { pose, trail: sign.trail }.is_sound(@street.value)
+  reached = Checkpoint { pose, trail: sign.trail, leg: sign.leg }
+  prove reached.is_sound(@street.value)
   @painted.push(sign.index)
-  @checkpoints.push(Checkpoint { pose, trail: sign.trail })
+  @checkpoints.push(reached)
   @pose = pose
   @trail = sign.trail
   true
@@ -369,6 +392,7 @@ pub proof fn comes_back_exactly(left: Crossing) {
       and back.retries == left.retries
       and identical(back.pose, left.checkpoint().pose)
       and back.trail == left.checkpoint().trail
+      and back.route() == left.route()
       and every i, each in left.checkpoints {
         identical(back.checkpoints[i].pose, each.pose) and back.checkpoints[i].trail == each.trail
       }

@@ -4,10 +4,20 @@ import json { Json }
 import ./can { Can }
 import ./ladder { Ladder }
 import ./painter { Painter }
+import ./route { Leg }
 import ./trail { Trail }
 
 // A sign that he painted, and its checkpoint. The forces on the ladder are worked out afresh.
-pub data KeptSign { index: Size, ladder: Ladder, painter: Painter, can: Can, trail: Trail }
+// A crossing that was stored before there were streets to build has no legs.
+pub data KeptSign {
+  index: Size,
+  ladder: Ladder,
+  painter: Painter,
+  can: Can,
+  trail: Trail,
+  leg: Leg = Leg {},
+}
+
 KeptSign is Json
 
 pub data Kept { signs: List<KeptSign>, ticks: Size, retries: Int }

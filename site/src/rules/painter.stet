@@ -11,6 +11,16 @@ pub type Control = up | down | left | right
 // The controls that the player is holding.
 pub data Held { up: Bool = false, down: Bool = false, left: Bool = false, right: Bool = false }
 
+// It's written as one small number, which keeps a route's link short.
+pub Held is StandIn {
+  fn stand_in(self) -> Int { Int(@up) + 2 * Int(@down) + 4 * Int(@left) + 8 * Int(@right) }
+
+  fn from_stand_in(take bits: Int) -> Held? {
+    if not (0 <= bits < 16) { return none }
+    Held { up: bits % 2 == 1, down: bits / 2 % 2 == 1, left: bits / 4 % 2 == 1, right: bits >= 8 }
+  }
+}
+
 pub fn Held.of(controls: [Control]) -> Held {
   Held {
     up: controls.has(:up),
