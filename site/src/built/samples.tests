@@ -1,0 +1,32 @@
+// Streets for tests to build on.
+import ../town/place { Kind }
+import ./piece { Piece }
+import ./plan { Board, Draft, Plan, Thing }
+
+pub fn block(kind: Kind, left: Int, right: Int, bottom: Int, top: Int) -> Piece {
+  Piece { kind, form: :block, left, right, bottom, top }
+}
+
+pub const stall = block(:stall, 30, 62, 0, 12)
+pub const crates = block(:crates, 86, 110, 0, 12)
+pub const pears = Board { x: 46, y: 38, words: "Pears" }
+pub const plums = Board { x: 98, y: 38, words: "Plums" }
+
+pub fn planned(draft: Draft) -> Plan {
+  Plan(draft) catch flaw { panic("{flaw.reason}") }
+}
+
+pub fn pear_lane() -> Plan {
+  planned(Draft {
+    name: "Pear Lane",
+    weather: :morning,
+    pieces: [stall, crates],
+    signs: [pears, plums],
+  })
+}
+
+pub fn changed(before: Plan, gone: Thing?, new: Thing?) -> Plan {
+  planned(before.swapped(gone, new))
+}
+
+pub const plain_way = "right 1.8, up 1.4, rest 1, right 2.7, up 2"
