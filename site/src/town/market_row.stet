@@ -1,5 +1,7 @@
 // The first street teaches tipping, bridging and swinging, on surfaces that all grip well.
-import ./place { Job, Place, box, ground, leaning_back }
+import ./place { Job, Place, Prop, box, ground, leaning_back }
+
+pub const first_house: Prop = box(:house, -7.0, -0.7, 0.0, 7.5)
 
 pub fn market_row() -> Place {
   Place {
@@ -9,7 +11,7 @@ pub fn market_row() -> Place {
     start_along: 2.0,
     props: [
       ground(:cobbles, -40.0, 80.0),
-      box(:house, -7.0, -0.7, 0.0, 7.5),
+      first_house,
       box(:stall, 3.0, 6.2, 0.0, 1.2),
       box(:crates, 8.6, 11.0, 0.0, 1.2),
       box(:railing, 12.5, 12.7, 0.0, 1.55),

@@ -38,8 +38,8 @@ pub fn shape(kind: Kind, corners: [(F64, F64)]) -> Prop {
 // The ground goes down further than the camera ever looks.
 pub fn ground(kind: Kind, left: F64, right: F64) -> Prop { box(kind, left, right, -99.0, 0.0) }
 
-// A sign, and a `route` that gets there from the one before.
-pub data Job { x: F64, y: F64, words: Text, hint: Text, route: Text }
+// A sign, and in the town a `route` that gets there from the one before.
+pub data Job { x: F64, y: F64, words: Text, hint: Text, route: Text = "" }
 
 // style.css has the colors for each.
 pub type Weather = morning | rain | afternoon | dusk | snow

@@ -1,0 +1,110 @@
+import random
+import ../rules/crossing { Crossing }
+import ../rules/kept { Kept }
+import ../rules/painter { Held }
+import ../rules/route
+import ../town/place { Kind }
+import ../town/referee { play_checked, tick_checked }
+import ./piece { Form, Piece }
+import ./plan { Board, Draft }
+import ./samples { block, changed, crates, pear_lane, plain_way, planned, plums }
+
+fn after(design: Plan, moves: Str) -> Crossing {
+  var crossing = Crossing(place_of(design).street())
+  play_checked(edit crossing, moves)
+  crossing
+}
+
+test "the plain way crosses Pear Lane in eight seconds" {
+  crossing = after(pear_lane(), plain_way)
+  expect crossing.painted == [0, 1] and crossing.ticks / 240 == 8
+}
+
+// Pear Lane, with Plums far off and something else in place of the crates.
+fn lane_with(other: Piece) -> Plan {
+  changed(
+    changed(pear_lane(), :sign(plums), :sign(Board { ..plums, x: 200 })),
+    :piece(crates),
+    :piece(other),
+  )
+}
+
+test "a slope of tiles holds the blue end, and one of slate doesn't" {
+  tiles = Piece { kind: :tiles, form: :falling, left: 70, right: 130, top: 20 }
+  held = after(lane_with(tiles), "{plain_way}, rest 1").pose.motion.foot else panic("in the air")
+  expect held.surface == :tiles and held.percent() == 27
+
+  slate = Piece { ..tiles, kind: :slate }
+  slid = after(lane_with(slate), "{plain_way}, rest 1").pose.motion.foot else panic("in the air")
+  expect slid.surface == :slate and not slid.holds()
+}
+
+test "a stretch of ice takes the place of the cobbles" {
+  icy = lane_with(Piece { kind: :ice, form: :stretch, left: 70, right: 140 })
+  moves = "right 1.8, up 1.4, rest 1, right 2.7, rest 0.5, up 1, rest 2"
+  expect after(icy, moves).pose.motion.foot?.surface == :ice
+}
+
+test "the ground has no gap and no second layer, where stretches touch or don't" {
+  pieces = [(10, 20), (20, 35), (36, 600)].map(((left, right)) => Piece {
+    kind: :ice,
+    form: :stretch,
+    left,
+    right,
+  })
+
+  spans = paving(planned(Draft { ..pear_lane().draft, pieces }))
+    .map(it => (it.kind.name, it.solid.corners[0].point().x, it.solid.corners[1].point().x))
+  expect spans == [
+    ("cobbles", -100.0, 1.0), ("ice", 1.0, 2.0), ("ice", 2.0, 3.5), ("cobbles", 3.5, 3.6),
+    ("ice", 3.6, 60.0), ("cobbles", 60.0, 160.0),
+  ]
+}
+
+test "nothing that can be built disturbs the start" {
+  nearest = each(
+    block(:house, 10, 600, 0, 120),
+    block(:railing, 10, 12, 0, 2),
+    Piece { kind: :ice, form: :falling, left: 10, right: 12, top: 120 },
+    Piece { kind: :ice, form: :stretch, left: 10, right: 600 },
+  )
+  crowded = planned(Draft { ..pear_lane().draft, pieces: [nearest] })
+  expect Crossing(place_of(crowded).street()).pose == Crossing(market.street()).pose
+}
+
+// A street whose pieces are crowded within his reach. They're often thin, steep, or just a
+// ladder's width apart.
+fn jumble(edit dice: random.Rng) -> Plan {
+  signs = List.filled_by(4, i => Board { x: 15 + 40 * i, y: 25 + dice.below(30), words: "Shop" })
+  var design = planned(Draft { ..pear_lane().draft, pieces: [], signs })
+  (tries, largest, sky) = (dice.below(150), [3, 12, 40][dice.below(3)], [1, 15, 50][dice.below(3)])
+  for _ in 0..tries {
+    (kind, form) = (Kind.all[dice.below(Kind.all.size)], Form.all[dice.below(Form.all.size)])
+    (left, bottom) = (10 + dice.below(100), dice.below(2) * dice.below(sky))
+    var new = Piece { kind, form, left, right: left + 2 + dice.below(largest) }
+    if form != :stretch {
+      new = Piece { ..new, bottom, top: bottom + 2 + dice.below(largest) }
+    }
+
+    design = Plan(design.swapped(none, :piece(new))) catch _ { continue }
+  }
+
+  design
+}
+
+fn play_at_random(seed: u64) {
+  var dice = random.new(seed)
+  design = jumble(edit dice)
+  var crossing = Crossing(place_of(design).street())
+  for _ in 0..10 {
+    (climb, lean) = (dice.below(4), dice.below(5))
+    held = Held { up: climb >= 2, down: climb == 1, left: lean == 1, right: lean >= 2 }
+    for _ in 0..24 * (1 + dice.below(25)) { tick_checked(edit crossing, held) }
+    if crossing.has_fallen() { crossing.retry() }
+  }
+
+  stored = crossing.kept() else return
+  expect Crossing.resumed(stored, crossing.street.value)?.checkpoints == crossing.checkpoints
+}
+
+test "random play in a random street keeps the rules" (seed: u64) { play_at_random(seed) }
