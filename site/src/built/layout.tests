@@ -1,8 +1,9 @@
 import random
 import ../rules/crossing { Crossing }
-import ../rules/kept { Kept }
+import ../rules/ladder { Ladder }
 import ../rules/painter { Held }
-import ../rules/route
+import ../rules/space { point }
+import ../rules/street { Street }
 import ../town/place { Kind }
 import ../town/referee { play_checked, tick_checked }
 import ./piece { Form, Piece }
@@ -72,18 +73,19 @@ test "nothing that can be built disturbs the start" {
   expect Crossing(place_of(crowded).street()).pose == Crossing(market.street()).pose
 }
 
-// A street whose pieces are crowded within his reach. They're often thin, steep, or just a
-// ladder's width apart.
-fn jumble(edit dice: random.Rng) -> Plan {
-  signs = List.filled_by(4, i => Board { x: 15 + 40 * i, y: 25 + dice.below(30), words: "Shop" })
-  var design = planned(Draft { ..pear_lane().draft, pieces: [], signs })
-  (tries, largest, sky) = (dice.below(150), [3, 12, 40][dice.below(3)], [1, 15, 50][dice.below(3)])
-  for _ in 0..tries {
+// Crowds pieces into the ten meters after `from`. They're often thin, steep, or just a ladder's
+// width apart.
+fn jumble(start: [Piece], from: Int, edit dice: random.Rng) -> Plan {
+  signs = List.filled_by(5, i => Board { x: 15 + 40 * i, y: 25 + dice.below(30), words: "Shop" })
+  var design = planned(Draft { ..pear_lane().draft, pieces: start, signs })
+  (widest, tallest) = ([3, 12, 40][dice.below(3)], [3, 12, 40][dice.below(3)])
+  sky = [1, 15, 50][dice.below(3)]
+  for _ in 0..dice.below(300) {
     (kind, form) = (Kind.all[dice.below(Kind.all.size)], Form.all[dice.below(Form.all.size)])
-    (left, bottom) = (10 + dice.below(100), dice.below(2) * dice.below(sky))
-    var new = Piece { kind, form, left, right: left + 2 + dice.below(largest) }
+    (left, bottom) = (from + dice.below(100), dice.below(2) * dice.below(sky))
+    var new = Piece { kind, form, left, right: left + 2 + dice.below(widest) }
     if form != :stretch {
-      new = Piece { ..new, bottom, top: bottom + 2 + dice.below(largest) }
+      new = Piece { ..new, bottom, top: bottom + 2 + dice.below(tallest) }
     }
 
     design = Plan(design.swapped(none, :piece(new))) catch _ { continue }
@@ -92,10 +94,7 @@ fn jumble(edit dice: random.Rng) -> Plan {
   design
 }
 
-fn play_at_random(seed: u64) {
-  var dice = random.new(seed)
-  design = jumble(edit dice)
-  var crossing = Crossing(place_of(design).street())
+fn play_at_random(edit crossing: Crossing, edit dice: random.Rng) {
   for _ in 0..10 {
     (climb, lean) = (dice.below(4), dice.below(5))
     held = Held { up: climb >= 2, down: climb == 1, left: lean == 1, right: lean >= 2 }
@@ -107,4 +106,24 @@ fn play_at_random(seed: u64) {
   expect Crossing.resumed(stored, crossing.street.value)?.checkpoints == crossing.checkpoints
 }
 
-test "random play in a random street keeps the rules" (seed: u64) { play_at_random(seed) }
+test "random play in a random street keeps the rules" (seed: u64) {
+  var dice = random.new(seed)
+  var crossing = Crossing(place_of(jumble([], 10, edit dice)).street())
+  play_at_random(edit crossing, edit dice)
+}
+
+// Random play seldom climbs, so this starts on a roof that a player could have built steps up to.
+fn fall_from_a_roof(seed: u64) {
+  var dice = random.new(seed)
+  roof = 10 + dice.below(111)
+  street = place_of(jumble([block(:house, 10, 65, 0, roof)], 65, edit dice)).street()
+  start =
+    Ladder.through(point(1.2, meters(roof) + 0.14), 0.0, point(1.0, 0.0)) else panic("no direction")
+  var crossing = Crossing(Street { ..street, start, start_along: 4.75 })
+  play_checked(edit crossing, "right 2.5")
+  play_at_random(edit crossing, edit dice)
+}
+
+test "a fall from a roof into a random street keeps the rules" (seed: u64) {
+  fall_from_a_roof(seed)
+}
