@@ -127,3 +127,6 @@ fn fall_from_a_roof(seed: u64) {
 test "a fall from a roof into a random street keeps the rules" (seed: u64) {
   fall_from_a_roof(seed)
 }
+
+// A long run found these. The ladder was stopped dead as it swung over the tip of a spike.
+test "a ladder that swings over a spike keeps the rules" { fall_from_a_roof(each(202110, 300206)) }

@@ -91,11 +91,23 @@ fn is_clear_of(from: Ladder, to: Ladder, solid: Solid) -> Bool {
     if divides(square_to(start, end), from, to, solid) { return true }
   }
 
-  divides(square_to(to.foot, to.head), from, to, solid)
-    or divides(square_to(to.head, to.foot), from, to, solid)
-    or divides(square_to(from.foot, from.head), from, to, solid)
-    or divides(square_to(from.head, from.foot), from, to, solid)
+  if divides(square_to(to.foot, to.head), from, to, solid)
+      or divides(square_to(to.head, to.foot), from, to, solid)
+      or divides(square_to(from.foot, from.head), from, to, solid)
+      or divides(square_to(from.head, from.foot), from, to, solid) {
+    return true
+  }
+
+  // An end that points at the tip of a spike is beside none of those lines.
+  for tip in solid.corners {
+    if divides(toward(tip, to.foot), from, to, solid) { return true }
+    if divides(toward(tip, to.head), from, to, solid) { return true }
+  }
+
+  false
 }
+
+fn toward(start: Spot, end: Spot) -> Axis { Axis { x: end.x - start.x, y: end.y - start.y } }
 
 // The direction that's on your right as you go from `start` to `end`.
 fn square_to(start: Spot, end: Spot) -> Axis { Axis { x: end.y - start.y, y: start.x - end.x } }

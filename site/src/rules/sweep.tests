@@ -30,3 +30,10 @@ test "a corner can't cut through the middle of a swinging ladder" {
 test "a ladder that's wholly inside a solid isn't clear of it" {
   expect not is_clear(level(1.0), level(1.0), [block(-9.0, 9.0, 0.0, 9.0, :brick)])
 }
+
+test "an upright ladder can swing just over the tip of a spike, but not through it" {
+  spike = [Solid([point(1.9, 0.0), point(2.1, 0.0), point(2.0, 4.0)], :tiles)]
+  way = point(-0.01, 1.0)
+  expect is_clear(ladder(point(2.02, 4.2), way), ladder(point(1.98, 4.2), way), spike)
+  expect not is_clear(ladder(point(2.02, 3.9), way), ladder(point(1.98, 3.9), way), spike)
+}
