@@ -130,3 +130,9 @@ test "a fall from a roof into a random street keeps the rules" (seed: u64) {
 
 // A long run found these. The ladder was stopped dead as it swung over the tip of a spike.
 test "a ladder that swings over a spike keeps the rules" { fall_from_a_roof(each(202110, 300206)) }
+
+// And in these an end is jammed in a notch, with a corner right beside its shoe. The solver found
+// no answer for the first two, and let the end sink.
+test "a ladder that's jammed in a notch keeps the rules" {
+  fall_from_a_roof(each(300267, 303343, 799))
+}

@@ -16,15 +16,25 @@ data Demand { index: Size, pressure: F64, friction: F64, way: Point, speed: F64 
 // In meters a second. Anything slower is only rounding.
 const least_error = 1e-7
 
+// A corner that's right beside a shoe touches the ladder at almost the same place as the shoe does,
+// and no answer suits both exactly. This much error is two microns in a tick.
+const most_error = 5e-4
+
 // `free` is the body before anything has pushed it. If there's more than one lawful answer, this is
 // the nearest to the `rough` one.
 pub fn solve(free: Body, rough: [Support], seconds: F64) -> List<Support>? {
   claim if result is some(exact) { are_for(exact, rough.map(each => each.contact)) }
 
+  nearest(free, rough, seconds, least_error) else nearest(free, rough, seconds, most_error)
+}
+
+fn nearest(free: Body, rough: [Support], seconds: F64, error: F64) -> List<Support>? {
+  claim if result is some(exact) { are_for(exact, rough.map(each => each.contact)) }
+
   var best: List<Support>? = none
   var least_change = F64.infinity()
   for guess in guesses(rough, seconds) {
-    supports = outcome(free, rough, guess, seconds) else continue
+    supports = outcome(free, rough, guess, seconds, error) else continue
     var change = 0.0
     for index, each in supports { change += (each.impulse() - rough[index].impulse()).length() }
     if change < least_change {
@@ -50,7 +60,7 @@ pub fn prop_up(free: Body, rough: [Support], seconds: F64) -> List<Support>? {
         no_sinking(Size(prop), other.contact, seconds),
       ]
 
-      supports = outcome(free, rough, guess, seconds) else continue
+      supports = outcome(free, rough, guess, seconds, least_error) else continue
       if free.pushed_by(supports).is_at_rest() { return supports }
     }
   }
@@ -91,7 +101,7 @@ fn no_sliding(index: Size, contact: Contact) -> Demand {
 }
 
 // The supports that meet the demands, if they're lawful.
-fn outcome(free: Body, rough: [Support], guess: [Demand], seconds: F64) -> List<Support>? {
+fn outcome(free: Body, rough: [Support], guess: [Demand], seconds: F64, error: F64) -> List<Support>? {
   claim if result is some(exact) { are_for(exact, rough.map(each => each.contact)) }
 
   amounts = amounts_for(free, rough, guess)
@@ -106,7 +116,7 @@ fn outcome(free: Body, rough: [Support], guess: [Demand], seconds: F64) -> List<
     velocity = body.velocity_at(each.contact.along)
     rising = velocity.dot(each.contact.outward) + each.contact.closing_speed(seconds)
     sliding = velocity.dot(each.contact.outward.perpendicular())
-    if not is_lawful(each, rising, sliding) { return none }
+    if not is_lawful(each, rising, sliding, error) { return none }
     each.needed = each.friction + body.friction_to_stop(each.contact, sliding)
   }
 
@@ -115,13 +125,13 @@ fn outcome(free: Body, rough: [Support], guess: [Demand], seconds: F64) -> List<
 
 // A contact never pulls, and nothing sinks into it. It pushes only while the ladder stays against
 // it, and its friction is within its grip and never helps a slide along.
-fn is_lawful(support: Support, rising: F64, sliding: F64) -> Bool {
-  if support.pressure == 0.0 and support.friction == 0.0 { return rising >= -least_error }
+fn is_lawful(support: Support, rising: F64, sliding: F64, error: F64) -> Bool {
+  if support.pressure == 0.0 and support.friction == 0.0 { return rising >= -error }
 
   support.pushes()
-    and rising.abs() <= least_error
+    and rising.abs() <= error
     and support.friction.abs() <= support.grip()
-    and (sliding.abs() <= least_error or sliding * support.friction <= 0.0)
+    and (sliding.abs() <= error or sliding * support.friction <= 0.0)
 }
 
 // How much of each demand's push it takes to meet them all, by Cramer's rule. If no amounts do,
