@@ -8,7 +8,7 @@ import ../town/place { Kind }
 import ../town/referee { play_checked, tick_checked }
 import ./piece { Form, Piece }
 import ./plan { Board, Draft }
-import ./samples { block, changed, crates, pear_lane, plain_way, planned, plums }
+import ./samples { block, changed, crates, pear_lane, pears, plain_way, planned, plums }
 
 fn after(design: Plan, moves: Str) -> Crossing {
   var crossing = Crossing(place_of(design).street())
@@ -135,4 +135,30 @@ test "a ladder that swings over a spike keeps the rules" { fall_from_a_roof(each
 // no answer for the first two, and let the end sink.
 test "a ladder that's jammed in a notch keeps the rules" {
   fall_from_a_roof(each(300267, 303343, 799))
+}
+
+// Forty narrow pieces in a row, so that the ladder can touch dozens of corners at once.
+fn walk_a_fence(seed: u64) {
+  var dice = random.new(seed)
+  (from, bottom, height) = (10 + dice.below(30), dice.below(2) * 10, 2 + dice.below(14))
+  (form, unevenness) = (Form.all[dice.below(4)], 1 + dice.below(2))
+  kinds: List<Kind> = if form == :block { [:crates, :railing] } else { [:tiles, :slate, :ice] }
+  pieces = List.filled_by(40, i => Piece {
+    kind: kinds[dice.below(kinds.size)],
+    form,
+    left: from + 2 * i,
+    right: from + 2 * i + 2,
+    bottom,
+    top: bottom + height + dice.below(unevenness),
+  })
+
+  signs: List<Board> = [pears, Board { ..plums, x: 300 }]
+  var crossing = Crossing(place_of(planned(Draft { ..pear_lane().draft, pieces, signs })).street())
+  play_checked(edit crossing, "right 1.8, up 1.4")
+  play_at_random(edit crossing, edit dice)
+}
+
+// These once took minutes, or had a gauge near 100 with the ladder lying level.
+test "a ladder on a fence keeps the rules" {
+  walk_a_fence(each(0, 1, 2, 3, 4, 5, 100071, 200022, 200051, 300008))
 }

@@ -25,7 +25,66 @@ const most_error = 5e-4
 pub fn solve(free: Body, rough: [Support], seconds: F64) -> List<Support>? {
   claim if result is some(exact) { are_for(exact, rough.map(each => each.contact)) }
 
-  nearest(free, rough, seconds, least_error) else nearest(free, rough, seconds, most_error)
+  if rough.size > most_contacts {
+    solve_by_few(free, rough, seconds)
+  } else {
+    solve_whole(free, rough, seconds)
+  }
+}
+
+// The guesses grow as the cube of the contacts, and a ladder on a fence can have sixty.
+const most_contacts = 8
+const most_swaps = 20
+
+// This solves for the contacts that bear the most, as if there were no others. Then it brings in
+// the one that the ladder would sink into fastest, until there's none.
+fn solve_by_few(free: Body, rough: [Support], seconds: F64) -> List<Support>? {
+  claim if result is some(exact) { are_for(exact, rough.map(each => each.contact)) }
+
+  indexes = List.filled_by(rough.size, index => Size(index))
+  var chosen = indexes.sorted_by(index => -rough[index].pressure)
+  chosen.truncate(3)
+  for _ in 0..most_swaps {
+    few = try solve_whole(free, chosen.map(index => rough[index]), seconds)
+    body = free.pushed_by(few)
+    worst = try indexes
+      .filter(index => not chosen.has(index))
+      .min_by(index => rising_speed(body, rough[index].contact, seconds))
+    if rising_speed(body, rough[worst].contact, seconds) >= -least_error {
+      var supports = rough.map(each => Support { contact: each.contact })
+      for at, index in chosen {
+        supports[index] = Support { ..few[at], contact: rough[index].contact }
+      }
+
+      return supports
+    }
+
+    // No more than three of them push, so there's one that can make room.
+    if chosen.size > 4 {
+      _ = chosen.remove(try few.find_where(each => not each.pushes()))
+    }
+
+    chosen.push(worst)
+  }
+
+  none
+}
+
+fn solve_whole(free: Body, rough: [Support], seconds: F64) -> List<Support>? {
+  claim if result is some(exact) { are_for(exact, rough.map(each => each.contact)) }
+
+  found =
+    try (nearest(free, rough, seconds, least_error) else nearest(free, rough, seconds, most_error))
+
+  // Corners that are close together can hold a ladder still by pulling against each other, and the
+  // gauge would cry wolf.
+  if free.pushed_by(found).is_at_rest()
+      and prop_up(free, rough, seconds) is some(held)
+      and held.sum(each => each.friction.abs()) < found.sum(each => each.friction.abs()) {
+    return held
+  }
+
+  found
 }
 
 fn nearest(free: Body, rough: [Support], seconds: F64, error: F64) -> List<Support>? {
@@ -101,7 +160,13 @@ fn no_sliding(index: Size, contact: Contact) -> Demand {
 }
 
 // The supports that meet the demands, if they're lawful.
-fn outcome(free: Body, rough: [Support], guess: [Demand], seconds: F64, error: F64) -> List<Support>? {
+fn outcome(
+  free: Body,
+  rough: [Support],
+  guess: [Demand],
+  seconds: F64,
+  error: F64,
+) -> List<Support>? {
   claim if result is some(exact) { are_for(exact, rough.map(each => each.contact)) }
 
   amounts = amounts_for(free, rough, guess)
@@ -113,14 +178,20 @@ fn outcome(free: Body, rough: [Support], guess: [Demand], seconds: F64, error: F
 
   body = free.pushed_by(supports)
   for edit each in supports {
-    velocity = body.velocity_at(each.contact.along)
-    rising = velocity.dot(each.contact.outward) + each.contact.closing_speed(seconds)
-    sliding = velocity.dot(each.contact.outward.perpendicular())
-    if not is_lawful(each, rising, sliding, error) { return none }
+    sliding = body.velocity_at(each.contact.along).dot(each.contact.outward.perpendicular())
+    if not is_lawful(each, rising_speed(body, each.contact, seconds), sliding, error) {
+      return none
+    }
+
     each.needed = each.friction + body.friction_to_stop(each.contact, sliding)
   }
 
   supports
+}
+
+// It's less than 0 if the ladder would sink into the contact.
+fn rising_speed(body: Body, contact: Contact, seconds: F64) -> F64 {
+  body.velocity_at(contact.along).dot(contact.outward) + contact.closing_speed(seconds)
 }
 
 // A contact never pulls, and nothing sinks into it. It pushes only while the ladder stays against
