@@ -12,8 +12,10 @@ import ./panels/pad { Pad }
 import ./panels/title { Title }
 import ./panels/town_map { TownMap }
 
-// Whichever control leads there, a crossing is thrown away only after the player has said yes.
+// Whichever control leads there, a crossing or a street is thrown away only after the player has
+// said yes.
 claim before game.give_up_signs() { dialog.confirm returned true }
+claim before game.delete(_) { dialog.confirm returned true }
 
 type Shortcut = retry | back | map
 
@@ -55,7 +57,7 @@ view Page() {
     on.keydown={press(event)}
     on.keyup={controls.release_key(event)}
   >
-    <Scene key={game.place_index}/>
+    <Scene key={game.place_id}/>
     <div class="sky-fall"></div>
     if game.place_index == 0 {
       <Title is_raised={game.crossing.ticks > 0 or game.is_watching}/>

@@ -11,25 +11,34 @@ import ./rules/painter { Held }
 import ./shelf
 import ./sound/cues { Instant }
 import ./sound/speaker
+import ./streets
 import ./town/place { Place }
 import ./town/town
 
 live album = storage.slot("album", Album {})
 
-pub fn best(of: Place) -> Keepsake? { @album.value.best.get(of.name) }
+pub fn best(of: Place) -> Keepsake? {
+  if of.is_built() { streets.get(of.id())?.best } else { @album.value.best.get(of.name) }
+}
+
+pub live places = town.places + streets.places
 
 live last_street = storage.slot("street", "", shows_notice: false)
 
 // Someone who comes back carries on where they were, or else starts at the first street that they
 // haven't crossed.
-fn opening_street() -> Size {
-  town.places.find_where(it => it.name == @last_street.value and shelf.signs_so_far(it) is not none)
-    else town.places.find_where(it => best(it) is none)
+fn opening_street() -> Text {
+  index = @places.find_where(
+    it => it.id() == @last_street.value and shelf.signs_so_far(it) is not none
+  )
+    else @places.find_where(it => best(it) is none)
     else 0
+  @places[index].id()
 }
 
-pub var place_index: Size = opening_street()
-pub live place = town.places[@place_index]
+pub var place_id = opening_street()
+pub live place_index = @places.find_where(it => it.id() == @place_id) else 0
+pub live place = @places[@place_index]
 pub live street = @place.street()
 
 pub var crossing = shelf.crossing_of(@place)
@@ -72,6 +81,7 @@ pub action start_over() {
 
   if @crossing.has_signs_to_lose() {
     controls.let_go()
+    asked_of = @place_id
     is_sure = await dialog.confirm(
       "Start {@place.name} over?",
       detail: "You'll lose {@crossing.painted.size.with_noun("painted sign", "painted signs")}.",
@@ -79,21 +89,46 @@ pub action start_over() {
       decline: "Keep going",
       is_destructive: true,
     )
-    if not is_sure { return }
+
+    // Another tab may have deleted the street meanwhile.
+    if not is_sure or @place_id != asked_of { return }
     give_up_signs()
   }
 
   enter()
 }
 
-pub fn give_up_signs() { shelf.put(@place, Crossing(@street)) }
+pub fn give_up_signs() { shelf.clear(@place) }
+
+pub action ask_to_delete(doomed: Place) {
+  skip if running
+
+  is_sure = await dialog.confirm(
+    "Delete {doomed.name}?",
+    detail: "You'll lose the street, and any record, route or painted signs.",
+    accept: "Yes, delete it",
+    decline: "Keep it",
+    is_destructive: true,
+  )
+  if is_sure { delete(doomed) }
+}
+
+pub fn delete(doomed: Place) {
+  shelf.clear(doomed)
+  streets.put(doomed.id(), none)
+  if doomed.id() == @place_id { arrive(opening_street()) }
+}
 
 // A crossing that's under way in that very street carries on.
-pub fn go_to(index: Size) {
-  if index == @place_index and not @is_finished { return }
+pub fn go_to(id: Str) {
+  if id == @place_id and not @is_finished { return }
   if not @is_finished { save() }
-  @place_index = index
-  @last_street.set(@place.name)
+  @last_street.set(id)
+  arrive(id)
+}
+
+fn arrive(id: Str) {
+  @place_id = id
   enter()
   @camera = @wanted_camera
 }
@@ -106,16 +141,23 @@ fn enter() {
 
 fn save() {
   shelf.put(@place, @crossing)
-  if @last_street.value != @place.name { @last_street.set(@place.name) }
+  if @last_street.value != @place_id { @last_street.set(@place_id) }
 }
 
 // A tab follows another that plays the same street, or its next save would undo that one's signs.
 live other_tabs = storage.watch(shelf.key_prefix, on.outside_change: follow_other_tabs())
+live other_workshops = storage.watch(streets.key_prefix, on.outside_change: follow_other_tabs())
 
 fn follow_other_tabs() {
-  for index, each in town.places {
-    if shelf.catch_up(each) and index == @place_index and not @is_finished { enter() }
+  before = streets.get(@place_id)
+  streets.catch_up()
+  for each in @places {
+    if shelf.catch_up(each) and each.id() == @place_id and not @is_finished { enter() }
   }
+
+  was = before else return
+  now = streets.get(@place_id) else return arrive(opening_street())
+  if not now.plan.plays_like(was.plan) { arrive(@place_id) }
 }
 
 pub fn show_map(is_open: Bool) {
@@ -148,7 +190,7 @@ fn tick() {
     saved = milestone()
     @crossing.tick(controls.held)
     if milestone() != saved { save() }
-    if @crossing.stage == :finished { keep(@place.name, Keepsake.of(@crossing)) }
+    if @crossing.stage == :finished { keep_record() }
   }
 
   if cues.between(before, Instant.of(@shown)) is some(cue) { speaker.play(cue) }
@@ -159,7 +201,14 @@ fn milestone() -> (Stage, Size, Int) {
   (@crossing.stage, @crossing.painted.size, @crossing.ticks / motion.ticks_a_second)
 }
 
-fn keep(name: Str, keepsake: Keepsake) { @album.change(it => it.offer(name, copy keepsake)) }
+fn keep_record() {
+  if streets.get(@place_id) is some(before) {
+    return streets.put(@place_id, before.crossed(@crossing))
+  }
+
+  (name, keepsake) = (@place.name, Keepsake.of(@crossing))
+  @album.change(it => it.offer(name, copy keepsake))
+}
 
 live is_paused = @is_map_open or start_over.running
 

@@ -1,5 +1,7 @@
 // Ways for page tests to play, and to read the picture back.
 import test_tabs { BrowserTab, css, open_blank_tab, open_tab, wait }
+import ./built/own { Own }
+import ./built/plan { Plan }
 import ./rules/motion
 import ./rules/route
 import ./rules/space { Point, point }
@@ -34,6 +36,18 @@ pub fn open_street(name: Str) -> BrowserTab {
 pub fn choose_street(tab: BrowserTab, name: Str) {
   tab.click("Town")
   tab.click(name)
+}
+
+// Stores a street as another tab would. The map lists them by their numbers.
+pub fn store_street(tab: BrowserTab, number: Int, design: Plan) {
+  tab.store(:local, "built/{number.zero_pad(2)}", Own { plan: design }.to_text())
+}
+
+pub fn open_built(design: Plan) -> BrowserTab {
+  tab = open_quietly()
+  store_street(tab, 1, design)
+  choose_street(tab, design.draft.name)
+  tab
 }
 
 // What the map says of each street.

@@ -2,18 +2,22 @@
 // the others.
 import ./rules/crossing { Crossing }
 import ./rules/kept { Kept }
+import ./streets
 import ./town/place { Place }
 import ./town/town
 
 pub const key_prefix = "crossing/"
 
-fn key_of(place: Place) -> Text { key_prefix + place.name }
+fn key_of(place: Place) -> Text { key_prefix + place.id() }
 
 // `stored` is what storage held when this tab last looked. If a save was refused, `kept` is newer,
 // and lasts as long as the page does.
 data Entry { kept: Kept?, stored: Text?, is_refused: Bool = false }
 
-var entries = Map.of(town.places, place => (place.name, read_entry(place)))
+var entries = Map.of(town.places + streets.places, place => (place.id(), read_entry(place)))
+
+// A street that has only just been built has no entry.
+fn kept_in(place: Place) -> Kept? { @entries.get(place.id())?.kept }
 
 fn read_entry(place: Place) -> Entry {
   stored = Storage.get(:local, key_of(place))
@@ -27,14 +31,14 @@ fn read_entry(place: Place) -> Entry {
 }
 
 // It's none if the street has no kept crossing.
-pub fn signs_so_far(place: Place) -> Size? { @entries[place.name].kept?.signs.size }
+pub fn signs_so_far(place: Place) -> Size? { kept_in(place)?.signs.size }
 
-pub fn is_refused(place: Place) -> Bool { @entries[place.name].is_refused }
+pub fn is_refused(place: Place) -> Bool { @entries.get(place.id())?.is_refused == true }
 
 // The street's kept crossing, or else a fresh one.
 pub fn crossing_of(place: Place) -> Crossing {
   street = place.street()
-  if @entries[place.name].kept is some(found) and Crossing.resumed(found, street) is some(resumed) {
+  if kept_in(place) is some(found) and Crossing.resumed(found, street) is some(resumed) {
     return resumed
   }
 
@@ -42,18 +46,21 @@ pub fn crossing_of(place: Place) -> Crossing {
 }
 
 // A crossing that's finished, or has no painted sign, leaves nothing on the shelf.
-pub fn put(place: Place, latest: Crossing) {
-  new = latest.kept()
-  if new == @entries[place.name].kept { return }
+pub fn put(place: Place, latest: Crossing) { store(place, latest.kept()) }
+
+pub fn clear(place: Place) { store(place, none) }
+
+fn store(place: Place, new: Kept?) {
+  if new == kept_in(place) { return }
 
   is_saved = Storage.set(:local, key_of(place), new?.to_text())
   stored = Storage.get(:local, key_of(place))
-  @entries[place.name] = Entry { kept: new, stored, is_refused: not is_saved }
+  @entries[place.id()] = Entry { kept: new, stored, is_refused: not is_saved }
 }
 
 // Takes in what another tab has stored for a street, and returns whether there was anything.
 pub fn catch_up(place: Place) -> Bool {
-  if Storage.get(:local, key_of(place)) == @entries[place.name].stored { return false }
-  @entries[place.name] = read_entry(place)
+  if Storage.get(:local, key_of(place)) == @entries.get(place.id())?.stored { return false }
+  @entries[place.id()] = read_entry(place)
   true
 }

@@ -116,6 +116,14 @@ fn check_place(x: Int, y: Int) fails Flaw {
   if not (0 <= y <= highest) { fail Flaw.too_far_up }
 }
 
+// It's stored as its draft, and checked afresh when that's read.
+pub Plan is StandIn {
+  fn stand_in(self) -> Draft { copy @draft }
+  fn from_stand_in(take draft: Draft) -> Plan? {
+    Plan(draft) catch _ { return none }
+  }
+}
+
 // What a new street begins as.
 pub fn Plan.blank() -> Plan {
   signs: List<Board> = [Board { x: 46, y: 38, words: "Shop" }]

@@ -25,7 +25,7 @@ pub view Finish() {
     <div class="choices">
       <button on.click={game.start_over()}>"Cross it again"</button>
       if town.places.get(game.place_index + 1) is some(next) {
-        <button class="primary" autofocus on.click={game.go_to(game.place_index + 1)}>
+        <button class="primary" autofocus on.click={game.go_to(next.id())}>
           "On to {next.name}"
         </button>
       } else {

@@ -5,6 +5,7 @@ import ../sound/speaker
 import ../game
 import ../rules/motion
 import ../shelf
+import ../streets
 
 pub fn clock(ticks: Int) -> Text {
   seconds = ticks / motion.ticks_a_second
@@ -23,7 +24,9 @@ pub view Header() {
         </span>
         <span role="timer">{clock(game.crossing.ticks)}</span>
       </p>
-      if shelf.is_refused(game.place) { <strong class="unsaved" role="alert">"Not saved"</strong> }
+      if shelf.is_refused(game.place) or streets.is_refused(game.place_id) {
+        <strong class="unsaved" role="alert">"Not saved"</strong>
+      }
     </div>
     <div class="tools">
       <button

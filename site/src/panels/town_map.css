@@ -11,9 +11,14 @@ ol {
   margin: 0;
   padding: 0;
   list-style: none;
+  outline: none;
 }
 
-li { margin: 0; }
+li { position: relative; margin: 0; }
+
+/* These lie over the thumbnail's sky. */
+.own-tools { position: absolute; inset: 0.45rem 0.45rem auto auto; display: flex; gap: 0.3rem; }
+.own-tools button { padding-inline: 0.6rem; font-size: 0.85rem; }
 
 .street {
   display: grid;
@@ -28,7 +33,7 @@ li { margin: 0; }
 }
 
 .street[aria-current="true"] { box-shadow: 0 0 0 3px #f0bd4a; }
-strong { padding: 0.5rem 0.8rem 0; font: 700 1.1rem var(--font-heading); }
+strong { max-width: 100%; overflow: hidden; text-overflow: ellipsis; padding: 0.5rem 0.8rem 0; font: 700 1.1rem var(--font-heading); }
 small { padding-inline: 0.8rem; font-weight: 400; }
 .so-far { font-weight: 700; color: #a62c19; }
 

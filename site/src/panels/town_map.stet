@@ -1,4 +1,5 @@
 // The list of streets, each with the curves of its best crossing.
+import icons { Icon }
 import widgets/dialog
 import ../art/camera { Camera }
 import ../art/paint { TrailArt }
@@ -23,8 +24,8 @@ pub view TownMap(on.close, ...dialog) {
       </hgroup>
       <button on.click={on.close()}>"Close"</button>
     </header>
-    <ol>
-      for i, place in town.places key i {
+    <ol tabindex="-1">
+      for i, place in game.places key place.id() {
         <li>
           <button
             class="street {place.weather.name}"
@@ -33,7 +34,7 @@ pub view TownMap(on.close, ...dialog) {
             aria-current={i == game.place_index}
             autofocus={i == game.place_index}
             on.click={
-              game.go_to(Size(i))
+              game.go_to(place.id())
               on.close()
             }
           >
@@ -46,6 +47,13 @@ pub view TownMap(on.close, ...dialog) {
               </small>
             }
           </button>
+          if place.is_built() {
+            <div class="own-tools">
+              <button aria-label="Delete {place.name}" on.click={game.ask_to_delete(place)}>
+                <Icon name={icons.trash_2}/>"Delete"
+              </button>
+            </div>
+          }
         </li>
       }
     </ol>

@@ -1,10 +1,10 @@
 // What's stored of an unfinished crossing, so that he can come back to it.
-import crc
 import json { Json }
 import ./can { Can }
 import ./ladder { Ladder }
 import ./painter { Painter }
 import ./route { Leg }
+import ./seal { sealed, unsealed }
 import ./trail { Trail }
 
 // A sign that he painted, and its checkpoint. The forces on the ladder are worked out afresh.
@@ -23,16 +23,10 @@ KeptSign is Json
 pub data Kept { signs: List<KeptSign>, ticks: Size, retries: Int }
 pub Kept is Json { is_saved = true }
 
-// It begins with a checksum, since a changed digit could still make a likely pose or a better time.
 pub fn Kept.to_text(self) -> Text { sealed(json.encode(self)) }
 
 // It's none if the text is damaged.
-pub fn Kept.from_text(text: Str) -> Kept? {
-  body = try text.cut(' ').1
-  if text == sealed(body) { json.try_decode<Kept>(body) } else { none }
-}
-
-fn sealed(body: Str) -> Text { "{crc.crc32(0, body)} {body}" }
+pub fn Kept.from_text(text: Str) -> Kept? { json.try_decode<Kept>(try unsealed(text)) }
 
 // Being stored changes nothing, not even the last bit of a number.
 pub proof fn reads_back(stored: Kept) {

@@ -55,7 +55,13 @@ pub data Place {
   jobs: List<Job>,
   start: Ladder,
   start_along: F64,
+  built_id: Text? = none,
 }
+
+// What its record and its kept crossing go by. A built street may have any name, even another's.
+pub fn Place.id(self) -> Text { @built_id else @name }
+
+pub fn Place.is_built(self) -> Bool { @built_id is not none }
 
 // The height at which his boots are under the canal's water.
 const wet_feet = -0.9

@@ -1,0 +1,48 @@
+// The player's own streets. Each has its own key in storage, which is also its id, so that a change
+// or damage to one spares the others.
+import ./built/layout
+import ./built/own { Own }
+import ./town/place { Place }
+
+pub const key_prefix = "built/"
+
+// `stored` is what storage held when this tab last looked. If a save was refused, `own` is newer,
+// and lasts as long as the page does.
+data Entry { own: Own?, stored: Text?, is_refused: Bool = false }
+
+var entries = Map.of(stored_ids(), id => (id, read_entry(id)))
+
+fn stored_ids() -> List<Text> {
+  Storage.keys(:local).filter(key => key.starts_with(key_prefix))
+}
+
+fn read_entry(id: Str) -> Entry {
+  stored = Storage.get(:local, id)
+  Entry { own: if stored is some(text) { Own.from_text(text) } else { none }, stored }
+}
+
+// It's none for a street of the town's, or one that's been deleted.
+pub fn get(id: Str) -> Own? { @entries.get(id)?.own }
+
+pub fn is_refused(id: Str) -> Bool { @entries.get(id)?.is_refused == true }
+
+pub live places = @entries.keys().sorted().filter_map(id => place_of(id))
+
+fn place_of(id: Str) -> Place? {
+  Place { ..layout.place_of((try get(id)).plan), built_id: id }
+}
+
+// Stores a street, or deletes it.
+pub fn put(id: Str, new: Own?) {
+  if new == get(id) { return }
+
+  is_saved = Storage.set(:local, id, new?.to_text())
+  @entries[id] = Entry { own: new, stored: Storage.get(:local, id), is_refused: not is_saved }
+}
+
+// Takes in what other tabs have stored.
+pub fn catch_up() {
+  for id in stored_ids() + @entries.keys() {
+    if Storage.get(:local, id) != @entries.get(id)?.stored { @entries[id] = read_entry(id) }
+  }
+}

@@ -1,0 +1,104 @@
+import test_tabs { BrowserTab, css, wait }
+import ./built/plan { Board, Draft, Plan }
+import ./built/samples { changed, crates, pear_lane, plain_way, planned, plums }
+import ./helpers {
+  choose_street, follow, map_notes, open_built, open_quietly, picture, plate, store_street,
+}
+import ./rules/seal { sealed, unsealed }
+
+with test_tabs
+
+const to_pears = "right 1.8, up 1.4, rest 0.6"
+
+fn named(name: Str) -> Plan { planned(Draft { ..pear_lane().draft, name }) }
+
+fn choose_number(tab: BrowserTab, number: Int) {
+  tab.click("Town")
+  tab.click(css(".town-map li:nth-child({number}) .street"))
+}
+
+test "a built street has its own record and kept crossing, though it has a town street's name" {
+  tab = open_quietly()
+  for number in 1..=2 { store_street(tab, number, named("Market Row")) }
+  choose_number(tab, 6)
+  follow(tab, plain_way)
+  choose_number(tab, 7)
+  follow(tab, to_pears)
+  tab.press("r")
+  at_pears = picture(tab)
+
+  tab.reload()
+  expect plate(tab) == ["Market Row", "1 of 2 signs", "0:03"] and picture(tab) == at_pears
+  notes = map_notes(tab)
+  expect notes[0] == ["Not crossed yet"] and notes[5][0] == "2 of 2 signs in 0:08"
+  expect notes[6] == ["Not crossed yet", "1 of 2 signs so far"]
+  tab.click("Town")
+  expect tab.is_visible("0 of 5 streets crossed") and tab.count(css(".own-tools")) == 2
+}
+
+test "deleting a street asks first, and takes nothing else with it" {
+  tab = open_built(pear_lane())
+  store_street(tab, 2, named("Fig Lane"))
+  follow(tab, to_pears)
+  choose_street(tab, "Fig Lane")
+  follow(tab, to_pears)
+  tab.click("Town")
+  tab.click("Delete Fig Lane")
+  tab.click("Keep it")
+  expect tab.is_visible("Fig Lane") and plate(tab)[1] == "1 of 2 signs"
+
+  tab.click("Delete Fig Lane")
+  tab.click("Yes, delete it")
+  tab.click("Close")
+  for _ in 0..2 {
+    expect plate(tab) == ["Market Row", "0 of 4 signs", "0:00"]
+    expect map_notes(tab)[5..] == [["Not crossed yet", "1 of 2 signs so far"]]
+    tab.reload()
+  }
+
+  expect not tab.stored_keys(:local).any(key => key.contains("built/02"))
+}
+
+test "a stored street that's damaged, or breaks a limit, is dropped alone" {
+  tab = open_built(pear_lane())
+  follow(tab, to_pears)
+  text = Own { plan: named("Fig Lane") }.to_text()
+  body = unsealed(text) else panic("it's damaged already")
+  damaged = match each(0..5) {
+    0 => "nonsense"
+    1 => text[..text.size / 2]
+    2 => text.replace(`"left":86`, `"left":87`)
+    3 => sealed(body.replace(`"left":86`, `"left":50`))
+    else => sealed(body.replace(`"left":30`, `"left":-10`))
+  }
+
+  expect damaged != text
+  tab.store(:local, "built/00", damaged, is_heard: false)
+  tab.reload()
+  expect plate(tab) == ["Pear Lane", "1 of 2 signs", "0:03"] and map_notes(tab).size == 6
+}
+
+test "a tab follows another that rewords, rebuilds or deletes the street that it's in" {
+  tab = open_built(pear_lane())
+  follow(tab, "right 1.8")
+  store_street(tab, 1, named("Fig Lane"))
+  expect plate(tab) == ["Fig Lane", "0 of 2 signs", "0:01"]
+
+  store_street(tab, 1, changed(pear_lane(), :sign(plums), none))
+  expect plate(tab) == ["Pear Lane", "0 of 1 signs", "0:00"]
+
+  tab.store(:local, "built/01", none)
+  expect plate(tab) == ["Market Row", "0 of 4 signs", "0:00"]
+}
+
+test "if the street is deleted while Start over asks, a yes takes no other street's signs" {
+  tab = open_quietly()
+  follow(tab, to_pears)
+  store_street(tab, 1, pear_lane())
+  choose_street(tab, "Pear Lane")
+  follow(tab, to_pears)
+  tab.click("Start over")
+  tab.store(:local, "built/01", none)
+  tab.click("Yes, start over")
+  expect plate(tab)[..2] == ["Market Row", "1 of 4 signs"]
+}
