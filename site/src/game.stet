@@ -8,6 +8,7 @@ import ./rules/crossing { Crossing, Stage }
 import ./rules/lesson { Lesson }
 import ./rules/motion
 import ./rules/painter { Held }
+import ./rules/route { Route }
 import ./shelf
 import ./sound/cues { Instant }
 import ./sound/speaker
@@ -20,6 +21,9 @@ live album = storage.slot("album", Album {})
 pub fn best(of: Place) -> Keepsake? {
   if of.is_built() { streets.get(of.id())?.best } else { @album.value.best.get(of.name) }
 }
+
+// Only a built street has one.
+pub fn time_to_beat(of: Place) -> Int? { streets.get(of.id())?.route?.ticks() }
 
 pub live places = town.places + streets.places
 
@@ -43,6 +47,9 @@ pub live street = @place.street()
 
 pub var crossing = shelf.crossing_of(@place)
 pub live is_finished = @crossing.stage == :finished
+
+// Whether the latest crossing of a built street set a new time to beat.
+pub var has_set_route = false
 
 // The player's own crossing stands still during a lesson, and while the game is paused.
 var lesson: Lesson? = none
@@ -165,9 +172,12 @@ pub fn show_map(is_open: Bool) {
   @is_map_open = is_open
 }
 
+pub live lesson_route: Route? = if @place.is_built() { streets.get(@place_id)?.route } else { @place.route() }
+
 pub fn start_lesson() {
+  way = @lesson_route else return
   hand_over()
-  @lesson = Lesson(@street, @place.jobs.map(job => job.route), @crossing.next_sign())
+  @lesson = Lesson.of(@street, way, @crossing.next_sign())
 }
 
 pub fn end_lesson() { hand_over() }
@@ -203,7 +213,9 @@ fn milestone() -> (Stage, Size, Int) {
 
 fn keep_record() {
   if streets.get(@place_id) is some(before) {
-    return streets.put(@place_id, before.crossed(@crossing))
+    after = before.crossed(@crossing)
+    @has_set_route = after.route != before.route
+    return streets.put(@place_id, after)
   }
 
   (name, keepsake) = (@place.name, Keepsake.of(@crossing))

@@ -45,6 +45,7 @@ pub fn store_street(tab: BrowserTab, number: Int, design: Plan) {
 
 pub fn open_built(design: Plan) -> BrowserTab {
   tab = open_quietly()
+  tab.set_frame_rate(20)
   store_street(tab, 1, design)
   choose_street(tab, design.draft.name)
   tab

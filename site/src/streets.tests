@@ -1,4 +1,4 @@
-import test_tabs { BrowserTab, css, wait }
+import test_tabs { BrowserTab, becomes_true, css, wait }
 import ./built/plan { Board, Draft, Plan }
 import ./built/samples { changed, crates, pear_lane, plain_way, planned, plums }
 import ./helpers {
@@ -19,6 +19,7 @@ fn choose_number(tab: BrowserTab, number: Int) {
 
 test "a built street has its own record and kept crossing, though it has a town street's name" {
   tab = open_quietly()
+  tab.set_frame_rate(20)
   for number in 1..=2 { store_street(tab, number, named("Market Row")) }
   choose_number(tab, 6)
   follow(tab, plain_way)
@@ -93,6 +94,7 @@ test "a tab follows another that rewords, rebuilds or deletes the street that it
 
 test "if the street is deleted while Start over asks, a yes takes no other street's signs" {
   tab = open_quietly()
+  tab.set_frame_rate(20)
   follow(tab, to_pears)
   store_street(tab, 1, pear_lane())
   choose_street(tab, "Pear Lane")
@@ -101,4 +103,53 @@ test "if the street is deleted while Start over asks, a yes takes no other stree
   tab.store(:local, "built/01", none)
   tab.click("Yes, start over")
   expect plate(tab)[..2] == ["Market Row", "1 of 4 signs"]
+}
+
+fn card(tab: BrowserTab) -> List<Text> {
+  tab.texts(css(".finish dd"))[..3] + tab.texts(css(".verdict"))
+}
+
+test "the quickest moves are the route, even in a crossing that's no record" {
+  tab = open_built(pear_lane())
+  expect not tab.is_visible("Show me")
+  follow(tab, plain_way)
+  expect card(tab) == ["0:08", "2 of 2", "0", "A new time to beat: 0:08"]
+  expect map_notes(tab)[5] == ["2 of 2 signs in 0:08", "Time to beat: 0:08"]
+
+  wait(1s)
+  tab.click("Cross it again")
+  expect tab.is_visible("Show me") and tab.has_text(css(".advice"), "The time to beat is 0:08.")
+  follow(tab, "right 1.8, up 1.4, rest 1, down 3.5")
+  tab.press("r")
+  tab.reload()
+  follow(tab, "up 0.5, right 2.7, up 2")
+  expect ["0:11", "0:12"].has(card(tab)[0])
+  expect card(tab)[1..] == ["2 of 2", "1", "A new time to beat: 0:07"]
+  expect map_notes(tab)[5] == ["2 of 2 signs in 0:08", "Time to beat: 0:07"]
+
+  wait(1s)
+  tab.click("Cross it again")
+  follow(tab, plain_way)
+  expect card(tab)[3] == "The time to beat is still 0:07."
+}
+
+test "a crossing that misses a sign is a record, but no route" {
+  tab = open_built(changed(pear_lane(), none, :sign(Board { x: 10, y: 120, words: "Figs" })))
+  follow(tab, plain_way)
+  expect card(tab)
+    == ["0:08", "2 of 3", "0", "No time to beat yet. Every sign must be painted in one crossing."]
+  expect map_notes(tab)[5] == ["2 of 3 signs in 0:08"]
+}
+
+test "Show me plays the route's way to the next sign" {
+  tab = open_built(pear_lane())
+  follow(tab, plain_way)
+  wait(1s)
+  tab.click("Cross it again")
+  for painted in ["Pears", "Pears Plums"] {
+    tab.click("Show me")
+    expect becomes_true(9s, () => tab.texts(css(".sign.painted")).join(" ") == painted)
+    wait(2s)
+    follow(tab, to_pears)
+  }
 }

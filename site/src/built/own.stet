@@ -3,19 +3,50 @@
 import json { Json }
 import ../rules/album { Keepsake }
 import ../rules/crossing { Crossing }
+import ../rules/route { Route }
 import ../rules/seal { sealed, unsealed }
+import ./layout
 import ./plan { Plan }
 
-pub data Own { plan: Plan, best: Keepsake? = none }
+pub data Own { plan: Plan, best: Keepsake? = none, route: Route? = none }
 pub Own is Json { is_saved = true }
 
 pub fn Own.to_text(self) -> Text { sealed(json.encode(self)) }
 
 // It's none if the text is damaged, or the street breaks a limit.
-pub fn Own.from_text(text: Str) -> Own? { json.try_decode<Own>(try unsealed(text)) }
+pub fn Own.from_text(text: Str) -> Own? {
+  found = try json.try_decode<Own>(try unsealed(text))
+  if found.route is some(way) and way.ticks() > route.most_ticks { none } else { found }
+}
 
 // The street after a finished crossing of it.
 pub fn Own.crossed(self, done: Crossing) -> Own {
-  new = Keepsake.of(done)
-  if @best is some(kept) and not new.beats(kept) { self } else { Own { ..self, best: new } }
+  claim result.plan == @plan
+
+  // The route changes just when these moves cross the street, and more quickly.
+  spec new = done.route()
+  claim result.route == if @is_beaten_by(new) and crosses(new, @plan) { some(new) } else { @route }
+
+  var after = copy self
+  keepsake = Keepsake.of(done)
+  if @best is none or @best is some(kept) and keepsake.beats(kept) { after.best = keepsake }
+
+  // Some of the moves may have come from storage, so they're played again to be sure.
+  way = done.route()
+  if @is_beaten_by(way) and crosses(way, @plan) { after.route = way }
+  after
+}
+
+// A tie keeps the old route.
+pub fn Own.is_beaten_by(self, new: Route) -> Bool {
+  if @route is some(kept) { new.ticks() < kept.ticks() } else { true }
+}
+
+pub fn crosses(way: Route, design: Plan) -> Bool { way.crosses(layout.place_of(design).street()) }
+
+// What stands between a street that has no route and its first.
+pub fn Own.what_is_needed(self) -> Str {
+  record = @best else return "It must be crossed first, with every sign painted."
+  if record.signs < @plan.draft.signs.size { return "Every sign must be painted in one crossing." }
+  "It must be crossed in five minutes or less, not counting what's retried."
 }

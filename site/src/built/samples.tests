@@ -1,5 +1,9 @@
 // Streets for tests to build on.
+import ../rules/crossing { Crossing }
+import ../rules/route
 import ../town/place { Kind }
+import ./layout
+import ./own { Own }
 import ./piece { Piece }
 import ./plan { Board, Draft, Plan, Thing }
 
@@ -30,3 +34,16 @@ pub fn changed(before: Plan, gone: Thing?, new: Thing?) -> Plan {
 }
 
 pub const plain_way = "right 1.8, up 1.4, rest 1, right 2.7, up 2"
+
+// It takes 7.7 s, since he doesn't rest at Pears.
+pub const quick_way = "right 1.8, up 1.6, right 2.7, up 2"
+
+pub fn played(design: Plan, moves: Str) -> Crossing {
+  var crossing = Crossing(layout.place_of(design).street())
+  for held in route.tick_by_tick(moves) { crossing.tick(held) }
+  crossing
+}
+
+pub fn crossed(design: Plan, moves: Str) -> Own {
+  Own { plan: design }.crossed(played(design, moves))
+}

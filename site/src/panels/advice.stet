@@ -2,6 +2,7 @@
 import icons { Icon }
 import widgets/shortcuts { KeyCaps }
 import ../game
+import ./header { clock }
 
 pub view Advice() {
   live is_fall = game.shown.has_fallen()
@@ -17,7 +18,7 @@ pub view Advice() {
       </button>
     } else if game.is_watching {
       <button on.click={game.end_lesson()}><Icon name={icons.hand}/>"My turn"</button>
-    } else {
+    } else if game.lesson_route is not none {
       <button on.click={game.start_lesson()}><Icon name={icons.eye}/>"Show me"</button>
     }
   </div>
@@ -44,6 +45,7 @@ view Hint() {
 
   if game.is_watching { <b>"Watch the arrows. "</b> }
   "{game.street.signs[game.next_sign].hint}"
+  if game.time_to_beat(game.place) is some(ticks) { " The time to beat is {clock(ticks)}." }
 
   // On a phone, those buttons have only their icons.
   if @seems_stuck {

@@ -15,6 +15,7 @@
 }
 
 h2 { flex: 1 0 100%; margin: 0; font: 700 clamp(1.05rem, 2.4vw, 1.5rem) var(--font-heading); color: inherit; }
+.verdict { flex: 1 0 100%; margin: 0; font-weight: 600; color: #a62c19; }
 dl { display: flex; gap: clamp(1rem, 3vw, 1.8rem); margin: 0; }
 dt { font-size: 0.8rem; color: #685d6e; }
 dd { margin: 0; font-size: 1.15rem; font-weight: 700; }
@@ -23,6 +24,7 @@ dd { margin: 0; font-size: 1.15rem; font-weight: 700; }
 
 @media (height < 32rem) {
   .finish { bottom: 0.4rem; gap: 0.1rem 1rem; padding: 0.4rem 0.8rem; }
+  .verdict { font-size: 0.85rem; line-height: 1.2; }
   dl { gap: 0.8rem; }
   .choices button { padding-inline: 0.6rem; font-size: 0.85rem; }
 }

@@ -1,5 +1,7 @@
 // The card that's shown under a finished street.
+import ../built/own { Own }
 import ../game
+import ../streets
 import ../town/town
 import ./header { clock }
 
@@ -16,6 +18,7 @@ pub view Finish() {
 
   <section class="finish" class.arriving={@is_arriving} aria-labelledby="finish-title">
     <h2 id="finish-title" role="status">"{game.place.name}, without touching the ground"</h2>
+    if streets.get(game.place_id) is some(built) { <p class="verdict">{verdict(built)}</p> }
     <dl>
       <div><dt>"Time"</dt><dd>{clock(@done.ticks)}</dd></div>
       <div><dt>"Signs"</dt><dd>"{@done.painted.size} of {game.street.signs.size}"</dd></div>
@@ -35,4 +38,9 @@ pub view Finish() {
       }
     </div>
   </section>
+}
+
+fn verdict(built: Own) -> Text {
+  time = clock(built.route?.ticks() else return "No time to beat yet. {built.what_is_needed()}")
+  if game.has_set_route { "A new time to beat: {time}" } else { "The time to beat is still {time}." }
 }

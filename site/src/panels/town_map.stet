@@ -30,7 +30,7 @@ pub view TownMap(on.close, ...dialog) {
           <button
             class="street {place.weather.name}"
             aria-label={place.name}
-            aria-describedby="record-{i} so-far-{i}"
+            aria-describedby="record-{i} to-beat-{i} so-far-{i}"
             aria-current={i == game.place_index}
             autofocus={i == game.place_index}
             on.click={
@@ -41,6 +41,9 @@ pub view TownMap(on.close, ...dialog) {
             <Thumbnail place={place} paint={game.best(place)?.trail else Trail {}}/>
             <strong>{place.name}</strong>
             <small id="record-{i}">{record(place, game.best(place))}</small>
+            if game.time_to_beat(place) is some(ticks) {
+              <small id="to-beat-{i}">"Time to beat: {clock(ticks)}"</small>
+            }
             if shelf.signs_so_far(place) is some(signs) {
               <small id="so-far-{i}" class="so-far">
                 "{signs} of {place.jobs.size} signs so far"

@@ -3,7 +3,7 @@
 import ./crossing { Crossing }
 import ./motion
 import ./painter { Held }
-import ./route
+import ./route { Route }
 import ./street { Street }
 
 // It stands still for this long at each end, so that the watcher can see where he is.
@@ -17,14 +17,20 @@ pub type Lesson {
   next_move: Int = -pause_ticks,
 }
 
-// `routes` has the way to each sign from the one before. The earlier ones are played at once.
-pub fn Lesson.new(street: Street, routes: [Text], sign: Size) -> Lesson {
+// It shows the leg that paints the sign, which may come out of turn. The earlier ones are played at
+// once. It's none if the route never paints that sign.
+pub fn Lesson.of(street: Street, way: Route, sign: Size) -> Lesson? {
   var crossing = Crossing(street)
-  for earlier in routes[..sign] {
-    for held in route.tick_by_tick(earlier) { crossing.tick(held) }
+  for leg in way.legs {
+    var start = copy crossing
+    crossing.follow(leg)
+    if not crossing.painted.has(sign) { continue }
+
+    if leg.is_afresh { start.retry() }
+    return Lesson { crossing: start, sign, moves: Frozen.of(leg.tick_by_tick()) }
   }
 
-  Lesson { crossing, sign, moves: Frozen.of(route.tick_by_tick(routes[sign])) }
+  none
 }
 
 pub fn Lesson.held(self) -> Held { @moves.get(@next_move) else Held {} }

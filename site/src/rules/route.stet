@@ -12,6 +12,10 @@ pub data Leg { presses: List<Press> = [], is_afresh: Bool = false }
 
 pub fn Leg.ticks(self) -> Int { @presses.sum(press => Int(press.ticks)) }
 
+pub fn Leg.tick_by_tick(self) -> List<Held> {
+  @presses.flat_map(press => List.filled(press.ticks, press.held))
+}
+
 // Adds one tick.
 pub fn Leg.add(edit self, held: Held) {
   if @presses.last() is some(last) and last.held == held and last.ticks < u32.max_value() {
@@ -37,7 +41,7 @@ pub fn Route.played(self, on: Street) -> Crossing {
 
 // Whether it paints every sign, in just its own time and with no move to spare.
 pub fn Route.crosses(self, on: Street) -> Bool {
-  if @ticks() > most_ticks { return false }
+  if @ticks() > most_ticks or @legs.size != on.signs.size { return false }
 
   end = @played(on)
   end.painted.size == on.signs.size and end.ticks == @ticks() and end.route() == self
@@ -50,9 +54,7 @@ pub fn presses(route: Str) -> List<Press> {
 }
 
 // What's held on each tick of a route.
-pub fn tick_by_tick(route: Str) -> List<Held> {
-  presses(route).flat_map(press => List.filled(press.ticks, press.held))
-}
+pub fn tick_by_tick(route: Str) -> List<Held> { Leg { presses: presses(route) }.tick_by_tick() }
 
 fn parse(text: Str) -> Press? {
   (names, some(number)) = text.cut(' ') else return none

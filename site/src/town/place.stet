@@ -1,6 +1,7 @@
 // A street as it's designed and drawn. The rules see only its solids and signs.
 import ../rules/contact
 import ../rules/ladder { Ladder }
+import ../rules/route { Leg, Route }
 import ../rules/solid { Solid, Surface }
 import ../rules/space { point }
 import ../rules/street { Sign, Street }
@@ -74,6 +75,11 @@ pub fn Place.street(self) -> Street {
     start: @start,
     start_along: @start_along,
   }
+}
+
+// The way across one of the town's streets.
+pub fn Place.route(self) -> Route {
+  Route { legs: @jobs.map(job => Leg { presses: route.presses(job.route) }) }
 }
 
 // A ladder with its foot on a floor at (x, y), and its head against a wall that's to the left.
