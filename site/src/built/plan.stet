@@ -12,6 +12,7 @@ pub data Draft { name: Text, weather: Weather, pieces: List<Piece>, signs: List<
 pub const nearest = 10
 pub const farthest = 600
 pub const highest = 120
+pub const sign_spacing = 35
 
 pub table Flaw    | reason: Str {
   name_length     | "A name has 1 to 20 characters."
@@ -107,7 +108,7 @@ fn check_signs(signs: [Board]) fails Flaw {
   for i, each in signs {
     check_place(each.x, each.y)
     if not (1 <= each.words.char_count() <= 12) { fail Flaw.words_length }
-    if signs[..i].any(other => (each.x - other.x).abs() < 35) { fail Flaw.crowded_signs }
+    if signs[..i].any(other => (each.x - other.x).abs() < sign_spacing) { fail Flaw.crowded_signs }
   }
 }
 

@@ -1,0 +1,130 @@
+// The ways to make, move and resize a thing. They may break any limit, since a plan checks those.
+// Distances are in tenths of a meter.
+import ../built/piece { Form, Piece, are_apart, meters }
+import ../built/plan { Board, Plan, Thing }
+import ../town/place { Kind }
+
+// The pieces that can be added, and how big each begins.
+pub table Stock | label: Str             | kind: Kind | form: Form | width: Int | height: Int {
+  stall         | "Stall"                | :stall     | :block     | 32         | 12
+  crates        | "Crates"               | :crates    | :block     | 24         | 12
+  barrels       | "Barrels"              | :barrels   | :block     | 18         | 9
+  wall          | "Wall"                 | :wall      | :block     | 20         | 20
+  railing       | "Railing"              | :railing   | :block     | 2          | 15
+  house         | "House"                | :house     | :block     | 46         | 36
+  tiles         | "Slope of tiles"       | :tiles     | :peaked    | 60         | 20
+  slate         | "Slope of slate"       | :slate     | :falling   | 60         | 20
+  ice           | "Slope of ice"         | :ice       | :falling   | 60         | 20
+  wet_stretch   | "Stretch of wet stone" | :wet_stone | :stretch   | 40         | 0
+  ice_stretch   | "Stretch of ice"       | :ice       | :stretch   | 40         | 0
+}
+
+pub fn shown(tenths: Int) -> Text { meters(tenths).to_fixed(1) }
+
+pub fn label(thing: Thing) -> Text {
+  match thing {
+    :sign(it) => "Sign “{it.words}”, {shown(it.x)} m"
+    :piece(it) => {
+      stock = Stock.all.first_where(
+        each => each.kind == it.kind and (each.form == :stretch) == (it.form == :stretch)
+      ) else panic("a piece that can't be added")
+      raised = if it.bottom > 0 { ", {shown(it.bottom)} m up" } else { "" }
+      "{stock.label}, {shown(it.left)} to {shown(it.right)} m{raised}"
+    }
+  }
+}
+
+// A new piece goes in the free place that's nearest to `x`, and on the ground if it can. It's made
+// small if there's no room otherwise.
+pub fn new_piece(stock: Stock, design: Plan, x: Int) -> Piece {
+  left = x - stock.width / 2
+  wanted = Piece {
+    kind: stock.kind,
+    form: stock.form,
+    left,
+    right: left + stock.width,
+    top: stock.height,
+  }
+
+  small = Piece { ..wanted, left: x, right: x + 2, top: min(stock.height, 2) }
+  fitted(wanted, design.draft.pieces) else fitted(small, design.draft.pieces) else wanted
+}
+
+fn fitted(wanted: Piece, others: [Piece]) -> Piece? {
+  (width, height) = (wanted.right - wanted.left, wanted.top)
+  lefts = others.flat_map(it => [it.right, it.left - width])
+    + [wanted.left, plan.nearest, plan.farthest - width]
+  bottoms: List<Int> = if wanted.form == :stretch {
+    [0]
+  } else {
+    others.map(it => it.top) + [0, plan.highest - height]
+  }
+
+  lefts
+    .flat_map(left => bottoms.map(bottom => Piece {
+      ..wanted,
+      left,
+      right: left + width,
+      bottom,
+      top: bottom + height,
+    }))
+    .filter(it => plan.nearest <= it.left and it.right <= plan.farthest and it.top <= plan.highest)
+    .sorted_by(it => (it.left - wanted.left).abs() + 10 * it.bottom)
+    .first_where(it => others.all(other => are_apart(it, other)))
+}
+
+pub fn new_sign(design: Plan, x: Int) -> Board {
+  free = List
+    .filled_by(plan.farthest - plan.nearest + 1, i => plan.nearest + i)
+    .filter(along => design.draft.signs.all(it => (it.x - along).abs() >= plan.sign_spacing))
+  Board { x: free.min_by(along => (along - x).abs()) else x, y: 38, words: "Shop" }
+}
+
+// The part of a thing that's being moved.
+pub type Grip = whole | left | right | bottom | top
+
+pub fn moved(thing: Thing, grip: Grip, right: Int, up: Int) -> Thing {
+  var it = match thing {
+    :sign(board) => return :sign(Board { ..board, x: board.x + right, y: board.y + up })
+    :piece(found) => copy found
+  }
+
+  if grip is :whole | :left { it.left += right }
+  if grip is :whole | :right { it.right += right }
+  if grip is :whole | :bottom and it.form != :stretch { it.bottom += up }
+  if grip is :whole | :top and it.form != :stretch { it.top += up }
+  :piece(it)
+}
+
+// The numbers that can be typed, and what each one moves.
+pub table Measure | label: Str | grip: Grip | is_upward: Bool {
+  along           | "Along"    | :whole     | false
+  up              | "Up"       | :whole     | true
+  from            | "From"     | :whole     | false
+  width           | "Width"    | :right     | false
+  bottom          | "Bottom"   | :whole     | true
+  height          | "Height"   | :top       | true
+}
+
+pub fn measures(thing: Thing) -> List<(Measure, Int)> {
+  match thing {
+    :sign(it) => [(:along, it.x), (:up, it.y)]
+    :piece(it) if it.form == :stretch => [(:from, it.left), (:width, it.right - it.left)]
+    :piece(it) => [
+      (:from, it.left),
+      (:width, it.right - it.left),
+      (:bottom, it.bottom),
+      (:height, it.top - it.bottom),
+    ]
+  }
+}
+
+pub fn Measure.changed(self, thing: Thing, by: Int) -> Thing {
+  if @is_upward { moved(thing, @grip, 0, by) } else { moved(thing, @grip, by, 0) }
+}
+
+// A number of meters as it's typed. It's none unless it's a whole number of tenths.
+pub fn parse_tenths(text: Str) -> i32? {
+  tenths = (try text.trim().to_float()) * 10.0
+  if tenths.is_near(tenths.round(), 1e-6) { i32.of(try tenths.round().to_int()) } else { none }
+}
