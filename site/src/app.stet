@@ -1,6 +1,7 @@
 // Travel by Ladder: the page, and its keys.
 import widgets/dialog
 import widgets/shortcuts { Command }
+import widgets/toasts
 import ./art/scene { Scene }
 import ./controls
 import ./game
@@ -11,10 +12,12 @@ import ./panels/header { Header }
 import ./panels/pad { Pad }
 import ./panels/title { Title }
 import ./panels/town_map { TownMap }
+import ./workshop/workshop { Workshop }
 
-// Whichever control leads there, a crossing or a street is thrown away only after the player has
-// said yes.
+// Whichever control leads there, a crossing, a record or a street is thrown away only after the
+// player has said yes.
 claim before game.give_up_signs() { dialog.confirm returned true }
+claim before game.give_up_results() { dialog.confirm returned true }
 claim before game.delete(_) { dialog.confirm returned true }
 
 type Shortcut = retry | back | map
@@ -42,7 +45,7 @@ view Page() {
   fn press(event: KeyEvent) {
     match shortcut_of(edit @listener, event) {
       some(:map) => if not event.repeat { game.show_map(not game.is_map_open) }
-      _ if game.is_map_open => {}
+      _ if game.is_map_open or game.is_building => {}
       some(:retry) => game.retry()
       some(:back) => if not event.repeat { game.back_a_sign() }
       none => controls.press_key(event)
@@ -57,25 +60,30 @@ view Page() {
     on.keydown={press(event)}
     on.keyup={controls.release_key(event)}
   >
-    <Scene key={game.place_id}/>
-    <div class="sky-fall"></div>
-    if game.place_index == 0 {
-      <Title is_raised={game.crossing.ticks > 0 or game.is_watching}/>
-    }
-    <Header/>
-    if game.is_finished {
-      <Finish/>
-    } else {
-      <footer class="dashboard">
-        <Gauges motion={game.shown.pose.motion}/>
-        <Advice/>
-        <Pad held={game.shown_held}/>
-      </footer>
-    }
+    if game.is_building { <Workshop key={game.place_id}/> } else { <Play/> }
     // A key that's pressed in a dialog doesn't reach the page.
     if game.is_map_open {
       <TownMap on.close={game.show_map(false)} on.keydown={press(event)}/>
     }
     <dialog.ConfirmDialog/>
+    <toasts.ToastList/>
   </main>
+}
+
+view Play() {
+  <Scene key={game.place_id}/>
+  <div class="sky-fall"></div>
+  if game.place_index == 0 {
+    <Title is_raised={game.crossing.ticks > 0 or game.is_watching}/>
+  }
+  <Header/>
+  if game.is_finished {
+    <Finish/>
+  } else {
+    <footer class="dashboard">
+      <Gauges motion={game.shown.pose.motion}/>
+      <Advice/>
+      <Pad held={game.shown_held}/>
+    </footer>
+  }
 }

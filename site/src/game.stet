@@ -2,6 +2,8 @@
 import storage
 import widgets/dialog
 import ./art/camera { Camera }
+import ./built/own { Own }
+import ./built/plan { Plan }
 import ./controls
 import ./rules/album { Album, Keepsake }
 import ./rules/crossing { Crossing, Stage }
@@ -54,6 +56,7 @@ pub var has_set_route = false
 // The player's own crossing stands still during a lesson, and while the game is paused.
 var lesson: Lesson? = none
 pub var is_map_open = false
+pub var is_building = false
 pub live is_watching = @lesson is not none
 
 // What's on the screen: the lesson if there is one, and otherwise the player's crossing.
@@ -128,16 +131,41 @@ pub fn delete(doomed: Place) {
 
 // A crossing that's under way in that very street carries on.
 pub fn go_to(id: Str) {
-  if id == @place_id and not @is_finished { return }
+  if id == @place_id and not @is_finished and not @is_building { return }
   if not @is_finished { save() }
   @last_street.set(id)
+  @is_building = false
   arrive(id)
 }
 
 fn arrive(id: Str) {
+  if id != @place_id { @is_building = false }
   @place_id = id
   enter()
   @camera = @wanted_camera
+}
+
+// Going to the workshop keeps his crossing, as going to another street does.
+pub fn start_building(id: Str) {
+  go_to(id)
+  save()
+  enter()
+  @is_building = true
+}
+
+// Whether a change to the pieces or the signs' places would cost anything.
+pub live has_results =
+  streets.get(@place_id)?.has_results() == true or shelf.signs_so_far(@place) is not none
+
+pub fn give_up_results() {
+  shelf.clear(@place)
+  streets.put(@place_id, Own { plan: (streets.get(@place_id) else return).plan })
+}
+
+pub fn revise(new: Plan) {
+  before = streets.get(@place_id) else return
+  streets.put(@place_id, before.revised(new) else panic("it has results that weren't given up"))
+  enter()
 }
 
 // Takes up the street's kept crossing, or begins a new one.
@@ -172,7 +200,11 @@ pub fn show_map(is_open: Bool) {
   @is_map_open = is_open
 }
 
-pub live lesson_route: Route? = if @place.is_built() { streets.get(@place_id)?.route } else { @place.route() }
+pub live lesson_route: Route? = if @place.is_built() {
+  streets.get(@place_id)?.route
+} else {
+  @place.route()
+}
 
 pub fn start_lesson() {
   way = @lesson_route else return
@@ -187,7 +219,7 @@ pub fn end_lesson() { hand_over() }
 fn hand_over() {
   @lesson = none
   controls.let_go()
-  Window.focus("game")
+  if not @is_building { Window.focus("game") }
 }
 
 fn tick() {
@@ -222,7 +254,7 @@ fn keep_record() {
   @album.change(it => it.offer(name, copy keepsake))
 }
 
-live is_paused = @is_map_open or start_over.running
+live is_paused = @is_map_open or @is_building or start_over.running
 
 live is_moving = @is_watching
   or @crossing.stage == :moving

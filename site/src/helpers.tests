@@ -43,6 +43,13 @@ pub fn store_street(tab: BrowserTab, number: Int, design: Plan) {
   tab.store(:local, "built/{number.zero_pad(2)}", Own { plan: design }.to_text())
 }
 
+pub fn stored_plans(tab: BrowserTab) -> List<Plan> {
+  tab.stored_keys(:local)
+    .filter(key => key.starts_with("built/"))
+    .sorted()
+    .filter_map(key => Own.from_text(tab.stored(:local, key) else "")?.plan)
+}
+
 pub fn open_built(design: Plan) -> BrowserTab {
   tab = open_quietly()
   tab.set_frame_rate(20)

@@ -1,5 +1,6 @@
 // The player's own streets. Each has its own key in storage, which is also its id, so that a change
 // or damage to one spares the others.
+import uuid
 import ./built/layout
 import ./built/own { Own }
 import ./town/place { Place }
@@ -32,8 +33,22 @@ fn place_of(id: Str) -> Place? {
   Place { ..layout.place_of((try get(id)).plan), built_id: id }
 }
 
+const most_streets = 20
+pub const too_many = "You have {most_streets} streets already. Delete one to make room."
+
+// Returns the new street's id, or none if there's no room. Ids sort by age, and no other tab can
+// choose the same one.
+pub fn add(take new: Own) -> Text? {
+  if @places.size >= most_streets { return none }
+
+  newest = uuid.parse(@places.last()?.id().strip_prefix(key_prefix) else "")
+  id = "{key_prefix}{uuid.v7_after(newest, Clock.now(), Random.bytes(16))}"
+  put(id, new)
+  id
+}
+
 // Stores a street, or deletes it.
-pub fn put(id: Str, new: Own?) {
+pub fn put(id: Str, take new: Own?) {
   if new == get(id) { return }
 
   is_saved = Storage.set(:local, id, new?.to_text())

@@ -1,6 +1,6 @@
 // Lays out the row of house fronts behind a street, so that every sign has a shop to hang on.
 import random
-import ../rules/street { Sign }
+import ../town/place { Place }
 
 pub type Gable = stepped | bell | pitched | corniced
 
@@ -13,18 +13,22 @@ const shade_count = 5
 // The row runs on this far past the signs, which is further than the camera sees.
 const overrun = 40.0
 
-pub fn fronts(signs: [Sign], seed: u64) -> List<Front> {
-  var rng = random.new(seed)
+// The workshop pans to the end of a built street, wherever its signs are.
+const built_end = 100.0
+
+pub fn behind(street: Place) -> List<Front> {
+  var rng = random.new(u64(street.name.size))
   var row = List<Front>()
   var left = -overrun
-  for sign in signs {
-    shop = sign.place.x - shop_width / 2.0
-    fill(edit row, left, shop, sign.place.y - 0.5, edit rng)
-    fill(edit row, shop, shop + shop_width, sign.place.y + 1.0, edit rng)
+  for sign in street.jobs {
+    shop = sign.x - shop_width / 2.0
+    fill(edit row, left, shop, sign.y - 0.5, edit rng)
+    fill(edit row, shop, shop + shop_width, sign.y + 1.0, edit rng)
     left = shop + shop_width
   }
 
   fill(edit row, left, left + overrun, 5.0, edit rng)
+  if street.is_built() { fill(edit row, left + overrun, built_end, 5.0, edit rng) }
   row
 }
 

@@ -12,7 +12,7 @@ import ./water { Splash, Water }
 
 pub view Scene() {
   live pose = game.shown.pose
-  live row = fronts.fronts(game.street.signs, u64(game.place.name.size))
+  live row = fronts.behind(game.place)
 
   <svg
     class="scene"

@@ -42,5 +42,9 @@ pub view Finish() {
 
 fn verdict(built: Own) -> Text {
   time = clock(built.route?.ticks() else return "No time to beat yet. {built.what_is_needed()}")
-  if game.has_set_route { "A new time to beat: {time}" } else { "The time to beat is still {time}." }
+  if game.has_set_route {
+    "A new time to beat: {time}"
+  } else {
+    "The time to beat is still {time}."
+  }
 }

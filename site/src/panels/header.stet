@@ -6,6 +6,7 @@ import ../game
 import ../rules/motion
 import ../shelf
 import ../streets
+import ../workshop/bench
 
 pub fn clock(ticks: Int) -> Text {
   seconds = ticks / motion.ticks_a_second
@@ -48,6 +49,11 @@ pub view Header() {
       <button data-tip="Start this street again" on.click={game.start_over()}>
         <Icon name={icons.skip_back}/><span>"Start over"</span>
       </button>
+      if game.place.is_built() {
+        <button data-tip="Change this street" on.click={bench.open(game.place_id)}>
+          <Icon name={icons.pencil}/><span>"Edit"</span>
+        </button>
+      }
       <button data-tip="Choose a street" data-tip-keys="M" on.click={game.show_map(true)}>
         <Icon name={icons.map}/><span>"Town"</span>
       </button>

@@ -1,6 +1,6 @@
 .town-map { width: min(60rem, 100vw - 1.5rem); max-width: none; background: var(--paper); }
 
-header { display: flex; justify-content: space-between; align-items: start; }
+header { display: flex; flex-wrap: wrap; align-items: start; gap: 0.5rem; }
 h2 { margin: 0; font: 700 1.6rem var(--font-heading); }
 p { margin: 0; }
 

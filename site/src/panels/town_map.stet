@@ -1,20 +1,36 @@
 // The list of streets, each with the curves of its best crossing.
 import icons { Icon }
 import widgets/dialog
+import widgets/toasts
 import ../art/camera { Camera }
 import ../art/paint { TrailArt }
 import ../art/plot
 import ../art/water { Water }
+import ../built/own { Own }
+import ../built/plan { Plan }
 import ../game
 import ../rules/album { Keepsake }
 import ../rules/trail { Trail }
 import ../shelf
+import ../streets
 import ../town/place { Place }
 import ../town/town
+import ../workshop/bench
 import ./header { clock }
 
 pub view TownMap(on.close, ...dialog) {
   live finished = town.places.count(place => game.best(place) is not none)
+
+  fn open_workshop(id: Str) {
+    on.close()
+    bench.open(id)
+  }
+
+  fn build() {
+    id = streets.add(Own { plan: Plan.blank() })
+      else return toasts.show(streets.too_many, kind: :warning)
+    open_workshop(id)
+  }
 
   <dialog.Dialog class="town-map" aria-label="The town" on.close={on.close()} ...>
     <header>
@@ -22,6 +38,7 @@ pub view TownMap(on.close, ...dialog) {
         <h2>"The town"</h2>
         <p>"{@finished} of {town.places.size} streets crossed"</p>
       </hgroup>
+      <button class="primary end" on.click={build()}>"Build a street"</button>
       <button on.click={on.close()}>"Close"</button>
     </header>
     <ol tabindex="-1">
@@ -52,6 +69,9 @@ pub view TownMap(on.close, ...dialog) {
           </button>
           if place.is_built() {
             <div class="own-tools">
+              <button aria-label="Edit {place.name}" on.click={open_workshop(place.id())}>
+                <Icon name={icons.pencil}/>"Edit"
+              </button>
               <button aria-label="Delete {place.name}" on.click={game.ask_to_delete(place)}>
                 <Icon name={icons.trash_2}/>"Delete"
               </button>

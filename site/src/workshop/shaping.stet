@@ -2,6 +2,7 @@
 // Distances are in tenths of a meter.
 import ../built/piece { Form, Piece, are_apart, meters }
 import ../built/plan { Board, Plan, Thing }
+import ../rules/space { Point, point }
 import ../town/place { Kind }
 
 // The pieces that can be added, and how big each begins.
@@ -31,6 +32,20 @@ pub fn label(thing: Thing) -> Text {
       raised = if it.bottom > 0 { ", {shown(it.bottom)} m up" } else { "" }
       "{stock.label}, {shown(it.left)} to {shown(it.right)} m{raised}"
     }
+  }
+}
+
+// The box that it's drawn in, in meters. A stretch's is its curb.
+pub fn bounds(thing: Thing) -> (Point, Point) {
+  match thing {
+    :sign(it) => {
+      middle = point(meters(it.x), meters(it.y))
+      (middle - point(1.7, 0.42), middle + point(1.7, 0.42))
+    }
+    :piece(it) => (
+      point(meters(it.left), if it.form == :stretch { -0.5 } else { meters(it.bottom) }),
+      point(meters(it.right), meters(it.top)),
+    )
   }
 }
 

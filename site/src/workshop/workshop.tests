@@ -1,0 +1,243 @@
+import test_tabs { BrowserTab, css, role, wait }
+import ../built/plan { Board, Draft, Plan }
+import ../built/samples { block, changed, crates, pear_lane, plain_way, planned, plums }
+import ../helpers { follow, map_notes, open_built, open_quietly, plate, store_street, stored_plans }
+
+with test_tabs
+
+fn fill(tab: BrowserTab, fields: [(Str, Str)]) {
+  for (name, text) in fields {
+    tab.type(name, text)
+    tab.press("enter")
+  }
+}
+
+fn add(tab: BrowserTab, what: Str) {
+  tab.click("Add")
+  tab.click(role(:menuitem, what))
+}
+
+fn open_workshop(design: Plan) -> BrowserTab {
+  tab = open_built(design)
+  tab.click("Edit")
+  tab
+}
+
+fn is_asking(tab: BrowserTab) -> Bool { tab.count(css("dialog.confirm")) == 1 }
+
+const the_crates = "Crates, 8.6 to 11.0 m"
+
+test "Pear Lane is saved as it's built, and can be tried" {
+  tab = open_quietly()
+  tab.set_frame_rate(20)
+  tab.click("Town")
+  tab.click("Build a street")
+  tab.type("Name", "Pear Lane")
+  tab.type("Selected", "Sign “Shop”, 4.6 m")
+  fill(tab, [("Along (m)", "9.8"), ("Words", "Plums")])
+  add(tab, "Sign")
+  fill(tab, [("Along (m)", "4.6"), ("Up (m)", "3.8")])
+  add(tab, "Crates")
+  fill(tab, [("From (m)", "8.6"), ("Width (m)", "2.4"), ("Height (m)", "1.2")])
+  add(tab, "Stall")
+  fill(tab, [("From (m)", "3")])
+  tab.type("Selected", "Sign “Shop”, 4.6 m")
+  tab.type("Words", "Pears")
+  expect tab.attribute(css(".stall .edge"), "d") == "M300 0L620 0L620 -120L300 -120Z"
+  expect tab.texts(css(".sign")) == ["Pears", "Plums"]
+
+  tab.reload()
+  expect stored_plans(tab) == [pear_lane()] and map_notes(tab)[5] == ["Not crossed yet"]
+  tab.click("Town")
+  tab.click("Edit Pear Lane")
+  tab.click("Try it")
+  expect plate(tab) == ["Pear Lane", "0 of 2 signs", "0:00"] and tab.is_focused(css("#game"))
+  follow(tab, plain_way)
+  expect tab.texts(css(".finish dd"))[..2] == ["0:08", "2 of 2"]
+}
+
+test "a wall may touch the stall, and barrels may stand on the crates" {
+  tab = open_workshop(pear_lane())
+  add(tab, "Wall")
+  fill(tab, [("Width (m)", "0.8"), ("From (m)", "6.2"), ("Height (m)", "1")])
+  add(tab, "Barrels")
+  fill(tab, [("Width (m)", "1"), ("Height (m)", "0.8"), ("Bottom (m)", "1.2"), ("From (m)", "9")])
+  walled = changed(pear_lane(), none, :piece(block(:wall, 62, 70, 0, 10)))
+  expect stored_plans(tab) == [changed(walled, none, :piece(block(:barrels, 90, 100, 12, 20)))]
+}
+
+test "a number or a word that breaks a limit is refused with its reason, and changes nothing" {
+  lane = changed(pear_lane(), none, :piece(block(:wall, 62, 70, 0, 10)))
+  tab = open_workshop(lane)
+  for (thing, field, text, reason) in [
+    ("Wall, 6.2 to 7.0 m", "From (m)", "6.1", "Pieces may touch, but not overlap."),
+    ("Stall, 3.0 to 6.2 m", "From (m)", "0.9", "Everything must lie between 1 and 60 m along."),
+    (the_crates, "Height (m)", "12.1", "Everything must lie between 0 and 12 m up."),
+    (the_crates, "Width (m)", "0.1", "A piece must be at least 0.2 m wide and high."),
+    (the_crates, "Width (m)", "2.45", "Give a distance in steps of 0.1 m, such as 3.2."),
+    (
+      "Sign “Plums”, 9.8 m",
+      "Along (m)",
+      "8",
+      "Signs must be at least 3.5 m apart along the street.",
+    ),
+    ("Sign “Plums”, 9.8 m", "Words", "Plums & Figs!", "A sign has 1 to 12 characters."),
+    (the_crates, "Name", "  ", "A name has 1 to 20 characters."),
+  ] {
+    tab.type("Selected", thing)
+    before = tab.value(field)
+    fill(tab, [(field, text)])
+    expect tab.texts(role(:alert)) == [reason] and tab.value(field) == before
+    expect stored_plans(tab) == [lane] and tab.is_disabled("Undo")
+  }
+}
+
+test "a 41st piece, a ninth sign, and removing the only sign are refused" {
+  full = planned(Draft {
+    ..pear_lane().draft,
+    pieces: List.filled_by(40, i => block(:railing, 10 + 2 * i, 12 + 2 * i, 0, 10)),
+    signs: List.filled_by(8, i => Board { ..plums, x: 10 + 35 * i }),
+  })
+
+  tab = open_workshop(full)
+  add(tab, "Wall")
+  expect tab.texts(role(:alert)) == ["A street has at most 40 pieces."]
+  add(tab, "Sign")
+  expect tab.texts(role(:alert)) == ["A street has at most eight signs."]
+
+  tab.click("Town")
+  tab.click("Build a street")
+  tab.type("Selected", "Sign “Shop”, 4.6 m")
+  tab.click("Remove")
+  expect tab.texts(role(:alert)) == ["A street needs at least one sign."]
+  expect stored_plans(tab) == [full, Plan.blank()]
+}
+
+test "a 21st street is refused" {
+  tab = open_quietly()
+  for number in 0..20 { store_street(tab, number, pear_lane()) }
+  tab.click("Town")
+  tab.click("Build a street")
+  expect tab.has_text(css(".toast"), "20 streets") and stored_plans(tab).size == 20
+}
+
+test "Undo takes back each edit in turn, until he leaves the workshop" {
+  tab = open_workshop(pear_lane())
+  var earlier = List<Plan>()
+  for step in 0..7 {
+    earlier.push(stored_plans(tab)[0])
+    match step {
+      0 => tab.type("Name", "Fig Lane")
+      1 => tab.type("Weather", "Snow")
+      2 => add(tab, "Slope of slate")
+      3 => tab.type("Shape", "Rises")
+      4 => tab.click("Height: 0.1 m more")
+      5 => tab.click("Remove")
+      else => add(tab, "Stretch of ice")
+    }
+  }
+
+  for design in reverse earlier {
+    expect stored_plans(tab) != [design]
+    tab.click("Undo")
+    expect stored_plans(tab) == [design]
+  }
+
+  expect tab.is_disabled("Undo") and tab.value("Name") == "Pear Lane"
+  add(tab, "Wall")
+  tab.press_in(css("#picture"), "ctrl+z")
+  expect stored_plans(tab) == [pear_lane()]
+
+  add(tab, "Wall")
+  tab.click("Try it")
+  tab.click("Edit")
+  expect tab.is_disabled("Undo")
+}
+
+test "words clear nothing, but moving a piece asks, and clears the record and the route for good" {
+  tab = open_built(pear_lane())
+  follow(tab, plain_way)
+  tab.click("Edit")
+  tab.type("Name", "Market Row")
+  tab.type("Weather", "Snow")
+  tab.type("Selected", "Sign “Plums”, 9.8 m")
+  tab.type("Words", "Crème <b>")
+  expect not is_asking(tab) and tab.texts(css(".sign")) == ["Pears", "Crème <b>"]
+
+  reworded = stored_plans(tab)
+  tab.type("Selected", the_crates)
+  fill(tab, [("From (m)", "8.7")])
+  tab.click("Leave it")
+  notes = map_notes(tab)
+  expect notes[0] == ["Not crossed yet"]
+    and notes[5] == ["2 of 2 signs in 0:08", "Time to beat: 0:08"]
+  expect stored_plans(tab) == reworded and tab.value("From (m)") == "8.6"
+
+  tab.click("From: 0.1 m more")
+  tab.click("Yes, change it")
+  expect tab.value("From (m)") == "8.7" and map_notes(tab)[5] == ["Not crossed yet"]
+  tab.click("Undo")
+  expect stored_plans(tab) == reworded and map_notes(tab)[5] == ["Not crossed yet"]
+  tab.click("Try it")
+  expect not tab.is_visible("Show me")
+}
+
+test "a kept crossing outlasts the workshop, unless he agrees to change the street" {
+  tab = open_built(pear_lane())
+  follow(tab, "right 1.8, up 1.4, rest 0.6")
+  tab.click("Edit")
+  tab.type("Name", "Warm Bread")
+  for key in ["b", "r", "right"] { tab.press_in(css("#picture"), key) }
+  wait(2s)
+  tab.click("Try it")
+  expect plate(tab) == ["Warm Bread", "1 of 2 signs", "0:03"]
+
+  tab.click("Edit")
+  add(tab, "Sign")
+  tab.click("Yes, change it")
+  tab.click("Try it")
+  expect plate(tab) == ["Warm Bread", "0 of 3 signs", "0:00"]
+  expect not tab.stored_keys(:local).any(key => key.starts_with("crossing/"))
+}
+
+test "two tabs build at once without undoing each other's work" {
+  (first, second) = (open_workshop(pear_lane()), open_workshop(pear_lane()))
+  add(first, "Wall")
+  second.type("Name", "Fig Lane")
+  expect first.is_disabled("Undo") and first.value("Name") == "Fig Lane"
+  expect stored_plans(first).map(it => (it.draft.name, it.draft.pieces.size)) == [("Fig Lane", 3)]
+
+  for tab in [first, second] { tab.click("Town") }
+  for tab in [first, second] { tab.click("Build a street") }
+  first.type("Name", "First")
+  second.type("Name", "Second")
+  expect stored_plans(first).map(it => it.draft.name) == ["Fig Lane", "First", "Second"]
+}
+
+test "Undo asks too, if another tab has crossed the street meanwhile" {
+  builder = open_workshop(changed(pear_lane(), :piece(crates), none))
+  add(builder, "Crates")
+  fill(builder, [("From (m)", "8.6")])
+  player = open_quietly()
+  player.set_frame_rate(20)
+  helpers.choose_street(player, "Pear Lane")
+  follow(player, plain_way)
+
+  builder.click("Undo")
+  builder.click("Leave it")
+  expect stored_plans(builder) == [pear_lane()] and player.count(css(".finish")) == 1
+  builder.click("Undo")
+  builder.click("Yes, change it")
+  expect plate(player) == ["Pear Lane", "0 of 2 signs", "0:00"] and not builder.is_disabled("Undo")
+}
+
+test "if storage is full he's told, and the street lasts until it can be saved" {
+  tab = open_workshop(pear_lane())
+  tab.set_storage_full(true)
+  add(tab, "Wall")
+  expect tab.texts(role(:alert)) == ["Not saved"] and tab.count(css(".prop.wall")) == 1
+
+  tab.set_storage_full(false)
+  add(tab, "Wall")
+  expect not tab.is_visible("Not saved") and stored_plans(tab)[0].draft.pieces.size == 4
+}
