@@ -5,7 +5,7 @@ import ../built/plan { Draft, Plan, Thing }
 import ../game
 import ../streets
 import ./lookout
-import ./shaping { Measure, Stock }
+import ./shaping { Grip, Measure, Stock }
 
 // Outside the workshop, the street may be one of the town's.
 pub live design = streets.get(game.place_id)?.plan else Plan.blank()
@@ -47,8 +47,7 @@ pub fn select(thing: Thing?) {
 }
 
 pub fn add_piece(stock: Stock) {
-  new = Thing.piece(shaping.new_piece(stock, @design, lookout.middle()))
-  swap(none, new)
+  swap(none, :piece(shaping.new_piece(stock, @design, lookout.middle())))
 }
 
 pub fn add_sign() {
@@ -59,14 +58,12 @@ pub fn swap(gone: Thing?, new: Thing?) { change(@design.swapped(gone, new), new)
 
 pub fn nudge(measure: Measure, by: Int) {
   thing = @selected else return
-  change(
-    @design.swapped(thing, measure.changed(thing, by)),
-    measure.changed(thing, by),
-    measure.grip,
-  )
+  new = measure.changed(thing, by)
+  change(@design.swapped(thing, new), new, measure.grip)
 }
 
-pub fn change(draft: Draft, selection: Thing?, grip: shaping.Grip = :whole) {
+// The picture pans to show the `grip`, if there's one.
+pub fn change(draft: Draft, selection: Thing?, grip: Grip? = Grip.whole) {
   end_typing()
   new = Plan(draft) catch flaw { return refuse(flaw.reason) }
   @refusal = none
@@ -86,10 +83,10 @@ pub fn take_back() {
   if not @history.undo(edit step) { return }
   earlier = copy step
   @history.redo(edit step)
-  go_on_to(earlier, :whole, true)
+  go_on_to(earlier, Grip.whole, true)
 }
 
-action go_on_to(step: Step, grip: shaping.Grip, is_undo: Bool) {
+action go_on_to(step: Step, grip: Grip?, is_undo: Bool) {
   skip if running
 
   (id, before) = (game.place_id, copy @now)
@@ -110,7 +107,7 @@ action go_on_to(step: Step, grip: shaping.Grip, is_undo: Bool) {
   var undone = copy before
   if is_undo { @history.undo(edit undone) } else { @history.record(before) }
   put(step)
-  if step.selected is some(thing) { lookout.show(thing, grip) }
+  if step.selected is some(thing) and grip is some(part) { lookout.show(thing, part) }
 }
 
 fn put(step: Step) {

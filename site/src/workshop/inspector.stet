@@ -31,7 +31,7 @@ pub view Inspector() {
       "Weather"
       <select
         value={@draft.weather}
-        on.change={bench.change(Draft { ..@draft, weather: value }, bench.selected)}
+        on.change={bench.change(Draft { ..@draft, weather: value }, bench.selected, none)}
       >
         for each in Weather.all { <option value={each.name}>{weather_label(each)}</option> }
       </select>

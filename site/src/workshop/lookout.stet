@@ -13,7 +13,7 @@ pub var along = opening
 pub live camera = Camera { center: point(@along, 5.2), size: point(13.0, 15.8) }
 
 // In tenths of a meter.
-pub fn middle() -> Int { (@along * 10.0).round().to_int_clamped(0, plan.farthest) }
+pub fn middle() -> Int { shaping.tenths(@along) }
 
 pub fn reset() { @along = opening }
 

@@ -7,15 +7,18 @@ import ../art/painter_art { PainterArt }
 import ../art/plot
 import ../art/prop_art { PropArt, Textures }
 import ../art/sign_art { SignArt }
+import ../built/layout
 import ../built/plan { Thing }
 import ../game
 import ../rules/space { point }
 import ./bench
+import ./hand
 import ./lookout
 import ./shaping
 
 pub view Picture() {
   live start = game.crossing.checkpoints[0].pose
+  live laid_out = layout.place_of(hand.preview)
   live row = fronts.behind(game.place)
 
   <svg
@@ -24,20 +27,33 @@ pub view Picture() {
     tabindex="0"
     viewBox={lookout.camera.view_box()}
     role="img"
-    aria-label={game.place.name}
+    aria-label="{game.place.name}. The arrow keys move what's selected, and Delete removes it."
+    on.pointerdown={hand.press(event)}
+    on.pointermove={hand.move(event)}
+    on.pointerup={hand.lift(event)}
+    on.pointercancel={hand.cancel(event)}
+    on.wheel={hand.turn_wheel(event)}
+    on.keydown={hand.press_key(event)}
   >
     <Textures/>
     <Distance camera={lookout.camera.center}/>
     <Fronts row={@row} signs={game.street.signs}/>
-    for i, prop in game.place.props key i { <PropArt prop={prop}/> }
+    for i, prop in @laid_out.props key i { <PropArt prop={prop}/> }
     <Ruler/>
-    for i, sign in game.street.signs key i {
+    for i, sign in @laid_out.street().signs key i {
       <SignArt sign={sign} is_painted={true} is_next={false}/>
     }
     <LadderArt pose={@start.motion.ladder}/>
     <CanArt tin={@start.can} on={@start.motion.ladder}/>
     <PainterArt man={@start.painter} on={@start.motion.ladder} is_alarmed={false}/>
-    if bench.selected is some(thing) { <path class="selection" d={outline(thing)}/> }
+    if (hand.dragged else bench.selected) is some(thing) {
+      <g class="selection" class.refused={hand.flaw is not none}>
+        <path d={outline(thing)}/>
+        for (grip, at) in shaping.handles(thing) key grip {
+          <path class="handle {grip.name}" d="M{plot.pair(at)}h0.1"/>
+        }
+      </g>
+    }
   </svg>
 }
 

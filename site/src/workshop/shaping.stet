@@ -20,7 +20,11 @@ pub table Stock | label: Str             | kind: Kind | form: Form | width: Int 
   ice_stretch   | "Stretch of ice"       | :ice       | :stretch   | 40         | 0
 }
 
-pub fn shown(tenths: Int) -> Text { meters(tenths).to_fixed(1) }
+pub fn shown(distance: Int) -> Text { meters(distance).to_fixed(1) }
+
+pub fn tenths(distance: F64) -> Int {
+  (distance * 10.0).round().to_int() else panic("a distance that's no number")
+}
 
 pub fn label(thing: Thing) -> Text {
   match thing {
@@ -111,6 +115,58 @@ pub fn moved(thing: Thing, grip: Grip, right: Int, up: Int) -> Thing {
   :piece(it)
 }
 
+// How far it is off the ground.
+pub fn height_of(thing: Thing) -> Int {
+  match thing {
+    :sign(it) => it.y
+    :piece(it) => it.bottom
+  }
+}
+
+// In meters. A handle stands off from its side, so that even the smallest piece can be held.
+const handle_gap = 0.65
+const near_enough = 0.7
+
+pub fn handles(thing: Thing) -> List<(Grip, Point)> {
+  :piece(it) = thing else return []
+  (low, high) = bounds(thing)
+  middle = low.mix(high, 0.5)
+  sides: List<(Grip, Point)> = [
+    (:left, point(low.x - handle_gap, middle.y)),
+    (:right, point(high.x + handle_gap, middle.y)),
+  ]
+  if it.form == :stretch { return sides }
+
+  sides + [
+    (Grip.bottom, point(middle.x, low.y - handle_gap)),
+    (Grip.top, point(middle.x, high.y + handle_gap)),
+  ]
+}
+
+// What a press takes hold of: the nearest thing, or a handle of the one that's selected. Handles
+// and signs are drawn in front, so they win a tie.
+pub fn under(place: Point, design: Plan, selected: Thing?) -> (Thing, Grip)? {
+  var found = List<(F64, Thing, Grip)>()
+  if selected is some(thing) {
+    for (grip, at) in handles(thing) {
+      found.push((max((place - at).length() - 0.3, 0.0), thing, grip))
+    }
+  }
+
+  for thing in design.things() { found.push((distance_to(thing, place), thing, :whole)) }
+  (gap, nearest, grip) = try found.min_by(each => each.0)
+  if gap <= near_enough { (nearest, grip) } else { none }
+}
+
+fn distance_to(thing: Thing, place: Point) -> F64 {
+  if thing is :piece(it) and it.form != :stretch {
+    return max(it.prop().solid.approach(place).distance, 0.0)
+  }
+
+  (low, high) = bounds(thing)
+  (place - place.max(low).min(high)).length()
+}
+
 // The numbers that can be typed, and what each one moves.
 pub table Measure | label: Str | grip: Grip | is_upward: Bool {
   along           | "Along"    | :whole     | false
@@ -140,6 +196,6 @@ pub fn Measure.changed(self, thing: Thing, by: Int) -> Thing {
 
 // A number of meters as it's typed. It's none unless it's a whole number of tenths.
 pub fn parse_tenths(text: Str) -> i32? {
-  tenths = (try text.trim().to_float()) * 10.0
-  if tenths.is_near(tenths.round(), 1e-6) { i32.of(try tenths.round().to_int()) } else { none }
+  steps = (try text.trim().to_float()) * 10.0
+  if steps.is_near(steps.round(), 1e-6) { i32.of(try steps.round().to_int()) } else { none }
 }

@@ -39,3 +39,13 @@ test "wherever he's looking, there's room for 40 pieces and eight signs" {
 
   expect design.things().size == 48
 }
+
+test "a press takes the nearest thing, or a handle of the selected one" {
+  post = block(:railing, 200, 202, 0, 2)
+  lane = changed(pear_lane(), none, :piece(post))
+  expect under(point(4.0, 0.6), lane, none) == (Thing.piece(stall), Grip.whole)
+  expect under(point(6.8, 0.6), lane, :piece(stall)) == (Thing.piece(stall), Grip.right)
+  expect under(point(6.0, 4.0), lane, none) == (Thing.sign(samples.pears), Grip.whole)
+  expect under(point(20.3, 0.3), lane, :piece(post)) == (Thing.piece(post), Grip.whole)
+  expect under(point(15.0, 6.0), lane, :piece(stall)) is none
+}

@@ -39,7 +39,7 @@ h1 { margin: 0 0.8rem 0 0; font-size: 1.3rem; color: white; }
   pointer-events: none;
 }
 
-.refusal { inset: auto 0.3rem 0.2rem; text-align: center; }
+.refusal { inset: auto 0.3rem 0.2rem; width: fit-content; margin-inline: auto; text-align: center; }
 .unsaved { inset: 0.3rem auto auto 0.3rem; }
 
 @media (width < 44rem), (height < 32rem) {

@@ -5,6 +5,7 @@ import widgets/shortcuts { Command }
 import ../game
 import ../streets
 import ./bench
+import ./hand
 import ./inspector { Inspector }
 import ./lookout
 import ./picture { Picture }
@@ -53,7 +54,11 @@ pub view Workshop() {
       if streets.is_refused(game.place_id) {
         <strong class="unsaved" role="alert">"Not saved"</strong>
       }
-      if bench.refusal is some(reason) { <p class="refusal" role="alert">{reason}</p> }
+      if hand.flaw is some(flaw) {
+        <p class="refusal">{flaw.reason}</p>
+      } else if bench.refusal is some(reason) {
+        <p class="refusal" role="alert">{reason}</p>
+      }
     </div>
     <Inspector/>
   </section>
