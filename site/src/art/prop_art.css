@@ -53,6 +53,7 @@
 .attic { fill: var(--pane); stroke: #f1dfc0; stroke-width: 10; }
 
 .ice .body { fill: #6fb3d9; }
+.ice-cap { fill: #e9fbff; }
 .rime { stroke: #e9fbff; stroke-width: 22; }
 
 .railing .body { fill: #24584c; }

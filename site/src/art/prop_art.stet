@@ -1,5 +1,6 @@
 // The solid things. They have dark outlines and strong colors, which the backdrop never has.
-import ../town/place { Prop }
+import ../rules/space { point }
+import ../town/place { Kind, Prop }
 import ./plot
 
 // A prop's bounding box, in centimeters.
@@ -12,33 +13,76 @@ fn bounds_of(prop: Prop) -> Bounds {
   Bounds { left, top, width: (xs.max() else 0.0) - left, height: (ys.max() else 0.0) - top }
 }
 
+// The least width and height that have room for a kind's trimmings.
+table room_needed(kind: Kind) -> (F64, F64) {
+  :house => (130.0, 190.0)
+  :stall => (60.0, 100.0)
+  :crates or :barrels => (60.0, 60.0)
+  :wall or :railing => (20.0, 80.0)
+  else => (1.0, 1.0)
+}
+
 pub view PropArt(prop: Prop) {
   live outline = plot.outline(prop.solid)
   live bounds = bounds_of(prop)
 
+  // On a smaller prop they're shrunk, so that nothing is drawn where the ladder would pass through.
+  live room = room_needed(prop.kind)
+  live scale = min(min(@bounds.width / @room.0, @bounds.height / @room.1), 1.0)
+  live width = @bounds.width / @scale
+  live height = @bounds.height / @scale
+
   <g class="prop {prop.kind.name}">
     <path class="body" d={@outline}/>
     <path class="texture" d={@outline}/>
-    <g transform="translate({@bounds.left} {@bounds.top})">
+    <g transform="translate({@bounds.left} {@bounds.top}) scale({@scale})">
       match prop.kind {
-        :house => <House width={@bounds.width} height={@bounds.height}/>
-        :stall => <Stall width={@bounds.width} height={@bounds.height}/>
-        :crates => <Crates width={@bounds.width} height={@bounds.height}/>
-        :railing => <Railing width={@bounds.width} height={@bounds.height}/>
-        :barrels => <Barrels width={@bounds.width} height={@bounds.height}/>
-        :barge => <Barge width={@bounds.width}/>
-        :jetty | :post => <rect class="cap" width={@bounds.width} height="24"/>
-        :bridge => <Bridge width={@bounds.width} height={@bounds.height}/>
-        :tiles => <circle class="attic" cx={@bounds.width / 2.0} cy={@bounds.height * 0.6} r="36"/>
-        :slate => <path class="glint" d="M40 34L{@bounds.width - 90.0} {@bounds.height - 22.0}"/>
+        :house => <House width={@width} height={@height}/>
+        :stall => <Stall width={@width} height={@height}/>
+        :crates => <Crates width={@width} height={@height}/>
+        :railing => <Railing width={@width} height={@height}/>
+        :barrels => <Barrels width={@width} height={@height}/>
+        :barge => <Barge width={@width}/>
+        :jetty | :post => <rect class="cap" width={@width} height="24"/>
+        :bridge => <Bridge width={@width} height={@height}/>
+        :tiles => <Attic prop={prop} bounds={@bounds}/>
+        :slate => <Glint prop={prop} bounds={@bounds}/>
+        :ice if prop.solid.corners.size == 3 => <IceCap prop={prop} bounds={@bounds}/>
         :ice => <Frost prop={prop} bounds={@bounds}/>
-        :wall => <rect class="coping" width={@bounds.width} height="26"/>
-        :cobbles => <rect class="curb" width={@bounds.width} height="22"/>
-        :wet_stone => <Sheen width={@bounds.width}/>
+        :wall => <rect class="coping" width={@width} height="26"/>
+        :cobbles => <rect class="curb" width={@width} height="22"/>
+        :wet_stone => <Sheen width={@width}/>
       }
     </g>
     <path class="edge" d={@outline}/>
   </g>
+}
+
+// How far inside the prop a place is, from the top left corner of its bounds.
+fn depth_at(prop: Prop, bounds: Bounds, x: F64, y: F64) -> F64 {
+  plot.cm(-prop.solid.approach(point(bounds.left + x, -bounds.top - y) / 100.0).distance)
+}
+
+// A triangle's top is its third corner. This is how far that is from its left.
+fn ridge(prop: Prop, bounds: Bounds) -> F64 { plot.x(prop.solid.corners[2].point()) - bounds.left }
+
+view Attic(prop: Prop, bounds: Bounds) {
+  (x, y) = ((bounds.width + ridge(prop, bounds)) / 3.0, bounds.height * 0.6)
+  if depth_at(prop, bounds, x, y) > 45.0 { <circle class="attic" cx={x} cy={y} r="36"/> }
+}
+
+view Glint(prop: Prop, bounds: Bounds) {
+  (x, y) = (bounds.width - 90.0, bounds.height - 22.0)
+  if depth_at(prop, bounds, 40.0, 34.0) > 0.0 and depth_at(prop, bounds, x, y) > 0.0 {
+    <path class="glint" d="M40 34L{x} {y}"/>
+  }
+}
+
+// The rime is what's left showing round a smaller triangle.
+view IceCap(prop: Prop, bounds: Bounds) {
+  (top, foot) = (ridge(prop, bounds), bounds.height)
+  inset = min(26.0 / foot, 0.5)
+  <path class="ice-cap" d="M0 {foot}L{top} 0L{bounds.width} {foot}H{bounds.width - (bounds.width - top) * inset}L{top} {foot * inset}L{top * inset} {foot}z"/>
 }
 
 // The middles of as many equal parts of a length as come nearest to `size`.
@@ -148,7 +192,9 @@ view Frost(prop: Prop, bounds: Bounds) {
 
 view Sheen(width: F64) {
   <rect class="curb" width={width} height="22"/>
-  <path class="glint" d="M0 11h{width}M-140 62h{width}M-370 122h{width}"/>
+  <path class="glint" d="M0 11h{width}"/>
+  <path class="glint" d="M0 62h{width}" stroke-dashoffset="140"/>
+  <path class="glint" d="M0 122h{width}" stroke-dashoffset="370"/>
 }
 
 // The railing runs across the street, so its nearest post is solid and the rest recedes behind it.

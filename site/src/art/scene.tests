@@ -1,6 +1,10 @@
 import test_tabs { BrowserTab, css }
-import ../helpers { drawn_ends, follow, is_near, numbers, open_street }
+import ../built/piece { Form, Piece, can_be_built }
+import ../built/plan { Draft }
+import ../built/samples { pear_lane, planned }
+import ../helpers { drawn_ends, follow, is_near, numbers, open_built, open_street }
 import ../rules/space { Point, point }
+import ../town/place { Kind }
 import ../town/town
 
 with test_tabs
@@ -43,5 +47,30 @@ test "the camera keeps the whole ladder in view along the street" {
     for end in [foot * 100.0, head * 100.0] {
       expect left < end.x < left + width and top < -end.y < top + height
     }
+  }
+}
+
+// A railing is left out, since the rest of it is meant to recede behind the post.
+test "a built piece of any size is drawn within its bounds" {
+  (width, height) = each((2, 2), (2, 120), (35, 2), (35, 30))
+  var pieces = List<Piece>()
+  for kind in Kind.all {
+    for form in Form.all {
+      if not can_be_built(kind, form) or kind == :railing { continue }
+      left = 10 + 36 * pieces.size
+      pieces.push(Piece {
+        kind,
+        form,
+        left,
+        right: left + width,
+        top: if form == :stretch { 0 } else { height },
+      })
+    }
+  }
+
+  tab = open_built(planned(Draft { ..pear_lane().draft, pieces }))
+  edges = tab.bounding_boxes(css(".prop .edge"))
+  for i, whole in tab.bounding_boxes(css(".prop")) {
+    expect whole.width < edges[i].width + 1.0 and whole.height < edges[i].height + 1.0
   }
 }

@@ -47,3 +47,20 @@ p { display: flex; justify-content: space-between; gap: 1rem; margin: 0; font-si
   .tools { gap: 0.15rem; }
   .tools button { padding-inline: 0.45rem; }
 }
+
+/* A built street may have a longer name, and its Edit button wraps where there's room for only five. */
+.built .plate { min-width: 9rem; }
+.built h1 { overflow: hidden; text-overflow: ellipsis; }
+
+@media (width < 72rem) {
+  .built .plate { max-width: min(18rem, 100vw - 12rem); }
+}
+
+@media (height < 32rem) and (width >= 50rem) {
+  .built .plate { max-width: 11.2rem; }
+  .built .tools { max-width: 13.2rem; }
+}
+
+@media (width < 52rem), (height < 32rem) {
+  .built h1 { font-size: 0.95rem; line-height: 1.3rem; }
+}

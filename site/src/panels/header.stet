@@ -16,7 +16,7 @@ pub fn clock(ticks: Int) -> Text {
 expect clock(239) == "0:00" and clock(240 * 65) == "1:05"
 
 pub view Header() {
-  <header class="top">
+  <header class="top" class.built={game.place.is_built()}>
     <div class="plate">
       <h1>{game.place.name}</h1>
       <p>

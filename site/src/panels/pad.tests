@@ -1,5 +1,7 @@
 import test_tabs { BrowserTab, becomes_true, css, open_tab, wait }
-import ../helpers { drawn_ends, follow, is_near, open_on_phone, phones }
+import ../built/plan { Draft }
+import ../built/samples { crossed, pear_lane, plain_way, planned }
+import ../helpers { choose_street, drawn_ends, follow, is_near, open_on_phone, phones }
 import ../rules/space { point }
 import ../town/town
 
@@ -158,5 +160,28 @@ test "on any phone, the finish card leaves the street's curves in view" {
     card = tab.bounding_box(css(".finish"))
     expect tab.bounding_boxes(css(".curve"))
       .all(curve => curve.y >= 0.0 and not curve.overlaps(card))
+  }
+}
+
+test "on any phone, a built street's panels and its finish card fit, with the longest of names" {
+  set_time_limit(120s)
+  name = "W".repeat(20)
+  tab = open_on_phone(360, 700)
+  tab.set_reduced_motion(true)
+  tab.set_frame_rate(10)
+  tab.store(
+    :local,
+    "built/1",
+    crossed(planned(Draft { ..pear_lane().draft, name }), plain_way).to_text(),
+  )
+  choose_street(tab, name)
+  check_fit(tab, "{panels}, .painter")
+
+  follow(tab, "{plain_way}, rest 3")
+  for (width, height) in phones {
+    tab.resize(width, height)
+    card = tab.bounding_box(css(".finish"))
+    expect not tab.overflows_horizontally(css(".finish"))
+    expect tab.bounding_boxes(css(".curve, .plate, .tools")).all(box => not box.overlaps(card))
   }
 }
