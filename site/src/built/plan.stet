@@ -1,5 +1,6 @@
 // A street that a player has built, which always keeps within the limits. Distances are in tenths
 // of a meter.
+import bytes { Bytes }
 import ../town/place { Weather }
 import ./piece { Piece, are_apart }
 
@@ -8,6 +9,9 @@ pub data Board { x: Int, y: Int, words: Text }
 
 // A street as an edit, a link or storage has it, which may break any limit.
 pub data Draft { name: Text, weather: Weather, pieces: List<Piece>, signs: List<Board> }
+
+// In bytes, "name" would have the same hash as "pieces".
+pub Draft is Bytes { name as "title" }
 
 pub const nearest = 10
 pub const farthest = 600
