@@ -20,6 +20,9 @@
 .game button:not(.primary) { background: var(--paper); color: var(--ink); }
 .game button:not(.primary):enabled:hover { background: #ffe6ae; }
 
+/* The pad has the bottom of the screen. */
+.toasts { --toasts-inset: 5.5rem 0.5rem auto auto; }
+
 /* Each street has its own weather, and its own paint. */
 .morning {
   --sky: linear-gradient(#a9dbe0, #fdf0cf 62%);

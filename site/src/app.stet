@@ -5,6 +5,7 @@ import widgets/toasts
 import ./art/scene { Scene }
 import ./controls
 import ./game
+import ./links
 import ./panels/advice { Advice }
 import ./panels/finish { Finish }
 import ./panels/gauges { Gauges }

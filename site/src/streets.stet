@@ -1,6 +1,7 @@
 // The player's own streets. Each has its own key in storage, which is also its id, so that a change
 // or damage to one spares the others.
 import uuid
+import ./built/dare { Dare }
 import ./built/layout
 import ./built/own { Own }
 import ./town/place { Place }
@@ -45,6 +46,19 @@ pub fn add(take new: Own) -> Text? {
   id = "{key_prefix}{uuid.v7_after(newest, Clock.now(), Random.bytes(16))}"
   put(id, new)
   id
+}
+
+// Returns the id of the street that a link leads to, which is added unless he has the very same
+// one.
+pub fn take_up(dare: Dare) -> Text? {
+  for place in copy @places {
+    if get(place.id()) is some(had) and had.plan == dare.plan {
+      put(place.id(), dare.taken_up(had))
+      return place.id()
+    }
+  }
+
+  add(dare.taken_up(none))
 }
 
 // Stores a street, or deletes it.

@@ -15,11 +15,11 @@ fn bounds_of(prop: Prop) -> Bounds {
 
 // The least width and height that have room for a kind's trimmings.
 table room_needed(kind: Kind) -> (F64, F64) {
-  :house => (130.0, 190.0)
-  :stall => (60.0, 100.0)
+  :house              => (130.0, 190.0)
+  :stall              => (60.0, 100.0)
   :crates or :barrels => (60.0, 60.0)
-  :wall or :railing => (20.0, 80.0)
-  else => (1.0, 1.0)
+  :wall or :railing   => (20.0, 80.0)
+  else                => (1.0, 1.0)
 }
 
 pub view PropArt(prop: Prop) {
@@ -68,11 +68,13 @@ fn ridge(prop: Prop, bounds: Bounds) -> F64 { plot.x(prop.solid.corners[2].point
 
 view Attic(prop: Prop, bounds: Bounds) {
   (x, y) = ((bounds.width + ridge(prop, bounds)) / 3.0, bounds.height * 0.6)
+
   if depth_at(prop, bounds, x, y) > 45.0 { <circle class="attic" cx={x} cy={y} r="36"/> }
 }
 
 view Glint(prop: Prop, bounds: Bounds) {
   (x, y) = (bounds.width - 90.0, bounds.height - 22.0)
+
   if depth_at(prop, bounds, 40.0, 34.0) > 0.0 and depth_at(prop, bounds, x, y) > 0.0 {
     <path class="glint" d="M40 34L{x} {y}"/>
   }
@@ -82,7 +84,11 @@ view Glint(prop: Prop, bounds: Bounds) {
 view IceCap(prop: Prop, bounds: Bounds) {
   (top, foot) = (ridge(prop, bounds), bounds.height)
   inset = min(26.0 / foot, 0.5)
-  <path class="ice-cap" d="M0 {foot}L{top} 0L{bounds.width} {foot}H{bounds.width - (bounds.width - top) * inset}L{top} {foot * inset}L{top * inset} {foot}z"/>
+
+  <path
+    class="ice-cap"
+    d="M0 {foot}L{top} 0L{bounds.width} {foot}H{bounds.width - (bounds.width - top) * inset}L{top} {foot * inset}L{top * inset} {foot}z"
+  />
 }
 
 // The middles of as many equal parts of a length as come nearest to `size`.

@@ -19,7 +19,7 @@ h2 { flex: 1 0 100%; margin: 0; font: 700 clamp(1.05rem, 2.4vw, 1.5rem) var(--fo
 dl { display: flex; gap: clamp(1rem, 3vw, 1.8rem); margin: 0; }
 dt { font-size: 0.8rem; color: #685d6e; }
 dd { margin: 0; font-size: 1.15rem; font-weight: 700; }
-.choices { display: flex; flex-wrap: wrap; gap: 0.5rem; }
+.choices { display: flex; gap: 0.5rem; }
 .arriving { pointer-events: none; }
 
 @media (height < 32rem) {

@@ -4,6 +4,7 @@ import ../game
 import ../streets
 import ../town/town
 import ./header { clock }
+import ./share { Share }
 
 pub view Finish() {
   live done = game.crossing
@@ -27,7 +28,9 @@ pub view Finish() {
     </dl>
     <div class="choices">
       <button on.click={game.start_over()}>"Cross it again"</button>
-      if town.places.get(game.place_index + 1) is some(next) {
+      if game.place.is_built() {
+        <Share class="primary" autofocus/>
+      } else if town.places.get(game.place_index + 1) is some(next) {
         <button class="primary" autofocus on.click={game.go_to(next.id())}>
           "On to {next.name}"
         </button>

@@ -3,6 +3,7 @@ import icons { Icon }
 import widgets/menus
 import widgets/shortcuts { Command }
 import ../game
+import ../panels/share { Share }
 import ../streets
 import ./bench
 import ./hand
@@ -38,6 +39,7 @@ pub view Workshop() {
         <Icon name={icons.undo_2}/><span>"Undo"</span>
       </button>
       <button class="primary end" on.click={game.go_to(game.place_id)}>"Try it"</button>
+      <Share/>
       <button on.click={game.show_map(true)}><Icon name={icons.map}/><span>"Town"</span></button>
     </div>
     <div class="stage">

@@ -1,0 +1,26 @@
+// The links that carry a street. It's in the fragment, which a browser sends to no server.
+import browser
+import router
+import widgets/toasts
+import ./built/dare { Dare }
+import ./game
+import ./streets
+
+const prefix = "street="
+
+pub fn link_to(dare: Dare) -> Text { "{window.origin}/#{prefix}{dare.to_code()}" }
+
+// The code is taken out of the address, so that a reload doesn't open it again.
+task open_links {
+  restart on router.fragment()
+
+  code = copy router.fragment().strip_prefix(prefix) else return
+  router.replace("/")
+  dare = Dare.from_code(code) catch refusal { return refuse(refusal.reason()) }
+  game.go_to(streets.take_up(dare) else return refuse(streets.too_many))
+  game.show_map(false)
+}
+
+fn refuse(reason: Str) {
+  toasts.show("That link couldn't be opened. {reason}", kind: :error, duration: 0s)
+}
