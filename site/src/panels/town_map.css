@@ -16,9 +16,20 @@ ol {
 
 li { position: relative; margin: 0; }
 
-/* These lie over the thumbnail's sky. */
-.own-tools { position: absolute; inset: 0.45rem 0.45rem auto auto; display: flex; gap: 0.3rem; }
-.own-tools button { padding-inline: 0.6rem; font-size: 0.85rem; }
+/* These lie over the thumbnail's ground, and leave its curves in view. */
+.own-tools {
+  position: absolute;
+  inset: 0 0 auto;
+  aspect-ratio: 2;
+  display: flex;
+  justify-content: end;
+  align-items: end;
+  gap: 0.3rem;
+  padding: 0.3rem 0.45rem;
+  pointer-events: none;
+}
+
+.town-map .own-tools button { height: 2.2rem; min-height: 0; padding-inline: 0.6rem; font-size: 0.85rem; pointer-events: auto; }
 
 .street {
   display: grid;
