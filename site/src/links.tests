@@ -1,3 +1,4 @@
+import random
 import test_tabs { BrowserTab, becomes_true, css, open_blank_tab, wait }
 import ./built/dare { forged }
 import ./built/own { Own }
@@ -182,4 +183,54 @@ test "a stored route that doesn't cross its street is never shared" {
   choose_street(tab, "Pear Lane")
   tab.click("Edit")
   expect excuse(tab).contains("doesn't cross")
+}
+
+type Deed = build | rename | add_a_wall | delete | open_link
+
+test "whatever he builds, deletes or opens, no other street changes" {
+  set_time_limit(120s)
+  var dice = random.new(each(1, 2))
+  tab = open_built(pear_lane())
+  follow(tab, "{plain_way}, rest 1")
+  tab.click("Cross it again")
+  follow(tab, "right 1.8, up 1.4, rest 0.6")
+  choose_street(tab, "Fish Street")
+  follow(tab, town.places[1].jobs[0].route)
+  tab.press("r")
+  others = everything(tab).filter(((key, _)) => key != "street")
+
+  // It's another Pear Lane, but for its weather.
+  twin =
+    link_of(Draft { ..pear_lane().draft, weather: :rain }, played(pear_lane(), quick_way).route())
+  for _ in 0..15 {
+    deed = if stored_plans(tab).size == 1 {
+      Deed.build
+    } else {
+      Deed.all[dice.below(Deed.all.size)]
+    }
+
+    newest = ".town-map li:last-child .own-tools button"
+    if deed != :open_link { tab.click("Town") }
+    match deed {
+      :build => tab.click("Build a street")
+      :open_link => tab.visit(twin)
+      :delete => {
+        tab.click(css("{newest}:last-child"))
+        tab.click("Yes, delete it")
+        tab.click("Close")
+      }
+      :rename => {
+        tab.click(css("{newest}:first-child"))
+        tab.type("Name", ["Pear Lane", "Fish Street"][dice.below(2)])
+      }
+      :add_a_wall => {
+        tab.click(css("{newest}:first-child"))
+        tab.click("Add")
+        tab.click("Wall")
+        if tab.is_visible("Yes, change it") { tab.click("Yes, change it") }
+      }
+    }
+
+    expect others.all(((key, text)) => tab.stored(:local, key) == text)
+  }
 }

@@ -124,3 +124,21 @@ test "crossing a street again takes up what another tab has begun there since" {
   first.click("Cross it again")
   expect plate(first) == ["Market Row", "1 of 4 signs", "0:03"]
 }
+
+// As the page saved it before a kept crossing had its moves.
+const old_crossing = `4031991108 {"signs":[{"index":0,"ladder":{"foot":{"x":0,"y":140000},"head":{"x":-2060000,"y":4695919}},"painter":{"along":4.339999999999959,"lean":0.9,"climb":{"is_up":true,"toward":"head"}},"can":{"place":{"x":-1.957,"y":3.91812305},"velocity":{"x":0,"y":0}},"trail":{"strokes":[[{"x":-196,"y":392}]]}}],"ticks":312,"retries":0}`
+
+test "a record and a kept crossing from before there were streets to build still open" {
+  tab = open_quietly()
+  for (key, text) in [
+    ("album", old_album),
+    ("street", `"Fish Street"`),
+    ("crossing/Fish Street", old_crossing),
+  ] {
+    tab.store(:local, key, text, is_heard: false)
+  }
+
+  tab.reload()
+  expect plate(tab) == ["Fish Street", "1 of 4 signs", "0:01"]
+  expect map_notes(tab)[0] == ["4 of 4 signs in 0:33"]
+}

@@ -63,6 +63,8 @@ pub fn take_up(dare: Dare) -> Text? {
 
 // Stores a street, or deletes it.
 pub fn put(id: Str, take new: Own?) {
+  claim before Storage.set(_, key, _) { key == id }
+
   if new == get(id) { return }
 
   is_saved = Storage.set(:local, id, new?.to_text())

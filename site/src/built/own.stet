@@ -35,6 +35,17 @@ pub fn Own.has_results(self) -> Bool { @best is not none or @route is not none }
 // The street after a finished crossing of it.
 pub fn Own.crossed(self, done: Crossing) -> Own {
   claim result.plan == @plan
+  claim result.best
+    == if @best is some(kept) and not Keepsake.of(done).beats(kept) {
+      kept
+    } else {
+      Keepsake.of(done)
+    }
+
+  // The time to beat is never lost, and never gets longer.
+  claim if @route is some(kept) {
+    result.route is some(now) and (now == kept or now.ticks() < kept.ticks())
+  }
 
   // The route changes just when these moves cross the street, and more quickly.
   spec new = done.route()

@@ -48,18 +48,20 @@ spec fn is_lawful_sign(it: Board) -> Bool {
   10 <= it.x <= 600 and 0 <= it.y <= 120 and 1 <= it.words.char_count() <= 12
 }
 
+spec fn are_lawful_pieces(pieces: [Piece]) -> Bool {
+  pieces.size <= 40 and (every each in pieces { is_lawful_piece(each) }) and every i, a in pieces {
+    every j, b in pieces { i == j or are_apart(a, b) }
+  }
+}
+
+spec fn are_lawful_signs(signs: [Board]) -> Bool {
+  1 <= signs.size <= 8 and (every each in signs { is_lawful_sign(each) }) and every i, a in signs {
+    every j, b in signs { i == j or (a.x - b.x).abs() >= 35 }
+  }
+}
+
 pub spec fn Draft.is_lawful(self) -> Bool {
-  1 <= @name.char_count() <= 20
-    and @pieces.size <= 40
-    and 1 <= @signs.size <= 8
-    and (every each in @pieces { is_lawful_piece(each) })
-    and (every each in @signs { is_lawful_sign(each) })
-    and (every i, a in @pieces {
-      every j, b in @pieces { i == j or are_apart(a, b) }
-    })
-    and (every i, a in @signs {
-      every j, b in @signs { i == j or (a.x - b.x).abs() >= 35 }
-    })
+  1 <= @name.char_count() <= 20 and are_lawful_pieces(@pieces) and are_lawful_signs(@signs)
 }
 
 // Its pieces and signs go from left to right. So the same street is the same value whatever order
@@ -90,6 +92,8 @@ pub fn Plan.new(from: Draft) -> Plan fails Flaw {
 }
 
 fn check_pieces(pieces: [Piece]) fails Flaw {
+  claim succeeds == are_lawful_pieces(pieces)
+
   if pieces.size > 40 { fail Flaw.too_many_pieces }
   for each in pieces { check_piece(each) }
   for i, each in pieces {
@@ -98,6 +102,8 @@ fn check_pieces(pieces: [Piece]) fails Flaw {
 }
 
 fn check_piece(it: Piece) fails Flaw {
+  claim succeeds == is_lawful_piece(it)
+
   if not piece.can_be_built(it.kind, it.form) { fail Flaw.unknown_piece }
   check_place(it.left, it.bottom)
   check_place(it.right, it.top)
@@ -107,6 +113,8 @@ fn check_piece(it: Piece) fails Flaw {
 }
 
 fn check_signs(signs: [Board]) fails Flaw {
+  claim succeeds == are_lawful_signs(signs)
+
   if signs.is_empty() { fail Flaw.no_sign }
   if signs.size > 8 { fail Flaw.too_many_signs }
   for i, each in signs {

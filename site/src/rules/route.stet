@@ -41,10 +41,20 @@ pub fn Route.played(self, on: Street) -> Crossing {
 
 // Whether it paints every sign, in just its own time and with no move to spare.
 pub fn Route.crosses(self, on: Street) -> Bool {
+  claim if result {
+    @ticks() <= 72_000
+      and @played(on).ticks == @ticks()
+      and every index in 0..on.signs.size { @played(on).painted.has(index) }
+  }
+
   if @ticks() > most_ticks or @legs.size != on.signs.size { return false }
 
   end = @played(on)
-  end.painted.size == on.signs.size and end.ticks == @ticks() and end.route() == self
+  for index in 0..on.signs.size {
+    if not end.painted.has(Size(index)) { return false }
+  }
+
+  end.ticks == @ticks() and end.route() == self
 }
 
 // The town's routes give each press in seconds: "right 1.2, up+left 0.5, rest 1". They're only

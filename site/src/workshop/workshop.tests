@@ -241,3 +241,11 @@ test "if storage is full he's told, and the street lasts until it can be saved" 
   add(tab, "Wall")
   expect not tab.is_visible("Not saved") and stored_plans(tab)[0].draft.pieces.size == 4
 }
+
+test "clicking and typing at random never breaks the workshop" {
+  set_time_limit(120s)
+  tab = open_workshop(pear_lane())
+  tab.set_frame_rate(10)
+  tab.type("Selected", the_crates)
+  tab.run_random_steps(60)
+}
