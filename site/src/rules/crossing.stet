@@ -407,6 +407,8 @@ pub proof fn comes_back_exactly(left: Crossing) {
   } by {
     (before, after) = (left.checkpoints[i + 1], back.checkpoints[i + 1])
     prove before.is_sound(street) and after.is_sound(street)
+
+    // This is why the forces needn't be stored.
     motion.rests_one_way(
       before.pose.motion,
       after.pose.motion,
