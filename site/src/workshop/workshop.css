@@ -47,6 +47,7 @@ h1 { margin: 0 0.8rem 0 0; font-size: 1.3rem; color: white; }
 }
 
 @media (width < 44rem) {
+  .bar > :global(button) { padding-inline: 0.55rem; }
   h1, .bar span { position: absolute; clip-path: inset(50%); width: 1px; overflow: hidden; white-space: nowrap; }
 }
 
