@@ -135,9 +135,11 @@ fn check_forces(before: Motion, now: Pose, places: [Near]) {
   }
 
   // In newtons, beside a weight of 560. Rounding to microns bends a huge blow by a little more,
-  // and the two microns in the ladder's length change the leverage of an end that's jammed hard.
-  jam = End.all.sum(end => now.motion.footing(end)?.pressure else 0.0)
-  expect least < 1.0 + needed.length() / 10_000.0 + turning * jam * 2e-6
+  // and in a jam of 100 kN or more, the two microns in the ladder's length change an end's
+  // leverage.
+  pressure = End.all.sum(end => now.motion.footing(end)?.pressure else 0.0)
+  play = if pressure >= 100_000.0 { turning * pressure * 2e-6 } else { 0.0 }
+  expect least < 1.0 + needed.length() / 10_000.0 + play
 }
 
 // A force at one end, and the index of the near place that it comes from.
