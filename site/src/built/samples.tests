@@ -13,8 +13,10 @@ pub fn block(kind: Kind, left: Int, right: Int, bottom: Int, top: Int) -> Piece 
 
 pub const stall = block(:stall, 30, 62, 0, 12)
 pub const crates = block(:crates, 86, 110, 0, 12)
+pub const barrels = block(:barrels, 136, 160, 0, 12)
 pub const pears = Board { x: 46, y: 38, words: "Pears" }
 pub const plums = Board { x: 98, y: 38, words: "Plums" }
+pub const figs = Board { x: 148, y: 38, words: "Figs" }
 
 pub fn planned(draft: Draft) -> Plan {
   Plan(draft) catch flaw { panic("{flaw.reason}") }
@@ -29,11 +31,22 @@ pub fn pear_lane() -> Plan {
   })
 }
 
+pub fn fig_lane() -> Plan {
+  planned(Draft {
+    name: "Fig Lane",
+    weather: :morning,
+    pieces: [stall, crates, barrels],
+    signs: [pears, plums, figs],
+  })
+}
+
 pub fn changed(before: Plan, gone: Thing?, new: Thing?) -> Plan {
   planned(before.swapped(gone, new))
 }
 
 pub const plain_way = "right 1.8, up 1.4, rest 1, right 2.7, up 2"
+
+pub const one_more_jump = "up 0.5, right 2.7, up 2"
 
 // It takes 7.7 s, since he doesn't rest at Pears.
 pub const quick_way = "right 1.8, up 1.6, right 2.7, up 2"

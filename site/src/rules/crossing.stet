@@ -124,6 +124,9 @@ pub fn Crossing.can_retry(self) -> Bool { @stage is not :ready | :finished }
 
 pub fn Crossing.has_signs_to_lose(self) -> Bool { @stage != :finished and not @painted.is_empty() }
 
+// How many signs he has painted, not counting one that finished the street.
+pub fn Crossing.signs_before_finish(self) -> Size { @painted.size - Int(@stage == :finished) }
+
 pub fn Crossing.tick(edit self, held: Held) {
   claim identical(@street, old @street)
 
@@ -290,19 +293,24 @@ pub fn Crossing.kept(self) -> Kept? {
   claim (result is none) == (@stage == :finished or @painted.is_empty())
 
   if not @has_signs_to_lose() { return none }
-  signs = List.filled_by(@painted.size, i => {
-    Checkpoint { pose, trail, leg } = @checkpoints[i + 1]
-    KeptSign {
-      index: @painted[i],
-      ladder: pose.motion.ladder,
-      painter: pose.painter,
-      can: pose.can,
-      trail,
-      leg,
-    }
-  })
+  Kept {
+    signs: List.filled_by(@painted.size, i => @kept_sign(i)),
+    ticks: @ticks,
+    retries: @retries,
+  }
+}
 
-  Kept { signs, ticks: @ticks, retries: @retries }
+// The sign that he painted after `earlier` others.
+fn Crossing.kept_sign(self, earlier: Size) -> KeptSign {
+  Checkpoint { pose, trail, leg } = @checkpoints[earlier + 1]
+  KeptSign {
+    index: @painted[earlier],
+    ladder: pose.motion.ladder,
+    painter: pose.painter,
+    can: pose.can,
+    trail,
+    leg,
+  }
 }
 
 // No real crossing counts this high, and one that began much higher could overflow.
@@ -327,7 +335,8 @@ pub fn Crossing.resumed(from: Kept, street: Street) -> Crossing? {
 
   var crossing = Crossing(street)
   for sign in from.signs {
-    if not crossing.repaint(sign) { return none }
+    // The last sign would have finished the street.
+    if not crossing.repaint(sign) or crossing.stage == :finished { return none }
   }
 
   Crossing { ..crossing, ticks: from.ticks, retries: from.retries }
@@ -354,15 +363,16 @@ const deepest_dent = 0.02
 // Puts him at a kept sign's checkpoint, or returns false if that doesn't fit the street.
 fn Crossing.repaint(edit self, sign: KeptSign) -> Bool {
   proved require @stage == :ready
-  claim identical(@street, old @street) and @stage == :ready
+  claim identical(@street, old @street) and @stage is :ready | :finished
   claim if result {
     @painted == old @painted + [sign.index]
       and (every i, each in old @checkpoints { identical(@checkpoints[i], each) })
       and @checkpoints[@painted.size].is_at(sign)
+  } else {
+    identical(self, old self)
   }
 
-  // The last sign would have finished the street.
-  if sign.index >= @street.signs.size - 1 or @painted.has(sign.index) { return false }
+  if sign.index >= @street.signs.size or @painted.has(sign.index) { return false }
 
   on = sign.ladder
   if not sweep.is_clear(on, on, @street.solids) { return false }
@@ -380,7 +390,49 @@ fn Crossing.repaint(edit self, sign: KeptSign) -> Bool {
   @checkpoints.push(reached)
   @pose = pose
   @trail = sign.trail
+  if sign.index == @street.signs.size - 1 { @stage = :finished }
   true
+}
+
+// The crossing in a street that has been edited. It has each sign in turn, for as long as that's
+// still in its place and his own moves still lead there, so they can still become the route. A
+// finished crossing that keeps every sign is still finished, unless there's now one beyond.
+pub fn Crossing.carried_into(self, street: Street) -> Crossing {
+  var carried = Crossing(street)
+  var replay = copy carried
+  for i, was in @painted {
+    place = @street.signs[was].place
+    index = street.signs.find_where(sign => sign.place == place) else break
+    if index == street.signs.size - 1 and was != @street.signs.size - 1 { break }
+
+    sign = KeptSign { ..@kept_sign(i), index }
+    if not replay.retraces(sign) or not carried.repaint(sign) { break }
+    if carried.stage == :finished { break }
+  }
+
+  if carried.painted.is_empty() { return carried }
+  Crossing { ..carried, ticks: @ticks, retries: @retries }
+}
+
+// Plays the moves that led to a sign. They have to paint it on their last tick, and no other sign,
+// with him and the ladder just where they were. The can has no say, since it pulls on nothing.
+fn Crossing.retraces(edit self, sign: KeptSign) -> Bool {
+  before = copy @painted
+  if sign.leg.is_afresh { @retry() }
+  for press in sign.leg.presses {
+    for _ in 0..press.ticks {
+      if @painted.size > before.size or not @is_in_play() { return false }
+      painter = copy @pose.painter
+      @tick(press.held)
+
+      // The rest of this press would move only the can, and it may have lasted for hours.
+      if @pose.motion.is_still() and @pose.painter == painter and @painted == before { break }
+    }
+  }
+
+  @painted == before + [sign.index]
+    and @pose.motion.ladder == sign.ladder
+    and @pose.painter == sign.painter
 }
 
 // If he comes back to a crossing at all, it's just as he left it, back to the street's start.
