@@ -3,6 +3,7 @@ import widgets/dialog
 import widgets/shortcuts { Command }
 import widgets/toasts
 import ./art/scene { Scene }
+import ./built/change { Loss }
 import ./controls
 import ./game
 import ./links
@@ -18,7 +19,7 @@ import ./workshop/workshop { Workshop }
 // Whichever control leads there, a crossing, a record or a street is thrown away only after the
 // player has said yes.
 claim before game.give_up_signs() { dialog.confirm returned true }
-claim before game.give_up_results() { dialog.confirm returned true }
+claim before game.rebuild(made) { made.loss == Loss {} or dialog.confirm returned true }
 claim before game.delete(_) { dialog.confirm returned true }
 
 type Shortcut = retry | back | map

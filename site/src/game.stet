@@ -2,6 +2,7 @@
 import storage
 import widgets/dialog
 import ./art/camera { Camera }
+import ./built/change { Change }
 import ./built/own { Own }
 import ./built/plan { Plan }
 import ./controls
@@ -153,19 +154,20 @@ pub fn start_building(id: Str) {
   @is_building = true
 }
 
-// Whether a change to the pieces or the signs' places would cost anything.
-pub live has_results =
-  streets.get(@place_id)?.has_results() == true or shelf.signs_so_far(@place) is not none
+// It's none if the street has been deleted.
+pub fn change_to(new: Plan) -> Change? { Change(try streets.get(@place_id), @crossing, new) }
 
-pub fn give_up_results() {
-  shelf.clear(@place)
-  streets.put(@place_id, Own { plan: (streets.get(@place_id) else return).plan })
+// The street is stored first, since another tab would drop a crossing that didn't fit it yet.
+pub fn rebuild(planned: Change) {
+  streets.put(@place_id, Own { plan: planned.plan })
+  @crossing = planned.crossing
+  shelf.put(@place, @crossing)
 }
 
+// This is for the name, the weather and the words.
 pub fn revise(new: Plan) {
   before = streets.get(@place_id) else return
-  streets.put(@place_id, before.revised(new) else panic("it has results that weren't given up"))
-  enter()
+  streets.put(@place_id, before.revised(new) else panic("it plays differently"))
 }
 
 // Takes up the street's kept crossing, or begins a new one.

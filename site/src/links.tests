@@ -32,13 +32,13 @@ fn excuse(tab: BrowserTab) -> Text {
   text
 }
 
-fn link_of(street: Draft, way: Route) -> Text { "/#street={forged(street, way)}" }
+pub fn link_of(street: Draft, way: Route) -> Text { "/#street={forged(street, way)}" }
 
 fn plain_link() -> Text {
   link_of(pear_lane().draft, played(pear_lane(), plain_way).route())
 }
 
-fn open_as_friend(link: Str) -> BrowserTab {
+pub fn open_as_friend(link: Str) -> BrowserTab {
   tab = open_blank_tab(browser: "friend")
   tab.store(:local, "muted", "true")
   tab.visit(link)
@@ -120,7 +120,7 @@ test "a reworded street keeps its route, and its link has just the new words" {
 }
 
 // Every key in storage, with what it holds.
-fn everything(tab: BrowserTab) -> List<(Text, Text?)> {
+pub fn everything(tab: BrowserTab) -> List<(Text, Text?)> {
   tab.stored_keys(:local).sorted().map(key => (key, tab.stored(:local, key)))
 }
 

@@ -1,5 +1,4 @@
 import random
-import ../rules/kept { Kept }
 import ../rules/route { Route }
 import ../rules/street { Street }
 import ./piece { Piece }

@@ -19,18 +19,15 @@ pub fn Own.from_text(text: Str) -> Own? {
   if found.route is some(way) and way.ticks() > route.most_ticks { none } else { found }
 }
 
-// It's none if the change would leave a record or a route on a street that plays differently.
+// It's none if the street would play differently, which takes a Change.
 pub fn Own.revised(self, new: Plan) -> Own? {
-  claim (result is none)
-    == ((@best is not none or @route is not none) and not new.plays_like(@plan))
+  claim (result is none) == not new.plays_like(@plan)
   claim if result is some(after) {
     after.plan == new and after.best == @best and after.route == @route
   }
 
-  if @has_results() and not new.plays_like(@plan) { none } else { Own { ..self, plan: new } }
+  if new.plays_like(@plan) { Own { ..self, plan: new } } else { none }
 }
-
-pub fn Own.has_results(self) -> Bool { @best is not none or @route is not none }
 
 // The street after a finished crossing of it.
 pub fn Own.crossed(self, done: Crossing) -> Own {

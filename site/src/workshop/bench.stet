@@ -1,6 +1,7 @@
 // The state of the workshop, and the edits that change the street.
 import extra/undo
 import widgets/dialog
+import ../built/change { Loss }
 import ../built/plan { Draft, Plan, Thing }
 import ../game
 import ../streets
@@ -36,7 +37,7 @@ pub fn open(id: Str) {
   game.start_building(id)
   @latest = none
   select(none)
-  lookout.reset()
+  lookout.reset(game.crossing)
   Window.focus("picture")
 }
 
@@ -89,25 +90,50 @@ pub fn take_back() {
 action go_on_to(step: Step, grip: Grip?, is_undo: Bool) {
   skip if running
 
-  (id, before) = (game.place_id, copy @now)
-  if not step.design.plays_like(before.design) and game.has_results {
-    is_sure = await dialog.confirm(
-      "Change {before.design.draft.name}?",
-      detail: "That clears its record, its route and any painted signs, and Undo won't bring them back.",
-      accept: "Yes, change it",
-      decline: "Leave it",
-      is_destructive: true,
-    )
-
-    // Another tab may have changed or deleted the street meanwhile.
-    if not is_sure or game.place_id != id or @design != before.design { return }
-    game.give_up_results()
-  }
+  before = copy @now
+  if not step.design.plays_like(before.design) and not await rebuild(step.design) { return }
 
   var undone = copy before
   if is_undo { @history.undo(edit undone) } else { @history.record(before) }
   put(step)
   if step.selected is some(thing) and grip is some(part) { lookout.show(thing, part) }
+}
+
+// Asks first if that would lose anything, and returns whether the street was changed.
+fn rebuild(new: Plan) -> Bool {
+  (id, before) = (game.place_id, copy @design)
+  var planned = game.change_to(new) else return false
+  while planned.loss != Loss {} {
+    asked = copy planned.loss
+    is_sure = await dialog.confirm(
+      "Change {before.draft.name}?",
+      detail: warning(asked),
+      accept: "Yes, change it",
+      decline: "Leave it",
+      is_destructive: true,
+    )
+
+    // Another tab may have changed or deleted the street meanwhile. If it has played on, and the
+    // cost isn't what he agreed to, he's asked again.
+    if not is_sure or game.place_id != id or @design != before { return false }
+    planned = game.change_to(new) else return false
+    if planned.loss == asked { break }
+  }
+
+  game.rebuild(planned)
+  true
+}
+
+fn warning(loss: Loss) -> Text {
+  var results = List<Text>(), text = ""
+  if loss.has_record { results.push("its record") }
+  if loss.has_route { results.push("its route") }
+  if not results.is_empty() { text.add("That clears {results.join(" and ")}. ") }
+  if loss.signs > 0 {
+    text.add("{loss.signs.with_noun("sign", "signs")} would go blank. ")
+  }
+
+  text + "Undo won't bring back what's lost."
 }
 
 fn put(step: Step) {

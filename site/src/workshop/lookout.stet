@@ -2,6 +2,7 @@
 import ../art/camera { Camera }
 import ../built/piece { meters }
 import ../built/plan { Thing }
+import ../rules/crossing { Crossing }
 import ../rules/space { point }
 import ./shaping { Grip }
 
@@ -15,7 +16,12 @@ pub live camera = Camera { center: point(@along, 5.2), size: point(13.0, 15.8) }
 // In tenths of a meter.
 pub fn middle() -> Int { shaping.tenths(@along) }
 
-pub fn reset() { @along = opening }
+// It opens a jump beyond his latest sign, or beyond the start.
+pub fn reset(so_far: Crossing) {
+  pan_to(
+    opening + (so_far.painted.last().map(index => so_far.street.signs[index].place.x) else 0.0)
+  )
+}
 
 pub fn pan_to(place: F64) { @along = place.clamp(0.0, meters(plan.farthest)) }
 

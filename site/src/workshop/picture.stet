@@ -17,7 +17,7 @@ import ./lookout
 import ./shaping
 
 pub view Picture() {
-  live start = game.crossing.checkpoints[0].pose
+  live pose = game.crossing.checkpoint().pose
   live laid_out = layout.place_of(hand.preview)
   live row = fronts.behind(game.place)
 
@@ -43,9 +43,9 @@ pub view Picture() {
     for i, sign in @laid_out.street().signs key i {
       <SignArt sign={sign} is_painted={true} is_next={false}/>
     }
-    <LadderArt pose={@start.motion.ladder}/>
-    <CanArt tin={@start.can} on={@start.motion.ladder}/>
-    <PainterArt man={@start.painter} on={@start.motion.ladder} is_alarmed={false}/>
+    <LadderArt pose={@pose.motion.ladder}/>
+    <CanArt tin={@pose.can} on={@pose.motion.ladder}/>
+    <PainterArt man={@pose.painter} on={@pose.motion.ladder} is_alarmed={false}/>
     if (hand.dragged else bench.selected) is some(thing) {
       <g class="selection" class.refused={hand.flaw is not none}>
         <path d={outline(thing)}/>

@@ -5,14 +5,14 @@ import ../helpers { follow, map_notes, open_built, open_quietly, plate, store_st
 
 with test_tabs
 
-fn fill(tab: BrowserTab, fields: [(Str, Str)]) {
+pub fn fill(tab: BrowserTab, fields: [(Str, Str)]) {
   for (name, text) in fields {
     tab.type(name, text)
     tab.press("enter")
   }
 }
 
-fn add(tab: BrowserTab, what: Str) {
+pub fn add(tab: BrowserTab, what: Str) {
   tab.click("Add")
   tab.click(role(:menuitem, what))
 }
@@ -23,9 +23,9 @@ fn open_workshop(design: Plan) -> BrowserTab {
   tab
 }
 
-fn is_asking(tab: BrowserTab) -> Bool { tab.count(css("dialog.confirm")) == 1 }
+pub fn is_asking(tab: BrowserTab) -> Bool { tab.count(css("dialog.confirm")) == 1 }
 
-const the_crates = "Crates, 8.6 to 11.0 m"
+pub const the_crates = "Crates, 8.6 to 11.0 m"
 
 test "Pear Lane is saved as it's built, and can be tried" {
   tab = open_quietly()
@@ -182,7 +182,7 @@ test "words clear nothing, but moving a piece asks, and clears the record and th
   expect not tab.is_visible("Show me")
 }
 
-test "a kept crossing outlasts the workshop, unless he agrees to change the street" {
+test "a kept crossing outlasts the workshop, unless he agrees to lose its signs" {
   tab = open_built(pear_lane())
   follow(tab, "right 1.8, up 1.4, rest 0.6")
   tab.click("Edit")
@@ -194,6 +194,8 @@ test "a kept crossing outlasts the workshop, unless he agrees to change the stre
 
   tab.click("Edit")
   add(tab, "Sign")
+  tab.type("Selected", "Sign “Pears”, 4.6 m")
+  tab.click("Up: 0.1 m more")
   tab.click("Yes, change it")
   tab.click("Try it")
   expect plate(tab) == ["Warm Bread", "0 of 3 signs", "0:00"]

@@ -1,0 +1,176 @@
+// Carrying a crossing on after an edit.
+import test_tabs { BrowserTab, css }
+import ../built/samples { fig_lane, one_more_jump, pear_lane, plain_way, played }
+import ../helpers {
+  choose_street, follow, map_notes, numbers, open_built, open_quietly, picture, plate, stored_plans,
+}
+import ../links { everything, link_of, open_as_friend }
+import ./workshop { add, fill, is_asking, the_crates }
+
+with test_tabs
+
+const to_pears = "right 1.8, up 1.4, rest 1"
+const the_pears = "Sign “Pears”, 4.6 m"
+const the_plums = "Sign “Plums”, 9.8 m"
+const the_barrels = "Barrels, 13.6 to 16.0 m"
+
+fn choose_and_click(tab: BrowserTab, thing: Str, button: Str) {
+  tab.type("Selected", thing)
+  tab.click(button)
+}
+
+// What the question says would be lost.
+fn question(tab: BrowserTab) -> Text {
+  text = tab.texts(css("dialog.confirm p")).join("")
+  text.strip_suffix(" Undo won't bring back what's lost.") else panic("it asks: {text}")
+}
+
+// How far along the street the middle of the picture is, in centimeters.
+fn center(tab: BrowserTab) -> F64 {
+  box = numbers(tab, "#picture", "viewBox")
+  box[0] + box[2] / 2.0
+}
+
+// The ladder and the painter, as the workshop draws them.
+fn shown_pose(tab: BrowserTab) -> List<Text?> {
+  ["#picture .ladder", "#picture .face"].map(part => tab.attribute(css(part), "transform"))
+}
+
+// Fig Lane's workshop, after the plain way.
+fn edit_at_plums() -> BrowserTab {
+  tab = open_built(fig_lane())
+  follow(tab, plain_way)
+  tab.click("Edit")
+  tab
+}
+
+// The checkpoint that the moves lead to in a browser where nothing is ever edited.
+fn unedited(moves: Str) -> helpers.Picture {
+  tab = test_tabs.open_tab("/", browser: "unedited {moves}")
+  tab.store(:local, "muted", "true")
+  tab.set_frame_rate(20)
+  helpers.store_street(tab, 1, fig_lane())
+  choose_street(tab, "Fig Lane")
+  follow(tab, moves)
+  tab.press("r")
+  seen = picture(tab)
+  tab.close()
+  seen
+}
+
+test "he carries on from Pears with his time and his retry, and sets a time to beat" {
+  tab = open_built(pear_lane())
+  follow(tab, "{to_pears}, down 3.5")
+  tab.press("r")
+  at_pears = picture(tab)
+  tab.click("Edit")
+  choose_and_click(tab, the_crates, "From: 0.1 m more")
+  expect not is_asking(tab) and tab.value("From (m)") == "8.7"
+
+  tab.click("Try it")
+  expect plate(tab) == ["Pear Lane", "1 of 2 signs", "0:07"] and picture(tab) == at_pears
+  follow(tab, one_more_jump)
+  expect tab.texts(css(".finish dd"))[..3] == ["0:12", "2 of 2", "1"]
+  expect tab.texts(css(".verdict")) == ["A new time to beat: 0:07"]
+}
+
+test "what's carried on outlasts a reload in the workshop, and Back a sign leads to the start" {
+  set_time_limit(120s)
+  (at_plums, at_pears, at_start) = (unedited(plain_way), unedited(to_pears), unedited("rest 0.1"))
+  tab = edit_at_plums()
+  expect center(tab) == 1480.0 and shown_pose(tab) == at_plums.pose
+  choose_and_click(tab, the_barrels, "From: 0.1 m less")
+  add(tab, "Stretch of ice")
+  fill(tab, [("From (m)", "20")])
+  expect not is_asking(tab) and tab.value("Width (m)") == "4.0"
+
+  tab.reload()
+  expect stored_plans(tab)[0].draft.pieces.map(it => it.left) == [30, 86, 135, 200]
+  expect plate(tab) == ["Fig Lane", "2 of 3 signs", "0:08"] and picture(tab) == at_plums
+  for earlier in [at_pears, at_start] {
+    tab.press("b")
+    expect picture(tab) == earlier
+  }
+}
+
+test "moving a painted sign asks first, and Undo doesn't paint it again" {
+  set_time_limit(120s)
+  (sign, warning, moves, progress) = each(
+    (the_plums, "1 sign would go blank.", to_pears, "1 of 3 signs, 0:08"),
+    (the_pears, "2 signs would go blank.", "rest 0.1", "0 of 3 signs, 0:00"),
+  )
+  left = unedited(moves)
+  tab = edit_at_plums()
+  before = everything(tab)
+  choose_and_click(tab, sign, "Along: 0.1 m more")
+  expect question(tab) == warning
+  tab.click("Leave it")
+  expect everything(tab) == before and tab.is_disabled("Undo")
+
+  tab.click("Along: 0.1 m more")
+  tab.click("Yes, change it")
+  tab.click("Undo")
+  expect not is_asking(tab) and stored_plans(tab) == [fig_lane()] and shown_pose(tab) == left.pose
+  tab.click("Try it")
+  expect plate(tab)[1..].join(", ") == progress and picture(tab) == left
+}
+
+test "the same signs stay painted when one is put before them, but not one that's left last" {
+  tab = edit_at_plums()
+  add(tab, "Sign")
+  fill(tab, [("Up (m)", "12"), ("Along (m)", "1")])
+  tab.click("Try it")
+  expect plate(tab)[1] == "2 of 4 signs" and picture(tab).signs == ["Pears", "Plums"]
+
+  tab.click("Edit")
+  choose_and_click(tab, "Sign “Figs”, 14.8 m", "Remove")
+  expect question(tab) == "1 sign would go blank."
+  tab.click("Yes, change it")
+  tab.click("Try it")
+  expect plate(tab)[1] == "1 of 3 signs" and picture(tab).signs == ["Pears"]
+  expect map_notes(tab)[5] == ["Not crossed yet", "1 of 3 signs so far"]
+}
+
+test "a friend's moves aren't his crossing" {
+  tab = open_as_friend(link_of(pear_lane().draft, played(pear_lane(), plain_way).route()))
+  at_start = picture(tab).pose
+  tab.click("Edit")
+  expect center(tab) == 500.0 and shown_pose(tab) == at_start
+  add(tab, "Sign")
+  expect question(tab) == "That clears its route."
+  tab.click("Yes, change it")
+  fill(tab, [("Along (m)", "14.8"), ("Words", "Figs")])
+  tab.click("Try it")
+  expect plate(tab) == ["Pear Lane", "0 of 3 signs", "0:00"]
+}
+
+fn join(name: Str) -> BrowserTab {
+  tab = open_quietly()
+  tab.set_frame_rate(20)
+  choose_street(tab, name)
+  tab
+}
+
+test "a tab that's playing carries on too, when another changes the street" {
+  builder = edit_at_plums()
+  player = join("Fig Lane")
+  follow(player, "up 0.5")
+  add(builder, "Sign")
+  fill(builder, [("Up (m)", "12"), ("Along (m)", "1")])
+  expect plate(player)[1] == "2 of 4 signs" and picture(player).signs == ["Pears", "Plums"]
+}
+
+test "a yes doesn't cover a sign that another tab has painted since he was asked" {
+  builder = open_built(fig_lane())
+  follow(builder, to_pears)
+  builder.click("Edit")
+  choose_and_click(builder, the_pears, "Remove")
+  expect question(builder) == "1 sign would go blank."
+
+  player = join("Fig Lane")
+  follow(player, one_more_jump)
+  builder.click("Yes, change it")
+  expect question(builder) == "2 signs would go blank." and plate(player)[1] == "2 of 3 signs"
+  builder.click("Yes, change it")
+  expect plate(player) == ["Fig Lane", "0 of 2 signs", "0:00"]
+}
