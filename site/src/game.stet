@@ -146,11 +146,17 @@ fn arrive(id: Str) {
   @camera = @wanted_camera
 }
 
-// Going to the workshop keeps his crossing, as going to another street does.
+// Going to the workshop keeps his crossing, as going to another street does. One that has just
+// finished comes along until he leaves, unless another tab has begun one that an edit could lose.
 pub fn start_building(id: Str) {
-  go_to(id)
-  save()
-  enter()
+  if id == @place_id and @is_finished and (@is_building or shelf.signs_so_far(@place) is none) {
+    @last_street.set(id)
+  } else {
+    go_to(id)
+    save()
+    enter()
+  }
+
   @is_building = true
 }
 
@@ -161,7 +167,7 @@ pub fn change_to(new: Plan) -> Change? { Change(try streets.get(@place_id), @cro
 pub fn rebuild(planned: Change) {
   streets.put(@place_id, Own { plan: planned.plan })
   @crossing = planned.crossing
-  shelf.put(@place, @crossing)
+  shelf.put_carried(@place, @crossing)
 }
 
 // This is for the name, the weather and the words.
@@ -189,7 +195,7 @@ fn follow_other_tabs() {
   before = streets.get(@place_id)
   streets.catch_up()
   for each in @places {
-    if shelf.catch_up(each) and each.id() == @place_id and not @is_finished { enter() }
+    if shelf.catch_up(each) and each.id() == @place_id and (@is_building or not @is_finished) { enter() }
   }
 
   was = before else return

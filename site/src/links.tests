@@ -16,7 +16,7 @@ import ./town/town
 with test_tabs
 
 // The link that Share shows and copies, without the site's name.
-fn shared(tab: BrowserTab) -> Text {
+pub fn shared(tab: BrowserTab) -> Text {
   tab.click("Share")
   link = tab.value("Link")
   expect tab.copied() == link and tab.is_visible("Copied.") and link.starts_with("http")
@@ -24,7 +24,7 @@ fn shared(tab: BrowserTab) -> Text {
   "/#" + (link.cut('#').1 else panic("it has no fragment"))
 }
 
-fn excuse(tab: BrowserTab) -> Text {
+pub fn excuse(tab: BrowserTab) -> Text {
   tab.click("Share")
   expect tab.count(css(".share input")) == 0
   text = tab.texts(css(".share p")).join("")
@@ -59,7 +59,7 @@ test "Share says what's needed until there's a route, and again once the street 
   tab.click("Remove")
   tab.click("Yes, change it")
   tab.click("Try it")
-  follow(tab, "{plain_way}, rest 1")
+  follow(tab, "{samples.one_more_jump}, rest 1")
   from_card = shared(tab)
   tab.click("Edit")
   expect shared(tab) == from_card

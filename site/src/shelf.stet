@@ -48,6 +48,9 @@ pub fn crossing_of(place: Place) -> Crossing {
 // A crossing that's finished, or has no painted sign, leaves nothing on the shelf.
 pub fn put(place: Place, latest: Crossing) { store(place, latest.kept()) }
 
+// After an edit, a finished crossing does leave its earlier signs.
+pub fn put_carried(place: Place, carried: Crossing) { store(place, carried.kept_before_finish()) }
+
 pub fn clear(place: Place) { store(place, none) }
 
 fn store(place: Place, new: Kept?) {

@@ -292,12 +292,13 @@ pub fn Crossing.next_sign(self) -> Size {
 pub fn Crossing.kept(self) -> Kept? {
   claim (result is none) == (@stage == :finished or @painted.is_empty())
 
-  if not @has_signs_to_lose() { return none }
-  Kept {
-    signs: List.filled_by(@painted.size, i => @kept_sign(i)),
-    ticks: @ticks,
-    retries: @retries,
-  }
+  if @stage == :finished { none } else { @kept_before_finish() }
+}
+
+// The same, but a finished crossing is taken as it stood before its last sign.
+pub fn Crossing.kept_before_finish(self) -> Kept? {
+  signs = List.filled_by(@signs_before_finish(), i => @kept_sign(i))
+  if signs.is_empty() { none } else { Kept { signs, ticks: @ticks, retries: @retries } }
 }
 
 // The sign that he painted after `earlier` others.

@@ -41,7 +41,7 @@ test "a ladder of the wrong length, or a painter off its rungs, isn't read" {
   expect body.contains(real) and Kept.from_text(sealed(body.replace(real, wrong))) is none
 }
 
-fn shifted(sign: KeptSign, right: F64, up: F64) -> KeptSign {
+pub fn shifted(sign: KeptSign, right: F64, up: F64) -> KeptSign {
   by = point(right, up)
   ladder = Ladder.through(sign.ladder.at(0.0) + by, 0.0, sign.ladder.direction())
     else panic("no direction")

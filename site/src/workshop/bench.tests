@@ -1,10 +1,14 @@
 // Carrying a crossing on after an edit.
 import test_tabs { BrowserTab, css }
-import ../built/samples { fig_lane, one_more_jump, pear_lane, plain_way, played }
+import ../built/plan { Board, Draft }
+import ../built/samples {
+  changed, fig_lane, one_more_jump, pear_lane, pears, plain_way, planned, played, plums,
+}
 import ../helpers {
   choose_street, follow, map_notes, numbers, open_built, open_quietly, picture, plate, stored_plans,
 }
-import ../links { everything, link_of, open_as_friend }
+import ../links { everything, excuse, link_of, open_as_friend, shared }
+import ../rules/kept { shifted }
 import ./workshop { add, fill, is_asking, the_crates }
 
 with test_tabs
@@ -144,6 +148,88 @@ test "a friend's moves aren't his crossing" {
   expect plate(tab) == ["Pear Lane", "0 of 3 signs", "0:00"]
 }
 
+fn finish_and_edit() -> BrowserTab {
+  tab = open_built(pear_lane())
+  follow(tab, plain_way)
+  tab.click("Edit")
+  tab
+}
+
+fn add_barrels(tab: BrowserTab) {
+  add(tab, "Barrels")
+  expect question(tab) == "That clears its record and its route."
+  tab.click("Yes, change it")
+  fill(tab, [("From (m)", "13.6"), ("Width (m)", "2.4"), ("Height (m)", "1.2")])
+}
+
+test "a finished street grows by a jump, and he carries on to a record and a link" {
+  set_time_limit(120s)
+  at_plums = unedited(plain_way)
+  tab = finish_and_edit()
+  expect center(tab) == 1480.0 and shown_pose(tab) == at_plums.pose
+  add_barrels(tab)
+  add(tab, "Sign")
+  fill(tab, [("Words", "Figs"), ("Name", "Fig Lane")])
+  expect not is_asking(tab) and stored_plans(tab) == [fig_lane()]
+
+  tab.click("Try it")
+  expect plate(tab) == ["Fig Lane", "2 of 3 signs", "0:08"] and picture(tab) == at_plums
+  follow(tab, "{one_more_jump}, rest 1")
+  expect tab.texts(css(".finish dd"))[..3] == ["0:13", "3 of 3", "0"]
+  expect map_notes(tab)[5] == ["3 of 3 signs in 0:13", "Time to beat: 0:13"]
+
+  friend = open_as_friend(shared(tab))
+  expect plate(friend) == ["Fig Lane", "0 of 3 signs", "0:00"]
+  expect map_notes(friend)[5] == ["Not crossed yet", "Time to beat: 0:13"]
+}
+
+test "a finished crossing is carried on only by a change to how the street plays" {
+  set_time_limit(120s)
+  tab = finish_and_edit()
+  tab.type("Name", "Plum Lane")
+  choose_and_click(tab, the_crates, "From: 0.1 m more")
+  tab.click("Leave it")
+  tab.click("Try it")
+  expect plate(tab) == ["Plum Lane", "0 of 2 signs", "0:00"] and tab.is_visible("Show me")
+  expect map_notes(tab)[5] == ["2 of 2 signs in 0:08", "Time to beat: 0:08"]
+
+  follow(tab, plain_way)
+  tab.click("Edit")
+  choose_and_click(tab, the_crates, "From: 0.1 m more")
+  expect question(tab) == "That clears its record and its route."
+  tab.click("Yes, change it")
+  expect excuse(tab).contains("must be crossed first")
+  tab.click("Try it")
+  expect plate(tab) == ["Plum Lane", "1 of 2 signs", "0:08"] and picture(tab).signs == ["Pears"]
+  expect map_notes(tab)[5] == ["Not crossed yet", "1 of 2 signs so far"]
+    and not tab.is_visible("Show me")
+}
+
+test "the last sign can be saved by one beyond it until he leaves the workshop, and not after" {
+  tab = finish_and_edit()
+  add_barrels(tab)
+  detour = each("map", "reload", "Try it")
+  if detour == "reload" { tab.reload() }
+  if detour == "Try it" { tab.click("Try it") }
+  tab.click("Town")
+  tab.click("Edit Pear Lane")
+  add(tab, "Sign")
+  tab.click("Try it")
+  expect plate(tab)[1] == if detour == "map" { "2 of 3 signs" } else { "1 of 3 signs" }
+}
+
+test "a street with one sign carries on only if another is added" {
+  tab = open_built(changed(pear_lane(), :sign(plums), none))
+  follow(tab, to_pears)
+  tab.click("Edit")
+  add_barrels(tab)
+  is_added = each(true, false)
+  if is_added { add(tab, "Sign") }
+  tab.click("Try it")
+  expect plate(tab)[1..].join(", ")
+    == if is_added { "1 of 2 signs, 0:02" } else { "0 of 1 signs, 0:00" }
+}
+
 fn join(name: Str) -> BrowserTab {
   tab = open_quietly()
   tab.set_frame_rate(20)
@@ -173,4 +259,50 @@ test "a yes doesn't cover a sign that another tab has painted since he was asked
   expect question(builder) == "2 signs would go blank." and plate(player)[1] == "2 of 3 signs"
   builder.click("Yes, change it")
   expect plate(player) == ["Fig Lane", "0 of 2 signs", "0:00"]
+}
+
+test "a finished crossing gives way to one that another tab has begun, before or after Edit" {
+  builder = open_built(pear_lane())
+  follow(builder, plain_way)
+  is_after = each(false, true)
+  if is_after { builder.click("Edit") }
+  player = join("Pear Lane")
+  follow(player, to_pears)
+  player.press("r")
+  if not is_after { builder.click("Edit") }
+
+  add_barrels(builder)
+  add(builder, "Sign")
+  expect plate(player) == ["Pear Lane", "1 of 3 signs", "0:04"]
+}
+
+test "on a small phone, the workshop opens with all of him in view" {
+  set_time_limit(120s)
+  (width, height) = each((360, 640), (568, 320))
+  tab = helpers.open_on_phone(width, height)
+  tab.set_frame_rate(20)
+  helpers.store_street(tab, 1, pear_lane())
+  choose_street(tab, "Pear Lane")
+  follow(tab, plain_way)
+  tab.tap("Edit")
+
+  (frame, him) = (tab.bounding_box(css("#picture")), tab.bounding_box(css("#picture .painter")))
+  expect center(tab) == 1480.0
+  expect frame.x <= him.x and him.x + him.width <= frame.x + frame.width
+  expect frame.y <= him.y and him.y + him.height <= frame.y + frame.height
+}
+
+test "the workshop opens no further along than it can pan" {
+  far = planned(Draft {
+    ..pear_lane().draft,
+    pieces: [samples.block(:stall, 549, 581, 0, 12)],
+    signs: [Board { ..pears, x: 565 }, Board { ..plums, x: 600 }],
+  })
+
+  var stored = played(pear_lane(), to_pears).kept() else panic("nothing is kept")
+  stored.signs[0] = shifted(stored.signs[0], 51.9, 0.0)
+  tab = open_built(far)
+  tab.store(:local, "crossing/built/01", stored.to_text())
+  tab.click("Edit")
+  expect center(tab) == 6000.0
 }

@@ -175,9 +175,10 @@ test "words clear nothing, but moving a piece asks, and clears the record and th
 
   tab.click("From: 0.1 m more")
   tab.click("Yes, change it")
-  expect tab.value("From (m)") == "8.7" and map_notes(tab)[5] == ["Not crossed yet"]
+  carried_on: List<Text> = ["Not crossed yet", "1 of 2 signs so far"]
+  expect tab.value("From (m)") == "8.7" and map_notes(tab)[5] == carried_on
   tab.click("Undo")
-  expect stored_plans(tab) == reworded and map_notes(tab)[5] == ["Not crossed yet"]
+  expect stored_plans(tab) == reworded and map_notes(tab)[5] == carried_on
   tab.click("Try it")
   expect not tab.is_visible("Show me")
 }
