@@ -174,6 +174,7 @@ pub fn rebuild(planned: Change) {
 pub fn revise(new: Plan) {
   before = streets.get(@place_id) else return
   streets.put(@place_id, before.revised(new) else panic("it plays differently"))
+  shelf.save_again(@place)
 }
 
 // Takes up the street's kept crossing, or begins a new one.

@@ -53,10 +53,15 @@ pub fn put_carried(place: Place, carried: Crossing) { store(place, carried.kept_
 
 pub fn clear(place: Place) { store(place, none) }
 
-fn store(place: Place, new: Kept?) {
-  if new == kept_in(place) { return }
+// Tries again to store a crossing that was refused.
+pub fn save_again(place: Place) { store(place, kept_in(place)) }
 
-  is_saved = Storage.set(:local, key_of(place), new?.to_text())
+fn store(place: Place, new: Kept?) {
+  if new == kept_in(place) and not is_refused(place) { return }
+
+  // It waits for its street to be stored, or a reload would find that it didn't fit, and drop it.
+  is_early = new is not none and streets.has_unsaved_change(place.id())
+  is_saved = not is_early and Storage.set(:local, key_of(place), new?.to_text())
   stored = Storage.get(:local, key_of(place))
   @entries[place.id()] = Entry { kept: new, stored, is_refused: not is_saved }
 }

@@ -28,6 +28,14 @@ pub fn get(id: Str) -> Own? { @entries.get(id)?.own }
 
 pub fn is_refused(id: Str) -> Bool { @entries.get(id)?.is_refused == true }
 
+// Whether a reload would bring the street back with other pieces or signs.
+pub fn has_unsaved_change(id: Str) -> Bool {
+  is_refused(id)
+    and get(id) is some(now)
+    and read_entry(id).own is some(stored)
+    and not now.plan.plays_like(stored.plan)
+}
+
 pub live places = @entries.keys().sorted().filter_map(id => place_of(id))
 
 fn place_of(id: Str) -> Place? {

@@ -306,3 +306,25 @@ test "the workshop opens no further along than it can pan" {
   tab.click("Edit")
   expect center(tab) == 6000.0
 }
+
+test "if storage refuses an edit, a reload finds a street and a crossing that fit each other" {
+  tab = edit_at_plums()
+  tab.set_storage_full(true)
+  add(tab, "Sign")
+  fill(tab, [("Up (m)", "12"), ("Along (m)", "1")])
+  expect tab.is_visible("Not saved")
+
+  tab.set_storage_full(false)
+  next = each("play", "rename", "nudge")
+  if next == "rename" { tab.type("Name", "Date Lane") }
+  if next == "nudge" { tab.click("Up: 0.1 m less") }
+  if next == "play" {
+    tab.click("Try it")
+    follow(tab, "up 0.5, rest 1")
+  }
+
+  expect tab.is_visible("Not saved") == (next == "play")
+  tab.reload()
+  expect picture(tab).signs == ["Pears", "Plums"]
+  expect plate(tab)[1] == if next == "play" { "2 of 3 signs" } else { "2 of 4 signs" }
+}

@@ -4,6 +4,7 @@ import widgets/menus
 import widgets/shortcuts { Command }
 import ../game
 import ../panels/share { Share }
+import ../shelf
 import ../streets
 import ./bench
 import ./hand
@@ -53,7 +54,7 @@ pub view Workshop() {
         value={lookout.along}
         on.input={lookout.pan_to(value)}
       />
-      if streets.is_refused(game.place_id) {
+      if streets.is_refused(game.place_id) or shelf.is_refused(game.place) {
         <strong class="unsaved" role="alert">"Not saved"</strong>
       }
       if hand.flaw is some(flaw) {
