@@ -196,7 +196,8 @@ fn follow_other_tabs() {
   before = streets.get(@place_id)
   streets.catch_up()
   for each in @places {
-    if shelf.catch_up(each) and each.id() == @place_id and (@is_building or not @is_finished) { enter() }
+    is_following = each.id() == @place_id and (@is_building or not @is_finished)
+    if shelf.catch_up(each) and is_following { enter() }
   }
 
   was = before else return

@@ -15,6 +15,14 @@ pub type Change {
 }
 
 pub fn Change.new(before: Own, so_far: Crossing, new: Plan) -> Change {
+  claim result.plan == new and result.crossing.is_beginning_of(so_far)
+
+  // He's told of all that he'd lose, and of nothing that he wouldn't.
+  spec gone = so_far.painted.size - result.crossing.painted.size
+  claim result.loss.signs == if so_far.stage == :finished and gone > 0 { gone - 1 } else { gone }
+  claim result.loss.has_record == (before.best is not none)
+  claim result.loss.has_route == (before.route is not none)
+
   carried = so_far.carried_into(layout.place_of(new).street())
   loss = Loss {
     has_record: before.best is not none,

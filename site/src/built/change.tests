@@ -165,6 +165,11 @@ test "any edits keep as many signs as a full replay allows, just as they were" (
 
     expect (carried.ticks, carried.retries)
       == if carried.painted.is_empty() { (0, 0) } else { (so_far.ticks, so_far.retries) }
+    if carried.kept_before_finish() is some(stored) {
+      back = Crossing.resumed(stored, carried.street.value) else panic("it's refused")
+      expect back.checkpoints == carried.checkpoints[..carried.signs_before_finish() + 1]
+    }
+
     so_far = carried
   }
 }

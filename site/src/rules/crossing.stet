@@ -76,6 +76,7 @@ pub type Crossing {
     :grounded => @pose.is_grounded(@street.value)
     :dropped => @pose.has_dropped(@street.value)
   }
+  claim every index in @painted { index < @street.signs.size }
   // The street is finished just when its last sign is painted.
   claim (@stage == :finished) == any index in @painted { index == @street.signs.size - 1 }
   // The ladder is never in a solid.
@@ -297,6 +298,8 @@ pub fn Crossing.kept(self) -> Kept? {
 
 // The same, but a finished crossing is taken as it stood before its last sign.
 pub fn Crossing.kept_before_finish(self) -> Kept? {
+  claim (result?.signs.size else 0) == @painted.size - Int(@stage == :finished)
+
   signs = List.filled_by(@signs_before_finish(), i => @kept_sign(i))
   if signs.is_empty() { none } else { Kept { signs, ticks: @ticks, retries: @retries } }
 }
@@ -399,9 +402,19 @@ fn Crossing.repaint(edit self, sign: KeptSign) -> Bool {
 // still in its place and his own moves still lead there, so they can still become the route. A
 // finished crossing that keeps every sign is still finished, unless there's now one beyond.
 pub fn Crossing.carried_into(self, street: Street) -> Crossing {
+  claim identical(result.street.value, street) and result.is_beginning_of(self)
+  claim result.ticks == if result.painted.is_empty() { 0 } else { @ticks }
+  claim result.retries == if result.painted.is_empty() { 0 } else { @retries }
+
+  // He's waiting at his checkpoint. An edit never finishes a street for him.
+  claim result.stage == :ready or (result.stage == :finished and @stage == :finished)
+
   var carried = Crossing(street)
   var replay = copy carried
   for i, was in @painted {
+    invariant identical(carried.street.value, street) and carried.stage == :ready
+    invariant carried.painted.size == i and carried.is_beginning_of(self)
+
     place = @street.signs[was].place
     index = street.signs.find_where(sign => sign.place == place) else break
     if index == street.signs.size - 1 and was != @street.signs.size - 1 { break }
@@ -413,6 +426,20 @@ pub fn Crossing.carried_into(self, street: Street) -> Crossing {
 
   if carried.painted.is_empty() { return carried }
   Crossing { ..carried, ticks: @ticks, retries: @retries }
+}
+
+// Its signs are the first that the other painted, in the same places. Each has the same pose, paint
+// and moves. Only the forces on the ladder may differ, since those are found afresh.
+pub spec fn Crossing.is_beginning_of(self, other: Crossing) -> Bool {
+  @painted.size <= other.painted.size and every i, index in @painted {
+    (now, was) = (@checkpoints[i + 1], other.checkpoints[i + 1])
+    @street.signs[index].place == other.street.signs[other.painted[i]].place
+      and now.pose.motion.ladder == was.pose.motion.ladder
+      and identical(now.pose.painter, was.pose.painter)
+      and identical(now.pose.can, was.pose.can)
+      and now.trail == was.trail
+      and now.leg == was.leg
+  }
 }
 
 // Plays the moves that led to a sign. They have to paint it on their last tick, and no other sign,
