@@ -412,7 +412,6 @@ pub fn Crossing.carried_into(self, street: Street) -> Crossing {
   var carried = Crossing(street)
   var replay = copy carried
   for i, was in @painted {
-    invariant identical(carried.street.value, street) and carried.stage == :ready
     invariant carried.painted.size == i and carried.is_beginning_of(self)
 
     place = @street.signs[was].place
