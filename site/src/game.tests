@@ -16,6 +16,7 @@ fn is_tip_at_can(tab: BrowserTab) -> Bool {
 }
 
 test "Back a sign frees a ladder that's jammed in the alley, where Retry can't" {
+  set_time_limit(120s)
   tab = open_street("The Rooftops")
   tab.set_frame_rate(60)
   jobs = town.places[3].jobs

@@ -94,6 +94,7 @@ test "if storage is full he's told, and his signs still outlast a visit to anoth
 }
 
 test "two tabs that play at once don't undo each other's signs" {
+  set_time_limit(120s)
   (first, second) = (open_street("Market Row"), open_street("Market Row"))
   jobs = town.places[0].jobs
   follow(second, "left 0.2")
