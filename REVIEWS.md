@@ -66,3 +66,40 @@ README.md names both of these, and both can hurt.
   by itself. In Fig Lane, paint only Pears, press Edit, and add a sign. It asks, with "1 sign would go
   blank", and doesn't say why. A yes puts the sign behind him, 1.1 m along, and leaves "0 of 4 signs",
   before there's any chance to move it.
+
+## 2027-01-09, of ae07827
+
+I looked where the review above didn't, and didn't retry its four bugs. In Chromium I tried the
+layout at over thirty sizes, with a 20-character name, and a 21st street. I tried blocked storage, a
+damaged record, and going Back to a page after another tab had played on. I tried where the keyboard
+goes after the map, drags that are interrupted, double taps, and 1,900 random clicks, keys and drags.
+In each of the town's streets, Retry, Show me and a reload gave back the same pose and paint.
+
+I ran the rules on 12,000 random crossings of the town and 15,000 of random streets. No move was
+refused, no ladder failed to settle, and every kept crossing resumed. Resizing the far end of the
+piece that he stands on cost no sign in 11,000 tries. The first three of README.md's limits did no
+harm that I could find. In 10,000 more crossings of the town, his shoulders went at most 0.41 m into
+a wall, and no end skidded away from rest with its gauge under 60. Four of 11,354 checkpoints moved
+after a retry whatever was pressed, and he could play on from the one that I followed up.
+
+### Bug
+
+**1. On a short, upright screen the gauges can't be read, and they cover Climb down.**
+- Input: open Fish Street on a touch screen whose page is 360×511, and hold the middle of Climb down.
+  A small phone's page can be that short once the browser's bars are showing, and so can half of a
+  split screen.
+- Right: two gauges and four buttons that work, as at 360×512. SPEC.md says that a gauge shows how
+  close an end is to slipping, and this street's first hint is to "watch the gauge". README.md says
+  that the four buttons do for a finger what the keys do.
+- Seen: each gauge is 10 pixels wide and has no dial. Their words are printed over each other and over
+  Climb down, where they take the touches on 41% of the button. He doesn't climb, and the clock stays
+  at 0:00.
+- The dials are also gone at 320×454, 320×488, 375×500, 390×400 and 412×430, with 22% to 58% of the
+  button covered. At 480×320 the button is clear, but the dials are gone.
+
+### For the owner to decide
+
+- **Should Back a sign lie where Try it was?** It does on upright phones 375, 390 and 412 pixels wide,
+  and it doesn't ask. At 390×844, play the plain way in Fig Lane, press Edit, and tap the middle of Try
+  it twice, 0.6 s apart. That leaves "1 of 3 signs", and the jump has to be played again. A second tap
+  within half a second is dropped, so an ordinary double tap is safe.
