@@ -1,5 +1,5 @@
 // Ways for page tests to play, and to read the picture back.
-import test_tabs { BrowserTab, css, open_blank_tab, open_tab, wait }
+import test_tabs { BoundingBox, BrowserTab, css, open_blank_tab, open_tab, wait }
 import ./built/own { Own }
 import ./built/plan { Plan }
 import ./rules/motion
@@ -24,6 +24,19 @@ pub fn open_on_phone(width: Int, height: Int) -> BrowserTab {
   tab.resize(width, height)
   tab.visit("/")
   tab
+}
+
+pub fn middle(box: BoundingBox) -> Point {
+  point(box.x + box.width / 2.0, box.y + box.height / 2.0)
+}
+
+// Taps a spot on the screen, whatever is there.
+pub fn tap_at(tab: BrowserTab, spot: Point) {
+  front = ["dialog.confirm", "dialog", "#game"].first_where(it => tab.count(css(it)) > 0)
+    else panic("there's no page")
+  box = tab.bounding_box(css(front))
+  tab.finger_down(css(front), spot.x - box.x, spot.y - box.y)
+  tab.finger_up()
 }
 
 pub fn open_street(name: Str) -> BrowserTab {

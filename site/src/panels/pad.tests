@@ -1,7 +1,7 @@
 import test_tabs { BrowserTab, becomes_true, css, open_tab, wait }
 import ../built/plan { Draft }
 import ../built/samples { crossed, pear_lane, plain_way, planned }
-import ../helpers { choose_street, drawn_ends, follow, is_near, open_on_phone, phones }
+import ../helpers { choose_street, drawn_ends, follow, is_near, middle, open_on_phone, phones, tap_at }
 import ../rules/space { point }
 import ../town/town
 
@@ -46,18 +46,13 @@ fn finish_first_street(tab: BrowserTab) {
   tab.key_up("up")
 }
 
-fn tap_at(tab: BrowserTab, x: F64, y: F64) {
-  tab.finger_down(css("#game"), x, y)
-  tab.finger_up()
-}
-
 test "a tap that was meant for the pad doesn't leave the street as it's finished" {
   set_time_limit(120s)
   tab = open_on_phone(844, 390)
   key = tab.bounding_box("Climb down")
   finish_first_street(tab)
   wait(200ms)
-  tap_at(tab, key.x + key.width / 2.0, key.y + key.height - 10.0)
+  tap_at(tab, point(middle(key).x, key.y + key.height - 10.0))
   expect tab.texts(css("h1")) == ["Market Row"]
 }
 
@@ -69,9 +64,7 @@ test "none of the finish card's buttons takes a tap at first, but they soon do" 
   finish_first_street(tab)
   buttons = tab.bounding_boxes(css(".finish button"))
   wait(700ms)
-  for box in buttons {
-    tap_at(tab, box.x + box.width / 2.0, box.y + box.height / 2.0)
-  }
+  for box in buttons { tap_at(tab, middle(box)) }
 
   expect tab.texts(css("h1, .progress")) == ["Market Row", "4 of 4 signs"]
 
@@ -124,7 +117,7 @@ test "on any phone, a finger can go back a sign" {
     expect tab.texts(css(".progress")) == ["1 of 4 signs"]
     button = tab.bounding_box("Back a sign")
     expect button.width >= 32.0 and button.height >= 32.0
-    tap_at(tab, button.x + button.width / 2.0, button.y + button.height / 2.0)
+    tap_at(tab, middle(button))
     expect tab.texts(css(".progress")) == ["0 of 4 signs"]
   }
 }
