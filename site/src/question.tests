@@ -1,7 +1,10 @@
 // The questions that come before anything is lost.
-import test_tabs { BrowserTab, css, wait }
-import ./built/samples { crossed, fig_lane, one_more_jump, plain_way, played }
-import ./helpers { choose_street, map_notes, middle, open_on_phone, stored_plans, tap_at }
+import test_tabs { BrowserTab, css, role, wait }
+import ./built/piece { Piece }
+import ./built/plan { Plan }
+import ./built/samples { changed, crossed, fig_lane, one_more_jump, plain_way, played }
+import ./helpers { choose_street, map_notes, middle, open_on_phone, phones, stored_plans, tap_at }
+import ./rules/space { Point, point }
 import ./workshop/workshop { is_asking }
 
 with test_tabs
@@ -9,13 +12,13 @@ with test_tabs
 const the_stall = "Stall, 3.0 to 6.2 m"
 const all_there: List<Text> = ["3 of 3 signs in 0:13", "Time to beat: 0:13", "2 of 3 signs so far"]
 
-// Fig Lane, with a record, a route and two painted signs.
-fn open_with_much_to_lose(width: Int, height: Int) -> BrowserTab {
-  tab = open_on_phone(width, height)
+// The street has a record, a route and two painted signs.
+fn open_with_much_to_lose(design: Plan) -> BrowserTab {
+  tab = open_on_phone(667, 375)
   tab.set_reduced_motion(true)
   tab.set_frame_rate(10)
-  tab.store(:local, "built/01", crossed(fig_lane(), "{plain_way}, {one_more_jump}").to_text())
-  tab.store(:local, "crossing/built/01", played(fig_lane(), plain_way).kept()?.to_text())
+  tab.store(:local, "built/01", crossed(design, "{plain_way}, {one_more_jump}").to_text())
+  tab.store(:local, "crossing/built/01", played(design, plain_way).kept()?.to_text())
   choose_street(tab, "Fig Lane")
   tab
 }
@@ -26,7 +29,7 @@ fn decline(tab: BrowserTab) {
 
 test "tapping on at a nudge button loses nothing, but one tap on the yes makes the change" {
   set_time_limit(120s)
-  tab = open_with_much_to_lose(667, 375)
+  tab = open_with_much_to_lose(fig_lane())
   tab.tap("Edit")
   tab.type("Selected", the_stall)
   spot = middle(tab.bounding_box("Bottom: 0.1 m more"))
@@ -44,4 +47,141 @@ test "tapping on at a nudge button loses nothing, but one tap on the yes makes t
   wait(600ms)
   tap_at(tab, middle(tab.bounding_box("Yes, change it")))
   expect tab.value("Bottom (m)") == "0.1" and map_notes(tab)[5] == ["Not crossed yet"]
+}
+
+const screens: List<(Int, Int)> = phones + [(320, 400), (480, 320), (1280, 800)]
+
+// In pixels. A finger doesn't come down twice in just the same place.
+const finger_room = 30.0
+
+// A question is open, and all of its yes is on the screen and well away from the spot.
+fn check_yes_is_clear_of(tab: BrowserTab, spot: Point) {
+  (yes, page) = (tab.bounding_box(css(".confirm .danger")), tab.bounding_box(css("#game")))
+  (low, high) = (point(yes.x, yes.y), point(yes.x + yes.width, yes.y + yes.height))
+  expect low.x >= 0.0 and low.y >= 0.0 and high.x <= page.width and high.y <= page.height
+  expect (spot.max(low).min(high) - spot).length() >= finger_room
+}
+
+// Stet drops a tap on a button that has only just appeared.
+fn tap_and_check(tab: BrowserTab, spot: Point) {
+  wait(600ms)
+  tap_at(tab, spot)
+  check_yes_is_clear_of(tab, spot)
+}
+
+fn check_button(tab: BrowserTab, target: Str) {
+  tab.focus(target)
+  tap_and_check(tab, middle(tab.bounding_box(target)))
+  decline(tab)
+}
+
+test "on any screen, no button raises a question whose yes is near the finger" {
+  set_time_limit(120s)
+  tab = open_with_much_to_lose(fig_lane())
+  (width, height) = each(screens)
+  tab.resize(width, height)
+  check_button(tab, "Start over")
+
+  tab.tap("Edit")
+  tab.type("Selected", the_stall)
+  check_button(tab, "Remove")
+  for measure in ["From", "Width", "Height"] {
+    for way in ["less", "more"] { check_button(tab, "{measure}: 0.1 m {way}") }
+  }
+
+  check_button(tab, "Bottom: 0.1 m more")
+  tab.type("Selected", "Sign “Pears”, 4.6 m")
+  for measure in ["Along", "Up"] {
+    for way in ["less", "more"] { check_button(tab, "{measure}: 0.1 m {way}") }
+  }
+
+  for item in ["Sign", "Wall", "Stretch of ice"] {
+    tab.tap("Add")
+    tap_and_check(tab, middle(tab.bounding_box(role(:menuitem, item))))
+    decline(tab)
+  }
+
+  tab.tap("Town")
+  check_button(tab, "Delete Fig Lane")
+  tab.tap("Close")
+  expect map_notes(tab)[5] == all_there
+}
+
+// A number is taken when he taps elsewhere, so any spot can raise a question.
+test "wherever a tap or the end of a drag raises a question, its yes is somewhere else" {
+  set_time_limit(120s)
+  tab = open_with_much_to_lose(fig_lane())
+  (width, height) = each((320, 400), (360, 640), (667, 375), (1280, 800))
+  tab.resize(width, height)
+  tab.tap("Edit")
+  frame = tab.bounding_box(css("#picture"))
+  for across in [0.1, 0.4, 0.49, 0.51, 0.6, 0.7, 0.9] {
+    for down in [0.3, 0.55] {
+      tab.type("Selected", the_stall)
+      tab.type("Bottom (m)", "1")
+      spot = point(frame.x + frame.width * across, frame.y + frame.height * down)
+      wait(600ms)
+
+      // The question opens as the finger goes down, so even this tap can land on an answer.
+      tab.finger_down(css("#game"), spot.x, spot.y)
+      check_yes_is_clear_of(tab, spot)
+      tab.finger_up()
+      decline(tab)
+    }
+  }
+
+  // These are in centimeters, with y down.
+  for x in [1400.0, 1800.0, 2000.0] {
+    tab.type("Selected", "Barrels, 13.6 to 16.0 m")
+    tab.type("Pan along the street", "16")
+    tab.finger_down(css("#picture"), 1420.0, -60.0)
+    tab.finger_move(css("#picture"), x, -300.0)
+    barrels = tab.bounding_box(css(".selection > :first-child"))
+    tab.finger_up()
+    check_yes_is_clear_of(tab, point(barrels.x + barrels.width / 4.0, middle(barrels).y))
+    decline(tab)
+  }
+
+  expect map_notes(tab)[5] == all_there
+}
+
+// On this screen, the list has an end in each half.
+test "a question that's raised from the list of shapes has its yes somewhere else" {
+  set_time_limit(120s)
+  slope = Piece { kind: :tiles, form: :rising, left: 300, right: 320, top: 10 }
+  tab = open_with_much_to_lose(changed(fig_lane(), none, :piece(slope)))
+  tab.resize(480, 320)
+  tab.tap("Edit")
+  tab.type("Selected", "Slope of tiles, 30.0 to 32.0 m")
+  field = tab.bounding_box("Shape")
+  tap_at(tab, point(field.x + 10.0, middle(field).y))
+  falls = tab.bounding_box(css("option", text: "Falls"))
+  tap_and_check(tab, point(falls.x + falls.width - 10.0, middle(falls).y))
+}
+
+test "a question that a yes raises has its own yes somewhere else" {
+  set_time_limit(120s)
+  tab = open_with_much_to_lose(fig_lane())
+  tab.tap("Edit")
+  tab.type("Selected", the_stall)
+  tab.tap("Remove")
+
+  // Another tab goes back a sign, so the change would now cost something else.
+  tab.store(:local, "crossing/built/01", played(fig_lane(), "right 1.8, up 1.4").kept()?.to_text())
+  tap_and_check(tab, middle(tab.bounding_box("Yes, change it")))
+  expect tab.has_text(css(".confirm"), "1 sign would go blank")
+}
+
+test "a double tap on Try it costs no sign, though Back a sign takes its place" {
+  set_time_limit(120s)
+  tab = open_with_much_to_lose(fig_lane())
+  tab.resize(390, 844)
+  tab.tap("Edit")
+  wait(1s)
+  try_it = tab.bounding_box("Try it")
+  tap_at(tab, middle(try_it))
+  wait(300ms)
+  expect tab.bounding_box("Back a sign").overlaps(try_it)
+  tap_at(tab, middle(try_it))
+  expect map_notes(tab)[5] == all_there
 }
