@@ -17,8 +17,14 @@
 .scene.lesson { filter: sepia(0.55) brightness(0.86); }
 
 .game button { border: 2px solid var(--ink); border-radius: 0.6rem; font-weight: 600; min-height: 2.6rem; }
-.game button:not(.primary) { background: var(--paper); color: var(--ink); }
-.game button:not(.primary):enabled:hover { background: #ffe6ae; }
+.game button:not(.primary, .danger) { background: var(--paper); color: var(--ink); }
+.game button:not(.primary, .danger):enabled:hover { background: #ffe6ae; }
+
+/* A question is centered, so each answer keeps to its own half of the screen, 2rem from the middle. */
+.game .confirm { padding-inline: min(1.5rem, 4vw); overflow-wrap: anywhere; }
+.confirm .confirm-buttons { display: flex; flex-wrap: nowrap; align-items: stretch; justify-content: space-between; gap: 0; }
+.confirm .confirm-buttons button { flex: none; width: calc(50% - 2rem); height: auto; padding: 0.2rem 0.3rem; line-height: 1.2; white-space: normal; }
+.yes-on-left .confirm .confirm-buttons { flex-direction: row-reverse; }
 
 /* The pad has the bottom of the screen. */
 .toasts { --toasts-inset: 5.5rem 0.5rem auto auto; }

@@ -14,6 +14,7 @@ import ./panels/header { Header }
 import ./panels/pad { Pad }
 import ./panels/title { Title }
 import ./panels/town_map { TownMap }
+import ./question
 import ./workshop/workshop { Workshop }
 
 // Whichever control leads there, a crossing, a record or a street is thrown away only after the
@@ -21,6 +22,9 @@ import ./workshop/workshop { Workshop }
 claim before game.give_up_signs() { dialog.confirm returned true }
 claim before game.rebuild(made) { made.loss == Loss {} or dialog.confirm returned true }
 claim before game.delete(_) { dialog.confirm returned true }
+
+// And every question is one that keeps its yes away from the finger.
+claim never uses dialog.confirm except [question.ask]
 
 type Shortcut = retry | back | map
 
@@ -59,6 +63,9 @@ view Page() {
     tabindex="-1"
     class="game light {game.place.weather.name}"
     class.finished={game.is_finished}
+    class.yes-on-left={question.is_yes_on_left}
+    on.pointerdown={question.note_touch(event)}
+    on.pointerup={question.note_touch(event)}
     on.keydown={press(event)}
     on.keyup={controls.release_key(event)}
   >

@@ -1,11 +1,11 @@
 // The state of play, and the loop that moves it on.
 import storage
-import widgets/dialog
 import ./art/camera { Camera }
 import ./built/change { Change }
 import ./built/own { Own }
 import ./built/plan { Plan }
 import ./controls
+import ./question
 import ./rules/album { Album, Keepsake }
 import ./rules/crossing { Crossing, Stage }
 import ./rules/lesson { Lesson }
@@ -93,12 +93,11 @@ pub action start_over() {
   if @crossing.has_signs_to_lose() {
     controls.let_go()
     asked_of = @place_id
-    is_sure = await dialog.confirm(
+    is_sure = await question.ask(
       "Start {@place.name} over?",
       detail: "You'll lose {@crossing.painted.size.with_noun("painted sign", "painted signs")}.",
-      accept: "Yes, start over",
-      decline: "Keep going",
-      is_destructive: true,
+      yes: "Yes, start over",
+      no: "Keep going",
     )
 
     // Another tab may have deleted the street meanwhile.
@@ -114,12 +113,11 @@ pub fn give_up_signs() { shelf.clear(@place) }
 pub action ask_to_delete(doomed: Place) {
   skip if running
 
-  is_sure = await dialog.confirm(
+  is_sure = await question.ask(
     "Delete {doomed.name}?",
     detail: "You'll lose the street, and any record, route or painted signs.",
-    accept: "Yes, delete it",
-    decline: "Keep it",
-    is_destructive: true,
+    yes: "Yes, delete it",
+    no: "Keep it",
   )
   if is_sure { delete(doomed) }
 }

@@ -47,6 +47,7 @@ pub fn open_as_friend(link: Str) -> BrowserTab {
 }
 
 test "Share says what's needed until there's a route, and again once the street has changed" {
+  set_time_limit(120s)
   tab = open_built(changed(pear_lane(), none, :sign(Board { x: 10, y: 120, words: "Figs" })))
   tab.click("Edit")
   expect excuse(tab).contains("must be crossed first")

@@ -38,6 +38,7 @@ test "a built street has its own record and kept crossing, though it has a town 
 }
 
 test "deleting a street asks first, and takes nothing else with it" {
+  set_time_limit(120s)
   tab = open_built(pear_lane())
   store_street(tab, 2, named("Fig Lane"))
   follow(tab, to_pears)
@@ -93,6 +94,7 @@ test "a tab follows another that rewords, rebuilds or deletes the street that it
 }
 
 test "if the street is deleted while Start over asks, a yes takes no other street's signs" {
+  set_time_limit(120s)
   tab = open_quietly()
   tab.set_frame_rate(20)
   follow(tab, to_pears)

@@ -1,9 +1,9 @@
 // The state of the workshop, and the edits that change the street.
 import extra/undo
-import widgets/dialog
 import ../built/change { Loss }
 import ../built/plan { Draft, Plan, Thing }
 import ../game
+import ../question
 import ../streets
 import ./lookout
 import ./shaping { Grip, Measure, Stock }
@@ -105,12 +105,11 @@ fn rebuild(new: Plan) -> Bool {
   var planned = game.change_to(new) else return false
   while planned.loss != Loss {} {
     asked = copy planned.loss
-    is_sure = await dialog.confirm(
+    is_sure = await question.ask(
       "Change {before.draft.name}?",
       detail: warning(asked),
-      accept: "Yes, change it",
-      decline: "Leave it",
-      is_destructive: true,
+      yes: "Yes, change it",
+      no: "Leave it",
     )
 
     // Another tab may have changed or deleted the street meanwhile. If it has played on, and the

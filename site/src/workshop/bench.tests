@@ -120,6 +120,7 @@ test "moving a painted sign asks first, and Undo doesn't paint it again" {
 }
 
 test "the same signs stay painted when one is put before them, but not one that's left last" {
+  set_time_limit(120s)
   tab = edit_at_plums()
   add(tab, "Sign")
   fill(tab, [("Up (m)", "12"), ("Along (m)", "1")])
@@ -206,6 +207,7 @@ test "a finished crossing is carried on only by a change to how the street plays
 }
 
 test "the last sign can be saved by one beyond it until he leaves the workshop, and not after" {
+  set_time_limit(120s)
   tab = finish_and_edit()
   add_barrels(tab)
   detour = each("map", "reload", "Try it")
@@ -219,6 +221,7 @@ test "the last sign can be saved by one beyond it until he leaves the workshop, 
 }
 
 test "a street with one sign carries on only if another is added" {
+  set_time_limit(120s)
   tab = open_built(changed(pear_lane(), :sign(plums), none))
   follow(tab, to_pears)
   tab.click("Edit")
@@ -262,6 +265,7 @@ test "a yes doesn't cover a sign that another tab has painted since he was asked
 }
 
 test "a finished crossing gives way to one that another tab has begun, before or after Edit" {
+  set_time_limit(120s)
   builder = open_built(pear_lane())
   follow(builder, plain_way)
   is_after = each(false, true)

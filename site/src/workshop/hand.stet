@@ -1,6 +1,7 @@
 // What a finger or the mouse is doing in the picture: selecting, dragging or panning.
 import extra/gestures
 import ../built/plan { Flaw, Plan, Thing }
+import ../question
 import ../rules/space { Point, point }
 import ./bench
 import ./lookout
@@ -46,6 +47,7 @@ pub fn press(event: PointerEvent) {
   if event.button != 0 { return }
 
   // A number that's half typed is taken now, before anything else can be selected.
+  question.note_touch(event)
   Window.focus("picture")
   @pointers.press(event)
   @work = :idle
@@ -77,6 +79,7 @@ pub fn lift(event: PointerEvent) {
   if @pointers.lift(event) {
     bench.select(shaping.under(@pressed_at, bench.design, bench.selected)?.0)
   } else if doing is :dragging(thing, _) and bench.selected == thing {
+    question.note_touch(event)
     bench.change(bench.design.swapped(thing, new), new, none)
   }
 }

@@ -15,6 +15,14 @@ p { grid-column: span 2; margin: 0; font-size: 0.9rem; color: #685d6e; }
 
 .chooser { grid-column: span 2; display: grid; grid-template-columns: minmax(0, 1fr) 2.6rem; gap: 0.4rem; }
 
+/* A new shape may raise a question, and the page isn't told where a phone's own list was tapped. */
+@supports (appearance: base-select) {
+  .shape, .shape::picker(select) { appearance: base-select; }
+  .shape { align-items: center; }
+  .shape::picker-icon { display: none; }
+  .shape option { min-height: 2.4rem; }
+}
+
 .measure { display: grid; grid-template-columns: 2.2rem minmax(0, 1fr) 2.2rem; gap: 0.1rem; }
 .measure label { grid-column: span 3; }
 .measure input { padding-inline: 0; text-align: center; appearance: textfield; }

@@ -72,7 +72,11 @@ view Fields(thing: Thing) {
     :piece(it) => if it.form is :rising | :falling | :peaked {
       <label>
         "Shape"
-        <select value={it.form} on.change={bench.swap(thing, :piece(Piece { ..it, form: value }))}>
+        <select
+          class="shape"
+          value={it.form}
+          on.change={bench.swap(thing, :piece(Piece { ..it, form: value }))}
+        >
           <option value={Form.rising.name}>"Rises"</option>
           <option value={Form.falling.name}>"Falls"</option>
           <option value={Form.peaked.name}>"Peaks"</option>

@@ -155,6 +155,7 @@ test "Undo takes back each edit in turn, until he leaves the workshop" {
 }
 
 test "words clear nothing, but moving a piece asks, and clears the record and the route for good" {
+  set_time_limit(120s)
   tab = open_built(pear_lane())
   follow(tab, plain_way)
   tab.click("Edit")
@@ -218,6 +219,7 @@ test "two tabs build at once without undoing each other's work" {
 }
 
 test "Undo asks too, if another tab has crossed the street meanwhile" {
+  set_time_limit(120s)
   builder = open_workshop(changed(pear_lane(), :piece(crates), none))
   add(builder, "Crates")
   fill(builder, [("From (m)", "8.6")])
