@@ -1,6 +1,10 @@
 // The gauges, the buttons and the painter, on screens down to the smallest.
 import test_tabs { BoundingBox, BrowserTab, css, wait }
+import ../built/own { Own }
+import ../built/plan { Board, Draft }
+import ../built/samples { crossed, pear_lane, plain_way, planned }
 import ../helpers { choose_street, drawn_pose, middle, open_on_phone, plate }
+import ../town/town
 
 with test_tabs
 
@@ -45,4 +49,52 @@ test "on a short screen the gauges can be read, and he can climb down" {
     expect plate(tab)[2] == "0:02" and drawn_pose(tab) != start
     tab.click("Start over")
   }
+}
+
+// A layout is tightest at the least width and height at which it's used, so these have both sides
+// of each size at which one changes.
+const widths = [320, 359, 360, 479, 480, 639, 640, 703, 704, 799, 800, 1151, 1152, 1400]
+const heights = [320, 399, 400, 511, 512, 639, 640, 900]
+
+// The title and the rain take no touches, so only another of these could lie over a button.
+const panels = ".painter, .pair, .gauge, .advice, .plate, .tools button"
+
+fn check_every_screen(tab: BrowserTab) {
+  for width in widths {
+    for height in heights {
+      if width < 480 and height < 400 { continue }
+      tab.resize(width, height)
+      check_gauges(tab)
+
+      screen = BoundingBox { x: 0.0, y: 0.0, width: F64(width), height: F64(height) }
+      boxes = tab.bounding_boxes(css(panels))
+      for i, box in boxes {
+        expect is_within(box, screen) and boxes[..i].all(other => not other.overlaps(box))
+      }
+
+      expect tab.bounding_boxes(css(".pad button")).all(key => min(key.width, key.height) >= 44.0)
+      if tab.count(css(".title")) > 0 {
+        expect not tab.bounding_box(css(".title")).overlaps(tab.bounding_box(css(".painter")))
+      }
+    }
+  }
+}
+
+test "on any screen, a street of the town's starts with him, the gauges and the buttons clear" {
+  set_time_limit(120s)
+  tab = open_on_phone(360, 700)
+  choose_street(tab, town.places[each(0..town.places.size)].name)
+  check_every_screen(tab)
+}
+
+// The first sign's height aims the camera, and the words and the time to beat lengthen the hint.
+test "so does a built street, with the longest of words and its sign at any height" {
+  set_time_limit(120s)
+  name = "W".repeat(20)
+  signs: List<Board> = [Board { x: 46, y: each(0, 120), words: "W".repeat(12) }]
+  design = planned(Draft { ..pear_lane().draft, name, signs })
+  tab = open_on_phone(360, 700)
+  tab.store(:local, "built/1", Own { ..crossed(pear_lane(), plain_way), plan: design }.to_text())
+  choose_street(tab, name)
+  check_every_screen(tab)
 }

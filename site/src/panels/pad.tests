@@ -97,7 +97,7 @@ const panels = ".plate, .tools, .gauges, .advice, .pair"
 
 // On every phone, these are all on the screen, and none covers another.
 fn check_fit(tab: BrowserTab, selector: Str) {
-  for (width, height) in phones {
+  for (width, height) in phones + [(320, 400), (480, 320)] {
     tab.resize(width, height)
     boxes = tab.bounding_boxes(css(selector))
     for i, box in boxes {
