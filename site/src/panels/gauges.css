@@ -17,8 +17,9 @@
 .slipping { --level: #ff7a66; }
 .idle { --level: #b5abbd; }
 
-svg { flex: none; width: clamp(3.6rem, 6vw, 5.2rem); }
-p { display: grid; margin: 0; line-height: 1.2; white-space: nowrap; }
+/* A dial shrinks a little to make room for its words. */
+svg { width: clamp(3.6rem, 6vw, 5.2rem); min-width: 2.6rem; }
+p { flex: none; display: grid; margin: 0; line-height: 1.2; white-space: nowrap; }
 small, .surface { font-size: 0.8rem; color: #d5ccd9; }
 strong { font-size: 1.15rem; font-variant-numeric: tabular-nums; color: var(--level); }
 
@@ -32,11 +33,15 @@ strong { font-size: 1.15rem; font-variant-numeric: tabular-nums; color: var(--le
 .foot .hub { fill: var(--foot); }
 .head .hub { fill: var(--head); }
 
-/* Between two thumbs on a small phone, the dials give way to the words. */
-@media (height < 32rem) and (width < 44rem) {
+@media (height < 32rem) and (width < 44rem), (width < 30rem) and (height < 40rem), (width < 22.5rem) {
   .gauges { gap: 0.25rem; }
-  .gauge { gap: 0.25rem; padding-inline: 0.3rem; }
-  svg { flex: 0 1 3.6rem; min-width: 0; }
+  .gauge { gap: 0.25rem; padding: 0.25rem 0.3rem; }
   small, .surface { font-size: 0.7rem; }
   strong { font-size: 0.95rem; }
+}
+
+/* Between two thumbs on a small phone, each dial goes above its words. */
+@media (height < 32rem) and (30rem <= width < 40rem) {
+  .gauge { flex-direction: column; gap: 0; text-align: center; }
+  svg { flex: none; width: 3.2rem; }
 }

@@ -23,6 +23,7 @@
 
 h1 { margin: 0; font-size: 1.5rem; line-height: 1.25; color: inherit; }
 p { display: flex; justify-content: space-between; gap: 1rem; margin: 0; font-size: 0.85rem; }
+.progress { white-space: nowrap; }
 [role="timer"] { font-variant-numeric: tabular-nums; }
 
 /* A tag that's stuck across the nameplate's lower edge. */

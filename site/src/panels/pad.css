@@ -23,3 +23,14 @@ span { grid-column: span 2; text-align: center; font-size: 0.8rem; line-height: 
 @media (pointer: coarse), (width < 44rem) {
   .pad { --key-width: min(4.6rem, 19vw); --key-height: 3.7rem; }
 }
+
+/* These leave room for the gauges between them, or else for the picture above. */
+@media (height < 32rem) and (30rem <= width < 44rem) {
+  .pad { --key-width: min(4.6rem, 13vw); }
+}
+
+@media (width < 30rem) and (height < 40rem) {
+  .pad { --key-height: clamp(2.8rem, 10vh, 3.7rem); }
+  .pair { row-gap: 0; padding-block: 0.25rem 0.1rem; }
+  span { font-size: 0.7rem; line-height: 1.2; }
+}

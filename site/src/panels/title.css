@@ -74,6 +74,16 @@ i { font-weight: 400; }
   .title { inset: 3.6rem 0.5rem auto auto; max-width: 16rem; }
 }
 
+/* On a narrow one it fits between the nameplate and the buttons, even if those take two rows. */
+@media (height < 32rem) and (width < 30rem) {
+  .title { padding-inline: 0.8rem; }
+  .name { font-size: 0.95rem; }
+}
+
+@media (height < 32rem) and (width < 22.5rem) {
+  .title { right: 3rem; max-width: 7.3rem; }
+}
+
 @media (prefers-reduced-motion: no-preference) {
   .title { transition: translate 0.7s ease-in; }
 }
