@@ -4,6 +4,7 @@ import widgets/shortcuts { Command }
 import widgets/toasts
 import ./art/scene { Scene }
 import ./built/change { Loss }
+import ./built/own { Own }
 import ./controls
 import ./game
 import ./links
@@ -15,6 +16,8 @@ import ./panels/pad { Pad }
 import ./panels/title { Title }
 import ./panels/town_map { TownMap }
 import ./question
+import ./rules/album { Keepsake }
+import ./streets
 import ./workshop/workshop { Workshop }
 
 // Whichever control leads there, a crossing, a record or a street is thrown away only after the
@@ -25,6 +28,14 @@ claim before game.delete(_) { dialog.confirm returned true }
 
 // And every question is one that keeps its yes away from the finger.
 claim never uses dialog.confirm except [question.ask]
+
+// Checking a finished crossing's route can take a while, and the page may be closed meanwhile. So
+// by then, that crossing or one as good has been stored as the record.
+claim before Own.crossed(_, done) {
+  any streets.put(_, stored) returned _ {
+    stored?.best is some(record) and not Keepsake.of(done).beats(record)
+  }
+}
 
 type Shortcut = retry | back | map
 

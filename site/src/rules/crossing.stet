@@ -144,6 +144,12 @@ pub fn Crossing.tick(edit self, held: Held) {
     identical(self, old self)
   }
 
+  // Standing still costs next to nothing, however many solids the ladder lies on.
+  claim if old @pose.motion.is_still()
+      and identical(@pose.painter.load(), old @pose.painter.load()) {
+    Motion.reaction never called
+  }
+
   // A tick only adds paint, and only where the can is.
   claim @trail.keeps(old @trail) and @trail.adds_only(old @trail, @pose.can.place)
   claim if is_played { @trail.reaches(@pose.can.place) and @ticks == old @ticks + 1 }
