@@ -253,6 +253,7 @@ fn milestone() -> (Stage, Size, Int) {
 
 fn keep_record() {
   if streets.get(@place_id) is some(before) {
+    streets.put(@place_id, before.recorded(@crossing))
     after = before.crossed(@crossing)
     @has_set_route = after.route != before.route
     return streets.put(@place_id, after)

@@ -29,6 +29,16 @@ pub fn Own.revised(self, new: Plan) -> Own? {
   if new.plays_like(@plan) { Own { ..self, plan: new } } else { none }
 }
 
+// The street with a finished crossing as its record, if that's the best. This takes no time.
+pub fn Own.recorded(self, done: Crossing) -> Own {
+  keepsake = Keepsake.of(done)
+  if @best is some(kept) and not keepsake.beats(kept) {
+    self
+  } else {
+    Own { ..self, best: keepsake }
+  }
+}
+
 // The street after a finished crossing of it.
 pub fn Own.crossed(self, done: Crossing) -> Own {
   claim result.plan == @plan
@@ -48,9 +58,7 @@ pub fn Own.crossed(self, done: Crossing) -> Own {
   spec new = done.route()
   claim result.route == if @is_beaten_by(new) and crosses(new, @plan) { some(new) } else { @route }
 
-  var after = copy self
-  keepsake = Keepsake.of(done)
-  if @best is none or @best is some(kept) and keepsake.beats(kept) { after.best = keepsake }
+  var after = @recorded(done)
 
   // Some of the moves may have come from storage, so they're played again to be sure.
   way = done.route()

@@ -81,6 +81,10 @@ pub type Crossing {
   claim (@stage == :finished) == any index in @painted { index == @street.signs.size - 1 }
   // The ladder is never in a solid.
   claim sweep.is_outside(@pose.motion.ladder, @street.solids)
+  // One that's in balance stays so until he shifts his weight.
+  claim if @pose.motion.is_still() {
+    motion.stays_put(@pose.motion, @pose.painter.load(), @street.solids)
+  }
   // The paint is one line, which still has all that had dripped by the checkpoint.
   claim @trail.is_unbroken() and @trail.keeps(@checkpoints[@painted.size].trail)
 
@@ -189,7 +193,14 @@ pub fn Crossing.tick(edit self, held: Held) {
   if @stage != :moving { return }
 
   painter = @pose.painter.next(held, @pose.motion.ladder, @street.solids)
-  moved = @pose.motion.next(painter.load(), @street.solids)
+
+  // Finding the forces is the slow part, and they're the same for as long as he stands still.
+  moved = if @pose.motion.is_still() and painter.load().is_exactly(@pose.painter.load()) {
+    copy @pose.motion
+  } else {
+    @pose.motion.next(painter.load(), @street.solids)
+  }
+
   @pose = Pose { painter, motion: moved, can: @pose.can.next(moved.ladder, @street.solids) }
   @trail.drip(@pose.can.place)
   @leg.add(held)

@@ -26,6 +26,11 @@ const load_inertia = 12.0
 // of that rung.
 pub data Load { along: F64, lean: F64 }
 
+// Unlike `==`, this tells 0 from -0.
+pub fn Load.is_exactly(self, other: Load) -> Bool {
+  @along.bits() == other.along.bits() and @lean.bits() == other.lean.bits()
+}
+
 // How a tick ended. `velocity` is that of the ladder's foot.
 // - A ladder that has just `stopped` may only be at the turn of a swing.
 // - It's `balanced` if it began the tick with no speed, and the forces gave it none.
