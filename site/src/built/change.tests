@@ -5,7 +5,7 @@ import ./piece { Piece }
 import ./plan { Board, Thing }
 import ./samples {
   barrels, block, changed, crates, crossed, fig_lane, figs, one_more_jump, pear_lane, pears,
-  plain_way, played, plums,
+  plain_way, played, plums, stretch, tile_hill, up_the_hill,
 }
 
 fn edited(design: Plan, so_far: Crossing, gone: Thing?, new: Thing?) -> Change {
@@ -36,6 +36,21 @@ test "an edit further on costs nothing, and the crossing still makes a route" {
   expect change.loss == Loss {} and words(change.crossing) == ["Pears", "Plums"]
   expect change.crossing.stage == :ready and change.crossing.ticks == 2136
   expect finishes_with_a_route(change, one_more_jump)
+}
+
+test "adding, moving or removing a stretch far beyond him costs nothing" {
+  far = Thing.piece(each(stretch(:ice, 550, 590), stretch(:wet_stone, 300, 340)))
+  (gone, new): (Thing?, Thing?) = match each(0..3) {
+    0 => (none, far)
+    1 => (far, :piece(stretch(:ice, 410, 450)))
+    else => (far, none)
+  }
+
+  hill = changed(tile_hill(), none, gone)
+  so_far = played(hill, up_the_hill)
+  change = edited(hill, so_far, gone, new)
+  expect change.loss == Loss {} and words(change.crossing) == ["Hats"]
+  expect change.crossing.checkpoints == so_far.checkpoints
 }
 
 test "a sign that's moved, removed or made the rightmost goes, with any painted after it" {

@@ -40,6 +40,22 @@ pub fn fig_lane() -> Plan {
   })
 }
 
+pub fn stretch(kind: Kind, left: Int, right: Int) -> Piece {
+  Piece { kind, form: :stretch, left, right }
+}
+
+// The ladder skids on this slope, so the least difference in the forces shows in where it stops.
+pub fn tile_hill() -> Plan {
+  planned(Draft {
+    name: "Tile Hill",
+    weather: :morning,
+    pieces: [Piece { kind: :tiles, form: :rising, left: 53, right: 69, top: 16 }],
+    signs: [Board { x: 76, y: 23, words: "Hats" }, Board { x: 116, y: 22, words: "Caps" }],
+  })
+}
+
+pub const up_the_hill = "up+right 0.9, right 2, rest 1, up+right 2.5"
+
 pub fn changed(before: Plan, gone: Thing?, new: Thing?) -> Plan {
   planned(before.swapped(gone, new))
 }

@@ -97,6 +97,20 @@ test "what's carried on outlasts a reload in the workshop, and Back a sign leads
   }
 }
 
+test "ice that's added 45 m beyond him costs nothing" {
+  tab = open_built(samples.tile_hill())
+  follow(tab, samples.up_the_hill)
+  tab.press("r")
+  at_hats = picture(tab)
+  tab.click("Edit")
+  tab.type("Pan along the street", "57")
+  add(tab, "Stretch of ice")
+  expect not is_asking(tab) and tab.value("From (m)") == "55.0"
+
+  tab.click("Try it")
+  expect plate(tab)[1..] == ["1 of 2 signs", "0:06"] and picture(tab) == at_hats
+}
+
 test "moving a painted sign asks first, and Undo doesn't paint it again" {
   set_time_limit(120s)
   (sign, warning, moves, progress) = each(
