@@ -1,14 +1,17 @@
 import random
 import ../rules/crossing { Crossing }
 import ../rules/ladder { Ladder }
+import ../rules/motion { Motion }
 import ../rules/painter { Held }
-import ../rules/space { point }
+import ../rules/space { Point, point }
 import ../rules/street { Street }
 import ../town/place { Kind }
 import ../town/referee { play_checked, tick_checked }
+import ./change { Change, Loss }
+import ./own { Own }
 import ./piece { Form, Piece }
 import ./plan { Board, Draft }
-import ./samples { block, changed, crates, pear_lane, pears, plain_way, planned, plums }
+import ./samples { block, changed, crates, pear_lane, pears, plain_way, planned, plums, stretch }
 
 fn after(design: Plan, moves: Str) -> Crossing {
   var crossing = Crossing(place_of(design).street())
@@ -110,6 +113,45 @@ test "random play in a random street keeps the rules" (seed: u64) {
   var dice = random.new(seed)
   var crossing = Crossing(place_of(jumble([], 10, edit dice)).street())
   play_at_random(edit crossing, edit dice)
+}
+
+// It's 3 m or more beyond or above the point, which is in meters.
+fn is_out_of_the_way(it: Piece, furthest: Point) -> Bool {
+  meters(it.left) >= furthest.x + 3.0 or meters(it.bottom) >= furthest.y + 3.0
+}
+
+// A skid can make a lost sign of any difference, so there has to be none at all.
+test "pieces that the ladder never came near change nothing that it does, and cost no sign" (
+  seed: u64,
+) {
+  var dice = random.new(seed)
+  before = jumble([stretch(:ice, 500, 540)], 10, edit dice)
+  var crossing = Crossing(place_of(before).street())
+  var moves = List<(Held, Motion)>(), furthest = point(0.0, 0.0)
+  for _ in 0..5 {
+    held = Held { up: dice.below(2) == 0, right: dice.below(4) > 0 }
+    for _ in 0..24 * (1 + dice.below(20)) {
+      crossing.tick(held)
+      moves.push((held, crossing.pose.motion))
+      on = crossing.pose.motion.ladder
+      furthest = furthest.max(on.foot.point()).max(on.head.point())
+    }
+  }
+
+  // Every far piece is removed, and others are put in, from as near as is allowed.
+  near = before.draft.pieces.filter(it => not is_out_of_the_way(it, furthest))
+  others = jumble(near, (furthest.x * 10.0).to_int_clamped(10, 400), edit dice).draft.pieces
+  pieces = others.filter(it => near.has(it) or is_out_of_the_way(it, furthest))
+  edited = planned(Draft { ..before.draft, pieces })
+
+  var again = Crossing(place_of(edited).street())
+  for (held, then) in moves {
+    again.tick(held)
+    expect again.pose.motion == then
+  }
+
+  change = Change(Own { plan: before }, crossing, edited)
+  expect change.loss == Loss {} and change.crossing.route() == crossing.route()
 }
 
 // Random play seldom climbs, so this starts on a roof that a player could have built steps up to.
