@@ -19,6 +19,15 @@ test "a link gives back its street and its route" {
   expect Dare.from_code(dare.to_code()) == dare
 }
 
+// They're of Tile Hill as far as Hats, without and with ice at its far end.
+test "links from before the cobbles were cut from one length still open" {
+  code = each(
+    "gltyBI2EbC3fMNNxpcBJVGlsZSBIaWxsoQaNJVA7BlUsex-HOv4AwNyhGEUQwGhOGDXAEP2hA4ut-LI99hhMF0RIYXRzgUEvoQK2GiJ6AaQC230PoBjYCRngAQgY8AAZAwIJLqCOEQ",
+    "gltyBI2EbC3fMNNxpcBJVGlsZSBIaWxsogaNJVA7BlUsex-HOv4AwNyhGEUQwGhOGDUAwGCKGU4CAMAADRkmAsAQ_aEDi634sj32GEwXREhhdHOBQS-hArYaInoBpALbfQ-gGNgJGeABCBjwABkDAgmugVgQ",
+  )
+  expect Dare.from_code(code).route == played(samples.tile_hill(), samples.up_the_hill).route()
+}
+
 test "a change to any character of a link is noticed, and so is a missing end" {
   code = dare_of(pear_lane(), plain_way).to_code()
   for at in 0..code.size {

@@ -34,10 +34,16 @@ fn paving(design: Plan) -> List<Prop> {
   var paved = -overrun
   for each in design.draft.pieces {
     if each.form != :stretch { continue }
-    if paved < meters(each.left) { props.push(ground(:cobbles, paved, meters(each.left))) }
+    if paved < meters(each.left) { props.push(cobbles(paved, meters(each.left))) }
     props.push(each.prop())
     paved = meters(each.right)
   }
 
-  props + [ground(:cobbles, paved, meters(plan.farthest) + overrun)]
+  props + [cobbles(paved, meters(plan.farthest) + overrun)]
+}
+
+// They're all cut from one length, so a stretch changes nothing for a ladder that's far from it.
+fn cobbles(left: F64, right: F64) -> Prop {
+  whole = ground(:cobbles, -overrun, meters(plan.farthest) + overrun)
+  Prop { ..whole, solid: whole.solid.cut(left, right) }
 }
