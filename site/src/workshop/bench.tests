@@ -346,3 +346,24 @@ test "if storage refuses an edit, a reload finds a street and a crossing that fi
   expect picture(tab).signs == ["Pears", "Plums"]
   expect plate(tab)[1] == if next == "play" { "2 of 3 signs" } else { "2 of 4 signs" }
 }
+
+test "an edit that isn't saved leaves the stored signs, until the street can be saved" {
+  set_time_limit(120s)
+  tab = edit_at_plums()
+  tab.set_storage_full(true)
+  choose_and_click(tab, the_pears, "Along: 0.1 m more")
+  expect question(tab) == "2 signs would go blank."
+  tab.click("Yes, change it")
+  expect tab.is_visible("Not saved")
+
+  is_saved = each(false, true)
+  if is_saved {
+    tab.set_storage_full(false)
+    tab.type("Name", "Date Lane")
+  }
+
+  tab.reload()
+  if is_saved { choose_street(tab, "Date Lane") }
+  expect (stored_plans(tab)[0].draft.signs[0].x, plate(tab)[1..].join(", "))
+    == if is_saved { (47, "0 of 3 signs, 0:00") } else { (46, "2 of 3 signs, 0:08") }
+}
