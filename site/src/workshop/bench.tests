@@ -8,7 +8,7 @@ import ../helpers {
   choose_street, follow, map_notes, numbers, open_built, open_quietly, picture, plate, stored_plans,
 }
 import ../links { everything, excuse, link_of, open_as_friend, shared }
-import ../rules/kept { shifted }
+import ../rules/kept { Kept, shifted }
 import ./workshop { add, fill, is_asking, the_crates }
 
 with test_tabs
@@ -366,4 +366,87 @@ test "an edit that isn't saved leaves the stored signs, until the street can be 
   if is_saved { choose_street(tab, "Date Lane") }
   expect (stored_plans(tab)[0].draft.signs[0].x, plate(tab)[1..].join(", "))
     == if is_saved { (47, "0 of 3 signs, 0:00") } else { (46, "2 of 3 signs, 0:08") }
+}
+
+// Fig Lane's workshop at Plums, where storage has just refused an edit that cost that many signs.
+fn after_a_refused_edit(cost: Int) -> BrowserTab {
+  tab = open_built(fig_lane())
+  tab.set_frame_rate(10)
+  tab.store(:local, "crossing/built/01", played(fig_lane(), plain_way).kept()?.to_text())
+  tab.click("Edit")
+  tab.set_storage_full(true)
+  choose_and_click(tab, ["Sign “Figs”, 14.8 m", the_plums, the_pears][cost], "Along: 0.1 m more")
+  if cost > 0 { tab.click("Yes, change it") }
+  tab
+}
+
+type Sequel = nothing | undo | undo_with_room | edit_again | rename | leave | finish | start_over
+
+test "whatever follows a refused edit, a street that's unchanged in storage keeps its crossing" {
+  set_time_limit(120s)
+  (cost, sequel) = (each(0..3), each(Sequel.all))
+  tab = after_a_refused_edit(cost)
+  if sequel is :undo_with_room | :leave | :start_over { tab.set_storage_full(false) }
+  match sequel {
+    :undo | :undo_with_room => tab.click("Undo")
+    :edit_again => choose_and_click(tab, "Stall, 3.0 to 6.2 m", "Remove")
+    :rename => tab.type("Name", "Date Lane")
+    else => {}
+  }
+
+  if is_asking(tab) { tab.click("Yes, change it") }
+  tab.click("Try it")
+  expect sequel == :edit_again or plate(tab)[1] == "{2 - cost} of 3 signs"
+  match sequel {
+    :undo => if cost == 1 { tab.press("b") }
+    :leave => choose_street(tab, "Fish Street")
+    :finish => finish_from(tab, 2 - cost)
+    :start_over => tab.click("Start over")
+    else => {}
+  }
+
+  if is_asking(tab) { tab.click("Yes, start over") }
+  tab.reload()
+  expect stored_plans(tab) == [fig_lane()]
+  expect tab.stored(:local, "crossing/built/01") == played(fig_lane(), plain_way).kept()?.to_text()
+}
+
+fn finish_from(tab: BrowserTab, signs: Int) {
+  if signs == 0 { follow(tab, to_pears) }
+  for _ in max(signs, 1)..3 { follow(tab, one_more_jump) }
+  expect tab.count(css(".finish")) == 1
+}
+
+type Rescue = rename | finish | link | play_after_undo | delete
+
+test "however the street comes to be stored after all, its crossing follows" {
+  set_time_limit(120s)
+  tab = after_a_refused_edit(1)
+  tab.set_storage_full(false)
+  rescue = each(Rescue.all)
+  match rescue {
+    :rename => tab.type("Name", "Date Lane")
+    :finish => {
+      tab.click("Try it")
+      finish_from(tab, 1)
+    }
+    :link => {
+      moved = changed(fig_lane(), :sign(plums), :sign(Board { ..plums, x: 99 }))
+      tab.visit(link_of(moved.draft, played(moved, "{plain_way}, {one_more_jump}").route()))
+    }
+    :play_after_undo => {
+      tab.click("Undo")
+      tab.click("Try it")
+      follow(tab, "up 0.5, rest 1")
+    }
+    :delete => {
+      tab.click("Town")
+      tab.click("Delete Fig Lane")
+      tab.click("Yes, delete it")
+    }
+  }
+
+  expect not tab.is_visible("Not saved")
+  stored = Kept.from_text(tab.stored(:local, "crossing/built/01") else "")
+  expect (stored?.signs.size else 0) == if rescue is :finish | :delete { 0 } else { 1 }
 }
