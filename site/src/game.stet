@@ -123,8 +123,8 @@ pub action ask_to_delete(doomed: Place) {
 }
 
 pub fn delete(doomed: Place) {
-  shelf.clear(doomed)
   streets.put(doomed.id(), none)
+  shelf.clear(doomed)
   if doomed.id() == @place_id { arrive(opening_street()) }
 }
 
@@ -161,17 +161,21 @@ pub fn start_building(id: Str) {
 // It's none if the street has been deleted.
 pub fn change_to(new: Plan) -> Change? { Change(try streets.get(@place_id), @crossing, new) }
 
-// The street is stored first, since another tab would drop a crossing that didn't fit it yet.
 pub fn rebuild(planned: Change) {
-  streets.put(@place_id, Own { plan: planned.plan })
   @crossing = planned.crossing
-  shelf.put_carried(@place, @crossing)
+  shelf.carry(@place, @crossing)
+  store_street(Own { plan: planned.plan })
 }
 
 // This is for the name, the weather and the words.
 pub fn revise(new: Plan) {
   before = streets.get(@place_id) else return
-  streets.put(@place_id, before.revised(new) else panic("it plays differently"))
+  store_street(before.revised(new) else panic("it plays differently"))
+}
+
+// The street is stored first, since another tab would drop a crossing that didn't fit it yet.
+fn store_street(take new: Own) {
+  streets.put(@place_id, new)
   shelf.save_again(@place)
 }
 
@@ -240,7 +244,7 @@ fn tick() {
     saved = milestone()
     @crossing.tick(controls.held)
     if milestone() != saved { save() }
-    if @crossing.stage == :finished { keep_record() }
+    if @crossing.stage == :finished { keep_record(copy @crossing) }
   }
 
   if cues.between(before, Instant.of(@shown)) is some(cue) { speaker.play(cue) }
@@ -251,15 +255,15 @@ fn milestone() -> (Stage, Size, Int) {
   (@crossing.stage, @crossing.painted.size, @crossing.ticks / motion.ticks_a_second)
 }
 
-fn keep_record() {
+fn keep_record(done: Crossing) {
   if streets.get(@place_id) is some(before) {
-    streets.put(@place_id, before.recorded(@crossing))
-    after = before.crossed(@crossing)
+    store_street(before.recorded(done))
+    after = before.crossed(done)
     @has_set_route = after.route != before.route
-    return streets.put(@place_id, after)
+    return store_street(after)
   }
 
-  (name, keepsake) = (@place.name, Keepsake.of(@crossing))
+  (name, keepsake) = (@place.name, Keepsake.of(done))
   @album.change(it => it.offer(name, copy keepsake))
 }
 

@@ -4,6 +4,7 @@ import router
 import widgets/toasts
 import ./built/dare { Dare }
 import ./game
+import ./shelf
 import ./streets
 
 const prefix = "street="
@@ -19,6 +20,9 @@ task open_links {
   dare = Dare.from_code(code) catch refusal { return refuse(refusal.reason()) }
   game.go_to(streets.take_up(dare) else return refuse(streets.too_many))
   game.show_map(false)
+
+  // Taking the link up may have stored an edit that the crossing was waiting for.
+  shelf.save_again(game.place)
 }
 
 fn refuse(reason: Str) {

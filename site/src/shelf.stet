@@ -11,8 +11,9 @@ pub const key_prefix = "crossing/"
 fn key_of(place: Place) -> Text { key_prefix + place.id() }
 
 // `stored` is what storage held when this tab last looked. If a save was refused, `kept` is newer,
-// and lasts as long as the page does.
-data Entry { kept: Kept?, stored: Text?, is_refused: Bool = false }
+// and lasts as long as the page does. If an edit has changed `kept`, `street_before` is what
+// storage then held of the street.
+data Entry { kept: Kept?, stored: Text?, is_refused: Bool = false, street_before: Text? = none }
 
 var entries = Map.of(town.places + streets.places, place => (place.id(), read_entry(place)))
 
@@ -48,22 +49,39 @@ pub fn crossing_of(place: Place) -> Crossing {
 // A crossing that's finished, or has no painted sign, leaves nothing on the shelf.
 pub fn put(place: Place, latest: Crossing) { store(place, latest.kept()) }
 
-// After an edit, a finished crossing does leave its earlier signs.
-pub fn put_carried(place: Place, carried: Crossing) { store(place, carried.kept_before_finish()) }
+// Takes what an edit leaves of a crossing, which for a finished one is its earlier signs. This
+// comes before the street is stored, and `save_again` after.
+pub fn carry(place: Place, carried: Crossing) {
+  (new, stored) = (carried.kept_before_finish(), Storage.get(:local, key_of(place)))
+  is_refused = new?.to_text() != stored
+  street_before = if is_refused { streets.stored_text(place.id()) } else { none }
+  @entries[place.id()] = Entry { kept: new, stored, is_refused, street_before }
+}
 
 pub fn clear(place: Place) { store(place, none) }
 
-// Tries again to store a crossing that was refused.
+// Tries again to store a crossing that was refused, or was waiting for its street.
 pub fn save_again(place: Place) { store(place, kept_in(place)) }
 
 fn store(place: Place, new: Kept?) {
-  if new == kept_in(place) and not is_refused(place) { return }
+  id = place.id()
+  is_same = new == kept_in(place)
+  if is_same and not is_refused(place) { return }
 
-  // It waits for its street to be stored, or a reload would find that it didn't fit, and drop it.
-  is_early = new is not none and streets.has_unsaved_change(place.id())
+  // A reload has to find the crossing that goes with the stored street. So what an edit cost isn't
+  // stored unless the edit is. If he undid it, and that was saved, playing on ends the wait.
+  street_before = @entries.get(id)?.street_before
+  is_edit_unsaved = street_before is not none and street_before == streets.stored_text(id)
+  is_early =
+    streets.has_unsaved_change(id) or (is_edit_unsaved and (is_same or streets.is_refused(id)))
+
   is_saved = not is_early and Storage.set(:local, key_of(place), new?.to_text())
-  stored = Storage.get(:local, key_of(place))
-  @entries[place.id()] = Entry { kept: new, stored, is_refused: not is_saved }
+  @entries[id] = Entry {
+    kept: new,
+    stored: Storage.get(:local, key_of(place)),
+    is_refused: not is_saved,
+    street_before: if is_early { street_before } else { none },
+  }
 }
 
 // Takes in what another tab has stored for a street, and returns whether there was anything.

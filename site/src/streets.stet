@@ -28,6 +28,8 @@ pub fn get(id: Str) -> Own? { @entries.get(id)?.own }
 
 pub fn is_refused(id: Str) -> Bool { @entries.get(id)?.is_refused == true }
 
+pub fn stored_text(id: Str) -> Text? { @entries.get(id)?.stored }
+
 // Whether a reload would bring the street back with other pieces or signs.
 pub fn has_unsaved_change(id: Str) -> Bool {
   is_refused(id)

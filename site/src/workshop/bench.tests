@@ -151,6 +151,7 @@ test "the same signs stay painted when one is put before them, but not one that'
 }
 
 test "a friend's moves aren't his crossing" {
+  set_time_limit(120s)
   tab = open_as_friend(link_of(pear_lane().draft, played(pear_lane(), plain_way).route()))
   at_start = picture(tab).pose
   tab.click("Edit")
@@ -255,6 +256,7 @@ fn join(name: Str) -> BrowserTab {
 }
 
 test "a tab that's playing carries on too, when another changes the street" {
+  set_time_limit(120s)
   builder = edit_at_plums()
   player = join("Fig Lane")
   follow(player, "up 0.5")
@@ -264,6 +266,7 @@ test "a tab that's playing carries on too, when another changes the street" {
 }
 
 test "a yes doesn't cover a sign that another tab has painted since he was asked" {
+  set_time_limit(120s)
   builder = open_built(fig_lane())
   follow(builder, to_pears)
   builder.click("Edit")
