@@ -4,7 +4,7 @@ import ./built/dare { forged }
 import ./built/own { Own }
 import ./built/plan { Board, Draft, Plan }
 import ./built/samples {
-  block, changed, crossed, pear_lane, pears, plain_way, planned, played, plums, quick_way,
+  block, changed, crossed, pear_lane, pears, plain_way, planned, played, plums, quick_way, to_pears,
 }
 import ./helpers {
   choose_street, follow, map_notes, open_built, open_quietly, picture, plate, store_street,
@@ -90,7 +90,7 @@ test "a friend gets the street and the quicker route, but no record, and can del
   tab.click("Show me")
   expect becomes_true(5s, () => tab.texts(css(".sign.painted")) == ["Pears"])
   tab.click("My turn")
-  follow(tab, "right 1.8, up 1.4, rest 0.6")
+  follow(tab, to_pears)
   for link in [quicker, slower] {
     tab.visit(link)
     expect plate(tab)[..2] == ["Pear Lane", "1 of 2 signs"]
@@ -194,7 +194,7 @@ test "whatever he builds, deletes or opens, no other street changes" {
   tab = open_built(pear_lane())
   follow(tab, "{plain_way}, rest 1")
   tab.click("Cross it again")
-  follow(tab, "right 1.8, up 1.4, rest 0.6")
+  follow(tab, to_pears)
   choose_street(tab, "Fish Street")
   follow(tab, town.places[1].jobs[0].route)
   tab.press("r")

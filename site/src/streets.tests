@@ -1,14 +1,12 @@
 import test_tabs { BrowserTab, becomes_true, css, wait }
 import ./built/plan { Board, Draft, Plan }
-import ./built/samples { changed, crates, pear_lane, plain_way, planned, plums }
+import ./built/samples { changed, crates, pear_lane, plain_way, planned, plums, to_pears }
 import ./helpers {
   choose_street, follow, map_notes, open_built, open_quietly, picture, plate, store_street,
 }
 import ./rules/seal { sealed, unsealed }
 
 with test_tabs
-
-const to_pears = "right 1.8, up 1.4, rest 0.6"
 
 fn named(name: Str) -> Plan { planned(Draft { ..pear_lane().draft, name }) }
 

@@ -1,4 +1,5 @@
 import random
+import ../helpers/playing { play }
 import ../rules/route { Route }
 import ../rules/street { Street }
 import ./piece { Piece }
@@ -21,7 +22,7 @@ fn words(of: Crossing) -> List<Text> { of.painted.map(index => of.street.signs[i
 
 fn finishes_with_a_route(change: Change, moves: Str) -> Bool {
   var crossing = copy change.crossing
-  for held in route.tick_by_tick(moves) { crossing.tick(held) }
+  play(edit crossing, moves)
   Own { plan: change.plan }.crossed(crossing).route is not none
 }
 
@@ -30,7 +31,7 @@ test "an edit further on costs nothing, and the crossing still makes a route" {
     at_plums(:piece(barrels), :piece(block(:barrels, 135, 159, 0, 12))),
     at_plums(:sign(figs), :sign(Board { ..figs, y: 37 })),
 
-    // This shortens the cobbles that he started on, which changes the forces' last bits.
+    // This cuts short the cobbles that he started on, though far from the ladder.
     at_plums(none, :piece(Piece { kind: :ice, form: :stretch, left: 200, right: 240 })),
   )
   expect change.loss == Loss {} and words(change.crossing) == ["Pears", "Plums"]
@@ -165,7 +166,7 @@ test "any edits keep as many signs as a full replay allows, just as they were" (
   var design = fig_lane()
   var so_far = played(design, plain_way)
   if dice.below(2) == 0 { so_far.retry() }
-  for held in route.tick_by_tick([one_more_jump, "left 1"][dice.below(2)]) { so_far.tick(held) }
+  play(edit so_far, [one_more_jump, "left 1"][dice.below(2)])
 
   for _ in 0..3 {
     design = random_edit(design, edit dice) else continue

@@ -1,3 +1,4 @@
+import ../helpers/playing { play_ticks }
 import ../rules/painter { Held }
 import ../rules/route { Leg, Press }
 import ./piece { Piece }
@@ -78,7 +79,7 @@ test "a link that's been meddled with is refused, or else still crosses in its t
   dare = Dare.from_code(forged(street, way)) catch _ { return }
 
   var crossing = played(dare.plan, "rest 0")
-  for held in dare.route.legs.flat_map(leg => leg.tick_by_tick()) { crossing.tick(held) }
+  play_ticks(edit crossing, dare.route.legs.flat_map(leg => leg.tick_by_tick()))
   expect crossing.painted == [0, 1] and crossing.ticks == dare.route.ticks()
 }
 

@@ -1,6 +1,6 @@
 // Streets for tests to build on.
+import ../helpers/playing { played_in }
 import ../rules/crossing { Crossing }
-import ../rules/route
 import ../town/place { Kind }
 import ./layout
 import ./own { Own }
@@ -60,6 +60,9 @@ pub fn changed(before: Plan, gone: Thing?, new: Thing?) -> Plan {
   planned(before.swapped(gone, new))
 }
 
+// This paints Pears, or Apples in Market Row.
+pub const to_pears = "right 1.8, up 1.4, rest 0.6"
+
 pub const plain_way = "right 1.8, up 1.4, rest 1, right 2.7, up 2"
 
 pub const one_more_jump = "up 0.5, right 2.7, up 2"
@@ -68,9 +71,7 @@ pub const one_more_jump = "up 0.5, right 2.7, up 2"
 pub const quick_way = "right 1.8, up 1.6, right 2.7, up 2"
 
 pub fn played(design: Plan, moves: Str) -> Crossing {
-  var crossing = Crossing(layout.place_of(design).street())
-  for held in route.tick_by_tick(moves) { crossing.tick(held) }
-  crossing
+  played_in(layout.place_of(design).street(), moves)
 }
 
 pub fn crossed(design: Plan, moves: Str) -> Own {

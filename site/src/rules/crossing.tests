@@ -1,5 +1,5 @@
+import ../helpers/playing { play, played_in }
 import ./ladder { Ladder }
-import ./route
 import ./solid { block }
 import ./space { point }
 
@@ -18,15 +18,7 @@ fn yard() -> Street {
   }
 }
 
-fn play(edit crossing: Crossing, moves: Str) {
-  for held in route.tick_by_tick(moves) { crossing.tick(held) }
-}
-
-fn played(moves: Str) -> Crossing {
-  var crossing = Crossing(yard())
-  play(edit crossing, moves)
-  crossing
-}
+fn played(moves: Str) -> Crossing { played_in(yard(), moves) }
 
 test "the clock waits for the first press" {
   expect played("rest 2").ticks == 0

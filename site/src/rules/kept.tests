@@ -1,19 +1,15 @@
+import ../helpers/playing { play, shifted }
 import ../town/referee { play_checked }
 import ../town/town
 import ./crossing { Crossing }
-import ./route
 import ./solid { block }
-import ./space { point }
 import ./street { Street }
 import ./trail { Drop }
 
 // The Rooftops, with Hats and Pianos painted, and one retry.
 fn left_on_roofs() -> Crossing {
   var crossing = Crossing(roofs)
-  for job in town.places[3].jobs[..2] {
-    for held in route.tick_by_tick(job.route) { crossing.tick(held) }
-  }
-
+  for job in town.places[3].jobs[..2] { play(edit crossing, job.route) }
   crossing.retry()
   crossing
 }
@@ -39,13 +35,6 @@ test "a ladder of the wrong length, or a painter off its rungs, isn't read" {
   body = json.encode(two_signs())
   (real, wrong) = each((`"foot":{"x":`, `"foot":{"x":1`), (`"along":`, `"along":1`))
   expect body.contains(real) and Kept.from_text(sealed(body.replace(real, wrong))) is none
-}
-
-pub fn shifted(sign: KeptSign, right: F64, up: F64) -> KeptSign {
-  by = point(right, up)
-  ladder = Ladder.through(sign.ladder.at(0.0) + by, 0.0, sign.ladder.direction())
-    else panic("no direction")
-  KeptSign { ..sign, ladder, can: Can { ..sign.can, place: sign.can.place + by } }
 }
 
 test "a crossing is refused if any one of its signs couldn't have been painted so" {

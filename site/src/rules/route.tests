@@ -1,3 +1,4 @@
+import ../helpers/playing { play, played_in }
 import ../town/town
 import ./kept { Kept }
 
@@ -7,10 +8,6 @@ const two_shops: Street = Street {
   signs: town.places[0].street().signs[..2],
 }
 
-fn play(edit crossing: Crossing, moves: Str) {
-  for held in tick_by_tick(moves) { crossing.tick(held) }
-}
-
 fn reloaded(crossing: Crossing) -> Crossing {
   text = crossing.kept()?.to_text() else return Crossing(crossing.street.value)
   Crossing.resumed(Kept.from_text(text) else panic("it's unreadable"), crossing.street.value)
@@ -18,8 +15,7 @@ fn reloaded(crossing: Crossing) -> Crossing {
 }
 
 fn plain_way() -> Route {
-  var crossing = Crossing(two_shops)
-  play(edit crossing, "rest 3, right 1.8, up 1.4, rest 1, right 2.7, up 2")
+  crossing = played_in(two_shops, "rest 3, right 1.8, up 1.4, rest 1, right 2.7, up 2")
   expect crossing.route().ticks() == crossing.ticks
   crossing.route()
 }

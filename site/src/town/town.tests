@@ -1,3 +1,4 @@
+import ../helpers/playing { play, play_ticks, played_in }
 import ../rules/crossing { Crossing }
 import ../rules/kept { Kept }
 import ../rules/painter { Held }
@@ -35,13 +36,7 @@ test "every prop is convex, with its corners counterclockwise" {
 
 // Plays the routes of a street's first `jobs`, and then some other moves.
 fn after(place: Place, jobs: Size, moves: Str) -> Crossing {
-  street = place.street()
-  var crossing = Crossing(street)
-  for text in place.jobs[..jobs].map(job => job.route) + [moves] {
-    for held in route.tick_by_tick(text) { crossing.tick(held) }
-  }
-
-  crossing
+  played_in(place.street(), (place.jobs[..jobs].map(job => job.route) + [moves]).join(", "))
 }
 
 test "on Fish Street, the high signs can't be reached without leaning" {
@@ -77,7 +72,7 @@ test "a sign isn't painted at the turn of a swing" {
   at_sign = copy crossing.pose.motion.ladder
 
   // Opposite controls cancel, so these start the clock and do nothing else.
-  for held in route.tick_by_tick("up+down 3") { crossing.tick(held) }
+  play(edit crossing, "up+down 3")
   expect crossing.pose.motion.ladder == at_sign
 }
 
@@ -122,7 +117,7 @@ test "straying from a route keeps the rules" (
   job = Int(jobs) % place.jobs.size
   var crossing = after(place, job, "rest 0")
   steps = route.tick_by_tick(place.jobs[job].route)
-  for held in steps[..steps.size * Int(share) / 256] { crossing.tick(held) }
+  play_ticks(edit crossing, steps[..steps.size * Int(share) / 256])
 
   for _ in 0..2 {
     for (held, tenths) in moves {

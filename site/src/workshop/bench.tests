@@ -2,18 +2,18 @@
 import test_tabs { BrowserTab, css }
 import ../built/plan { Board, Draft }
 import ../built/samples {
-  changed, fig_lane, one_more_jump, pear_lane, pears, plain_way, planned, played, plums,
+  changed, fig_lane, one_more_jump, pear_lane, pears, plain_way, planned, played, plums, to_pears,
 }
 import ../helpers {
   choose_street, follow, map_notes, numbers, open_built, open_quietly, picture, plate, stored_plans,
 }
+import ../helpers/playing { shifted }
 import ../links { everything, excuse, link_of, open_as_friend, shared }
-import ../rules/kept { Kept, shifted }
+import ../rules/kept { Kept }
 import ./workshop { add, fill, is_asking, the_crates }
 
 with test_tabs
 
-const to_pears = "right 1.8, up 1.4, rest 1"
 const the_pears = "Sign “Pears”, 4.6 m"
 const the_plums = "Sign “Plums”, 9.8 m"
 const the_barrels = "Barrels, 13.6 to 16.0 m"
@@ -64,7 +64,7 @@ fn unedited(moves: Str) -> helpers.Picture {
 
 test "he carries on from Pears with his time and his retry, and sets a time to beat" {
   tab = open_built(pear_lane())
-  follow(tab, "{to_pears}, down 3.5")
+  follow(tab, "{to_pears}, rest 0.4, down 3.5")
   tab.press("r")
   at_pears = picture(tab)
   tab.click("Edit")
@@ -288,7 +288,7 @@ test "a finished crossing gives way to one that another tab has begun, before or
   is_after = each(false, true)
   if is_after { builder.click("Edit") }
   player = join("Pear Lane")
-  follow(player, to_pears)
+  follow(player, "{to_pears}, rest 0.4")
   player.press("r")
   if not is_after { builder.click("Edit") }
 

@@ -1,6 +1,6 @@
 import test_tabs { BrowserTab, css, role, wait }
 import ../built/plan { Board, Draft, Plan }
-import ../built/samples { block, changed, crates, pear_lane, plain_way, planned, plums }
+import ../built/samples { block, changed, crates, pear_lane, plain_way, planned, plums, to_pears }
 import ../helpers { follow, map_notes, open_built, open_quietly, plate, store_street, stored_plans }
 
 with test_tabs
@@ -186,7 +186,7 @@ test "words clear nothing, but moving a piece asks, and clears the record and th
 
 test "a kept crossing outlasts the workshop, unless he agrees to lose its signs" {
   tab = open_built(pear_lane())
-  follow(tab, "right 1.8, up 1.4, rest 0.6")
+  follow(tab, to_pears)
   tab.click("Edit")
   tab.type("Name", "Warm Bread")
   for key in ["b", "r", "right"] { tab.press_in(css("#picture"), key) }
