@@ -1,10 +1,8 @@
 import test_tabs { BrowserTab, css, open_tab, role, wait }
-import ./town/town
-import ./helpers {
-  cross, follow, drawn_curve, drawn_ends, drawn_pose, hold, is_near, numbers, open_quietly,
-  open_street,
-}
+import ./helpers/drawn { drawn_curve, drawn_ends, drawn_pose, is_near, numbers }
+import ./helpers/tabs { cross, follow, hold, open_quietly, open_street }
 import ./rules/space { point }
+import ./town/town
 
 with test_tabs
 

@@ -1,9 +1,9 @@
 import random
 import test_tabs { BrowserTab, css, wait }
-import ./helpers {
-  Picture, choose_street, map_notes, drawn_curve, drawn_ends, drawn_pose, cross, follow, is_near,
-  numbers, open_street, picture, plate,
+import ./helpers/drawn {
+  Picture, drawn_curve, drawn_ends, drawn_pose, is_near, map_notes, numbers, picture, plate,
 }
+import ./helpers/tabs { choose_street, cross, follow, open_street }
 import ./rules/space { point }
 
 with test_tabs

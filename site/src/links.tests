@@ -1,49 +1,22 @@
 import random
-import test_tabs { BrowserTab, becomes_true, css, open_blank_tab, wait }
-import ./built/dare { forged }
+import test_tabs { becomes_true, css }
 import ./built/own { Own }
 import ./built/plan { Board, Draft, Plan }
 import ./built/samples {
-  block, changed, crossed, pear_lane, pears, plain_way, planned, played, plums, quick_way, to_pears,
+  block, changed, crossed, pear_lane, pears, plain_way, played, plums, quick_way, to_pears,
 }
-import ./helpers {
-  choose_street, follow, map_notes, open_built, open_quietly, picture, plate, store_street,
-  stored_plans,
-}
+import ./helpers/building { open_workshop, the_crates, the_plums }
+import ./helpers/drawn { map_notes, picture, plate }
+import ./helpers/sharing { excuse, link_of, open_as_friend, shared }
+import ./helpers/stored { everything, store_street, stored_plans }
+import ./helpers/tabs { choose_street, follow, open_built, open_quietly }
 import ./rules/route { Leg, Route }
 import ./town/town
 
 with test_tabs
 
-// The link that Share shows and copies, without the site's name.
-pub fn shared(tab: BrowserTab) -> Text {
-  tab.click("Share")
-  link = tab.value("Link")
-  expect tab.copied() == link and tab.is_visible("Copied.") and link.starts_with("http")
-  tab.click("Close")
-  "/#" + (link.cut('#').1 else panic("it has no fragment"))
-}
-
-pub fn excuse(tab: BrowserTab) -> Text {
-  tab.click("Share")
-  expect tab.count(css(".share input")) == 0
-  text = tab.texts(css(".share p")).join("")
-  tab.click("Close")
-  text
-}
-
-pub fn link_of(street: Draft, way: Route) -> Text { "/#street={forged(street, way)}" }
-
 fn plain_link() -> Text {
   link_of(pear_lane().draft, played(pear_lane(), plain_way).route())
-}
-
-pub fn open_as_friend(link: Str) -> BrowserTab {
-  tab = open_blank_tab(browser: "friend")
-  tab.store(:local, "muted", "true")
-  tab.visit(link)
-  tab.set_frame_rate(20)
-  tab
 }
 
 test "Share says what's needed until there's a route, and again once the street has changed" {
@@ -65,7 +38,7 @@ test "Share says what's needed until there's a route, and again once the street 
   tab.click("Edit")
   expect shared(tab) == from_card
 
-  tab.type("Selected", "Crates, 8.6 to 11.0 m")
+  tab.type("Selected", the_crates)
   tab.click("From: 0.1 m more")
   tab.click("Yes, change it")
   tab.click("Undo")
@@ -110,7 +83,7 @@ test "a reworded street keeps its route, and its link has just the new words" {
   builder.click("Edit")
   builder.type("Name", "Market Row")
   builder.type("Weather", "Snow")
-  builder.type("Selected", "Sign “Plums”, 9.8 m")
+  builder.type("Selected", the_plums)
   builder.type("Words", "Crème <b>")
 
   tab = open_as_friend(plain_link())
@@ -118,11 +91,6 @@ test "a reworded street keeps its route, and its link has just the new words" {
   expect plate(tab)[0] == "Market Row" and tab.texts(css(".sign")) == ["Pears", "Crème <b>"]
   expect tab.count(css(".game.snow")) == 1
     and stored_plans(tab) == [pear_lane()] + stored_plans(builder)
-}
-
-// Every key in storage, with what it holds.
-pub fn everything(tab: BrowserTab) -> List<(Text, Text?)> {
-  tab.stored_keys(:local).sorted().map(key => (key, tab.stored(:local, key)))
 }
 
 const album = `{"best":{"Market Row":{"signs":4,"ticks":8000,"trail":{"strokes":[]}}}}`
@@ -169,8 +137,7 @@ test "with 20 streets, a link opens only if it's to one of them" {
 }
 
 test "a link that's opened in the workshop leaves it, and the street there is untouched" {
-  tab = open_built(Plan.blank())
-  tab.click("Edit")
+  tab = open_workshop(Plan.blank())
   tab.click("Town")
   tab.visit(plain_link())
   expect plate(tab)[0] == "Pear Lane" and tab.count(css("dialog")) == 0

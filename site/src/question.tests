@@ -3,13 +3,15 @@ import test_tabs { BrowserTab, css, role, wait }
 import ./built/piece { Piece }
 import ./built/plan { Plan }
 import ./built/samples { changed, crossed, fig_lane, one_more_jump, plain_way, played }
-import ./helpers { choose_street, map_notes, middle, open_on_phone, phones, stored_plans, tap_at }
+import ./helpers/building { the_barrels, the_pears, the_stall }
+import ./helpers/drawn { map_notes }
+import ./helpers/screens { middle, open_on_phone, phones, tap_at }
+import ./helpers/stored { stored_plans }
+import ./helpers/tabs { choose_street, is_asking }
 import ./rules/space { Point, point }
-import ./workshop/workshop { is_asking }
 
 with test_tabs
 
-const the_stall = "Stall, 3.0 to 6.2 m"
 const all_there: List<Text> = ["3 of 3 signs in 0:13", "Time to beat: 0:13", "2 of 3 signs so far"]
 
 // The street has a record, a route and two painted signs.
@@ -49,7 +51,7 @@ test "tapping on at a nudge button loses nothing, but one tap on the yes makes t
   expect tab.value("Bottom (m)") == "0.1" and map_notes(tab)[5] == ["Not crossed yet"]
 }
 
-const screens: List<(Int, Int)> = phones + [(320, 400), (480, 320), (1280, 800)]
+const sizes: List<(Int, Int)> = phones + [(320, 400), (480, 320), (1280, 800)]
 
 // In pixels. A finger doesn't come down twice in just the same place.
 const finger_room = 30.0
@@ -78,7 +80,7 @@ fn check_button(tab: BrowserTab, target: Str) {
 test "on any screen, no button raises a question whose yes is near the finger" {
   set_time_limit(120s)
   tab = open_with_much_to_lose(fig_lane())
-  (width, height) = each(screens)
+  (width, height) = each(sizes)
   tab.resize(width, height)
   check_button(tab, "Start over")
 
@@ -90,7 +92,7 @@ test "on any screen, no button raises a question whose yes is near the finger" {
   }
 
   check_button(tab, "Bottom: 0.1 m more")
-  tab.type("Selected", "Sign “Pears”, 4.6 m")
+  tab.type("Selected", the_pears)
   for measure in ["Along", "Up"] {
     for way in ["less", "more"] { check_button(tab, "{measure}: 0.1 m {way}") }
   }
@@ -132,7 +134,7 @@ test "wherever a tap or the end of a drag raises a question, its yes is somewher
 
   // These are in centimeters, with y down.
   for x in [1400.0, 1800.0, 2000.0] {
-    tab.type("Selected", "Barrels, 13.6 to 16.0 m")
+    tab.type("Selected", the_barrels)
     tab.type("Pan along the street", "16")
     tab.finger_down(css("#picture"), 1420.0, -60.0)
     tab.finger_move(css("#picture"), x, -300.0)

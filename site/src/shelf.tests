@@ -1,5 +1,6 @@
 import test_tabs { BrowserTab, css, role, wait }
-import ./helpers { choose_street, follow, map_notes, open_quietly, open_street, picture, plate }
+import ./helpers/drawn { map_notes, picture, plate }
+import ./helpers/tabs { choose_street, follow, open_quietly, open_street }
 import ./rules/ladder { Ladder }
 import ./rules/space { point }
 

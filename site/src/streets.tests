@@ -1,9 +1,9 @@
 import test_tabs { BrowserTab, becomes_true, css, wait }
 import ./built/plan { Board, Draft, Plan }
-import ./built/samples { changed, crates, pear_lane, plain_way, planned, plums, to_pears }
-import ./helpers {
-  choose_street, follow, map_notes, open_built, open_quietly, picture, plate, store_street,
-}
+import ./built/samples { changed, pear_lane, plain_way, planned, plums, to_pears }
+import ./helpers/drawn { map_notes, picture, plate }
+import ./helpers/stored { store_street }
+import ./helpers/tabs { choose_street, follow, open_built, open_quietly }
 import ./rules/seal { sealed, unsealed }
 
 with test_tabs

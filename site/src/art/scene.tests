@@ -2,7 +2,8 @@ import test_tabs { BrowserTab, css }
 import ../built/piece { Form, Piece, can_be_built }
 import ../built/plan { Draft }
 import ../built/samples { pear_lane, planned }
-import ../helpers { drawn_ends, follow, is_near, numbers, open_built, open_street }
+import ../helpers/drawn { drawn_ends, is_near, numbers }
+import ../helpers/tabs { follow, open_built, open_street }
 import ../rules/space { Point, point }
 import ../town/place { Kind }
 import ../town/town

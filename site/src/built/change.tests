@@ -5,8 +5,8 @@ import ../rules/street { Street }
 import ./piece { Piece }
 import ./plan { Board, Thing }
 import ./samples {
-  barrels, block, changed, crates, crossed, fig_lane, figs, one_more_jump, pear_lane, pears,
-  plain_way, played, plums, stretch, tile_hill, up_the_hill,
+  barrels, block, changed, crossed, fig_lane, figs, one_more_jump, pear_lane, pears, plain_way,
+  played, plums, stretch, tile_hill, up_the_hill,
 }
 
 fn edited(design: Plan, so_far: Crossing, gone: Thing?, new: Thing?) -> Change {

@@ -4,8 +4,7 @@ import ../rules/route { Leg, Press }
 import ./piece { Piece }
 import ./plan { Board }
 import ./samples {
-  block, changed, crates, crossed, pear_lane, pears, plain_way, planned, played, plums, quick_way,
-  stall,
+  block, crates, crossed, pear_lane, pears, plain_way, played, plums, quick_way, stall,
 }
 
 fn dare_of(design: Plan, moves: Str) -> Dare {

@@ -1,5 +1,6 @@
 import test_tabs { css, wait }
-import ../helpers { drawn_ends, follow, hold, is_near, open_street }
+import ../helpers/drawn { drawn_ends, is_near }
+import ../helpers/tabs { follow, hold, open_street }
 import ../rules/space { point }
 import ../town/town
 

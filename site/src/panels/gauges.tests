@@ -3,7 +3,9 @@ import test_tabs { BoundingBox, BrowserTab, css, wait }
 import ../built/own { Own }
 import ../built/plan { Board, Draft }
 import ../built/samples { crossed, pear_lane, plain_way, planned }
-import ../helpers { choose_street, drawn_pose, middle, open_on_phone, plate }
+import ../helpers/drawn { drawn_pose, plate }
+import ../helpers/screens { middle, open_on_phone }
+import ../helpers/tabs { choose_street }
 import ../town/town
 
 with test_tabs

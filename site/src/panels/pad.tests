@@ -1,9 +1,9 @@
 import test_tabs { BrowserTab, becomes_true, css, open_tab, wait }
 import ../built/plan { Draft }
 import ../built/samples { crossed, pear_lane, plain_way, planned }
-import ../helpers {
-  choose_street, drawn_ends, follow, is_near, middle, open_on_phone, phones, tap_at,
-}
+import ../helpers/drawn { drawn_ends, is_near }
+import ../helpers/screens { middle, open_on_phone, phones, tap_at }
+import ../helpers/tabs { choose_street, follow }
 import ../rules/space { point }
 import ../town/town
 

@@ -1,5 +1,5 @@
 import test_tabs { css, open_tab }
-import ../helpers { open_on_phone, phones }
+import ../helpers/screens { open_on_phone, phones }
 
 with test_tabs
 

@@ -1,5 +1,6 @@
 import test_tabs { css, wait }
-import ../helpers { cross, drawn_ends, follow, hold, open_quietly, open_street }
+import ../helpers/drawn { drawn_ends }
+import ../helpers/tabs { cross, follow, open_quietly, open_street }
 
 with test_tabs
 

@@ -4,57 +4,28 @@ import ../built/plan { Board, Draft }
 import ../built/samples {
   changed, fig_lane, one_more_jump, pear_lane, pears, plain_way, planned, played, plums, to_pears,
 }
-import ../helpers {
-  choose_street, follow, map_notes, numbers, open_built, open_quietly, picture, plate, stored_plans,
+import ../helpers/building {
+  add, center, choose_and_click, edit_at_plums, fill, question, the_barrels, the_crates, the_figs,
+  the_pears, the_plums, the_stall,
 }
+import ../helpers/drawn { Picture, map_notes, picture, plate }
 import ../helpers/playing { shifted }
-import ../links { everything, excuse, link_of, open_as_friend, shared }
+import ../helpers/screens { open_on_phone }
+import ../helpers/sharing { excuse, link_of, open_as_friend, shared }
+import ../helpers/stored { everything, store_street, stored_plans }
+import ../helpers/tabs { choose_street, follow, is_asking, open_built, open_street }
 import ../rules/kept { Kept }
-import ./workshop { add, fill, is_asking, the_crates }
 
 with test_tabs
-
-const the_pears = "Sign “Pears”, 4.6 m"
-const the_plums = "Sign “Plums”, 9.8 m"
-const the_barrels = "Barrels, 13.6 to 16.0 m"
-
-fn choose_and_click(tab: BrowserTab, thing: Str, button: Str) {
-  tab.type("Selected", thing)
-  tab.click(button)
-}
-
-// What the question says would be lost.
-fn question(tab: BrowserTab) -> Text {
-  text = tab.texts(css("dialog.confirm p")).join("")
-  text.strip_suffix(" Undo won't bring back what's lost.") else panic("it asks: {text}")
-}
-
-// How far along the street the middle of the picture is, in centimeters.
-fn center(tab: BrowserTab) -> F64 {
-  box = numbers(tab, "#picture", "viewBox")
-  box[0] + box[2] / 2.0
-}
 
 // The ladder and the painter, as the workshop draws them.
 fn shown_pose(tab: BrowserTab) -> List<Text?> {
   ["#picture .ladder", "#picture .face"].map(part => tab.attribute(css(part), "transform"))
 }
 
-// Fig Lane's workshop, after the plain way.
-fn edit_at_plums() -> BrowserTab {
-  tab = open_built(fig_lane())
-  follow(tab, plain_way)
-  tab.click("Edit")
-  tab
-}
-
 // The checkpoint that the moves lead to in a browser where nothing is ever edited.
-fn unedited(moves: Str) -> helpers.Picture {
-  tab = test_tabs.open_tab("/", browser: "unedited {moves}")
-  tab.store(:local, "muted", "true")
-  tab.set_frame_rate(20)
-  helpers.store_street(tab, 1, fig_lane())
-  choose_street(tab, "Fig Lane")
+fn unedited(moves: Str) -> Picture {
+  tab = open_built(fig_lane(), browser: "unedited {moves}")
   follow(tab, moves)
   tab.press("r")
   seen = picture(tab)
@@ -142,7 +113,7 @@ test "the same signs stay painted when one is put before them, but not one that'
   expect plate(tab)[1] == "2 of 4 signs" and picture(tab).signs == ["Pears", "Plums"]
 
   tab.click("Edit")
-  choose_and_click(tab, "Sign “Figs”, 14.8 m", "Remove")
+  choose_and_click(tab, the_figs, "Remove")
   expect question(tab) == "1 sign would go blank."
   tab.click("Yes, change it")
   tab.click("Try it")
@@ -248,17 +219,10 @@ test "a street with one sign carries on only if another is added" {
     == if is_added { "1 of 2 signs, 0:02" } else { "0 of 1 signs, 0:00" }
 }
 
-fn join(name: Str) -> BrowserTab {
-  tab = open_quietly()
-  tab.set_frame_rate(20)
-  choose_street(tab, name)
-  tab
-}
-
 test "a tab that's playing carries on too, when another changes the street" {
   set_time_limit(120s)
   builder = edit_at_plums()
-  player = join("Fig Lane")
+  player = open_street("Fig Lane")
   follow(player, "up 0.5")
   add(builder, "Sign")
   fill(builder, [("Up (m)", "12"), ("Along (m)", "1")])
@@ -273,7 +237,7 @@ test "a yes doesn't cover a sign that another tab has painted since he was asked
   choose_and_click(builder, the_pears, "Remove")
   expect question(builder) == "1 sign would go blank."
 
-  player = join("Fig Lane")
+  player = open_street("Fig Lane")
   follow(player, one_more_jump)
   builder.click("Yes, change it")
   expect question(builder) == "2 signs would go blank." and plate(player)[1] == "2 of 3 signs"
@@ -287,7 +251,7 @@ test "a finished crossing gives way to one that another tab has begun, before or
   follow(builder, plain_way)
   is_after = each(false, true)
   if is_after { builder.click("Edit") }
-  player = join("Pear Lane")
+  player = open_street("Pear Lane")
   follow(player, "{to_pears}, rest 0.4")
   player.press("r")
   if not is_after { builder.click("Edit") }
@@ -300,9 +264,9 @@ test "a finished crossing gives way to one that another tab has begun, before or
 test "on a small phone, the workshop opens with all of him in view" {
   set_time_limit(120s)
   (width, height) = each((360, 640), (568, 320))
-  tab = helpers.open_on_phone(width, height)
+  tab = open_on_phone(width, height)
   tab.set_frame_rate(20)
-  helpers.store_street(tab, 1, pear_lane())
+  store_street(tab, 1, pear_lane())
   choose_street(tab, "Pear Lane")
   follow(tab, plain_way)
   tab.tap("Edit")
@@ -378,7 +342,7 @@ fn after_a_refused_edit(cost: Int) -> BrowserTab {
   tab.store(:local, "crossing/built/01", played(fig_lane(), plain_way).kept()?.to_text())
   tab.click("Edit")
   tab.set_storage_full(true)
-  choose_and_click(tab, ["Sign “Figs”, 14.8 m", the_plums, the_pears][cost], "Along: 0.1 m more")
+  choose_and_click(tab, [the_figs, the_plums, the_pears][cost], "Along: 0.1 m more")
   if cost > 0 { tab.click("Yes, change it") }
   tab
 }
@@ -392,7 +356,7 @@ test "whatever follows a refused edit, a street that's unchanged in storage keep
   if sequel is :undo_with_room | :leave | :start_over { tab.set_storage_full(false) }
   match sequel {
     :undo | :undo_with_room => tab.click("Undo")
-    :edit_again => choose_and_click(tab, "Stall, 3.0 to 6.2 m", "Remove")
+    :edit_again => choose_and_click(tab, the_stall, "Remove")
     :rename => tab.type("Name", "Date Lane")
     else => {}
   }

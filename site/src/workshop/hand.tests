@@ -1,7 +1,10 @@
 import test_tabs { BrowserTab, css, role, wait }
 import ../built/plan { Board, Draft }
-import ../built/samples { block, changed, crates, pear_lane, planned, plums, stall }
-import ../helpers { numbers, open_built, open_on_phone, stored_plans }
+import ../built/samples { block, changed, crates, pear_lane, stall }
+import ../helpers/building { open_workshop }
+import ../helpers/drawn { numbers }
+import ../helpers/screens { open_on_phone }
+import ../helpers/stored { stored_plans }
 
 with test_tabs
 
@@ -17,14 +20,8 @@ fn drag(tab: BrowserTab, path: [(F64, F64)]) {
   tab.pointer_up()
 }
 
-fn open_lane() -> BrowserTab {
-  tab = open_built(pear_lane())
-  tab.click("Edit")
-  tab
-}
-
 test "a drag moves a piece, a handle resizes it, and each is one step to undo" {
-  tab = open_lane()
+  tab = open_workshop(pear_lane())
   drag(tab, [(9.0, 0.5), (5.0, 0.5), (8.0, 6.0), (10.0, -1.0)])
   moved = changed(pear_lane(), :piece(crates), :piece(block(:crates, 96, 120, 0, 12)))
   expect stored_plans(tab) == [moved]
@@ -39,7 +36,7 @@ test "a drag moves a piece, a handle resizes it, and each is one step to undo" {
 }
 
 test "a drag that breaks a limit says so, and changes nothing" {
-  tab = open_lane()
+  tab = open_workshop(pear_lane())
   point_to(tab, 9.0, 0.5)
   tab.pointer_down()
   point_to(tab, 6.0, 0.5)
@@ -50,7 +47,7 @@ test "a drag that breaks a limit says so, and changes nothing" {
 }
 
 test "a number that's half typed goes to its own piece, though another is clicked" {
-  tab = open_lane()
+  tab = open_workshop(pear_lane())
   drag(tab, [(9.0, 0.5)])
   tab.type("Height (m)", "2")
   drag(tab, [(4.0, 0.5)])
@@ -59,7 +56,7 @@ test "a number that's half typed goes to its own piece, though another is clicke
 }
 
 test "the picture pans by a drag of the sky, the wheel, its slider and the arrow keys" {
-  tab = open_lane()
+  tab = open_workshop(pear_lane())
   left = numbers(tab, "#picture", "viewBox")[0]
   match each(0..4) {
     0 => drag(tab, [(9.0, 9.0), (6.0, 9.0)])

@@ -1,31 +1,12 @@
-import test_tabs { BrowserTab, css, role, wait }
+import test_tabs { css, role, wait }
 import ../built/plan { Board, Draft, Plan }
 import ../built/samples { block, changed, crates, pear_lane, plain_way, planned, plums, to_pears }
-import ../helpers { follow, map_notes, open_built, open_quietly, plate, store_street, stored_plans }
+import ../helpers/building { add, fill, open_workshop, the_crates, the_pears, the_plums, the_stall }
+import ../helpers/drawn { map_notes, plate }
+import ../helpers/stored { store_street, stored_plans }
+import ../helpers/tabs { follow, is_asking, open_built, open_quietly, open_street }
 
 with test_tabs
-
-pub fn fill(tab: BrowserTab, fields: [(Str, Str)]) {
-  for (name, text) in fields {
-    tab.type(name, text)
-    tab.press("enter")
-  }
-}
-
-pub fn add(tab: BrowserTab, what: Str) {
-  tab.click("Add")
-  tab.click(role(:menuitem, what))
-}
-
-fn open_workshop(design: Plan) -> BrowserTab {
-  tab = open_built(design)
-  tab.click("Edit")
-  tab
-}
-
-pub fn is_asking(tab: BrowserTab) -> Bool { tab.count(css("dialog.confirm")) == 1 }
-
-pub const the_crates = "Crates, 8.6 to 11.0 m"
 
 test "Pear Lane is saved as it's built, and can be tried" {
   tab = open_quietly()
@@ -71,17 +52,12 @@ test "a number or a word that breaks a limit is refused with its reason, and cha
   tab = open_workshop(lane)
   for (thing, field, text, reason) in [
     ("Wall, 6.2 to 7.0 m", "From (m)", "6.1", "Pieces may touch, but not overlap."),
-    ("Stall, 3.0 to 6.2 m", "From (m)", "0.9", "Everything must lie between 1 and 60 m along."),
+    (the_stall, "From (m)", "0.9", "Everything must lie between 1 and 60 m along."),
     (the_crates, "Height (m)", "12.1", "Everything must lie between 0 and 12 m up."),
     (the_crates, "Width (m)", "0.1", "A piece must be at least 0.2 m wide and high."),
     (the_crates, "Width (m)", "2.45", "Give a distance in steps of 0.1 m, such as 3.2."),
-    (
-      "Sign “Plums”, 9.8 m",
-      "Along (m)",
-      "8",
-      "Signs must be at least 3.5 m apart along the street.",
-    ),
-    ("Sign “Plums”, 9.8 m", "Words", "Plums & Figs!", "A sign has 1 to 12 characters."),
+    (the_plums, "Along (m)", "8", "Signs must be at least 3.5 m apart along the street."),
+    (the_plums, "Words", "Plums & Figs!", "A sign has 1 to 12 characters."),
     (the_crates, "Name", "  ", "A name has 1 to 20 characters."),
   ] {
     tab.type("Selected", thing)
@@ -161,7 +137,7 @@ test "words clear nothing, but moving a piece asks, and clears the record and th
   tab.click("Edit")
   tab.type("Name", "Market Row")
   tab.type("Weather", "Snow")
-  tab.type("Selected", "Sign “Plums”, 9.8 m")
+  tab.type("Selected", the_plums)
   tab.type("Words", "Crème <b>")
   expect not is_asking(tab) and tab.texts(css(".sign")) == ["Pears", "Crème <b>"]
 
@@ -196,7 +172,7 @@ test "a kept crossing outlasts the workshop, unless he agrees to lose its signs"
 
   tab.click("Edit")
   add(tab, "Sign")
-  tab.type("Selected", "Sign “Pears”, 4.6 m")
+  tab.type("Selected", the_pears)
   tab.click("Up: 0.1 m more")
   tab.click("Yes, change it")
   tab.click("Try it")
@@ -223,9 +199,7 @@ test "Undo asks too, if another tab has crossed the street meanwhile" {
   builder = open_workshop(changed(pear_lane(), :piece(crates), none))
   add(builder, "Crates")
   fill(builder, [("From (m)", "8.6")])
-  player = open_quietly()
-  player.set_frame_rate(20)
-  helpers.choose_street(player, "Pear Lane")
+  player = open_street("Pear Lane")
   follow(player, plain_way)
 
   builder.click("Undo")
