@@ -8,7 +8,9 @@ import ./built/samples {
 import ./helpers/building { open_workshop, the_crates, the_plums }
 import ./helpers/drawn { map_notes, picture, plate }
 import ./helpers/sharing { excuse, link_of, open_as_friend, shared }
-import ./helpers/stored { everything, store_street, stored_plans }
+import ./helpers/stored {
+  album_key, everything, last_street_key, store_own, store_street, stored_plans,
+}
 import ./helpers/tabs { choose_street, follow, open_built, open_quietly }
 import ./rules/route { Leg, Route }
 import ./town/town
@@ -98,7 +100,7 @@ const album = `{"best":{"Market Row":{"signs":4,"ticks":8000,"trail":{"strokes":
 test "a bad link is refused with a message, and the game goes on as it was" {
   tab = open_quietly()
   tab.set_frame_rate(20)
-  tab.store(:local, "album", album)
+  tab.store(:local, album_key, album)
   choose_street(tab, "Fish Street")
   follow(tab, town.places[1].jobs[0].route)
   tab.press("r")
@@ -147,7 +149,7 @@ test "a link that's opened in the workshop leaves it, and the street there is un
 test "a stored route that doesn't cross its street is never shared" {
   tab = open_quietly()
   moved = changed(pear_lane(), :sign(plums), :sign(Board { ..plums, y: 120 }))
-  tab.store(:local, "built/1", Own { ..crossed(pear_lane(), plain_way), plan: moved }.to_text())
+  store_own(tab, 1, Own { ..crossed(pear_lane(), plain_way), plan: moved })
   choose_street(tab, "Pear Lane")
   tab.click("Edit")
   expect excuse(tab).contains("doesn't cross")
@@ -165,7 +167,7 @@ test "whatever he builds, deletes or opens, no other street changes" {
   choose_street(tab, "Fish Street")
   follow(tab, town.places[1].jobs[0].route)
   tab.press("r")
-  others = everything(tab).filter(((key, _)) => key != "street")
+  others = everything(tab).filter(((key, _)) => key != last_street_key)
 
   // It's another Pear Lane, but for its weather.
   twin =

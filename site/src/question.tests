@@ -6,7 +6,7 @@ import ./built/samples { changed, crossed, fig_lane, one_more_jump, plain_way, p
 import ./helpers/building { the_barrels, the_pears, the_stall }
 import ./helpers/drawn { map_notes }
 import ./helpers/screens { middle, open_on_phone, phones, tap_at }
-import ./helpers/stored { stored_plans }
+import ./helpers/stored { store_crossing, store_own, stored_plans }
 import ./helpers/tabs { choose_street, is_asking }
 import ./rules/space { Point, point }
 
@@ -19,8 +19,8 @@ fn open_with_much_to_lose(design: Plan) -> BrowserTab {
   tab = open_on_phone(667, 375)
   tab.set_reduced_motion(true)
   tab.set_frame_rate(10)
-  tab.store(:local, "built/01", crossed(design, "{plain_way}, {one_more_jump}").to_text())
-  tab.store(:local, "crossing/built/01", played(design, plain_way).kept()?.to_text())
+  store_own(tab, 1, crossed(design, "{plain_way}, {one_more_jump}"))
+  store_crossing(tab, 1, played(design, plain_way))
   choose_street(tab, "Fig Lane")
   tab
 }
@@ -169,7 +169,7 @@ test "a question that a yes raises has its own yes somewhere else" {
   tab.tap("Remove")
 
   // Another tab goes back a sign, so the change would now cost something else.
-  tab.store(:local, "crossing/built/01", played(fig_lane(), "right 1.8, up 1.4").kept()?.to_text())
+  store_crossing(tab, 1, played(fig_lane(), "right 1.8, up 1.4"))
   tap_and_check(tab, middle(tab.bounding_box("Yes, change it")))
   expect tab.has_text(css(".confirm"), "1 sign would go blank")
 }

@@ -1,5 +1,6 @@
 import test_tabs { BrowserTab, css, role, wait }
 import ./helpers/drawn { map_notes, picture, plate }
+import ./helpers/stored { album_key, crossing_key, last_street_key }
 import ./helpers/tabs { choose_street, follow, open_quietly, open_street }
 import ./rules/ladder { Ladder }
 import ./rules/space { point }
@@ -25,14 +26,14 @@ fn moved_into_a_house(text: Str) -> Text {
 
 test "a damaged crossing is dropped, and the records and the other streets are untouched" {
   tab = open_street("Market Row")
-  tab.store(:local, "album", old_album)
+  tab.store(:local, album_key, old_album)
   paint_first_sign(tab, 1)
   tab.press("r")
   on_fish_street = (picture(tab), plate(tab))
   paint_first_sign(tab, 3)
   tab.press("r")
 
-  key = key_of(town.places[3])
+  key = crossing_key(town.places[3].name)
   text = tab.stored(:local, key) else panic("nothing is stored")
   damaged = match each(0..4) {
     0 => "nonsense"
@@ -59,7 +60,10 @@ test "whatever is under any key, the map opens and a sign can be painted" {
     `"No such street"`,
     `{"best":{"Market Row":{"signs":72057594037927936,"ticks":72057594037927936,"trail":{"strokes":[[],[{"x":-32768,"y":32767}]]}}}}`,
   )
-  for key in ["album", "street"] + town.places.map(key_of) { tab.store(:local, key, junk) }
+  for key in [album_key, last_street_key] + town.places.map(it => crossing_key(it.name)) {
+    tab.store(:local, key, junk)
+  }
+
   tab.reload()
   tab.set_frame_rate(20)
   paint_first_sign(tab, 0)
@@ -68,7 +72,7 @@ test "whatever is under any key, the map opens and a sign can be painted" {
 test "with the highest counts that are accepted, play goes on" {
   tab = open_street("Market Row")
   paint_first_sign(tab, 0)
-  key = key_of(town.places[0])
+  key = crossing_key(town.places[0].name)
   real = Kept.from_text(tab.stored(:local, key) else "") else panic("nothing is stored")
   tab.store(:local, key, Kept { ..real, ticks: 1 << 50, retries: 1 << 50 }.to_text())
   follow(tab, "up 0.5, {town.places[0].jobs[1].route}")
@@ -133,9 +137,9 @@ const old_crossing = `4031991108 {"signs":[{"index":0,"ladder":{"foot":{"x":0,"y
 test "a record and a kept crossing from before there were streets to build still open" {
   tab = open_quietly()
   for (key, text) in [
-    ("album", old_album),
-    ("street", `"Fish Street"`),
-    ("crossing/Fish Street", old_crossing),
+    (album_key, old_album),
+    (last_street_key, `"Fish Street"`),
+    (crossing_key("Fish Street"), old_crossing),
   ] {
     tab.store(:local, key, text, is_heard: false)
   }

@@ -2,7 +2,7 @@ import test_tabs { BrowserTab, becomes_true, css, wait }
 import ./built/plan { Board, Draft, Plan }
 import ./built/samples { changed, pear_lane, plain_way, planned, plums, to_pears }
 import ./helpers/drawn { map_notes, picture, plate }
-import ./helpers/stored { store_street }
+import ./helpers/stored { store_street, street_key }
 import ./helpers/tabs { choose_street, follow, open_built, open_quietly }
 import ./rules/seal { sealed, unsealed }
 
@@ -56,7 +56,7 @@ test "deleting a street asks first, and takes nothing else with it" {
     tab.reload()
   }
 
-  expect not tab.stored_keys(:local).any(key => key.contains("built/02"))
+  expect not tab.stored_keys(:local).any(key => key.contains(street_key(2)))
 }
 
 test "a stored street that's damaged, or breaks a limit, is dropped alone" {
@@ -73,7 +73,7 @@ test "a stored street that's damaged, or breaks a limit, is dropped alone" {
   }
 
   expect damaged != text
-  tab.store(:local, "built/00", damaged, is_heard: false)
+  tab.store(:local, street_key(0), damaged, is_heard: false)
   tab.reload()
   expect plate(tab) == ["Pear Lane", "1 of 2 signs", "0:03"] and map_notes(tab).size == 6
 }
@@ -87,7 +87,7 @@ test "a tab follows another that rewords, rebuilds or deletes the street that it
   store_street(tab, 1, changed(pear_lane(), :sign(plums), none))
   expect plate(tab) == ["Pear Lane", "0 of 1 signs", "0:00"]
 
-  tab.store(:local, "built/01", none)
+  tab.store(:local, street_key(1), none)
   expect plate(tab) == ["Market Row", "0 of 4 signs", "0:00"]
 }
 
@@ -100,7 +100,7 @@ test "if the street is deleted while Start over asks, a yes takes no other stree
   choose_street(tab, "Pear Lane")
   follow(tab, to_pears)
   tab.click("Start over")
-  tab.store(:local, "built/01", none)
+  tab.store(:local, street_key(1), none)
   tab.click("Yes, start over")
   expect plate(tab)[..2] == ["Market Row", "1 of 4 signs"]
 }

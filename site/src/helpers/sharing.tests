@@ -3,6 +3,7 @@ import test_tabs { BrowserTab, css, open_blank_tab }
 import ../built/dare { forged }
 import ../built/plan { Draft }
 import ../rules/route { Route }
+import ./stored { mute }
 
 // The link that Share shows and copies, without the site's name.
 pub fn shared(tab: BrowserTab) -> Text {
@@ -26,7 +27,7 @@ pub fn link_of(street: Draft, way: Route) -> Text { "/#street={forged(street, wa
 
 pub fn open_as_friend(link: Str) -> BrowserTab {
   tab = open_blank_tab(browser: "friend")
-  tab.store(:local, "muted", "true")
+  mute(tab)
   tab.visit(link)
   tab.set_frame_rate(20)
   tab

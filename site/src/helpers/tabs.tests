@@ -4,13 +4,12 @@ import ../built/plan { Plan }
 import ../rules/motion
 import ../rules/route
 import ../town/place { Place }
-import ./stored { store_street }
+import ./stored { mute, store_street }
 
-// Sound needs a real browser, and the simulated one is much quicker. Tabs share their storage
-// unless they name different browsers.
+// Tabs share their storage unless they name different browsers.
 pub fn open_quietly(browser: Str = "tab") -> BrowserTab {
   tab = open_tab("/", browser: browser)
-  tab.store(:local, "muted", "true")
+  mute(tab)
   tab
 }
 

@@ -5,6 +5,7 @@ import ../built/plan { Board, Draft }
 import ../built/samples { crossed, pear_lane, plain_way, planned }
 import ../helpers/drawn { drawn_pose, plate }
 import ../helpers/screens { middle, open_on_phone }
+import ../helpers/stored { store_own }
 import ../helpers/tabs { choose_street }
 import ../town/town
 
@@ -96,7 +97,7 @@ test "so does a built street, with the longest of words and its sign at any heig
   signs: List<Board> = [Board { x: 46, y: each(0, 120), words: "W".repeat(12) }]
   design = planned(Draft { ..pear_lane().draft, name, signs })
   tab = open_on_phone(360, 700)
-  tab.store(:local, "built/1", Own { ..crossed(pear_lane(), plain_way), plan: design }.to_text())
+  store_own(tab, 1, Own { ..crossed(pear_lane(), plain_way), plan: design })
   choose_street(tab, name)
   check_every_screen(tab)
 }

@@ -3,6 +3,7 @@ import ../built/plan { Draft }
 import ../built/samples { crossed, pear_lane, plain_way, planned }
 import ../helpers/drawn { drawn_ends, is_near }
 import ../helpers/screens { middle, open_on_phone, phones, tap_at }
+import ../helpers/stored { store_own }
 import ../helpers/tabs { choose_street, follow }
 import ../rules/space { point }
 import ../town/town
@@ -164,11 +165,7 @@ test "on any phone, a built street's panels and its finish card fit, with the lo
   tab = open_on_phone(360, 700)
   tab.set_reduced_motion(true)
   tab.set_frame_rate(10)
-  tab.store(
-    :local,
-    "built/1",
-    crossed(planned(Draft { ..pear_lane().draft, name }), plain_way).to_text(),
-  )
+  store_own(tab, 1, crossed(planned(Draft { ..pear_lane().draft, name }), plain_way))
   choose_street(tab, name)
   check_fit(tab, "{panels}, .painter")
 

@@ -1,5 +1,6 @@
 import test_tabs { css, wait }
 import ../helpers/drawn { drawn_ends }
+import ../helpers/stored { album_key }
 import ../helpers/tabs { cross, follow, open_quietly, open_street }
 
 with test_tabs
@@ -93,7 +94,7 @@ test "the last street leads to the map, where it can be begun again" {
 
 test "a damaged album doesn't stop the game" {
   tab = open_quietly()
-  tab.store(:local, "album", `{"best": 7}`)
+  tab.store(:local, album_key, `{"best": 7}`)
   tab.reload()
   tab.click("Town")
   expect tab.is_visible("0 of 5 streets crossed")

@@ -12,7 +12,9 @@ import ../helpers/drawn { Picture, map_notes, picture, plate }
 import ../helpers/playing { shifted }
 import ../helpers/screens { open_on_phone }
 import ../helpers/sharing { excuse, link_of, open_as_friend, shared }
-import ../helpers/stored { everything, store_street, stored_plans }
+import ../helpers/stored {
+  crossing_key, everything, store_crossing, store_street, stored_crossing, stored_plans, street_key,
+}
 import ../helpers/tabs { choose_street, follow, is_asking, open_built, open_street }
 import ../rules/kept { Kept }
 
@@ -287,7 +289,7 @@ test "the workshop opens no further along than it can pan" {
   var stored = played(pear_lane(), to_pears).kept() else panic("nothing is kept")
   stored.signs[0] = shifted(stored.signs[0], 51.9, 0.0)
   tab = open_built(far)
-  tab.store(:local, "crossing/built/01", stored.to_text())
+  tab.store(:local, crossing_key(street_key(1)), stored.to_text())
   tab.click("Edit")
   expect center(tab) == 6000.0
 }
@@ -339,7 +341,7 @@ test "an edit that isn't saved leaves the stored signs, until the street can be 
 fn after_a_refused_edit(cost: Int) -> BrowserTab {
   tab = open_built(fig_lane())
   tab.set_frame_rate(10)
-  tab.store(:local, "crossing/built/01", played(fig_lane(), plain_way).kept()?.to_text())
+  store_crossing(tab, 1, played(fig_lane(), plain_way))
   tab.click("Edit")
   tab.set_storage_full(true)
   choose_and_click(tab, [the_figs, the_plums, the_pears][cost], "Along: 0.1 m more")
@@ -375,7 +377,7 @@ test "whatever follows a refused edit, a street that's unchanged in storage keep
   if is_asking(tab) { tab.click("Yes, start over") }
   tab.reload()
   expect stored_plans(tab) == [fig_lane()]
-  expect tab.stored(:local, "crossing/built/01") == played(fig_lane(), plain_way).kept()?.to_text()
+  expect stored_crossing(tab, 1) == played(fig_lane(), plain_way).kept()?.to_text()
 }
 
 fn finish_from(tab: BrowserTab, signs: Int) {
@@ -414,6 +416,6 @@ test "however the street comes to be stored after all, its crossing follows" {
   }
 
   expect not tab.is_visible("Not saved")
-  stored = Kept.from_text(tab.stored(:local, "crossing/built/01") else "")
+  stored = Kept.from_text(stored_crossing(tab, 1) else "")
   expect (stored?.signs.size else 0) == if rescue is :finish | :delete { 0 } else { 1 }
 }

@@ -3,7 +3,7 @@ import ../built/plan { Board, Draft, Plan }
 import ../built/samples { block, changed, crates, pear_lane, plain_way, planned, plums, to_pears }
 import ../helpers/building { add, fill, open_workshop, the_crates, the_pears, the_plums, the_stall }
 import ../helpers/drawn { map_notes, plate }
-import ../helpers/stored { store_street, stored_plans }
+import ../helpers/stored { has_stored_crossings, store_street, stored_plans }
 import ../helpers/tabs { follow, is_asking, open_built, open_quietly, open_street }
 
 with test_tabs
@@ -177,7 +177,7 @@ test "a kept crossing outlasts the workshop, unless he agrees to lose its signs"
   tab.click("Yes, change it")
   tab.click("Try it")
   expect plate(tab) == ["Warm Bread", "0 of 3 signs", "0:00"]
-  expect not tab.stored_keys(:local).any(key => key.starts_with("crossing/"))
+  expect not has_stored_crossings(tab)
 }
 
 test "two tabs build at once without undoing each other's work" {
