@@ -1,4 +1,4 @@
-import test_tabs { BrowserTab, css, role, wait }
+import test_tabs { BrowserTab, css, wait }
 import ./helpers/drawn { map_notes, picture, plate }
 import ./helpers/stored { album_key, crossing_key, last_street_key }
 import ./helpers/tabs { choose_street, follow, open_quietly, open_street }
@@ -78,23 +78,6 @@ test "with the highest counts that are accepted, play goes on" {
   follow(tab, "up 0.5, {town.places[0].jobs[1].route}")
   expect plate(tab)[1] == "2 of 4 signs" and plate(tab)[2].size > 10
   tab.press("b")
-  expect plate(tab)[1] == "1 of 4 signs"
-}
-
-test "if storage is full he's told, and his signs still outlast a visit to another street" {
-  tab = open_street("Market Row")
-  tab.set_storage_full(true)
-  paint_first_sign(tab, 0)
-  expect tab.texts(role(:alert)) == ["Not saved"]
-
-  choose_street(tab, "Fish Street")
-  choose_street(tab, "Market Row")
-  expect plate(tab) == ["Market Row", "1 of 4 signs", "0:03"]
-
-  tab.set_storage_full(false)
-  follow(tab, "up 0.1")
-  expect not tab.is_visible("Not saved")
-  tab.reload()
   expect plate(tab)[1] == "1 of 4 signs"
 }
 

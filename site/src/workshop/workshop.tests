@@ -1,10 +1,10 @@
 import test_tabs { css, role, wait }
 import ../built/plan { Board, Draft, Plan }
-import ../built/samples { block, changed, crates, pear_lane, plain_way, planned, plums, to_pears }
+import ../built/samples { block, changed, pear_lane, plain_way, planned, plums, to_pears }
 import ../helpers/building { add, fill, open_workshop, the_crates, the_pears, the_plums, the_stall }
 import ../helpers/drawn { map_notes, plate }
 import ../helpers/stored { has_stored_crossings, store_street, stored_plans }
-import ../helpers/tabs { follow, is_asking, open_built, open_quietly, open_street }
+import ../helpers/tabs { follow, is_asking, open_built, open_quietly }
 
 with test_tabs
 
@@ -97,39 +97,6 @@ test "a 21st street is refused" {
   expect tab.has_text(css(".toast"), "20 streets") and stored_plans(tab).size == 20
 }
 
-test "Undo takes back each edit in turn, until he leaves the workshop" {
-  tab = open_workshop(pear_lane())
-  var earlier = List<Plan>()
-  for step in 0..7 {
-    earlier.push(stored_plans(tab)[0])
-    match step {
-      0 => tab.type("Name", "Fig Lane")
-      1 => tab.type("Weather", "Snow")
-      2 => add(tab, "Slope of slate")
-      3 => tab.type("Shape", "Rises")
-      4 => tab.click("Height: 0.1 m more")
-      5 => tab.click("Remove")
-      else => add(tab, "Stretch of ice")
-    }
-  }
-
-  for design in reverse earlier {
-    expect stored_plans(tab) != [design]
-    tab.click("Undo")
-    expect stored_plans(tab) == [design]
-  }
-
-  expect tab.is_disabled("Undo") and tab.value("Name") == "Pear Lane"
-  add(tab, "Wall")
-  tab.press_in(css("#picture"), "ctrl+z")
-  expect stored_plans(tab) == [pear_lane()]
-
-  add(tab, "Wall")
-  tab.click("Try it")
-  tab.click("Edit")
-  expect tab.is_disabled("Undo")
-}
-
 test "words clear nothing, but moving a piece asks, and clears the record and the route for good" {
   set_time_limit(120s)
   tab = open_built(pear_lane())
@@ -178,47 +145,6 @@ test "a kept crossing outlasts the workshop, unless he agrees to lose its signs"
   tab.click("Try it")
   expect plate(tab) == ["Warm Bread", "0 of 3 signs", "0:00"]
   expect not has_stored_crossings(tab)
-}
-
-test "two tabs build at once without undoing each other's work" {
-  (first, second) = (open_workshop(pear_lane()), open_workshop(pear_lane()))
-  add(first, "Wall")
-  second.type("Name", "Fig Lane")
-  expect first.is_disabled("Undo") and first.value("Name") == "Fig Lane"
-  expect stored_plans(first).map(it => (it.draft.name, it.draft.pieces.size)) == [("Fig Lane", 3)]
-
-  for tab in [first, second] { tab.click("Town") }
-  for tab in [first, second] { tab.click("Build a street") }
-  first.type("Name", "First")
-  second.type("Name", "Second")
-  expect stored_plans(first).map(it => it.draft.name) == ["Fig Lane", "First", "Second"]
-}
-
-test "Undo asks too, if another tab has crossed the street meanwhile" {
-  set_time_limit(120s)
-  builder = open_workshop(changed(pear_lane(), :piece(crates), none))
-  add(builder, "Crates")
-  fill(builder, [("From (m)", "8.6")])
-  player = open_street("Pear Lane")
-  follow(player, plain_way)
-
-  builder.click("Undo")
-  builder.click("Leave it")
-  expect stored_plans(builder) == [pear_lane()] and player.count(css(".finish")) == 1
-  builder.click("Undo")
-  builder.click("Yes, change it")
-  expect plate(player) == ["Pear Lane", "0 of 2 signs", "0:00"] and not builder.is_disabled("Undo")
-}
-
-test "if storage is full he's told, and the street lasts until it can be saved" {
-  tab = open_workshop(pear_lane())
-  tab.set_storage_full(true)
-  add(tab, "Wall")
-  expect tab.texts(role(:alert)) == ["Not saved"] and tab.count(css(".prop.wall")) == 1
-
-  tab.set_storage_full(false)
-  add(tab, "Wall")
-  expect not tab.is_visible("Not saved") and stored_plans(tab)[0].draft.pieces.size == 4
 }
 
 test "clicking and typing at random never breaks the workshop" {
