@@ -2,16 +2,16 @@
 import test_tabs { BrowserTab, css, role }
 import ./built/plan { Board }
 import ./built/samples {
-  changed, fig_lane, one_more_jump, pear_lane, plain_way, played, plums, to_pears,
+  changed, fig_lane, one_more_jump, pear_lane, plain_way, played, plums, quick_way, to_pears,
 }
 import ./helpers/building {
-  add, choose_and_click, edit_at_plums, fill, open_workshop, question, the_figs, the_pears,
-  the_plums, the_stall,
+  add, choose_and_click, edit_at_plums, fill, open_workshop, the_figs, the_pears, the_plums,
+  the_stall, warning_shown,
 }
-import ./helpers/drawn { picture, plate }
+import ./helpers/drawn { map_notes, picture, plate }
 import ./helpers/sharing { link_of }
 import ./helpers/stored { store_crossing, stored_crossing, stored_plans }
-import ./helpers/tabs { choose_street, follow, is_asking, open_built, open_street }
+import ./helpers/tabs { choose_street, follow, is_asking, open_built, open_quietly, open_street }
 import ./rules/kept { Kept }
 
 with test_tabs
@@ -45,6 +45,54 @@ test "if storage is full he's told, and the street lasts until it can be saved" 
   expect not tab.is_visible("Not saved") and stored_plans(tab)[0].draft.pieces.size == 4
 }
 
+test "a name that isn't saved lasts until a reload, and the crossing is saved without it" {
+  tab = edit_at_plums()
+  tab.set_storage_full(true)
+  tab.type("Name", "Date Lane")
+  tab.set_storage_full(false)
+  tab.click("Try it")
+  tab.press("b")
+  expect plate(tab)[..2] == ["Date Lane", "1 of 3 signs"] and tab.is_visible("Not saved")
+
+  tab.reload()
+  expect plate(tab) == ["Fig Lane", "1 of 3 signs", "0:08"] and not tab.is_visible("Not saved")
+}
+
+test "an edit that isn't saved holds up no other street's crossing" {
+  set_time_limit(120s)
+  tab = edit_at_plums()
+  tab.set_storage_full(true)
+  choose_and_click(tab, the_pears, "Along: 0.1 m more")
+  tab.click("Yes, change it")
+  tab.set_storage_full(false)
+  choose_street(tab, "Market Row")
+  follow(tab, to_pears)
+  expect plate(tab)[1] == "1 of 4 signs" and not tab.is_visible("Not saved")
+  choose_street(tab, "Fig Lane")
+  expect plate(tab)[1] == "0 of 3 signs" and tab.is_visible("Not saved")
+
+  tab.reload()
+  expect plate(tab) == ["Fig Lane", "2 of 3 signs", "0:08"] and stored_plans(tab) == [fig_lane()]
+  expect map_notes(tab)[0] == ["Not crossed yet", "1 of 4 signs so far"]
+}
+
+test "a link opens though storage is full, and its street is saved with its first record" {
+  tab = open_quietly()
+  tab.set_storage_full(true)
+  tab.visit(link_of(pear_lane().draft, played(pear_lane(), plain_way).route()))
+  tab.set_frame_rate(20)
+  expect plate(tab)[0] == "Pear Lane" and tab.is_visible("Not saved")
+
+  tab.set_storage_full(false)
+  follow(tab, quick_way)
+  expect tab.texts(css(".verdict")) == ["A new time to beat: 0:07"]
+  expect not tab.is_visible("Not saved")
+
+  tab.reload()
+  expect stored_plans(tab) == [pear_lane()]
+  expect map_notes(tab)[5] == ["2 of 2 signs in 0:07", "Time to beat: 0:07"]
+}
+
 test "if storage refuses an edit, a reload finds a street and a crossing that fit each other" {
   tab = edit_at_plums()
   tab.set_storage_full(true)
@@ -72,7 +120,7 @@ test "an edit that isn't saved leaves the stored signs, until the street can be 
   tab = edit_at_plums()
   tab.set_storage_full(true)
   choose_and_click(tab, the_pears, "Along: 0.1 m more")
-  expect question(tab) == "2 signs would go blank."
+  expect warning_shown(tab) == "2 signs would go blank."
   tab.click("Yes, change it")
   expect tab.is_visible("Not saved")
 

@@ -3,7 +3,8 @@ import test_tabs { becomes_true, css }
 import ./built/own { Own }
 import ./built/plan { Board, Draft, Plan }
 import ./built/samples {
-  block, changed, crossed, pear_lane, pears, plain_way, played, plums, quick_way, to_pears,
+  block, changed, crossed, fig_lane, one_more_jump, pear_lane, pears, plain_way, played, plums,
+  quick_way, to_pears,
 }
 import ./helpers/building { open_workshop, the_crates, the_plums }
 import ./helpers/drawn { map_notes, picture, plate }
@@ -77,6 +78,23 @@ test "a friend gets the street and the quicker route, but no record, and can del
   tab.click("Yes, delete it")
   tab.reload()
   expect map_notes(tab).size == 5
+}
+
+const fig_lane_code = "gltyBI2EbC3fMNNxpcBIRmlnIExhbmWjBo0lUDsGVSx7H4c6_gDAPfcYPgzAblYYHgDApUIYbgzAblYYVgDAWdkYoAzAblYYiMAQ_aMDi634sj32GC4YJkVQZWFycxhiGCZFUGx1bXMYlBgmREZpZ3OBQS-jArYaInoBogLbfQ-gGbABCBkAAQEApALbfQ-gGFABGPAAGYgCCBl_AQEAowLbfQ-gGNkBGYgCCBl_AQHuAdmh"
+
+test "Fig Lane's link is just what it always was, and a friend shares the very same one" {
+  moves = "{plain_way}, {one_more_jump}"
+  expect played(fig_lane(), moves).ticks == 3287
+
+  builder = open_built(fig_lane())
+  builder.set_frame_rate(240)
+  follow(builder, "{moves}, rest 1")
+  link = shared(builder)
+  expect link == "/#street={fig_lane_code}"
+
+  friend = open_as_friend(link)
+  friend.click("Edit")
+  expect shared(friend) == link
 }
 
 test "a reworded street keeps its route, and its link has just the new words" {

@@ -3,7 +3,9 @@ import test_tabs { BrowserTab, css, role, wait }
 import ./built/piece { Piece }
 import ./built/plan { Plan }
 import ./built/samples { changed, crossed, fig_lane, one_more_jump, plain_way, played }
-import ./helpers/building { the_barrels, the_pears, the_stall }
+import ./helpers/building {
+  edit_at_plums, the_barrels, the_pears, the_plums, the_stall, warning_shown,
+}
 import ./helpers/drawn { map_notes }
 import ./helpers/screens { middle, open_on_phone, phones, tap_at }
 import ./helpers/stored { store_crossing, store_own, stored_plans }
@@ -172,6 +174,17 @@ test "a question that a yes raises has its own yes somewhere else" {
   store_crossing(tab, 1, played(fig_lane(), "right 1.8, up 1.4"))
   tap_and_check(tab, middle(tab.bounding_box("Yes, change it")))
   expect tab.has_text(css(".confirm"), "1 sign would go blank")
+}
+
+test "Enter answers no to a question that a key raised" {
+  tab = edit_at_plums()
+  tab.type("Selected", the_plums)
+  tab.press_in(css("#picture"), "delete")
+  expect warning_shown(tab) == "1 sign would go blank."
+  wait(1s)
+  tab.press("enter")
+  expect not is_asking(tab) and stored_plans(tab) == [fig_lane()]
+  expect map_notes(tab)[5] == ["Not crossed yet", "2 of 3 signs so far"]
 }
 
 test "a double tap on Try it costs no sign, though Back a sign takes its place" {

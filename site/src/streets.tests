@@ -1,8 +1,9 @@
 import test_tabs { BrowserTab, becomes_true, css, wait }
 import ./built/plan { Board, Draft, Plan }
 import ./built/samples { changed, pear_lane, plain_way, planned, plums, to_pears }
+import ./helpers/building { choose_and_click, edit_at_plums, the_barrels }
 import ./helpers/drawn { map_notes, picture, plate }
-import ./helpers/stored { store_street, street_key }
+import ./helpers/stored { has_stored_crossings, store_street, stored_plans, street_key }
 import ./helpers/tabs { choose_street, follow, open_built, open_quietly }
 import ./rules/seal { sealed, unsealed }
 
@@ -57,6 +58,26 @@ test "deleting a street asks first, and takes nothing else with it" {
   }
 
   expect not tab.stored_keys(:local).any(key => key.contains(street_key(2)))
+}
+
+fn delete_from_map(tab: BrowserTab, name: Str) {
+  tab.click("Town")
+  tab.click("Delete {name}")
+  tab.click("Yes, delete it")
+  tab.click("Close")
+}
+
+test "deleting a street ends the work in the workshop only if it's that street" {
+  set_time_limit(120s)
+  tab = edit_at_plums()
+  store_street(tab, 2, pear_lane())
+  choose_and_click(tab, the_barrels, "From: 0.1 m more")
+  delete_from_map(tab, "Pear Lane")
+  expect tab.is_visible("Workshop") and not tab.is_disabled("Undo") and has_stored_crossings(tab)
+
+  delete_from_map(tab, "Fig Lane")
+  expect plate(tab) == ["Market Row", "0 of 4 signs", "0:00"]
+  expect stored_plans(tab).is_empty() and not has_stored_crossings(tab)
 }
 
 test "a stored street that's damaged, or breaks a limit, is dropped alone" {

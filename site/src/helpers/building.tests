@@ -45,7 +45,7 @@ pub fn choose_and_click(tab: BrowserTab, thing: Str, button: Str) {
 }
 
 // What the question says would be lost.
-pub fn question(tab: BrowserTab) -> Text {
+pub fn warning_shown(tab: BrowserTab) -> Text {
   text = tab.texts(css("dialog.confirm p")).join("")
   text.strip_suffix(" Undo won't bring back what's lost.") else panic("it asks: {text}")
 }

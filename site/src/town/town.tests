@@ -22,6 +22,11 @@ test "each job's route paints its sign, and the last finishes the street" {
   expect crossing.stage == :finished
 }
 
+test "each street's routes take just as many ticks as they always have" {
+  ticks = places.map(place => after(place, place.jobs.size, "rest 0").ticks)
+  expect ticks == [7993, 6890, 7581, 10_083, 7788]
+}
+
 // The sweep check and the drawings both take this for granted.
 test "every prop is convex, with its corners counterclockwise" {
   for prop in places[each(0..places.size)].props {

@@ -1,11 +1,13 @@
 // Undo.
 import test_tabs { css }
 import ../built/plan { Plan }
-import ../built/samples { changed, crates, pear_lane, plain_way }
-import ../helpers/building { add, fill, open_workshop }
+import ../built/samples { changed, crates, fig_lane, pear_lane, plain_way }
+import ../helpers/building {
+  add, center, choose_and_click, edit_at_plums, fill, open_workshop, the_barrels,
+}
 import ../helpers/drawn { plate }
 import ../helpers/stored { stored_plans }
-import ../helpers/tabs { follow, open_street }
+import ../helpers/tabs { follow, is_asking, open_street }
 
 with test_tabs
 
@@ -40,6 +42,21 @@ test "Undo takes back each edit in turn, until he leaves the workshop" {
   tab.click("Try it")
   tab.click("Edit")
   expect tab.is_disabled("Undo")
+}
+
+test "Undo pans only to what it selects, and asks nothing if it costs nothing" {
+  tab = edit_at_plums()
+  choose_and_click(tab, the_barrels, "Remove")
+  tab.type("Name", "Date Lane")
+  tab.type("Pan along the street", "50")
+  tab.click("Undo")
+  expect tab.value("Name") == "Fig Lane" and center(tab) == 5000.0
+
+  tab.click("Undo")
+  expect stored_plans(tab) == [fig_lane()] and tab.value("From (m)") == "13.6"
+  expect center(tab) == 1910.0 and not is_asking(tab) and tab.is_disabled("Undo")
+  tab.click("Try it")
+  expect plate(tab)[1..] == ["2 of 3 signs", "0:08"]
 }
 
 test "two tabs build at once without undoing each other's work" {

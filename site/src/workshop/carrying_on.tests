@@ -5,8 +5,8 @@ import ../built/samples {
   changed, fig_lane, one_more_jump, pear_lane, pears, plain_way, planned, played, plums, to_pears,
 }
 import ../helpers/building {
-  add, center, choose_and_click, edit_at_plums, fill, question, the_barrels, the_crates, the_figs,
-  the_pears, the_plums,
+  add, center, choose_and_click, edit_at_plums, fill, the_barrels, the_crates, the_figs, the_pears,
+  the_plums, warning_shown,
 }
 import ../helpers/drawn { Picture, map_notes, picture, plate }
 import ../helpers/playing { shifted }
@@ -91,7 +91,7 @@ test "moving a painted sign asks first, and Undo doesn't paint it again" {
   tab = edit_at_plums()
   before = everything(tab)
   choose_and_click(tab, sign, "Along: 0.1 m more")
-  expect question(tab) == warning
+  expect warning_shown(tab) == warning
   tab.click("Leave it")
   expect everything(tab) == before and tab.is_disabled("Undo")
 
@@ -113,7 +113,7 @@ test "the same signs stay painted when one is put before them, but not one that'
 
   tab.click("Edit")
   choose_and_click(tab, the_figs, "Remove")
-  expect question(tab) == "1 sign would go blank."
+  expect warning_shown(tab) == "1 sign would go blank."
   tab.click("Yes, change it")
   tab.click("Try it")
   expect plate(tab)[1] == "1 of 3 signs" and picture(tab).signs == ["Pears"]
@@ -127,7 +127,7 @@ test "a friend's moves aren't his crossing" {
   tab.click("Edit")
   expect center(tab) == 500.0 and shown_pose(tab) == at_start
   add(tab, "Sign")
-  expect question(tab) == "That clears its route."
+  expect warning_shown(tab) == "That clears its route."
   tab.click("Yes, change it")
   fill(tab, [("Along (m)", "14.8"), ("Words", "Figs")])
   tab.click("Try it")
@@ -143,7 +143,7 @@ fn finish_and_edit() -> BrowserTab {
 
 fn add_barrels(tab: BrowserTab) {
   add(tab, "Barrels")
-  expect question(tab) == "That clears its record and its route."
+  expect warning_shown(tab) == "That clears its record and its route."
   tab.click("Yes, change it")
   fill(tab, [("From (m)", "13.6"), ("Width (m)", "2.4"), ("Height (m)", "1.2")])
 }
@@ -182,7 +182,7 @@ test "a finished crossing is carried on only by a change to how the street plays
   follow(tab, plain_way)
   tab.click("Edit")
   choose_and_click(tab, the_crates, "From: 0.1 m more")
-  expect question(tab) == "That clears its record and its route."
+  expect warning_shown(tab) == "That clears its record and its route."
   tab.click("Yes, change it")
   expect excuse(tab).contains("must be crossed first")
   tab.click("Try it")
@@ -234,12 +234,12 @@ test "a yes doesn't cover a sign that another tab has painted since he was asked
   follow(builder, to_pears)
   builder.click("Edit")
   choose_and_click(builder, the_pears, "Remove")
-  expect question(builder) == "1 sign would go blank."
+  expect warning_shown(builder) == "1 sign would go blank."
 
   player = open_street("Fig Lane")
   follow(player, one_more_jump)
   builder.click("Yes, change it")
-  expect question(builder) == "2 signs would go blank." and plate(player)[1] == "2 of 3 signs"
+  expect warning_shown(builder) == "2 signs would go blank." and plate(player)[1] == "2 of 3 signs"
   builder.click("Yes, change it")
   expect plate(player) == ["Fig Lane", "0 of 2 signs", "0:00"]
 }
