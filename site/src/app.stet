@@ -17,6 +17,7 @@ import ./panels/title { Title }
 import ./panels/town_map { TownMap }
 import ./question
 import ./rules/album { Keepsake }
+import ./shelf
 import ./streets
 import ./workshop/workshop { Workshop }
 
@@ -28,6 +29,9 @@ claim before game.delete(_) { dialog.confirm returned true }
 
 // And every question is one that keeps its yes away from the finger.
 claim never uses dialog.confirm except [question.ask]
+
+// A street is never stored behind the shelf's back, which could strand its crossing.
+claim never uses streets.put except [shelf.put_street, shelf.delete_street, streets.add]
 
 // Checking a finished crossing's route can take a while, and the page may be closed meanwhile. So
 // by then, that crossing or one as good has been stored as the record.

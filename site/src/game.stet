@@ -2,7 +2,6 @@
 import storage
 import ./art/camera { Camera }
 import ./built/change { Change }
-import ./built/own { Own }
 import ./built/plan { Plan }
 import ./controls
 import ./question
@@ -108,7 +107,7 @@ pub action start_over() {
   enter()
 }
 
-pub fn give_up_signs() { shelf.clear(@place) }
+pub fn give_up_signs() { shelf.clear(@place_id) }
 
 pub action ask_to_delete(doomed: Place) {
   skip if running
@@ -123,8 +122,7 @@ pub action ask_to_delete(doomed: Place) {
 }
 
 pub fn delete(doomed: Place) {
-  streets.put(doomed.id(), none)
-  shelf.clear(doomed)
+  shelf.delete_street(doomed.id())
   if doomed.id() == @place_id { arrive(opening_street()) }
 }
 
@@ -163,20 +161,13 @@ pub fn change_to(new: Plan) -> Change? { Change(try streets.get(@place_id), @cro
 
 pub fn rebuild(planned: Change) {
   @crossing = planned.crossing
-  shelf.carry(@place, @crossing)
-  store_street(Own { plan: planned.plan })
+  shelf.put_change(@place_id, planned)
 }
 
 // This is for the name, the weather and the words.
 pub fn revise(new: Plan) {
   before = streets.get(@place_id) else return
-  store_street(before.revised(new) else panic("it plays differently"))
-}
-
-// The street is stored first, since another tab would drop a crossing that didn't fit it yet.
-fn store_street(take new: Own) {
-  streets.put(@place_id, new)
-  shelf.save_again(@place)
+  shelf.put_street(@place_id, before.revised(new) else panic("it plays differently"))
 }
 
 // Takes up the street's kept crossing, or begins a new one.
@@ -186,7 +177,7 @@ fn enter() {
 }
 
 fn save() {
-  shelf.put(@place, @crossing)
+  shelf.put(@place_id, @crossing)
   if @last_street.value != @place_id { @last_street.set(@place_id) }
 }
 
@@ -257,10 +248,10 @@ fn milestone() -> (Stage, Size, Int) {
 
 fn keep_record(done: Crossing) {
   if streets.get(@place_id) is some(before) {
-    store_street(before.recorded(done))
+    shelf.put_street(@place_id, before.recorded(done))
     after = before.crossed(done)
     @has_set_route = after.route != before.route
-    return store_street(after)
+    return shelf.put_street(@place_id, after)
   }
 
   (name, keepsake) = (@place.name, Keepsake.of(done))

@@ -18,11 +18,21 @@ task open_links {
   code = copy router.fragment().strip_prefix(prefix) else return
   router.replace("/")
   dare = Dare.from_code(code) catch refusal { return refuse(refusal.reason()) }
-  game.go_to(streets.take_up(dare) else return refuse(streets.too_many))
+  game.go_to(take_up(dare) else return refuse(streets.too_many))
   game.show_map(false)
+}
 
-  // Taking the link up may have stored an edit that the crossing was waiting for.
-  shelf.save_again(game.place)
+// Returns the id of the street that a link leads to, which is added unless he has the very same
+// one.
+fn take_up(dare: Dare) -> Text? {
+  for place in copy streets.places {
+    if streets.get(place.id()) is some(had) and had.plan == dare.plan {
+      shelf.put_street(place.id(), dare.taken_up(had))
+      return place.id()
+    }
+  }
+
+  streets.add(dare.taken_up(none))
 }
 
 fn refuse(reason: Str) {

@@ -1,5 +1,8 @@
 // The unfinished crossings. Each street has its own key in storage, so that damage to one spares
-// the others.
+// the others. A reload has to find the crossing that goes with the stored street, so every change
+// to a street that he already has is stored from here too.
+import ./built/change { Change }
+import ./built/own { Own }
 import ./rules/crossing { Crossing }
 import ./rules/kept { Kept }
 import ./streets
@@ -8,20 +11,26 @@ import ./town/town
 
 pub const key_prefix = "crossing/"
 
-fn key_of(place: Place) -> Text { key_prefix + place.id() }
+fn key_of(id: Str) -> Text { key_prefix + id }
 
-// `stored` is what storage held when this tab last looked. If a save was refused, `kept` is newer,
-// and lasts as long as the page does. If an edit has changed `kept`, `street_before` is what
-// storage then held of the street.
-data Entry { kept: Kept?, stored: Text?, is_refused: Bool = false, street_before: Text? = none }
+// Whether storage has a crossing. One that's `refused` was offered to it, and one that's `waiting`
+// wasn't, because of an edit. If that edit changed the crossing, `street_before` is what storage
+// then held of the street.
+type Status = saved | refused | waiting(street_before: Text?)
+
+// `stored` is what storage held when this tab last looked. Unless it's saved, `kept` is newer, and
+// lasts as long as the page does.
+data Entry { kept: Kept?, stored: Text?, status: Status = :saved }
 
 var entries = Map.of(town.places + streets.places, place => (place.id(), read_entry(place)))
 
 // A street that has only just been built has no entry.
-fn kept_in(place: Place) -> Kept? { @entries.get(place.id())?.kept }
+fn kept_in(id: Str) -> Kept? { @entries.get(id)?.kept }
+
+fn status_of(id: Str) -> Status { @entries.get(id)?.status else :saved }
 
 fn read_entry(place: Place) -> Entry {
-  stored = Storage.get(:local, key_of(place))
+  stored = Storage.get(:local, key_of(place.id()))
   if stored is some(text)
       and Kept.from_text(text) is some(found)
       and Crossing.resumed(found, place.street()) is not none {
@@ -32,14 +41,15 @@ fn read_entry(place: Place) -> Entry {
 }
 
 // It's none if the street has no kept crossing.
-pub fn signs_so_far(place: Place) -> Size? { kept_in(place)?.signs.size }
+pub fn signs_so_far(place: Place) -> Size? { kept_in(place.id())?.signs.size }
 
-pub fn is_refused(place: Place) -> Bool { @entries.get(place.id())?.is_refused == true }
+// Whether storage has both the street and its crossing as they are now.
+pub fn is_saved(id: Str) -> Bool { status_of(id) == :saved and not streets.is_refused(id) }
 
 // The street's kept crossing, or else a fresh one.
 pub fn crossing_of(place: Place) -> Crossing {
   street = place.street()
-  if kept_in(place) is some(found) and Crossing.resumed(found, street) is some(resumed) {
+  if kept_in(place.id()) is some(found) and Crossing.resumed(found, street) is some(resumed) {
     return resumed
   }
 
@@ -47,46 +57,73 @@ pub fn crossing_of(place: Place) -> Crossing {
 }
 
 // A crossing that's finished, or has no painted sign, leaves nothing on the shelf.
-pub fn put(place: Place, latest: Crossing) { store(place, latest.kept()) }
+pub fn put(id: Str, latest: Crossing) { store(id, latest.kept()) }
 
-// Takes what an edit leaves of a crossing, which for a finished one is its earlier signs. This
-// comes before the street is stored, and `save_again` after.
-pub fn carry(place: Place, carried: Crossing) {
-  (new, stored) = (carried.kept_before_finish(), Storage.get(:local, key_of(place)))
-  is_refused = new?.to_text() != stored
-  street_before = if is_refused { streets.stored_text(place.id()) } else { none }
-  @entries[place.id()] = Entry { kept: new, stored, is_refused, street_before }
+pub fn clear(id: Str) { store(id, none) }
+
+// Stores a street, and then any crossing that storage doesn't have yet. The street goes first,
+// since another tab would drop a crossing that didn't fit it.
+pub fn put_street(id: Str, take new: Own) {
+  streets.put(id, new)
+  store(id, kept_in(id))
 }
 
-pub fn clear(place: Place) { store(place, none) }
+// Stores a change to a street's pieces or signs, with what it leaves of his crossing. Of a finished
+// one, that's its earlier signs.
+pub fn put_change(id: Str, made: Change) {
+  (left, stored) = (made.crossing.kept_before_finish(), Storage.get(:local, key_of(id)))
+  status = if left?.to_text() == stored { Status.saved } else { :waiting(streets.stored_text(id)) }
+  @entries[id] = Entry { kept: left, stored, status }
+  put_street(id, Own { plan: made.plan })
+}
 
-// Tries again to store a crossing that was refused, or was waiting for its street.
-pub fn save_again(place: Place) { store(place, kept_in(place)) }
+pub fn delete_street(id: Str) {
+  streets.put(id, none)
+  clear(id)
+}
 
-fn store(place: Place, new: Kept?) {
-  id = place.id()
-  is_same = new == kept_in(place)
-  if is_same and not is_refused(place) { return }
+// An edit to a street's pieces or signs that a reload wouldn't find. Either storage has `refused`
+// the street, or he has `undone` the edit, and the stored street is just as it was.
+type UnsavedEdit = refused | undone
 
-  // A reload has to find the crossing that goes with the stored street. So what an edit cost isn't
-  // stored unless the edit is. If he undid it, and that was saved, playing on ends the wait.
-  street_before = @entries.get(id)?.street_before
-  is_edit_unsaved = street_before is not none and street_before == streets.stored_text(id)
-  is_early =
-    streets.has_unsaved_change(id) or (is_edit_unsaved and (is_same or streets.is_refused(id)))
+fn unsaved_edit(id: Str) -> UnsavedEdit? {
+  if streets.would_play_differently_after_reload(id) { return :refused }
 
-  is_saved = not is_early and Storage.set(:local, key_of(place), new?.to_text())
-  @entries[id] = Entry {
-    kept: new,
-    stored: Storage.get(:local, key_of(place)),
-    is_refused: not is_saved,
-    street_before: if is_early { street_before } else { none },
+  // Undo brings the street back, but not what the edit cost the crossing.
+  if (try street_before(id)) != streets.stored_text(id) { return none }
+  if streets.is_refused(id) { :refused } else { :undone }
+}
+
+fn street_before(id: Str) -> Text? {
+  if status_of(id) is :waiting(text) { text } else { none }
+}
+
+// What an edit cost isn't stored unless the edit is, or he undoes it and plays on.
+table must_wait(unsaved: UnsavedEdit?, has_played_on: Bool) -> Bool {
+  some(:refused) | _     => true
+  some(:undone)  | false => true
+  _              | _     => false
+}
+
+fn store(id: Str, new: Kept?) {
+  has_played_on = new != kept_in(id)
+  if not has_played_on and status_of(id) == :saved { return }
+
+  status = if must_wait(unsaved_edit(id), has_played_on) {
+    Status.waiting(street_before(id))
+  } else if Storage.set(:local, key_of(id), new?.to_text()) {
+    Status.saved
+  } else {
+    Status.refused
   }
+
+  @entries[id] = Entry { kept: new, stored: Storage.get(:local, key_of(id)), status }
 }
 
 // Takes in what another tab has stored for a street, and returns whether there was anything.
 pub fn catch_up(place: Place) -> Bool {
-  if Storage.get(:local, key_of(place)) == @entries.get(place.id())?.stored { return false }
-  @entries[place.id()] = read_entry(place)
+  id = place.id()
+  if Storage.get(:local, key_of(id)) == @entries.get(id)?.stored { return false }
+  @entries[id] = read_entry(place)
   true
 }

@@ -1,7 +1,6 @@
 // The player's own streets. Each has its own key in storage, which is also its id, so that a change
 // or damage to one spares the others.
 import uuid
-import ./built/dare { Dare }
 import ./built/layout
 import ./built/own { Own }
 import ./town/place { Place }
@@ -30,8 +29,7 @@ pub fn is_refused(id: Str) -> Bool { @entries.get(id)?.is_refused == true }
 
 pub fn stored_text(id: Str) -> Text? { @entries.get(id)?.stored }
 
-// Whether a reload would bring the street back with other pieces or signs.
-pub fn has_unsaved_change(id: Str) -> Bool {
+pub fn would_play_differently_after_reload(id: Str) -> Bool {
   is_refused(id)
     and get(id) is some(now)
     and read_entry(id).own is some(stored)
@@ -58,20 +56,7 @@ pub fn add(take new: Own) -> Text? {
   id
 }
 
-// Returns the id of the street that a link leads to, which is added unless he has the very same
-// one.
-pub fn take_up(dare: Dare) -> Text? {
-  for place in copy @places {
-    if get(place.id()) is some(had) and had.plan == dare.plan {
-      put(place.id(), dare.taken_up(had))
-      return place.id()
-    }
-  }
-
-  add(dare.taken_up(none))
-}
-
-// Stores a street, or deletes it.
+// Stores a street, or deletes it. Other files do that through the shelf, so its crossing follows.
 pub fn put(id: Str, take new: Own?) {
   claim before Storage.set(_, key, _) { key == id }
 

@@ -1,11 +1,10 @@
 // The street's nameplate, with how it's going, and the buttons beside it.
 import icons { Icon }
 import widgets/tooltips
-import ../sound/speaker
 import ../game
 import ../rules/motion
 import ../shelf
-import ../streets
+import ../sound/speaker
 import ../workshop/bench
 
 pub fn clock(ticks: Int) -> Text {
@@ -25,7 +24,7 @@ pub view Header() {
         </span>
         <span role="timer">{clock(game.crossing.ticks)}</span>
       </p>
-      if shelf.is_refused(game.place) or streets.is_refused(game.place_id) {
+      if not shelf.is_saved(game.place_id) {
         <strong class="unsaved" role="alert">"Not saved"</strong>
       }
     </div>

@@ -5,7 +5,6 @@ import widgets/shortcuts { Command }
 import ../game
 import ../panels/share { Share }
 import ../shelf
-import ../streets
 import ./bench
 import ./hand
 import ./inspector { Inspector }
@@ -54,7 +53,7 @@ pub view Workshop() {
         value={lookout.along}
         on.input={lookout.pan_to(value)}
       />
-      if streets.is_refused(game.place_id) or shelf.is_refused(game.place) {
+      if not shelf.is_saved(game.place_id) {
         <strong class="unsaved" role="alert">"Not saved"</strong>
       }
       if hand.flaw is some(flaw) {
