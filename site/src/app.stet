@@ -6,7 +6,9 @@ import ./art/scene { Scene }
 import ./built/change { Loss }
 import ./built/own { Own }
 import ./controls
+import ./frames
 import ./game
+import ./lessons
 import ./links
 import ./panels/advice { Advice }
 import ./panels/finish { Finish }
@@ -98,7 +100,7 @@ view Play() {
   <Scene key={game.place_id}/>
   <div class="sky-fall"></div>
   if game.place_index == 0 {
-    <Title is_raised={game.crossing.ticks > 0 or game.is_watching}/>
+    <Title is_raised={game.crossing.ticks > 0 or lessons.is_watching}/>
   }
   <Header/>
   if game.is_finished {

@@ -1,31 +1,19 @@
-// The state of play, and the loop that moves it on.
+// The state of play.
 import storage
 import ./art/camera { Camera }
 import ./built/change { Change }
 import ./built/plan { Plan }
 import ./controls
+import ./lessons
 import ./question
-import ./rules/album { Album, Keepsake }
+import ./records
 import ./rules/crossing { Crossing, Stage }
-import ./rules/lesson { Lesson }
 import ./rules/motion
 import ./rules/painter { Held }
-import ./rules/route { Route }
 import ./shelf
-import ./sound/cues { Instant }
-import ./sound/speaker
 import ./streets
 import ./town/place { Place }
 import ./town/town
-
-live album = storage.slot("album", Album {})
-
-pub fn best(of: Place) -> Keepsake? {
-  if of.is_built() { streets.get(of.id())?.best } else { @album.value.best.get(of.name) }
-}
-
-// Only a built street has one.
-pub fn time_to_beat(of: Place) -> Int? { streets.get(of.id())?.route?.ticks() }
 
 pub live places = town.places + streets.places
 
@@ -37,7 +25,7 @@ fn opening_street() -> Text {
   index = @places.find_where(
     it => it.id() == @last_street.value and shelf.signs_so_far(it) is not none
   )
-    else @places.find_where(it => best(it) is none)
+    else @places.find_where(it => records.best(it) is none)
     else 0
   @places[index].id()
 }
@@ -50,19 +38,13 @@ pub live street = @place.street()
 pub var crossing = shelf.crossing_of(@place)
 pub live is_finished = @crossing.stage == :finished
 
-// Whether the latest crossing of a built street set a new time to beat.
-pub var has_set_route = false
-
-// The player's own crossing stands still during a lesson, and while the game is paused.
-var lesson: Lesson? = none
 pub var is_map_open = false
 pub var is_building = false
-pub live is_watching = @lesson is not none
 
 // What's on the screen: the lesson if there is one, and otherwise the player's crossing.
-pub live shown = @lesson?.crossing else @crossing
-pub live shown_held = @lesson?.held() else controls.held
-pub live next_sign = @lesson?.sign else @crossing.next_sign()
+pub live shown = lessons.current?.crossing else @crossing
+pub live shown_held = lessons.current?.held() else controls.held
+pub live next_sign = lessons.current?.sign else @crossing.next_sign()
 
 live wanted_camera = if @is_finished {
   Camera.surveying(@street, @crossing.trail)
@@ -71,6 +53,9 @@ live wanted_camera = if @is_finished {
 }
 
 pub var camera = @wanted_camera
+pub live is_camera_settled = @camera == @wanted_camera
+
+pub fn ease_camera(seconds: F64) { @camera = @camera.eased_toward(@wanted_camera, seconds) }
 
 pub fn retry() {
   if @is_finished { return }
@@ -203,88 +188,24 @@ pub fn show_map(is_open: Bool) {
   @is_map_open = is_open
 }
 
-pub live lesson_route: Route? = if @place.is_built() {
-  streets.get(@place_id)?.route
-} else {
-  @place.route()
-}
-
-pub fn start_lesson() {
-  way = @lesson_route else return
-  hand_over()
-  @lesson = Lesson.of(@street, way, @crossing.next_sign())
-}
-
-pub fn end_lesson() { hand_over() }
-
 // Gives the player a clean start. A key that's still down from before would set him off at once,
 // and a button that kept the focus would be pressed again by Enter.
-fn hand_over() {
-  @lesson = none
+pub fn hand_over() {
+  lessons.end()
   controls.let_go()
   if not @is_building { Window.focus("game") }
 }
 
-fn tick() {
-  if @lesson?.is_over() == true or controls.held != Held {} { @lesson = none }
+pub fn tick(held: Held) {
+  if not @crossing.is_in_play() { return }
 
-  before = Instant.of(@shown)
-  if edit @lesson is some(lesson) {
-    lesson.tick()
-  } else if @crossing.is_in_play() {
-    saved = milestone()
-    @crossing.tick(controls.held)
-    if milestone() != saved { save() }
-    if @crossing.stage == :finished { keep_record(copy @crossing) }
-  }
-
-  if cues.between(before, Instant.of(@shown)) is some(cue) { speaker.play(cue) }
+  saved = milestone()
+  @crossing.tick(held)
+  if milestone() != saved { save() }
+  if @crossing.stage == :finished { records.offer(@place, copy @crossing) }
 }
 
 // The crossing is saved whenever one of these changes, so a reload loses less than a second.
 fn milestone() -> (Stage, Size, Int) {
   (@crossing.stage, @crossing.painted.size, @crossing.ticks / motion.ticks_a_second)
-}
-
-fn keep_record(done: Crossing) {
-  if streets.get(@place_id) is some(before) {
-    shelf.put_street(@place_id, before.recorded(done))
-    after = before.crossed(done)
-    @has_set_route = after.route != before.route
-    return shelf.put_street(@place_id, after)
-  }
-
-  (name, keepsake) = (@place.name, Keepsake.of(done))
-  @album.change(it => it.offer(name, copy keepsake))
-}
-
-live is_paused = @is_map_open or @is_building or start_over.running
-
-live is_moving = @is_watching
-  or @crossing.stage == :moving
-  or (@crossing.stage == :ready and controls.held != Held {})
-
-// A hidden tab gets no frames, so a long gap counts as a short one.
-const longest_frame_seconds = 0.1
-
-// The rules go in ticks of one length, whatever the screen's rate, so the same moves always give
-// the same result.
-task play {
-  run while not @is_paused and (@is_moving or @camera != @wanted_camera)
-
-  var last_frame = await Window.next_frame()
-  var unspent = 0.0
-  loop {
-    now = await Window.next_frame()
-    seconds = min((now - last_frame) / 1000.0, longest_frame_seconds)
-    last_frame = now
-
-    unspent += seconds
-    while unspent >= motion.tick_seconds {
-      tick()
-      unspent -= motion.tick_seconds
-    }
-
-    @camera = @camera.eased_toward(@wanted_camera, seconds)
-  }
 }

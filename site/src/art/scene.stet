@@ -1,5 +1,6 @@
 // The picture of the street, from back to front.
 import ../game
+import ../lessons
 import ./backdrop { Distance, Fronts }
 import ./fronts
 import ./ladder_art { LadderArt }
@@ -16,7 +17,7 @@ pub view Scene() {
 
   <svg
     class="scene"
-    class.lesson={game.is_watching}
+    class.lesson={lessons.is_watching}
     viewBox={game.camera.view_box()}
     role="img"
     aria-label={game.place.name}

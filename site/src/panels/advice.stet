@@ -2,12 +2,20 @@
 import icons { Icon }
 import widgets/shortcuts { KeyCaps }
 import ../game
+import ../lessons
+import ../records
 import ./header { clock }
 
 pub view Advice() {
   live is_fall = game.shown.has_fallen()
+  live has_lesson = records.way_across(game.place) is not none
 
-  <div class="advice" class.fallen={@is_fall} class.lesson={game.is_watching}>
+  fn show_me() {
+    game.hand_over()
+    lessons.start(game.place, game.crossing.next_sign())
+  }
+
+  <div class="advice" class.fallen={@is_fall} class.lesson={lessons.is_watching}>
     <p role="status">
       if @is_fall { <strong>{mishap()}</strong> } else { <Hint/> }
     </p>
@@ -16,10 +24,10 @@ pub view Advice() {
         "Try again"
         <span class="wide-only" aria-hidden="true"><KeyCaps keys="r"/></span>
       </button>
-    } else if game.is_watching {
-      <button on.click={game.end_lesson()}><Icon name={icons.hand}/>"My turn"</button>
-    } else if game.lesson_route is not none {
-      <button on.click={game.start_lesson()}><Icon name={icons.eye}/>"Show me"</button>
+    } else if lessons.is_watching {
+      <button on.click={game.hand_over()}><Icon name={icons.hand}/>"My turn"</button>
+    } else if @has_lesson {
+      <button on.click={show_me()}><Icon name={icons.eye}/>"Show me"</button>
     }
   </div>
 }
@@ -43,9 +51,9 @@ view Hint() {
     }
   }
 
-  if game.is_watching { <b>"Watch the arrows. "</b> }
+  if lessons.is_watching { <b>"Watch the arrows. "</b> }
   "{game.street.signs[game.next_sign].hint}"
-  if game.time_to_beat(game.place) is some(ticks) { " The time to beat is {clock(ticks)}." }
+  if records.time_to_beat(game.place) is some(ticks) { " The time to beat is {clock(ticks)}." }
 
   // On a phone, those buttons have only their icons.
   if @seems_stuck {

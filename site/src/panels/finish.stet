@@ -1,6 +1,7 @@
 // The card that's shown under a finished street.
 import ../built/own { Own }
 import ../game
+import ../records
 import ../streets
 import ../town/town
 import ./header { clock }
@@ -45,7 +46,7 @@ pub view Finish() {
 
 fn verdict(built: Own) -> Text {
   time = clock(built.route?.ticks() else return "No time to beat yet. {built.what_is_needed()}")
-  if game.has_set_route {
+  if records.has_set_route {
     "A new time to beat: {time}"
   } else {
     "The time to beat is still {time}."

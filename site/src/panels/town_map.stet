@@ -9,6 +9,7 @@ import ../art/water { Water }
 import ../built/own { Own }
 import ../built/plan { Plan }
 import ../game
+import ../records
 import ../rules/album { Keepsake }
 import ../rules/trail { Trail }
 import ../shelf
@@ -19,7 +20,7 @@ import ../workshop/bench
 import ./header { clock }
 
 pub view TownMap(on.close, ...dialog) {
-  live finished = town.places.count(place => game.best(place) is not none)
+  live finished = town.places.count(place => records.best(place) is not none)
 
   fn open_workshop(id: Str) {
     on.close()
@@ -55,10 +56,10 @@ pub view TownMap(on.close, ...dialog) {
               on.close()
             }
           >
-            <Thumbnail place={place} paint={game.best(place)?.trail else Trail {}}/>
+            <Thumbnail place={place} paint={records.best(place)?.trail else Trail {}}/>
             <strong>{place.name}</strong>
-            <small id="record-{i}">{record(place, game.best(place))}</small>
-            if game.time_to_beat(place) is some(ticks) {
+            <small id="record-{i}">{record(place, records.best(place))}</small>
+            if records.time_to_beat(place) is some(ticks) {
               <small id="to-beat-{i}">"Time to beat: {clock(ticks)}"</small>
             }
             if shelf.signs_so_far(place) is some(signs) {
