@@ -6,10 +6,12 @@ import ./art/scene { Scene }
 import ./built/change { Loss }
 import ./built/own { Own }
 import ./controls
+import ./discarding
 import ./frames
 import ./game
 import ./lessons
 import ./links
+import ./other_tabs
 import ./panels/advice { Advice }
 import ./panels/finish { Finish }
 import ./panels/gauges { Gauges }
@@ -25,9 +27,9 @@ import ./workshop/workshop { Workshop }
 
 // Whichever control leads there, a crossing, a record or a street is thrown away only after the
 // player has said yes.
-claim before game.give_up_signs() { dialog.confirm returned true }
+claim before discarding.give_up_signs() { dialog.confirm returned true }
 claim before game.rebuild(made) { made.loss == Loss {} or dialog.confirm returned true }
-claim before game.delete(_) { dialog.confirm returned true }
+claim before shelf.delete_street(_) { dialog.confirm returned true }
 
 // And every question is one that keeps its yes away from the finger.
 claim never uses dialog.confirm except [question.ask]

@@ -1,5 +1,6 @@
 // The loop that moves the game on, a frame at a time.
 import ./controls
+import ./discarding
 import ./game
 import ./lessons
 import ./rules/motion
@@ -7,7 +8,7 @@ import ./rules/painter { Held }
 import ./sound/cues { Instant }
 import ./sound/speaker
 
-live is_paused = game.is_map_open or game.is_building or game.start_over.running
+live is_paused = game.is_map_open or game.is_building or discarding.start_over.running
 
 live is_moving = lessons.is_watching
   or game.crossing.stage == :moving

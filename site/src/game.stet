@@ -1,11 +1,10 @@
-// The state of play.
+// The state of play: the street that he's in, his crossing of it, and what's on the screen.
 import storage
 import ./art/camera { Camera }
 import ./built/change { Change }
 import ./built/plan { Plan }
 import ./controls
 import ./lessons
-import ./question
 import ./records
 import ./rules/crossing { Crossing, Stage }
 import ./rules/motion
@@ -71,74 +70,53 @@ pub fn back_a_sign() {
   save()
 }
 
-pub action start_over() {
-  skip if running
-
-  if @crossing.has_signs_to_lose() {
-    controls.let_go()
-    asked_of = @place_id
-    is_sure = await question.ask(
-      "Start {@place.name} over?",
-      detail: "You'll lose {@crossing.painted.size.with_noun("painted sign", "painted signs")}.",
-      yes: "Yes, start over",
-      no: "Keep going",
-    )
-
-    // Another tab may have deleted the street meanwhile.
-    if not is_sure or @place_id != asked_of { return }
-    give_up_signs()
-  }
-
-  enter()
-}
-
-pub fn give_up_signs() { shelf.clear(@place_id) }
-
-pub action ask_to_delete(doomed: Place) {
-  skip if running
-
-  is_sure = await question.ask(
-    "Delete {doomed.name}?",
-    detail: "You'll lose the street, and any record, route or painted signs.",
-    yes: "Yes, delete it",
-    no: "Keep it",
-  )
-  if is_sure { delete(doomed) }
-}
-
-pub fn delete(doomed: Place) {
-  shelf.delete_street(doomed.id())
-  if doomed.id() == @place_id { arrive(opening_street()) }
-}
-
-// A crossing that's under way in that very street carries on.
-pub fn go_to(id: Str) {
+// Choosing a street, on the map or by a link. A crossing that's under way in that very street
+// carries on.
+pub fn play_in(id: Str) {
   if id == @place_id and not @is_finished and not @is_building { return }
   if not @is_finished { save() }
   @last_street.set(id)
   @is_building = false
-  arrive(id)
-}
-
-fn arrive(id: Str) {
-  if id != @place_id { @is_building = false }
-  @place_id = id
-  enter()
-  @camera = @wanted_camera
+  switch_without_saving(id)
 }
 
 // Going to the workshop keeps his crossing, as going to another street does. One that has just
 // finished comes along until he leaves, unless another tab has begun one that an edit could lose.
-pub fn start_building(id: Str) {
+pub fn build_in(id: Str) {
   if id == @place_id and @is_finished and (@is_building or shelf.signs_so_far(@place) is none) {
     @last_street.set(id)
   } else {
-    go_to(id)
+    play_in(id)
+
+    // If he was already playing there, he may have moved on from his checkpoint, where the workshop
+    // shows him. Going back by way of the shelf keeps his time, and isn't a retry.
     save()
-    enter()
+    take_from_shelf()
   }
 
   @is_building = true
+}
+
+// Puts a street on the screen. The crossing that was there isn't saved, so this is for one that's
+// been saved already, or whose street has changed under it.
+pub fn switch_without_saving(id: Str) {
+  if id != @place_id { @is_building = false }
+  @place_id = id
+  take_from_shelf()
+  @camera = @wanted_camera
+}
+
+pub fn leave_deleted_street() { switch_without_saving(opening_street()) }
+
+// Takes up the street's kept crossing, or begins a new one.
+pub fn take_from_shelf() {
+  hand_over()
+  @crossing = shelf.crossing_of(@place)
+}
+
+fn save() {
+  shelf.put(@place_id, @crossing)
+  if @last_street.value != @place_id { @last_street.set(@place_id) }
 }
 
 // It's none if the street has been deleted.
@@ -153,34 +131,6 @@ pub fn rebuild(planned: Change) {
 pub fn revise(new: Plan) {
   before = streets.get(@place_id) else return
   shelf.put_street(@place_id, before.revised(new) else panic("it plays differently"))
-}
-
-// Takes up the street's kept crossing, or begins a new one.
-fn enter() {
-  hand_over()
-  @crossing = shelf.crossing_of(@place)
-}
-
-fn save() {
-  shelf.put(@place_id, @crossing)
-  if @last_street.value != @place_id { @last_street.set(@place_id) }
-}
-
-// A tab follows another that plays the same street, or its next save would undo that one's signs.
-live other_tabs = storage.watch(shelf.key_prefix, on.outside_change: follow_other_tabs())
-live other_workshops = storage.watch(streets.key_prefix, on.outside_change: follow_other_tabs())
-
-fn follow_other_tabs() {
-  before = streets.get(@place_id)
-  streets.catch_up()
-  for each in @places {
-    is_following = each.id() == @place_id and (@is_building or not @is_finished)
-    if shelf.catch_up(each) and is_following { enter() }
-  }
-
-  was = before else return
-  now = streets.get(@place_id) else return arrive(opening_street())
-  if not now.plan.plays_like(was.plan) { arrive(@place_id) }
 }
 
 pub fn show_map(is_open: Bool) {

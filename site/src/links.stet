@@ -18,7 +18,7 @@ task open_links {
   code = copy router.fragment().strip_prefix(prefix) else return
   router.replace("/")
   dare = Dare.from_code(code) catch refusal { return refuse(refusal.reason()) }
-  game.go_to(take_up(dare) else return refuse(streets.too_many))
+  game.play_in(take_up(dare) else return refuse(streets.too_many))
   game.show_map(false)
 }
 

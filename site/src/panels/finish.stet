@@ -1,5 +1,6 @@
 // The card that's shown under a finished street.
 import ../built/own { Own }
+import ../discarding
 import ../game
 import ../records
 import ../streets
@@ -28,11 +29,11 @@ pub view Finish() {
       <div><dt>"Paint trail"</dt><dd>"{@done.trail.length().to_fixed(0)} m"</dd></div>
     </dl>
     <div class="choices">
-      <button on.click={game.start_over()}>"Cross it again"</button>
+      <button on.click={discarding.start_over()}>"Cross it again"</button>
       if game.place.is_built() {
         <Share class="primary" autofocus/>
       } else if town.places.get(game.place_index + 1) is some(next) {
-        <button class="primary" autofocus on.click={game.go_to(next.id())}>
+        <button class="primary" autofocus on.click={game.play_in(next.id())}>
           "On to {next.name}"
         </button>
       } else {

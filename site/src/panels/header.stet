@@ -1,6 +1,7 @@
 // The street's nameplate, with how it's going, and the buttons beside it.
 import icons { Icon }
 import widgets/tooltips
+import ../discarding
 import ../game
 import ../rules/motion
 import ../shelf
@@ -45,7 +46,7 @@ pub view Header() {
       >
         <Icon name={icons.eraser}/><span>"Back a sign"</span>
       </button>
-      <button data-tip="Start this street again" on.click={game.start_over()}>
+      <button data-tip="Start this street again" on.click={discarding.start_over()}>
         <Icon name={icons.skip_back}/><span>"Start over"</span>
       </button>
       if game.place.is_built() {

@@ -8,6 +8,7 @@ import ../art/plot
 import ../art/water { Water }
 import ../built/own { Own }
 import ../built/plan { Plan }
+import ../discarding
 import ../game
 import ../records
 import ../rules/album { Keepsake }
@@ -52,7 +53,7 @@ pub view TownMap(on.close, ...dialog) {
             aria-current={i == game.place_index}
             autofocus={i == game.place_index}
             on.click={
-              game.go_to(place.id())
+              game.play_in(place.id())
               on.close()
             }
           >
@@ -73,7 +74,7 @@ pub view TownMap(on.close, ...dialog) {
               <button aria-label="Edit {place.name}" on.click={open_workshop(place.id())}>
                 <Icon name={icons.pencil}/>"Edit"
               </button>
-              <button aria-label="Delete {place.name}" on.click={game.ask_to_delete(place)}>
+              <button aria-label="Delete {place.name}" on.click={discarding.ask_to_delete(place)}>
                 <Icon name={icons.trash_2}/>"Delete"
               </button>
             </div>

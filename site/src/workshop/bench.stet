@@ -34,7 +34,7 @@ pub live can_undo =
   @latest == @design and (@history.can_undo() or (@typed_from is some(it) and it.design != @design))
 
 pub fn open(id: Str) {
-  game.start_building(id)
+  game.build_in(id)
   @latest = none
   select(none)
   lookout.reset(game.crossing)

@@ -38,7 +38,7 @@ pub view Workshop() {
       <button disabled={not bench.can_undo} on.click={bench.take_back()}>
         <Icon name={icons.undo_2}/><span>"Undo"</span>
       </button>
-      <button class="primary end" on.click={game.go_to(game.place_id)}>"Try it"</button>
+      <button class="primary end" on.click={game.play_in(game.place_id)}>"Try it"</button>
       <Share/>
       <button on.click={game.show_map(true)}><Icon name={icons.map}/><span>"Town"</span></button>
     </div>
