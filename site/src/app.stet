@@ -28,7 +28,7 @@ import ./workshop/workshop { Workshop }
 // Whichever control leads there, a crossing, a record or a street is thrown away only after the
 // player has said yes.
 claim before discarding.give_up_signs() { dialog.confirm returned true }
-claim before game.rebuild(made) { made.loss == Loss {} or dialog.confirm returned true }
+claim before game.carry_on_through(made) { made.loss == Loss {} or dialog.confirm returned true }
 claim before shelf.delete_street(_) { dialog.confirm returned true }
 
 // And every question is one that keeps its yes away from the finger.

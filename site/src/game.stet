@@ -2,7 +2,6 @@
 import storage
 import ./art/camera { Camera }
 import ./built/change { Change }
-import ./built/plan { Plan }
 import ./controls
 import ./lessons
 import ./records
@@ -119,18 +118,10 @@ fn save() {
   if @last_street.value != @place_id { @last_street.set(@place_id) }
 }
 
-// It's none if the street has been deleted.
-pub fn change_to(new: Plan) -> Change? { Change(try streets.get(@place_id), @crossing, new) }
-
-pub fn rebuild(planned: Change) {
-  @crossing = planned.crossing
-  shelf.put_change(@place_id, planned)
-}
-
-// This is for the name, the weather and the words.
-pub fn revise(new: Plan) {
-  before = streets.get(@place_id) else return
-  shelf.put_street(@place_id, before.revised(new) else panic("it plays differently"))
+// Stores a change to the street's pieces or signs, and carries on with what's left of his crossing.
+pub fn carry_on_through(made: Change) {
+  @crossing = made.crossing
+  shelf.put_change(@place_id, made)
 }
 
 pub fn show_map(is_open: Bool) {

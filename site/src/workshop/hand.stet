@@ -80,7 +80,7 @@ pub fn lift(event: PointerEvent) {
     bench.select(shaping.under(@pressed_at, bench.design, bench.selected)?.0)
   } else if doing is :dragging(thing, _) and bench.selected == thing {
     question.note_touch(event)
-    bench.change(bench.design.swapped(thing, new), new, none)
+    bench.replace_selected(new, none)
   }
 }
 
@@ -130,7 +130,7 @@ task pan_at_the_edge {
 // The arrow keys move what's selected, or else pan.
 pub fn press_key(event: KeyEvent) {
   if event.ctrl or event.meta or event.alt { return }
-  if event.key is "Delete" | "Backspace" { return bench.swap(bench.selected, none) }
+  if event.key is "Delete" | "Backspace" { return bench.remove_selected() }
 
   (right, up) = match event.key {
     "ArrowLeft" => (-1, 0)
@@ -142,5 +142,5 @@ pub fn press_key(event: KeyEvent) {
 
   event.prevent_default()
   thing = bench.selected else return lookout.pan_to(lookout.along + F64(right))
-  bench.swap(thing, shaping.moved(thing, :whole, right, up))
+  bench.replace_selected(shaping.moved(thing, :whole, right, up))
 }

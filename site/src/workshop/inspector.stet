@@ -1,7 +1,7 @@
 // The fields beside the picture: the street's name and weather, and the selected thing's numbers.
 import icons { Icon }
 import ../built/piece { Form, Piece }
-import ../built/plan { Draft, Thing }
+import ../built/plan { Thing }
 import ../town/place { Weather }
 import ./bench
 import ./lookout
@@ -29,10 +29,7 @@ pub view Inspector() {
     <Words label="Name" saved={@draft.name} on.type={bench.type_name(value)}/>
     <label>
       "Weather"
-      <select
-        value={@draft.weather}
-        on.change={bench.change(Draft { ..@draft, weather: value }, bench.selected, none)}
-      >
+      <select value={@draft.weather} on.change={bench.set_weather(value)}>
         for each in Weather.all { <option value={each.name}>{weather_label(each)}</option> }
       </select>
     </label>
@@ -45,7 +42,7 @@ pub view Inspector() {
         aria-label="Remove"
         disabled={bench.selected is none}
         on.click={
-          bench.swap(bench.selected, none)
+          bench.remove_selected()
           Window.focus("selected")
         }
       >
@@ -75,7 +72,7 @@ view Fields(thing: Thing) {
         <select
           class="shape"
           value={it.form}
-          on.change={bench.swap(thing, :piece(Piece { ..it, form: value }))}
+          on.change={bench.replace_selected(:piece(Piece { ..it, form: value }))}
         >
           <option value={Form.rising.name}>"Rises"</option>
           <option value={Form.falling.name}>"Falls"</option>

@@ -21,9 +21,7 @@ pub view Workshop() {
     class="workshop"
     aria-label="Workshop"
     on.keydown={
-      if not event.in_text_field and @listener.press(event, commands) is not none {
-        bench.take_back()
-      }
+      if not event.in_text_field and @listener.press(event, commands) is not none { bench.undo() }
     }
   >
     <div class="bar">
@@ -35,7 +33,7 @@ pub view Workshop() {
           <menus.MenuItem on.click={bench.add_piece(stock)}>{stock.label}</menus.MenuItem>
         }
       </menus.Menu>
-      <button disabled={not bench.can_undo} on.click={bench.take_back()}>
+      <button disabled={not bench.can_undo} on.click={bench.undo()}>
         <Icon name={icons.undo_2}/><span>"Undo"</span>
       </button>
       <button class="primary end" on.click={game.play_in(game.place_id)}>"Try it"</button>
