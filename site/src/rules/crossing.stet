@@ -1,4 +1,4 @@
-// One attempt at a street, with its checkpoints and retries.
+// One attempt at a street, with its checkpoints and retries. This file has the playing of it.
 import ./can { Can }
 import ./contact
 import ./kept { Kept, KeptSign }
@@ -9,6 +9,8 @@ import ./route { Leg, Route }
 import ./street { Sign, Street }
 import ./sweep
 import ./trail { Trail }
+
+part resuming, carrying_on
 
 // Everything that decides what happens next.
 pub data Pose { motion: Motion, painter: Painter, can: Can }
@@ -88,7 +90,8 @@ pub type Crossing {
   // The paint is one line, which still has all that had dripped by the checkpoint.
   claim @trail.is_unbroken() and @trail.keeps(@checkpoints[@painted.size].trail)
 
-// Streets are only written in the source, so one with a bad start is a bug.
+// A bad start is a bug. The town's are written in the source, and a built street begins as Market
+// Row does, with nothing near enough to disturb the ladder.
 pub fn Crossing.new(street: Street) -> Crossing {
   claim identical(result.street.value, street) and result.pose.motion.ladder == street.start
   claim result.stage == :ready and result.painted.is_empty() and result.ticks == 0
@@ -304,215 +307,4 @@ pub fn Crossing.next_sign(self) -> Size {
   }
 
   @street.signs.size - 1
-}
-
-// What to store, if anything.
-pub fn Crossing.kept(self) -> Kept? {
-  claim (result is none) == (@stage == :finished or @painted.is_empty())
-
-  if @stage == :finished { none } else { @kept_before_finish() }
-}
-
-// The same, but a finished crossing is taken as it stood before its last sign.
-pub fn Crossing.kept_before_finish(self) -> Kept? {
-  claim (result?.signs.size else 0) == @painted.size - Int(@stage == :finished)
-
-  signs = List.filled_by(@signs_before_finish(), i => @kept_sign(i))
-  if signs.is_empty() { none } else { Kept { signs, ticks: @ticks, retries: @retries } }
-}
-
-// The sign that he painted after `earlier` others.
-fn Crossing.kept_sign(self, earlier: Size) -> KeptSign {
-  Checkpoint { pose, trail, leg } = @checkpoints[earlier + 1]
-  KeptSign {
-    index: @painted[earlier],
-    ladder: pose.motion.ladder,
-    painter: pose.painter,
-    can: pose.can,
-    trail,
-    leg,
-  }
-}
-
-// No real crossing counts this high, and one that began much higher could overflow.
-const highest_count = 1 << 50
-
-// The crossing, waiting at its checkpoint. It's none unless he could have painted each of those
-// signs in that pose, in the street as it is now.
-pub fn Crossing.resumed(from: Kept, street: Street) -> Crossing? {
-  claim if result is some(crossing) {
-    identical(crossing.street.value, street)
-      and crossing.stage == :ready
-      and crossing.ticks == from.ticks
-      and crossing.retries == from.retries
-      and crossing.has_signs(from.signs)
-  }
-
-  if from.signs.is_empty()
-      or from.ticks > highest_count
-      or not (0 <= from.retries <= highest_count) {
-    return none
-  }
-
-  var crossing = Crossing(street)
-  for sign in from.signs {
-    // The last sign would have finished the street.
-    if not crossing.repaint(sign) or crossing.stage == :finished { return none }
-  }
-
-  Crossing { ..crossing, ticks: from.ticks, retries: from.retries }
-}
-
-// It has just those signs, each with the pose, the paint and the moves that were kept.
-spec fn Crossing.has_signs(self, signs: [KeptSign]) -> Bool {
-  @painted.size == signs.size and @checkpoints.size == signs.size + 1 and every i, sign in signs {
-    @painted[i] == sign.index and @checkpoints[i + 1].is_at(sign)
-  }
-}
-
-spec fn Checkpoint.is_at(self, sign: KeptSign) -> Bool {
-  @pose.motion.ladder == sign.ladder
-    and identical(@pose.painter, sign.painter)
-    and identical(@pose.can, sign.can)
-    and @trail == sign.trail
-    and @leg == sign.leg
-}
-
-// In meters. Play never sinks the ladder's rails half as far as this into anything.
-const deepest_dent = 0.02
-
-// Puts him at a kept sign's checkpoint, or returns false if that doesn't fit the street.
-fn Crossing.repaint(edit self, sign: KeptSign) -> Bool {
-  proved require @stage == :ready
-  claim identical(@street, old @street) and @stage is :ready | :finished
-  claim if result {
-    @painted == old @painted + [sign.index]
-      and (every i, each in old @checkpoints { identical(@checkpoints[i], each) })
-      and @checkpoints[@painted.size].is_at(sign)
-  } else {
-    identical(self, old self)
-  }
-
-  if sign.index >= @street.signs.size or @painted.has(sign.index) { return false }
-
-  on = sign.ladder
-  if not sweep.is_clear(on, on, @street.solids) { return false }
-  if contact.contacts(on, @street.solids).any(each => each.gap < -deepest_dent) { return false }
-  if not @street.signs[sign.index].is_in_reach(sign.painter.shoulders(on)) { return false }
-  if not sign.can.could_hang_from(on) or not sign.trail.has_no_gaps() { return false }
-
-  pose = Pose.placed(on, sign.painter, sign.can, @street.value)
-  if not pose.motion.is_still() or pose.fall(@street.value) is not none { return false }
-
-  prove motion.stays_put(pose.motion, pose.painter.load(), @street.solids)
-  reached = Checkpoint { pose, trail: sign.trail, leg: sign.leg }
-  prove reached.is_sound(@street.value)
-  @painted.push(sign.index)
-  @checkpoints.push(reached)
-  @pose = pose
-  @trail = sign.trail
-  if sign.index == @street.signs.size - 1 { @stage = :finished }
-  true
-}
-
-// The crossing in a street that has been edited. It has each sign in turn, for as long as that's
-// still in its place and his own moves still lead there, so they can still become the route. A
-// finished crossing that keeps every sign is still finished, unless there's now one beyond.
-pub fn Crossing.carried_into(self, street: Street) -> Crossing {
-  claim identical(result.street.value, street) and result.is_beginning_of(self)
-  claim result.ticks == if result.painted.is_empty() { 0 } else { @ticks }
-  claim result.retries == if result.painted.is_empty() { 0 } else { @retries }
-
-  // He's waiting at his checkpoint. An edit never finishes a street for him.
-  claim result.stage == :ready or (result.stage == :finished and @stage == :finished)
-
-  var carried = Crossing(street)
-  var replay = copy carried
-  for i, was in @painted {
-    invariant carried.painted.size == i and carried.is_beginning_of(self)
-
-    place = @street.signs[was].place
-    index = street.signs.find_where(sign => sign.place == place) else break
-    if index == street.signs.size - 1 and was != @street.signs.size - 1 { break }
-
-    sign = KeptSign { ..@kept_sign(i), index }
-    if not replay.retraces(sign) or not carried.repaint(sign) { break }
-    if carried.stage == :finished { break }
-  }
-
-  if carried.painted.is_empty() { return carried }
-  Crossing { ..carried, ticks: @ticks, retries: @retries }
-}
-
-// Its signs are the first that the other painted, in the same places. Each has the same pose, paint
-// and moves. Only the forces on the ladder may differ, since those are found afresh.
-pub spec fn Crossing.is_beginning_of(self, other: Crossing) -> Bool {
-  @painted.size <= other.painted.size and every i, index in @painted {
-    (now, was) = (@checkpoints[i + 1], other.checkpoints[i + 1])
-    @street.signs[index].place == other.street.signs[other.painted[i]].place
-      and now.pose.motion.ladder == was.pose.motion.ladder
-      and identical(now.pose.painter, was.pose.painter)
-      and identical(now.pose.can, was.pose.can)
-      and now.trail == was.trail
-      and now.leg == was.leg
-  }
-}
-
-// Plays the moves that led to a sign. They have to paint it on their last tick, and no other sign,
-// with him and the ladder just where they were. The can has no say, since it pulls on nothing.
-fn Crossing.retraces(edit self, sign: KeptSign) -> Bool {
-  before = copy @painted
-  if sign.leg.is_afresh { @retry() }
-  for press in sign.leg.presses {
-    for _ in 0..press.ticks {
-      if @painted.size > before.size or not @is_in_play() { return false }
-      painter = copy @pose.painter
-      @tick(press.held)
-
-      // The rest of this press would move only the can, and it may have lasted for hours.
-      if @pose.motion.is_still() and @pose.painter == painter and @painted == before { break }
-    }
-  }
-
-  @painted == before + [sign.index]
-    and @pose.motion.ladder == sign.ladder
-    and @pose.painter == sign.painter
-}
-
-// If he comes back to a crossing at all, it's just as he left it, back to the street's start.
-pub proof fn comes_back_exactly(left: Crossing) {
-  claim if left.kept() is some(stored)
-      and Crossing.resumed(stored, left.street.value) is some(back) {
-    back.painted == left.painted
-      and back.ticks == left.ticks
-      and back.retries == left.retries
-      and identical(back.pose, left.checkpoint().pose)
-      and back.trail == left.checkpoint().trail
-      and back.route() == left.route()
-      and every i, each in left.checkpoints {
-        identical(back.checkpoints[i].pose, each.pose) and back.checkpoints[i].trail == each.trail
-      }
-  }
-
-  street = left.street.value
-  stored = left.kept() else return
-  back = Crossing.resumed(stored, street) else return
-  prove every i in 0..stored.signs.size {
-    identical(back.checkpoints[i + 1].pose, left.checkpoints[i + 1].pose)
-      and back.checkpoints[i + 1].trail == left.checkpoints[i + 1].trail
-  } by {
-    (before, after) = (left.checkpoints[i + 1], back.checkpoints[i + 1])
-    prove before.is_sound(street) and after.is_sound(street)
-
-    // This is why the forces needn't be stored.
-    motion.rests_one_way(
-      before.pose.motion,
-      after.pose.motion,
-      before.pose.painter.load(),
-      street.solids,
-    )
-  }
-
-  prove identical(back.checkpoints[0].pose, left.checkpoints[0].pose)
-  prove back.checkpoints[0].trail == left.checkpoints[0].trail
 }
