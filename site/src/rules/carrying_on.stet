@@ -48,19 +48,23 @@ pub spec fn Crossing.is_beginning_of(self, other: Crossing) -> Bool {
 // with him and the ladder just where they were. The can has no say, since it pulls on nothing.
 fn Crossing.retraces(edit self, sign: KeptSign) -> Bool {
   before = copy @painted
-  if sign.leg.is_afresh { @retry() }
-  for press in sign.leg.presses {
-    for _ in 0..press.ticks {
-      if @painted.size > before.size or not @is_in_play() { return false }
-      painter = copy @pose.painter
-      @tick(press.held)
-
-      // The rest of this press would move only the can, and it may have lasted for hours.
-      if @pose.motion.is_still() and @pose.painter == painter and @painted == before { break }
-    }
-  }
-
-  @painted == before + [sign.index]
+  @follow_by(sign.leg, (edit crossing, press) => crossing.skim(press, before.size))
+    and @painted == before + [sign.index]
     and @pose.motion.ladder == sign.ladder
     and @pose.painter == sign.painter
+}
+
+// Makes a press, but only for as long as it moves him or the ladder. It returns false if there's a
+// tick to come after he has fallen, or has painted more than so many signs.
+fn Crossing.skim(edit self, press: Press, signs: Size) -> Bool {
+  for _ in 0..press.ticks {
+    if @painted.size > signs or not @is_in_play() { return false }
+    painter = copy @pose.painter
+    @tick(press.held)
+
+    // The rest of this press would move only the can, and it may have lasted for hours.
+    if @pose.motion.is_still() and @pose.painter == painter and @painted.size == signs { break }
+  }
+
+  true
 }

@@ -5,7 +5,7 @@ import ./kept { Kept, KeptSign }
 import ./ladder { Ladder }
 import ./motion { Motion }
 import ./painter { Held, Painter }
-import ./route { Leg, Route }
+import ./route { Leg, Press, Route }
 import ./street { Sign, Street }
 import ./sweep
 import ./trail { Trail }
@@ -213,20 +213,39 @@ pub fn Crossing.tick(edit self, held: Held) {
     @stage = stage
   } else if @pose.sign_to_paint(@street.signs, @painted) is some(index) {
     prove motion.stays_put(moved, painter.load(), @street.solids)
-    reached = Checkpoint { pose: @pose, trail: @trail, leg: replace(edit @leg, Leg {}) }
-    prove reached.is_sound(@street.value)
-    @painted.push(index)
-    @checkpoints.push(reached)
-    if index == @street.signs.size - 1 { @stage = :finished }
+    @paint(index, Checkpoint { pose: @pose, trail: @trail, leg: @leg })
   }
 }
 
-// Plays a leg, from the moment when its checkpoint was reached.
+// Paints a sign, and puts him at its checkpoint. The last sign finishes the street.
+fn Crossing.paint(edit self, index: Size, take reached: Checkpoint) {
+  proved require @is_in_play() and index < @street.signs.size and reached.is_sound(@street.value)
+
+  @pose = reached.pose
+  @trail = reached.trail
+  @leg = Leg {}
+  @painted.push(index)
+  @checkpoints.push(reached)
+  if index == @street.signs.size - 1 { @stage = :finished }
+}
+
+// Plays a leg in full.
 pub fn Crossing.follow(edit self, leg: Leg) {
+  _ = @follow_by(leg, (edit crossing, press) => {
+    for _ in 0..press.ticks { crossing.tick(press.held) }
+    true
+  })
+}
+
+// Goes through a leg, from the moment when its checkpoint was reached. `play` makes each press, or
+// returns false to give up, and then so does this.
+fn Crossing.follow_by(edit self, leg: Leg, play: fn(edit Crossing, Press) -> Bool) -> Bool {
   if leg.is_afresh { @retry() }
   for press in leg.presses {
-    for _ in 0..press.ticks { @tick(press.held) }
+    if not play(edit self, press) { return false }
   }
+
+  true
 }
 
 // How he has fallen, if he has.

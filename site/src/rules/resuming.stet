@@ -100,13 +100,7 @@ fn Crossing.repaint(edit self, sign: KeptSign) -> Bool {
   if not pose.motion.is_still() or pose.fall(@street.value) is not none { return false }
 
   prove motion.stays_put(pose.motion, pose.painter.load(), @street.solids)
-  reached = Checkpoint { pose, trail: sign.trail, leg: sign.leg }
-  prove reached.is_sound(@street.value)
-  @painted.push(sign.index)
-  @checkpoints.push(reached)
-  @pose = pose
-  @trail = sign.trail
-  if sign.index == @street.signs.size - 1 { @stage = :finished }
+  @paint(sign.index, Checkpoint { pose, trail: sign.trail, leg: sign.leg })
   true
 }
 
