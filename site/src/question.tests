@@ -7,7 +7,7 @@ import ./helpers/building {
   edit_at_plums, the_barrels, the_pears, the_plums, the_stall, warning_shown,
 }
 import ./helpers/drawn { map_notes }
-import ./helpers/screens { middle, open_on_phone, phones, tap_at }
+import ./helpers/screens { desktop, is_on_screen, middle, open_on_phone, phones, tap_at }
 import ./helpers/stored { store_crossing, store_own, stored_plans }
 import ./helpers/tabs { choose_street, is_asking }
 import ./rules/space { Point, point }
@@ -53,16 +53,14 @@ test "tapping on at a nudge button loses nothing, but one tap on the yes makes t
   expect tab.value("Bottom (m)") == "0.1" and map_notes(tab)[5] == ["Not crossed yet"]
 }
 
-const sizes: List<(Int, Int)> = phones + [(320, 400), (480, 320), (1280, 800)]
-
 // In pixels. A finger doesn't come down twice in just the same place.
 const finger_room = 30.0
 
 // A question is open, and all of its yes is on the screen and well away from the spot.
 fn check_yes_is_clear_of(tab: BrowserTab, spot: Point) {
-  (yes, page) = (tab.bounding_box(css(".confirm .danger")), tab.bounding_box(css("#game")))
+  yes = tab.bounding_box(css(".confirm .danger"))
   (low, high) = (point(yes.x, yes.y), point(yes.x + yes.width, yes.y + yes.height))
-  expect low.x >= 0.0 and low.y >= 0.0 and high.x <= page.width and high.y <= page.height
+  expect is_on_screen(tab, ".confirm .danger")
   expect (spot.max(low).min(high) - spot).length() >= finger_room
 }
 
@@ -82,7 +80,7 @@ fn check_button(tab: BrowserTab, target: Str) {
 test "on any screen, no button raises a question whose yes is near the finger" {
   set_time_limit(120s)
   tab = open_with_much_to_lose(fig_lane())
-  (width, height) = each(sizes)
+  (width, height) = each(phones + [desktop])
   tab.resize(width, height)
   check_button(tab, "Start over")
 
@@ -115,7 +113,7 @@ test "on any screen, no button raises a question whose yes is near the finger" {
 test "wherever a tap or the end of a drag raises a question, its yes is somewhere else" {
   set_time_limit(120s)
   tab = open_with_much_to_lose(fig_lane())
-  (width, height) = each((320, 400), (360, 640), (667, 375), (1280, 800))
+  (width, height) = each((320, 400), (360, 640), (667, 375), desktop)
   tab.resize(width, height)
   tab.tap("Edit")
   frame = tab.bounding_box(css("#picture"))

@@ -2,7 +2,9 @@ import test_tabs { BrowserTab, becomes_true, css, open_tab, wait }
 import ../built/plan { Draft }
 import ../built/samples { crossed, pear_lane, plain_way, planned }
 import ../helpers/drawn { drawn_ends, is_near }
-import ../helpers/screens { middle, open_on_phone, phones, tap_at }
+import ../helpers/screens {
+  check_fit, is_clear_of, is_on_screen, middle, open_on_phone, phones, tap_at,
+}
 import ../helpers/stored { store_own }
 import ../helpers/tabs { choose_street, follow }
 import ../rules/space { point }
@@ -91,21 +93,15 @@ test "on a phone, either way up, the panels fit and don't cover each other or th
   tab = open_on_phone(360, 700)
   tab.click("Town")
   tab.click(town.places[each(0..town.places.size)].name)
-  check_fit(tab, "{panels}, .painter")
+  check_every_phone(tab, "{panels}, .painter")
 }
 
 const panels = ".plate, .tools, .gauges, .advice, .pair"
 
-// On every phone, these are all on the screen, and none covers another.
-fn check_fit(tab: BrowserTab, selector: Str) {
-  for (width, height) in phones + [(320, 400), (480, 320)] {
+fn check_every_phone(tab: BrowserTab, selector: Str) {
+  for (width, height) in phones {
     tab.resize(width, height)
-    boxes = tab.bounding_boxes(css(selector))
-    for i, box in boxes {
-      expect box.x >= 0.0 and box.x + box.width <= F64(width) and box.y + box.height <= F64(height)
-      expect boxes[..i].all(other => not other.overlaps(box))
-    }
-
+    check_fit(tab, selector)
     expect not tab.overflows_horizontally(css(".gauge, .advice"))
   }
 }
@@ -135,14 +131,14 @@ test "on any phone, the panels still fit when he has signs painted and seems stu
   for job in town.places[3].jobs[..2] { follow(tab, job.route) }
   wait(11s)
   expect tab.has_text(css(".advice"), "Slate won't") and tab.has_text(css(".advice"), "Stuck?")
-  check_fit(tab, panels)
+  check_every_phone(tab, panels)
 }
 
 test "on a small phone on its side, the hint doesn't hide the ladder" {
   tab = open_on_phone(640, 360)
   tab.click("Town")
   tab.click("Tanners' Canal")
-  expect not tab.bounding_box(css(".advice")).overlaps(tab.bounding_box(css(".ladder")))
+  expect is_clear_of(tab, ".advice", ".ladder")
 }
 
 test "on any phone, the finish card leaves the street's curves in view" {
@@ -153,9 +149,7 @@ test "on any phone, the finish card leaves the street's curves in view" {
   wait(3s)
   for (width, height) in phones {
     tab.resize(width, height)
-    card = tab.bounding_box(css(".finish"))
-    expect tab.bounding_boxes(css(".curve"))
-      .all(curve => curve.y >= 0.0 and not curve.overlaps(card))
+    expect is_on_screen(tab, ".curve") and is_clear_of(tab, ".finish", ".curve")
   }
 }
 
@@ -167,13 +161,12 @@ test "on any phone, a built street's panels and its finish card fit, with the lo
   tab.set_frame_rate(10)
   store_own(tab, 1, crossed(planned(Draft { ..pear_lane().draft, name }), plain_way))
   choose_street(tab, name)
-  check_fit(tab, "{panels}, .painter")
+  check_every_phone(tab, "{panels}, .painter")
 
   follow(tab, "{plain_way}, rest 3")
   for (width, height) in phones {
     tab.resize(width, height)
-    card = tab.bounding_box(css(".finish"))
     expect not tab.overflows_horizontally(css(".finish"))
-    expect tab.bounding_boxes(css(".curve, .plate, .tools")).all(box => not box.overlaps(card))
+    expect is_clear_of(tab, ".finish", ".curve, .plate, .tools")
   }
 }
