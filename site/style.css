@@ -1,4 +1,5 @@
 @import "stet/look";
+@import "./layouts.css";
 
 @palette { color: #c8402b; gray: warm }
 

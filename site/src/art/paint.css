@@ -18,10 +18,6 @@
 
 .on-show { --brush: 11px; }
 
-@media (width < 44rem) {
-  .on-show { --brush: 20px; }
-}
-
 @media (prefers-reduced-motion: no-preference) {
   .on-show g { --share: calc(3s / var(--strokes)); --wait: calc(0.4s + var(--order) * var(--share)); }
   .on-show :is(.curve, .nib) { animation: sweep var(--share) var(--wait) linear backwards; }

@@ -17,20 +17,6 @@ b :global(svg) { display: inline; }
 button { flex: none; }
 .lesson { background: #ffe6ae; }
 
-@media (height < 32rem) and (30rem <= width < 50rem) {
-  .advice { flex-direction: column; align-items: start; gap: 0.2rem; }
-}
-
-@media (width < 30rem) and (height < 40rem), (width < 22.5rem) {
-  .advice { gap: 0.4rem; min-height: 0; padding: 0.25rem 0.4rem; }
-  .advice button { gap: 0.25rem; padding-inline: 0.4rem; }
-}
-
-@media (height < 32rem) and (width < 50rem), (width < 30rem) and (height < 40rem) {
-  p { font-size: 0.8rem; line-height: 1.2; }
-  .advice button { height: 2rem; min-height: 0; font-size: 0.85rem; }
-}
-
 @media (prefers-reduced-motion: no-preference) {
   .fallen { animation: bump 0.35s; }
 }

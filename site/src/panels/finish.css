@@ -22,13 +22,6 @@ dd { margin: 0; font-size: 1.15rem; font-weight: 700; }
 .choices { display: flex; gap: 0.5rem; }
 .arriving { pointer-events: none; }
 
-@media (height < 32rem) {
-  .finish { bottom: 0.4rem; gap: 0.1rem 1rem; padding: 0.4rem 0.8rem; }
-  .verdict { font-size: 0.85rem; line-height: 1.2; }
-  dl { gap: 0.8rem; }
-  .choices button { padding-inline: 0.6rem; font-size: 0.85rem; }
-}
-
 @media (prefers-reduced-motion: no-preference) {
   .finish { animation: arrive 0.6s 0.5s backwards; }
 }

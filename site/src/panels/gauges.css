@@ -32,16 +32,3 @@ strong { font-size: 1.15rem; font-variant-numeric: tabular-nums; color: var(--le
 .hub { stroke: var(--paper); stroke-width: 2.5; }
 .foot .hub { fill: var(--foot); }
 .head .hub { fill: var(--head); }
-
-@media (height < 32rem) and (width < 44rem), (width < 30rem) and (height < 40rem), (width < 22.5rem) {
-  .gauges { gap: 0.25rem; }
-  .gauge { gap: 0.25rem; padding: 0.25rem 0.3rem; }
-  small, .surface { font-size: 0.7rem; }
-  strong { font-size: 0.95rem; }
-}
-
-/* Between two thumbs on a small phone, each dial goes above its words. */
-@media (height < 32rem) and (30rem <= width < 40rem) {
-  .gauge { flex-direction: column; gap: 0; text-align: center; }
-  svg { flex: none; width: 3.2rem; }
-}

@@ -31,37 +31,6 @@ p { display: flex; justify-content: space-between; gap: 1rem; margin: 0; font-si
 
 .tools { display: flex; flex-wrap: wrap; justify-content: end; gap: 0.4rem; }
 
-@media (width < 52rem), (height < 32rem) {
-  .top { padding: 0.5rem; }
-  .plate { padding-inline: 0.9rem; }
-  h1 { font-size: 1.05rem; }
-  .tools { gap: 0.25rem; }
-  .tools button { padding-inline: 0.55rem; }
-  .tools span { position: absolute; clip-path: inset(50%); width: 1px; overflow: hidden; white-space: nowrap; }
-}
-
-/* An upright phone has just room for five buttons beside the longest name. */
-@media (width < 26rem) {
-  .top { gap: 0.25rem; }
-  .plate { padding-inline: 0.75rem; }
-  h1 { font-size: 1rem; }
-  .tools { gap: 0.15rem; }
-  .tools button { padding-inline: 0.45rem; }
-}
-
-/* A built street may have a longer name, and its Edit button wraps where there's room for only five. */
+/* A built street may have a longer name. */
 .built .plate { min-width: 9rem; }
 .built h1 { overflow: hidden; text-overflow: ellipsis; }
-
-@media (width < 72rem) {
-  .built .plate { max-width: min(18rem, 100vw - 12rem); }
-}
-
-@media (height < 32rem) and (width >= 50rem) {
-  .built .plate { max-width: 11.2rem; }
-  .built .tools { max-width: 13.2rem; }
-}
-
-@media (width < 52rem), (height < 32rem) {
-  .built h1 { font-size: 0.95rem; line-height: 1.3rem; }
-}

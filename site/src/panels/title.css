@@ -1,15 +1,15 @@
 .title {
   position: absolute;
-  inset: 2.2rem 0.8rem auto;
+  inset: 6rem 0.8rem auto;
   width: fit-content;
   max-width: 33rem;
   margin-inline: auto;
-  padding: 1.1rem 1.8rem 1.3rem;
+  padding: 0.6rem 1.1rem 0.7rem;
   border-radius: 0.9rem;
   background: var(--board);
   color: #fff3d0;
   outline: 2px solid #f6cf6a;
-  outline-offset: -9px;
+  outline-offset: -6px;
   box-shadow: 0 5px 0 #0003;
   text-align: center;
   pointer-events: none;
@@ -25,63 +25,75 @@
 
 .raised { translate: 0 -22rem; }
 
-p { margin: 0; font-size: 1rem; line-height: 1.35; text-wrap: balance; }
+p { margin: 0; font-size: 0.8rem; line-height: 1.35; text-wrap: balance; }
 
 .name {
-  margin-bottom: 0.3rem;
-  font: 700 clamp(1.6rem, 4.4vw, 2.9rem) / 1.15 var(--font-heading);
+  margin-bottom: 0.1rem;
+  font: 700 1.4rem / 1.15 var(--font-heading);
   color: #ffdf87;
-  text-shadow: 3px 3px 0 #40100d;
+  text-shadow: 2px 2px 0 #40100d;
 }
 
 i { font-weight: 400; }
 
-/* It hangs between the nameplate and the buttons, or else below them. */
-@media (78rem <= width < 104rem) {
-  .title { inset-inline: 14rem 35rem; }
-  .name { font-size: 2.4rem; }
+/* The ladder's top is under a third of the way down the picture, so the room for the title goes
+   mostly by height. Above is its small form, which hangs below the nameplate and the buttons. A
+   screen gets either that or just one of the five below, so none of them overrides another. */
+
+/* Full. */
+@media (height >= 58rem), (width >= 78rem) and (height >= 39.5rem) {
+  .title { padding: 1.1rem 1.8rem 1.3rem; outline-offset: -9px; }
+  p { font-size: 1rem; }
+  .name { margin-bottom: 0.3rem; font-size: clamp(1.6rem, 4.4vw, 2.9rem); text-shadow: 3px 3px 0 #40100d; }
+
+  /* There's room for it between the nameplate and the buttons, though at first only off center. */
+  @media (width >= 78rem) {
+    .title { top: 2.2rem; }
+  }
+
+  @media (78rem <= width < 104rem) {
+    .title { inset-inline: 14rem 35rem; }
+    .name { font-size: 2.4rem; }
+  }
 }
 
-@media (width < 78rem) {
-  .title { top: 6rem; }
-}
-
-/* The ladder's top is under a third of the way down the picture, so a short screen needs a small title. */
-@media (width < 78rem) and (height < 58rem), (height < 39.5rem) {
-  .title { padding: 0.6rem 1.1rem 0.7rem; outline-offset: -6px; }
-  p { font-size: 0.8rem; }
-  .name { margin-bottom: 0.1rem; font-size: 1.4rem; text-shadow: 2px 2px 0 #40100d; }
-}
-
-@media (width < 52rem) and (height < 58rem) {
+/* Small and high, under the slim header. */
+@media (width < 52rem) and (46rem <= height < 58rem), (width < 28rem) and (39.5rem <= height < 46rem) {
   .title { top: 4.9rem; }
 }
 
-/* On these there's room only for the name. */
-@media (28rem <= width < 78rem) and (32rem <= height < 46rem), (32rem <= height < 39.5rem), (width < 50rem) and (height < 32rem) {
+/* Name only. */
+@media (32rem <= height < 39.5rem), (28rem <= width < 78rem) and (32rem <= height < 46rem) {
   .title { top: 4.5rem; padding-block: 0.55rem; }
   .name { margin: 0; font-size: 1.2rem; }
   .name + p { display: none; }
+
+  @media (78rem <= width < 104rem) {
+    .title { inset-inline: 14rem 35rem; }
+  }
 }
 
-@media (height < 32rem) {
+/* Left corner, on a short screen that's wide. */
+@media (height < 32rem) and (width >= 50rem) {
   .title { inset: 5.5rem auto auto 0.8rem; max-width: min(19rem, 50vw - 20vh - 1rem); }
   .title::before { display: none; }
 }
 
-/* The hint has the left of a small phone. */
+/* Right corner, on any other short screen, since the hint may have the left. */
 @media (height < 32rem) and (width < 50rem) {
-  .title { inset: 3.6rem 0.5rem auto auto; max-width: 16rem; }
-}
+  .title { inset: 3.6rem 0.5rem auto auto; max-width: 16rem; padding-block: 0.55rem; }
+  .name { margin: 0; font-size: 1.2rem; }
+  .title::before, .name + p { display: none; }
 
-/* On a narrow one it fits between the nameplate and the buttons, even if those take two rows. */
-@media (height < 32rem) and (width < 30rem) {
-  .title { padding-inline: 0.8rem; }
-  .name { font-size: 0.95rem; }
-}
+  /* It shrinks to fit between the nameplate and the buttons, even if those take two rows. */
+  @media (width < 30rem) {
+    .title { padding-inline: 0.8rem; }
+    .name { font-size: 0.95rem; }
+  }
 
-@media (height < 32rem) and (width < 22.5rem) {
-  .title { right: 3rem; max-width: 7.3rem; }
+  @media (width < 22.5rem) {
+    .title { right: 3rem; max-width: 7.3rem; }
+  }
 }
 
 @media (prefers-reduced-motion: no-preference) {

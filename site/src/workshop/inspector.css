@@ -27,8 +27,3 @@ p { grid-column: span 2; margin: 0; font-size: 0.9rem; color: #685d6e; }
 .measure label { grid-column: span 3; }
 .measure input { padding-inline: 0; text-align: center; appearance: textfield; }
 .measure input::-webkit-inner-spin-button { display: none; }
-
-@media (width < 44rem), (height < 32rem) {
-  .inspector { gap: 0.3rem 0.5rem; padding: 0.4rem 0.5rem; }
-  input, select, .inspector button { height: 2.1rem; }
-}

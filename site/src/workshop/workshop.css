@@ -41,17 +41,3 @@ h1 { margin: 0 0.8rem 0 0; font-size: 1.3rem; color: white; }
 
 .refusal { inset: auto 0.3rem 0.2rem; width: fit-content; margin-inline: auto; text-align: center; }
 .unsaved { inset: 0.3rem auto auto 0.3rem; }
-
-@media (width < 44rem), (height < 32rem) {
-  .bar { gap: 0.3rem; padding: 0.25rem 0.5rem; }
-}
-
-@media (width < 44rem) {
-  .bar > :global(button) { padding-inline: 0.55rem; }
-  h1, .bar span { position: absolute; clip-path: inset(50%); width: 1px; overflow: hidden; white-space: nowrap; }
-}
-
-/* The fields keep one height, so that the picture doesn't jump when something is selected. */
-@media (orientation: portrait) {
-  .workshop { grid-template: "bar" auto "stage" minmax(0, 1fr) "inspector" min(16.5rem, 45%) / minmax(0, 1fr); }
-}
