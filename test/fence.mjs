@@ -46,7 +46,7 @@ async function send(method, params, sessionId) {
 // This runs in the page before its own code. Frames come only when `play` gives them.
 function prepare(street) {
   localStorage.muted = "true";
-  if (street) Object.assign(localStorage, { "built/1": street });
+  if (street) Object.assign(localStorage, { "built/01": street });
 
   let waiting = [], now = 0;
   window.requestAnimationFrame = callback => waiting.push(callback);
